@@ -1,0 +1,92 @@
+// The hexagonal grid. Cells have a point at the top, and use axial coordinates: q grows to the
+// east, and r to the south-east.
+
+// The directions are listed counterclockwise.
+pub table Direction | q: Int | r: Int | label: Str {
+  east              | 1      | 0      | "east"
+  north_east        | 1      | -1     | "north-east"
+  north_west        | 0      | -1     | "north-west"
+  west              | -1     | 0      | "west"
+  south_west        | -1     | 1      | "south-west"
+  south_east        | 0      | 1      | "south-east"
+}
+
+// The two directions that a herd shares for a season. Each is named for the bearing between them.
+pub table Drift   | first: Direction | second: Direction {
+  east_north_east | :east            | :north_east
+  north           | :north_east      | :north_west
+  west_north_west | :north_west      | :west
+  west_south_west | :west            | :south_west
+  south           | :south_west      | :south_east
+  east_south_east | :south_east      | :east
+}
+
+// A drift's directions are adjacent, and each adjacent pair is a drift.
+claim every drift: Drift { Int(drift.second) == (Int(drift.first) + 1) % 6 }
+
+claim every direction: Direction {
+  any drift: Drift { drift.first == direction }
+}
+
+pub fn Drift.has(self, direction: Direction) -> Bool { direction == @first or direction == @second }
+
+pub fn Drift.label(self) -> Text { "{@first.label} and {@second.label}" }
+
+// Whether one herd could go both ways in the same season.
+pub fn Direction.goes_with(self, other: Direction) -> Bool {
+  claim result == any drift: Drift { drift.has(self) and drift.has(other) }
+
+  (Int(self) - Int(other)).abs() is 0 | 1 | 5
+}
+
+pub data Cell { q: Int, r: Int }
+
+pub const center = Cell { q: 0, r: 0 }
+
+pub fn Cell.moved(self, direction: Direction, steps: Int) -> Cell {
+  Cell { q: @q + direction.q * steps, r: @r + direction.r * steps }
+}
+
+// Whether `other` is exactly that many steps away, in a straight line.
+pub spec fn Cell.reaches(self, other: Cell, direction: Direction, steps: Int) -> Bool {
+  other.q == @q + direction.q * steps and other.r == @r + direction.r * steps
+}
+
+// The fewest steps between two cells.
+pub fn Cell.distance_to(self, other: Cell) -> Int {
+  (q, r) = (other.q - @q, other.r - @r)
+  max(max(q.abs(), r.abs()), (q + r).abs())
+}
+
+// Returns none unless the cells are different, and on one of the grid's straight lines.
+pub fn Cell.direction_to(self, other: Cell) -> Direction? {
+  claim every direction: Direction {
+    (result == direction) == (self != other and @reaches(other, direction, @distance_to(other)))
+  }
+
+  (q, r) = (other.q - @q, other.r - @r)
+  if self == other { return none }
+  if r == 0 {
+    return if q > 0 { Direction.east } else { Direction.west }
+  }
+
+  if q == 0 {
+    return if r > 0 { Direction.south_east } else { Direction.north_west }
+  }
+
+  if q + r == 0 {
+    return if q > 0 { Direction.north_east } else { Direction.south_west }
+  }
+
+  none
+}
+
+// The cells of a large hexagon around the center, in reading order.
+pub fn cells_within(radius: Int) -> List<Cell> {
+  var cells = List<Cell>()
+  for r in -radius..=radius {
+    for q in max(-radius, -radius - r)..=min(radius, radius - r) { cells.push(Cell { q, r }) }
+  }
+
+  cells
+}
