@@ -1,0 +1,82 @@
+// The puzzle's rules, as plainly as they can be put. None of this runs: it's what the claims in the
+// other files hold their code to.
+import ./hex { Cell, Drift }
+import ./survey { Dot, Marks, Season, Track }
+
+// A ball rolls one to three cells in a straight line, to a dot of the next survey.
+pub spec fn is_a_roll(track: Track) -> Bool {
+  track.from.survey == track.season.start
+    and track.to.survey == track.season.end
+    and 1 <= track.distance <= 3
+    and track.from.cell.reaches(track.to.cell, track.direction, track.distance)
+}
+
+pub spec fn shrinks(earlier: Dot, later: Dot) -> Bool {
+  earlier.size is some(before) and later.size is some(after) and after < before
+}
+
+pub spec fn fits_clues(track: Track) -> Bool {
+  not shrinks(track.from, track.to)
+    and (track.from.roll is none or track.from.roll == track.distance)
+}
+
+pub spec fn is_lawful(track: Track) -> Bool { is_a_roll(track) and fits_clues(track) }
+
+pub spec fn passes(track: Track, cell: Cell) -> Bool {
+  any steps in 0..=track.distance { track.from.cell.reaches(cell, track.direction, steps) }
+}
+
+// Tracks cross if they have any cell in common, even an end. So two tracks that don't cross never
+// share a dot.
+pub spec fn cross(a: Track, b: Track) -> Bool {
+  any steps in 0..=a.distance { passes(b, a.from.cell.moved(a.direction, steps)) }
+}
+
+pub spec fn share_a_drift(a: Track, b: Track) -> Bool {
+  any drift: Drift { drift.has(a.direction) and drift.has(b.direction) }
+}
+
+// Whether two different tracks can both be true. A ball can't shrink from April to October, even if
+// nobody measured it in July.
+pub spec fn agree(a: Track, b: Track) -> Bool {
+  if a.season == b.season {
+    return not cross(a, b) and not cross(b, a) and share_a_drift(a, b)
+  }
+
+  not (a.to == b.from and shrinks(a.from, b.to)) and not (b.to == a.from and shrinks(b.from, a.to))
+}
+
+pub spec fn follows_compass(track: Track, marks: Marks) -> Bool {
+  if marks.drift(track.season) is some(drift) { drift.has(track.direction) } else { true }
+}
+
+// The marks break no rule, though they may be unfinished.
+pub spec fn keeps_rules(dots: [Dot], marks: Marks) -> Bool {
+  every a in marks.tracks {
+    dots.has(a.from)
+      and dots.has(a.to)
+      and is_lawful(a)
+      and follows_compass(a, marks)
+      and every b in marks.tracks { a == b or agree(a, b) }
+  }
+}
+
+// Each season has its drift, and each dot has a track in each season that it starts or ends.
+pub spec fn is_finished(dots: [Dot], marks: Marks) -> Bool {
+  every season: Season {
+    marks.drift(season) is not none and every dot in dots {
+      if season.has(dot) { marks.is_linked(dot, season) }
+    }
+  }
+}
+
+pub spec fn solves(dots: [Dot], marks: Marks) -> Bool {
+  keeps_rules(dots, marks) and is_finished(dots, marks)
+}
+
+// Every mark in `part` is in `whole` too.
+pub spec fn is_within(part: Marks, whole: Marks) -> Bool {
+  (every track in part.tracks { whole.tracks.has(track) })
+    and (part.thaw is none or part.thaw == whole.thaw)
+    and (part.frost is none or part.frost == whole.frost)
+}

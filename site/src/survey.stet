@@ -1,0 +1,58 @@
+// What the surveys recorded, and the marks that a player makes on them.
+import ./hex { Cell, Direction, Drift }
+
+pub table Survey | label: Str {
+  april          | "April"
+  july           | "July"
+  october        | "October"
+}
+
+pub table Season | start: Survey | end: Survey | label: Str {
+  thaw           | :april        | :july       | "thaw"
+  frost          | :july         | :october    | "frost"
+}
+
+pub fn Season.has(self, dot: Dot) -> Bool { dot.survey == @start or dot.survey == @end }
+
+// How many cells a ball rolls in a season.
+pub type Distance = Int where 1 <= it <= 3
+
+// A ball's width, in centimeters.
+pub type Width = Int
+
+// One sighting of a ball. A few have clues: the ball's size, or how far it rolled next.
+pub data Dot { cell: Cell, survey: Survey, size: Width? = none, roll: Distance? = none }
+
+// Says that the ball at one dot became the ball at another.
+pub data Track { from: Dot, to: Dot, season: Season, direction: Direction, distance: Distance }
+
+pub fn Track.has_end(self, dot: Dot) -> Bool { dot == @from or dot == @to }
+
+// Whether the track starts on this cell, ends on it or rolls over it.
+pub fn Track.covers(self, cell: Cell) -> Bool {
+  (q, r) = (cell.q - @from.cell.q, cell.r - @from.cell.r)
+  steps = if @direction.q == 0 { r * @direction.r } else { q * @direction.q }
+  0 <= steps <= @distance and q == @direction.q * steps and r == @direction.r * steps
+}
+
+pub fn Track.meets(self, other: Track) -> Bool {
+  for steps in 0..=@distance {
+    if other.covers(@from.cell.moved(@direction, steps)) { return true }
+  }
+
+  false
+}
+
+// A whole answer, or a part of one.
+pub data Marks { tracks: List<Track> = [], thaw: Drift? = none, frost: Drift? = none }
+
+pub fn Marks.drift(self, season: Season) -> Drift? {
+  match season {
+    :thaw => @thaw
+    :frost => @frost
+  }
+}
+
+pub fn Marks.is_linked(self, dot: Dot, season: Season) -> Bool {
+  @tracks.any(track => track.season == season and track.has_end(dot))
+}
