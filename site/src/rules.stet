@@ -4,6 +4,7 @@ import ./laws
 import ./survey { Distance, Dot, Season, Track, Width }
 
 pub type Objection =
+  | unknown_dot
   | not_next_survey
   | not_straight
   | too_far(distance: Int)

@@ -35,6 +35,11 @@ pub fn Track.covers(self, cell: Cell) -> Bool {
   0 <= steps <= @distance and q == @direction.q * steps and r == @direction.r * steps
 }
 
+// Whether some other ball's dot, from either end of the season, lies on the track.
+pub fn Track.runs_over(self, dot: Dot) -> Bool {
+  @season.has(dot) and not @has_end(dot) and @covers(dot.cell)
+}
+
 pub fn Track.meets(self, other: Track) -> Bool {
   for steps in 0..=@distance {
     if other.covers(@from.cell.moved(@direction, steps)) { return true }

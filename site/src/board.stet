@@ -1,0 +1,144 @@
+// A puzzle's dots, with the marks that have been made so far. It refuses a mark that breaks a rule.
+import ./hex { Drift }
+import ./laws
+import ./rules { Objection }
+import ./survey { Dot, Marks, Season, Track }
+
+pub type Board { pub readonly dots: List<Dot>, pub readonly marks: Marks }
+  claim laws.keeps_rules(@dots, @marks)
+  // No ball splits in two, and no two merge.
+  claim every a in @marks.tracks {
+    every b in @marks.tracks {
+      if a.from == b.from or a.to == b.to { a == b }
+    }
+  }
+
+pub fn Board.new(take dots: List<Dot>) -> Board {
+  claim result.dots == dots and result.marks == Marks {}
+
+  Board { dots, marks: Marks {} }
+}
+
+pub fn Board.is_solved(self) -> Bool {
+  claim result == laws.solves(@dots, @marks)
+
+  Season.all.all(season => @marks.drift(season) is not none and @is_all_linked(season))
+}
+
+pub fn Board.is_all_linked(self, season: Season) -> Bool {
+  @dots.all(dot => not season.has(dot) or @marks.is_linked(dot, season))
+}
+
+// Says why a lawful track can't join the marks that are there.
+pub fn Board.objection_to(self, track: Track) -> Objection? {
+  claim if result is none { laws.follows_compass(track, @marks) }
+  claim if result is none {
+    every other in @marks.tracks { other == track or laws.agree(track, other) }
+  }
+
+  // If the marks are right so far, no track of the answer is ever refused.
+  claim every answer: Marks {
+    if laws.solves(@dots, answer) and laws.is_within(@marks, answer) and answer.tracks.has(track) {
+      result is none
+    }
+  }
+
+  if @marks.drift(track.season) is some(drift) and not drift.has(track.direction) {
+    return Objection.off_compass(drift)
+  }
+
+  for dot in @dots {
+    if track.runs_over(dot) {
+      prove every answer: Marks {
+        not (laws.solves(@dots, answer) and answer.tracks.has(track))
+      } by {
+        if laws.solves(@dots, answer) and answer.tracks.has(track) {
+          answers_keep_clear(@dots, answer, track, dot)
+        }
+      }
+
+      return Objection.runs_over(dot)
+    }
+  }
+
+  for other in @marks.tracks {
+    if rules.conflict(track, other) is some(objection) { return objection }
+  }
+
+  none
+}
+
+// No answer has a track that runs over a dot, since it would cross that dot's own track.
+proof fn answers_keep_clear(dots: [Dot], answer: Marks, track: Track, dot: Dot) {
+  require laws.solves(dots, answer) and answer.tracks.has(track) and dots.has(dot)
+  claim not track.runs_over(dot)
+
+  if not track.runs_over(dot) { return }
+  prove answer.is_linked(dot, track.season)
+  prove laws.passes(track, dot.cell)
+  prove every own in answer.tracks {
+    if own.has_end(dot) { laws.cross(own, track) }
+  }
+}
+
+// Draws a track, in place of any that left `from` or arrived at `to`.
+pub fn Board.link(edit self, from: Dot, to: Dot) {
+  claim if fails { identical(self, old self) }
+  claim every answer: Marks {
+    if laws.solves(old @dots, answer) and laws.is_within(old @marks, answer) {
+      every track in answer.tracks {
+        if track.from == from and track.to == to { succeeds }
+      }
+    }
+  }
+
+  claim @dots == old @dots and @marks.thaw == old @marks.thaw and @marks.frost == old @marks.frost
+  claim if succeeds {
+    any track in @marks.tracks { track.from == from and track.to == to }
+  }
+
+  claim every track in @marks.tracks {
+    (old @marks.tracks).has(track) or (track.from == from and track.to == to)
+  }
+
+  claim every track in old @marks.tracks {
+    if track.from != from and track.to != to { @marks.tracks.has(track) }
+  }
+
+  if not @dots.has(from) or not @dots.has(to) { fail Objection.unknown_dot }
+  track = rules.track_between(from, to)
+  var next = self
+  next.marks.tracks.retain(other => other.from != from and other.to != to)
+  if next.objection_to(track) is some(objection) { fail objection }
+  next.marks.tracks.push(track)
+  self = next
+}
+
+pub fn Board.unlink(edit self, track: Track) {
+  claim @dots == old @dots
+  claim @marks == Marks { ..old @marks, tracks: (old @marks.tracks).filter(it => it != track) }
+
+  @marks.tracks.retain(other => other != track)
+}
+
+// Sets or clears a season's compass, and rubs out the tracks that go against it.
+pub fn Board.set_drift(edit self, season: Season, drift: Drift?) {
+  claim @dots == old @dots
+  claim every other: Season {
+    @marks.drift(other) == if other == season { drift } else { (old @marks).drift(other) }
+  }
+
+  claim every track: Track {
+    @marks.tracks.has(track)
+      == ((old @marks.tracks).has(track) and laws.follows_compass(track, @marks))
+  }
+
+  if drift is some(chosen) {
+    @marks.tracks.retain(track => track.season != season or chosen.has(track.direction))
+  }
+
+  match season {
+    :thaw => @marks.thaw = drift
+    :frost => @marks.frost = drift
+  }
+}
