@@ -1,0 +1,38 @@
+import ./helpers { april, july, october, track }
+
+// In the thaw, the ball at (1, 1) could reach either of the first two July dots.
+fn trio() -> List<Dot> {
+  [april(1, 1), april(0, 0), april(0, 4), july(2, 0), july(4, 1), july(1, 3)]
+    + [october(2, 1), october(3, 2), october(1, 5)]
+}
+
+test "a herd is solved by forced steps" {
+  puzzle = Puzzle.deduce(trio()) else panic("it wasn't solved")
+  expect puzzle.answer.thaw == Drift.east_north_east
+  expect puzzle.answer.frost == Drift.south
+  expect puzzle.answer.tracks.size == 6
+  expect puzzle.answer.tracks.has(track(april(1, 1), july(4, 1)))
+}
+
+test "a dot with two partners is passed over for a dot with one" {
+  var board = Board(trio())
+  expect next_step(board, :thaw) == Step.steer(:thaw, :east_north_east)
+  board.set_drift(:thaw, Drift.east_north_east)
+  expect options(board, april(1, 1), :thaw).size == 2
+  expect next_step(board, :thaw) == Step.link(track(april(0, 0), july(2, 0)), april(0, 0))
+}
+
+test "a clue takes a partner away" {
+  fork = april(1, 1, roll: 3)
+  board = Board([fork, july(2, 0), july(4, 1)])
+  expect options(board, fork, :thaw) == [track(fork, july(4, 1))]
+}
+
+test "a herd that uses one direction is no puzzle, since two drifts fit it" {
+  expect Puzzle.deduce([april(0, 0), july(1, 0), october(2, 0)]) is none
+}
+
+test "dots that have no answer are no puzzle" {
+  expect Puzzle.deduce(trio() + [april(-5, 0)]) is none
+  expect Puzzle.deduce([]) is none
+}
