@@ -1,0 +1,106 @@
+// A herd as the setter sees it, with every ball's true path, and a search for a misleading one.
+import random { Rng }
+
+import ./hex { Cell, Drift }
+import ./rules
+import ./survey { Distance, Dot, Season, Survey, Track }
+
+pub data Ball { thaw: Track, frost: Track }
+
+fn Ball.cells(self) -> [Cell; 3] { [@thaw.from.cell, @thaw.to.cell, @frost.to.cell] }
+
+fn Ball.covers(self, cell: Cell) -> Bool { @thaw.covers(cell) or @frost.covers(cell) }
+
+// Besides the rule against crossing, no track goes under a dot of any survey, which would look as
+// if it ended there.
+fn Ball.is_clear_of(self, other: Ball) -> Bool {
+  not other.cells().any(cell => @covers(cell))
+    and not @cells().any(cell => other.covers(cell))
+    and not @thaw.meets(other.thaw)
+    and not @frost.meets(other.frost)
+}
+
+pub type Herd { thaw: Drift, frost: Drift, radius: Int, pub readonly balls: List<Ball> = [] }
+
+pub fn Herd.tracks(self) -> List<Track> { @balls.flat_map(ball => [ball.thaw, ball.frost]) }
+
+// Scatters a herd, and then moves one ball at a time, keeping each move that makes it no easier.
+// Returns none if the balls didn't all fit.
+pub fn Herd.grow(edit rng: Rng, size: Int, radius: Int) -> Herd? {
+  thaw = rng.below(6)
+  turn = [1, 2, 4, 5][rng.below(4)]
+  var herd = Herd { thaw: Drift.all[thaw], frost: Drift.all[(thaw + turn) % 6], radius }
+  for _ in 0..size { herd.balls.push(try herd.find_room(edit rng)) }
+
+  var best = herd.trickiness()
+  for _ in 0..size * 40 {
+    var trial = herd
+    _ = trial.balls.swap_remove(rng.below(size))
+    trial.balls.push(trial.find_room(edit rng) else continue)
+    score = trial.trickiness()
+    if score >= best {
+      herd = trial
+      best = score
+    }
+  }
+
+  herd
+}
+
+fn Herd.find_room(self, edit rng: Rng) -> Ball? {
+  for _ in 0..200 {
+    cell = Cell { q: rng.between(-@radius, @radius), r: rng.between(-@radius, @radius) }
+    thaw = roll(edit rng, Dot { cell, survey: :april }, :thaw, @thaw)
+    ball = Ball { thaw, frost: roll(edit rng, thaw.to, :frost, @frost) }
+    if @has_room_for(ball) { return ball }
+  }
+
+  none
+}
+
+fn Herd.has_room_for(self, ball: Ball) -> Bool {
+  ball.cells().all(cell => hex.center.distance_to(cell) <= @radius)
+    and not ball.frost.covers(ball.thaw.from.cell)
+    and not ball.thaw.covers(ball.frost.to.cell)
+    and @balls.all(other => ball.is_clear_of(other))
+}
+
+fn roll(edit rng: Rng, from: Dot, season: Season, drift: Drift) -> Track {
+  direction = if rng.chance(0.5) { drift.first } else { drift.second }
+  distance = Distance(rng.between(1, 3))
+  to = Dot { cell: from.cell.moved(direction, distance), survey: season.end }
+  Track { from, to, season, direction, distance }
+}
+
+fn Herd.trickiness(self) -> Int { misleading(@tracks()).size + 2 * @decoys().size }
+
+// The tracks that someone who linked each dot to its nearest would get wrong, however ties fell.
+pub fn misleading(tracks: [Track]) -> List<Track> {
+  tracks.filter(track => tracks.any(other => {
+    other.season == track.season and track.from.cell.distance_to(other.to.cell) < track.distance
+  }))
+}
+
+// The false tracks that still look right to someone who knows the drift.
+pub fn Herd.decoys(self) -> List<Track> {
+  tracks = @tracks()
+  var found = List<Track>()
+  for track in tracks {
+    drift = if track.season == :thaw { @thaw } else { @frost }
+    direction = if track.direction == drift.first { drift.second } else { drift.first }
+    for distance in 1..=3 {
+      cell = track.from.cell.moved(direction, distance)
+      owner = tracks.first_where(it => {
+        it.season == track.season and (it.from.cell == cell or it.to.cell == cell)
+      }) else continue
+
+      if owner.to.cell == cell {
+        found.push(Track { ..track, to: owner.to, direction, distance })
+      }
+
+      break
+    }
+  }
+
+  found
+}
