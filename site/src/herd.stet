@@ -7,15 +7,15 @@ import ./survey { Distance, Dot, Season, Survey, Track }
 
 pub data Ball { thaw: Track, frost: Track }
 
-fn Ball.cells(self) -> [Cell; 3] { [@thaw.from.cell, @thaw.to.cell, @frost.to.cell] }
+pub fn Ball.dots(self) -> [Dot; 3] { [@thaw.from, @thaw.to, @frost.to] }
 
-fn Ball.covers(self, cell: Cell) -> Bool { @thaw.covers(cell) or @frost.covers(cell) }
+fn Ball.covers(self, dot: Dot) -> Bool { @thaw.covers(dot.cell) or @frost.covers(dot.cell) }
 
 // Besides the rule against crossing, no track goes under a dot of any survey, which would look as
 // if it ended there.
 fn Ball.is_clear_of(self, other: Ball) -> Bool {
-  not other.cells().any(cell => @covers(cell))
-    and not @cells().any(cell => other.covers(cell))
+  not other.dots().any(dot => @covers(dot))
+    and not @dots().any(dot => other.covers(dot))
     and not @thaw.meets(other.thaw)
     and not @frost.meets(other.frost)
 }
@@ -59,7 +59,7 @@ fn Herd.find_room(self, edit rng: Rng) -> Ball? {
 }
 
 fn Herd.has_room_for(self, ball: Ball) -> Bool {
-  ball.cells().all(cell => hex.center.distance_to(cell) <= @radius)
+  ball.dots().all(dot => hex.center.distance_to(dot.cell) <= @radius)
     and not ball.frost.covers(ball.thaw.from.cell)
     and not ball.thaw.covers(ball.frost.to.cell)
     and @balls.all(other => ball.is_clear_of(other))

@@ -20,5 +20,5 @@ test "a grown herd keeps the rules, and every dot has a cell of its own" {
   tracks = herd.tracks()
   expect tracks.all(it => track(it.from, it.to) == it)
   expect tracks.all(a => tracks.all(b => rules.conflict(a, b) is none))
-  expect Set.of(herd.balls.flat_map(ball => ball.cells())).size == 18
+  expect Set.of(herd.balls.flat_map(ball => ball.dots()).map(dot => dot.cell)).size == 18
 }

@@ -1,0 +1,85 @@
+// Sets the puzzles. The setter only proposes, and `Puzzle.deduce` decides what's fit to play.
+//
+// Shared links and saved games name a puzzle by its level and number alone. So a change to how
+// random numbers are drawn, here or in herd.stet, gives everyone different puzzles.
+import random { Rng }
+
+import ./deduce { Puzzle }
+import ./herd { Herd, misleading }
+import ./hex { Cell }
+import ./survey { Distance, Dot, Season, Track, Width }
+
+// A size clue is a pair of measured dots.
+pub table Level | label: Str | balls: Int | radius: Int | size_clues: Int | distance_clues: Int {
+  stroll        | "Stroll"   | 4          | 3           | 1               | 1
+  ramble        | "Ramble"   | 7          | 4           | 2               | 2
+  trek          | "Trek"     | 10         | 5           | 2               | 2
+  stampede      | "Stampede" | 14         | 6           | 2               | 2
+}
+
+// No two dots of a herd share a cell, so a cell is enough to name one.
+type Clues { sizes: Map<Cell, Width> = Map(), rolls: Map<Cell, Distance> = Map() }
+
+pub fn set_puzzle(level: Level, number: Int) -> Puzzle {
+  claim fools_nearest(result.answer.tracks, :thaw) and fools_nearest(result.answer.tracks, :frost)
+
+  var rng = random.stream(number, Int(level))
+  loop {
+    herd = Herd.grow(edit rng, level.balls, level.radius) else continue
+    clues = choose_clues(edit rng, herd, level) else continue
+    puzzle = Puzzle.deduce(survey_dots(herd, clues)) else continue
+    if Season.all.all(season => fools_nearest(puzzle.answer.tracks, season)) { return puzzle }
+  }
+}
+
+// Whether linking nearest dots gets at least half of the season's tracks wrong.
+fn fools_nearest(tracks: [Track], season: Season) -> Bool {
+  in_season = tracks.filter(track => track.season == season)
+  2 * misleading(in_season).size >= in_season.size
+}
+
+// Spends each clue on ruling out a decoy. Returns none if the herd has too few of those.
+fn choose_clues(edit rng: Rng, herd: Herd, level: Level) -> Clues? {
+  sizes = true_sizes(edit rng, herd)
+  var decoys = herd.decoys(), clues = Clues {}
+  rng.shuffle(edit decoys)
+  for decoy in decoys {
+    (from, to) = (decoy.from.cell, decoy.to.cell)
+    (before, after) = (try sizes.get(from), try sizes.get(to))
+    truth = try herd.tracks().first_where(track => track.from == decoy.from)
+    is_unmeasured = not clues.sizes.has(from) and not clues.sizes.has(to)
+    if clues.sizes.size < 2 * level.size_clues and is_unmeasured and after < before {
+      clues.sizes[from] = before
+      clues.sizes[to] = after
+    } else if clues.rolls.size < level.distance_clues and truth.distance != decoy.distance {
+      clues.rolls[from] = truth.distance
+    }
+  }
+
+  if clues.sizes.size < 2 * level.size_clues or clues.rolls.size < level.distance_clues {
+    return none
+  }
+
+  clues
+}
+
+fn true_sizes(edit rng: Rng, herd: Herd) -> Map<Cell, Width> {
+  var sizes = Map<Cell, Width>()
+  for ball in herd.balls {
+    var size = rng.between(4, 13)
+    for dot in ball.dots() {
+      sizes[dot.cell] = size
+      size += rng.below(2)
+    }
+  }
+
+  sizes
+}
+
+// The dots come in reading order, which says nothing about which is which.
+fn survey_dots(herd: Herd, clues: Clues) -> List<Dot> {
+  herd.balls
+    .flat_map(ball => ball.dots())
+    .map(dot => Dot { ..dot, size: clues.sizes.get(dot.cell), roll: clues.rolls.get(dot.cell) })
+    .sorted_by(dot => (dot.cell.r, dot.cell.q))
+}
