@@ -1,0 +1,36 @@
+// The things that stand on the ice. Each is drawn around (0, 0), for its caller to place.
+import ./plane { polar, tufted }
+import ./survey { Distance, Dot, Survey }
+
+// Each survey has its own outline, so that color isn't the only way to tell them apart.
+const outlines: List<Text> = [tufted(9, 26.0, 32.0), tufted(22, 28.0, 33.0), tufted(15, 26.0, 34.5)]
+
+pub view Moss(survey: Survey) {
+  <g class="moss {survey.name}">
+    <path class="coat" d={outlines[Int(survey)]}/>
+    <path class="shade" d="M24 -4A24 24 0 0 1 -13 21A33 33 0 0 0 24 -4Z"/>
+    for fleck in 1..=14 {
+      at = polar(F64(fleck) * 137.5, 6.0 * F64(fleck).sqrt())
+      <circle class="fleck" cx={at.x.to_fixed(1)} cy={at.y.to_fixed(1)} r={2 + fleck % 2}/>
+    }
+  </g>
+}
+
+pub view Sighting(dot: Dot) {
+  <ellipse class="shadow" cx="4" cy="24" rx="29" ry="12"/>
+  <Moss survey={dot.survey}/>
+  if dot.size is some(size) { <SizeTag size={size}/> }
+  if dot.roll is some(roll) { <g transform="translate(0 31)"><RollTag roll={roll}/></g> }
+}
+
+pub view SizeTag(size: Int) {
+  <g class="size-tag"><circle r="19"/><text y="9">"{size}"</text></g>
+}
+
+// One pip for each cell that the ball rolls.
+pub view RollTag(roll: Distance) {
+  <g class="roll-tag">
+    <rect x={-8 * roll - 6} y="-12" width={16 * roll + 12} height="24" rx="12"/>
+    for pip in 0..roll { <circle cx={16 * pip - 8 * (roll - 1)} r="5.5"/> }
+  </g>
+}
