@@ -1,9 +1,11 @@
 import ./glacier { Scenery }
+import ./guide { Guide }
 import ./legend { Legend, Swatch }
 import ./map { SurveyMap }
+import ./play
 
 view Page() {
-  <div class="page">
+  <div class="page" on.keydown.escape={play.let_go()}>
     <header class="masthead">
       <h1><Swatch survey={:july}/>"The Moss Ball Herd"</h1>
     </header>
@@ -12,6 +14,7 @@ view Page() {
         <div class="stage"><Scenery/><SurveyMap/></div>
         <Legend/>
       </section>
+      <aside><Guide/></aside>
     </main>
   </div>
 }

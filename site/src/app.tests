@@ -1,10 +1,77 @@
-import test_tabs { css, open_tab }
+import test_tabs { css }
 
-test "the map shows three surveys of the herd, and its clues" with test_tabs {
-  tab = open_tab("/")
+import ./pages { dot, guidance, link, open_ramble, track_count, track_of }
+
+with test_tabs
+
+test "the map shows three surveys of the herd, and its clues" {
+  tab = open_ramble()
   expect tab.count(css(".map .tile")) == 61
   expect tab.count(css(".dot .april")) == 7
   expect tab.count(css(".dot .july")) == 7
   expect tab.count(css(".dot .october")) == 7
-  expect tab.count(css(".dot .size-tag")) == 4 and tab.count(css(".dot .roll-tag")) == 2
+  expect tab.texts(css(".dot .size-tag")) == ["11", "9", "9", "8"]
+  expect tab.count(css(".dot[aria-label='April, row 6, cell 3, rolls 3'] .roll-tag circle")) == 3
+  expect tab.attribute(dot(35), "transform") == "translate(100.0 -173.2)"
+}
+
+test "two taps draw a track from the earlier dot, whichever is tapped first" {
+  tab = open_ramble()
+  tab.click(dot(15))
+  expect tab.attribute(dot(15), "aria-pressed") == "true"
+  tab.click(dot(35))
+  expect guidance(tab) == "Linked: 2 cells north-east in the thaw."
+  expect tab.attribute(track_of(35, 15), "transform") == "translate(100.0 -173.2) rotate(-60)"
+  expect tab.attribute(css(".track .thaw .bed"), "d") == "M0 0H200"
+  expect tab.attribute(dot(15), "aria-pressed") == "false"
+}
+
+test "a track is rubbed out by linking its ends again, or by a click on it" {
+  tab = open_ramble()
+  link(tab, 12, 14)
+  link(tab, 14, 12)
+  expect track_count(tab) == 0
+  link(tab, 12, 14)
+  tab.click(track_of(12, 14))
+  expect track_count(tab) == 0 and guidance(tab) == "Track rubbed out."
+}
+
+test "a dot is let go by a second tap, by Escape, or for another of its survey" {
+  tab = open_ramble()
+  held = css(".dot[aria-pressed=true]")
+  link(tab, 12, 12)
+  expect tab.count(held) == 0
+  link(tab, 12, 32)
+  expect tab.name_of(held) == "April, row 3, cell 2, rolls 1"
+  tab.press("escape")
+  expect tab.count(held) == 0 and track_count(tab) == 0
+}
+
+test "a track that breaks a rule is refused, with the reason" {
+  (from, to, reason) = each(
+    (12, 24, "A track joins one survey to the next: April to July, or July to October."),
+    (12, 36, "A ball rolls in a straight line, and those two dots aren't on one."),
+    (34, 86, "That's 5 cells, and a ball rolls 3 at most."),
+    (32, 34, "That ball rolled exactly 1 cell, and not 2."),
+    (35, 36, "A ball never shrinks, so 11 cm can't become 9 cm."),
+    (12, 15, "Another ball's dot is in the way, so their tracks would cross."),
+  )
+  tab = open_ramble()
+  link(tab, from, to)
+  expect guidance(tab) == reason and track_count(tab) == 0
+}
+
+test "a track that strays from the herd is refused, and the other is pointed out" {
+  tab = open_ramble()
+  link(tab, 12, 14)
+  link(tab, 35, 34)
+  expect guidance(tab).starts_with("Another track goes east,")
+  expect tab.count(css(".track .glow")) == 1 and track_count(tab) == 1
+}
+
+test "a dot's new track replaces its old one" {
+  tab = open_ramble()
+  link(tab, 35, 34)
+  link(tab, 35, 15)
+  expect track_count(tab) == 1 and tab.count(track_of(35, 15)) == 1
 }

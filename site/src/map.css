@@ -1,3 +1,19 @@
 /* Only the width is set, so that the drawing fills the element and a pointer can be located on it.
    No grid is less than 1.12 times as wide as it's high. */
 .map { position: relative; width: min(100cqw, 112cqh); overflow: visible; user-select: none }
+.refusing { --spotlight: var(--alarm) }
+
+.track { cursor: pointer; animation: appear 0.25s }
+.track:hover { opacity: 0.6 }
+.glow { stroke: var(--spotlight); stroke-width: 44; stroke-linecap: round; opacity: 0.5 }
+
+.dot { cursor: pointer; outline: none; -webkit-tap-highlight-color: transparent }
+.body { transition: scale 0.15s }
+.dot:hover .body, .dot[aria-pressed="true"] .body { scale: 1.1 }
+.halo { fill: transparent; stroke-width: 5 }
+.dot:focus-visible .halo { stroke: var(--ink); stroke-dasharray: 9 7 }
+.dot[aria-pressed="true"] .halo { fill: #ffd84a99; stroke: var(--ink) }
+.ring { fill: none; stroke: var(--spotlight); stroke-width: 7; animation: close-in 0.45s ease-out }
+
+@keyframes appear { from { opacity: 0 } }
+@keyframes close-in { from { scale: 1.7; opacity: 0 } }

@@ -11,3 +11,9 @@
 .size-tag text { fill: #3d2687; font-size: 25px; font-weight: 750; letter-spacing: -1px; text-anchor: middle }
 .roll-tag rect { fill: var(--clue); stroke: white; stroke-width: 2.5 }
 .roll-tag circle { fill: white }
+
+.thaw { color: var(--thaw) }
+.frost { color: var(--frost) }
+.bed { stroke: currentColor; stroke-width: 30; stroke-linecap: round; opacity: 0.16 }
+.rut { stroke: currentColor; stroke-width: 8 }
+.arrow { fill: currentColor; stroke: currentColor; stroke-width: 3; stroke-linejoin: round }

@@ -1,6 +1,6 @@
 // The things that stand on the ice. Each is drawn around (0, 0), for its caller to place.
 import ./plane { polar, tufted }
-import ./survey { Distance, Dot, Survey }
+import ./survey { Distance, Dot, Season, Survey }
 
 // Each survey has its own outline, so that color isn't the only way to tell them apart.
 const outlines: List<Text> = [tufted(9, 26.0, 32.0), tufted(22, 28.0, 33.0), tufted(15, 26.0, 34.5)]
@@ -32,5 +32,16 @@ pub view RollTag(roll: Distance) {
   <g class="roll-tag">
     <rect x={-8 * roll - 6} y="-12" width={16 * roll + 12} height="24" rx="12"/>
     for pip in 0..roll { <circle cx={16 * pip - 8 * (roll - 1)} r="5.5"/> }
+  </g>
+}
+
+// A track that runs east from (0, 0), with an arrowhead just short of the dot where it ends.
+pub view Trail(season: Season, distance: Distance) {
+  length = F64(distance) * plane.pitch
+
+  <g class="trail {season.name}">
+    <path class="bed" d="M0 0H{length}"/>
+    <path class="rut" d="M0 0H{length - 50.0}"/>
+    <path class="arrow" d="M{length - 56.0} -13l21 13l-21 13z"/>
   </g>
 }

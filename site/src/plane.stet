@@ -47,3 +47,8 @@ pub fn tufted(tufts: Int, inner: F64, outer: F64) -> Text {
 
   path
 }
+
+// The transform that takes something drawn eastward from (0, 0) to a cell and a direction.
+pub fn placed(cell: Cell, direction: Direction) -> Text {
+  "translate({middle_of(cell).text()}) rotate({degrees_of(direction)})"
+}

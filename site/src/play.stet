@@ -1,6 +1,49 @@
-// The game in hand.
+// The game in hand, and the moves that a player makes in it.
 import ./board { Board }
 import ./setter { Level, set_puzzle }
+import ./survey { Dot, Track }
+import ./words { Notice }
 
 pub var level = Level.ramble
 pub var board = Board(set_puzzle(:ramble, 1).dots)
+
+// The dot that has been picked as one end of a track.
+pub var held: Dot? = none
+pub var notice: Notice? = none
+
+pub fn tap(dot: Dot) {
+  @notice = none
+  match copy @held {
+    some(first) if first == dot => @held = none
+    some(first) if first.survey != dot.survey => connect(first, dot)
+    else => @held = dot
+  }
+}
+
+pub fn let_go() {
+  @held = none
+  @notice = none
+}
+
+// Links two dots, given in either order, or unlinks them if they already have a track.
+pub fn connect(one: Dot, other: Dot) {
+  let_go()
+  (from, to) = if Int(one.survey) < Int(other.survey) { (one, other) } else { (other, one) }
+  if @board.marks.track_joining(from, to) is some(track) {
+    erase(track)
+    return
+  }
+
+  @board.link(from, to) catch objection {
+    @notice = words.refusal(objection, from, to)
+    return
+  }
+
+  @notice = @board.marks.track_joining(from, to).map(words.linked)
+}
+
+pub fn erase(track: Track) {
+  let_go()
+  @board.unlink(track)
+  @notice = Notice { text: "Track rubbed out." }
+}

@@ -61,3 +61,7 @@ pub fn Marks.drift(self, season: Season) -> Drift? {
 pub fn Marks.is_linked(self, dot: Dot, season: Season) -> Bool {
   @tracks.any(track => track.season == season and track.has_end(dot))
 }
+
+pub fn Marks.track_joining(self, from: Dot, to: Dot) -> Track? {
+  @tracks.first_where(track => track.from == from and track.to == to)
+}

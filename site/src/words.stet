@@ -1,12 +1,61 @@
 // What the page says about dots and moves.
-import ./survey { Dot }
+import ./rules { Objection }
+import ./survey { Dot, Track }
 
 // Rows are counted from the top, and cells from the left end of their row.
-pub fn name_of(dot: Dot, radius: Int) -> Text {
+fn place_of(dot: Dot, radius: Int) -> Text {
   row = dot.cell.r + radius + 1
-  place = dot.cell.q + radius + min(dot.cell.r, 0) + 1
-  var name = "{dot.survey.label}, row {row}, cell {place}"
+  column = dot.cell.q + radius + min(dot.cell.r, 0) + 1
+  "{dot.survey.label}, row {row}, cell {column}"
+}
+
+pub fn track_name(track: Track, radius: Int) -> Text {
+  "Track from {place_of(track.from, radius)} to {place_of(track.to, radius)}"
+}
+
+pub fn name_of(dot: Dot, radius: Int) -> Text {
+  var name = place_of(dot, radius)
   if dot.size is some(size) { name.add(", {size} cm") }
   if dot.roll is some(roll) { name.add(", rolls {roll}") }
   name
+}
+
+// What to tell the player, and what to point out on the map meanwhile.
+pub data Notice { text: Text, tone: Tone = :plain, dots: List<Dot> = [], tracks: List<Track> = [] }
+
+pub type Tone = plain | refusal
+
+fn cells(count: Int) -> Text { count.with_noun("cell", "cells") }
+
+pub fn linked(track: Track) -> Notice {
+  Notice {
+    text: "Linked: {cells(track.distance)} {track.direction.label} in the {track.season.label}.",
+  }
+}
+
+pub fn refusal(objection: Objection, from: Dot, to: Dot) -> Notice {
+  var notice = Notice { text: reason(objection), tone: :refusal, dots: [from, to] }
+  match objection {
+    :runs_over(dot) => notice.dots = [dot]
+    :crosses(other) | :strays_from(other) => notice.tracks = [other]
+    else => {}
+  }
+
+  notice
+}
+
+fn reason(objection: Objection) -> Text {
+  match objection {
+    :unknown_dot => "That dot isn't on this map."
+    :not_next_survey => "A track joins one survey to the next: April to July, or July to October."
+    :not_straight => "A ball rolls in a straight line, and those two dots aren't on one."
+    :too_far(distance) => "That's {cells(distance)}, and a ball rolls 3 at most."
+    :wrong_distance(clue, distance) => "That ball rolled exactly {cells(clue)}, and not {distance}."
+    :shrinks(before, after) => "A ball never shrinks, so {before} cm can't become {after} cm."
+    :off_compass(drift) => "Your compass has the herd going {drift.label()} in that season."
+    :runs_over(_) => "Another ball's dot is in the way, so their tracks would cross."
+    :crosses(_) => "That would cross another track of the same season."
+    :strays_from(other) =>
+      "Another track goes {other.direction.label}, and a season's two directions are side by side."
+  }
 }

@@ -1,0 +1,38 @@
+// What the page tests share. They play Ramble 1, whose answer was worked out by hand from this map.
+// A is April, J is July and O is October. A number is a size, and each ' is a cell to roll.
+//
+//     row 1          .   A   .   J   J
+//     row 2        .   J   .   O   .   .
+//     row 3      .   A'  .   J   A11 J9  .
+//     row 4    .   .   .   .   O   .   .   O
+//     row 5  .   .   .   .   O   .   .   .   .
+//     row 6    .   .  A''' J   A9  J8  .   O
+//     row 7      .   .   .   .   A   .   .
+//     row 8        .   A   .   O   .   O
+//     row 9          .   .   .   .   .
+//
+// A dot is written as its row and its cell, so 35 is row 3, cell 5.
+import test_tabs { BrowserTab, css, open_tab }
+
+pub const thaw_answer = [(12, 14), (32, 22), (35, 15), (63, 34), (65, 36), (75, 66), (82, 64)]
+pub const frost_answer = [(14, 24), (15, 48), (22, 55), (34, 45), (36, 68), (64, 84), (66, 86)]
+
+pub fn open_ramble() -> BrowserTab { open_tab("/") }
+
+pub fn dot(place: Int) -> Text {
+  css(".dot[aria-label*='row {place / 10}, cell {place % 10}']")
+}
+
+pub fn track_of(from: Int, to: Int) -> Text {
+  start = "row {from / 10}, cell {from % 10} to"
+  css(".track[aria-label*='{start}'][aria-label$='row {to / 10}, cell {to % 10}']")
+}
+
+pub fn link(tab: BrowserTab, from: Int, to: Int) {
+  tab.click(dot(from))
+  tab.click(dot(to))
+}
+
+pub fn track_count(tab: BrowserTab) -> Int { tab.count(css(".track")) }
+
+pub fn guidance(tab: BrowserTab) -> Text { tab.texts(css(".guide")).join("") }
