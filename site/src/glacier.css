@@ -2,7 +2,7 @@
 .ogive { fill: none; stroke: var(--ogive); stroke-width: 34 }
 .crevasse { fill: var(--crevasse) }
 .rock { fill: var(--rock) }
-.rock .lit { fill: var(--rock-lit) }
+.rock .top { fill: var(--rock-lit) }
 
 .tile { fill: var(--ice); stroke: var(--ice-edge); stroke-width: 1.5; stroke-linejoin: round }
 .tone-1 { fill: var(--ice-1) }

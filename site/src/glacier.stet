@@ -68,7 +68,7 @@ pub view Scenery() {
     for i, rock in rocks key i {
       <g class="rock" transform="translate({rock.at.text()})">
         <path d={rock.body}/>
-        <path class="lit" d={rock.top}/>
+        <path class="top" d={rock.top}/>
       </g>
     }
   </svg>

@@ -1,5 +1,6 @@
 // The line that says what just happened, or else what to do next.
 import ./play
+import ./survey { Marks, Season }
 import ./words { Notice }
 
 live shown = play.notice else Notice { text: advice() }
@@ -9,8 +10,29 @@ fn advice() -> Text {
     some(:april) => "Now pick the July dot that this ball became."
     some(:july) => "Now pick the April dot that it was, or the October dot that it became."
     some(:october) => "Now pick the July dot that this ball was."
-    none => "Which dot became which? Pick a dot, and then its partner in the next survey."
+    none => next_job()
   }
+}
+
+fn next_job() -> Text {
+  marks = play.board.marks
+  if marks == Marks {} {
+    return "Which dot became which? Work out which way the herd went, and set the compass. "
+      + "Then link each dot to its partner in the next survey."
+  }
+
+  for season in play.seasons + Season.all {
+    if marks.drift(season) is none {
+      return "Set the compass for the {season.label}. Dots at the edge of the herd give it away."
+    }
+
+    if not play.board.is_all_linked(season) {
+      return "Link each {season.start.label} dot to its {season.end.label} dot. "
+        + "Start with one that has only one way to go."
+    }
+  }
+
+  "Every ball is accounted for."
 }
 
 pub view Guide() {

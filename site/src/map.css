@@ -15,5 +15,14 @@
 .dot[aria-pressed="true"] .halo { fill: #ffd84a99; stroke: var(--ink) }
 .ring { fill: none; stroke: var(--spotlight); stroke-width: 7; animation: close-in 0.45s ease-out }
 
+.thaw { color: var(--thaw) }
+.frost { color: var(--frost) }
+.whisker { fill: none; stroke: currentColor; stroke-width: 5; stroke-linecap: round; stroke-linejoin: round }
+.reach { fill: currentColor; opacity: 0.17; animation: appear 0.2s }
+.whisker, .reach { pointer-events: none }
+
+.dot, .track { transition: opacity 0.2s }
+.aside { opacity: 0.13; pointer-events: none }
+
 @keyframes appear { from { opacity: 0 } }
 @keyframes close-in { from { scale: 1.7; opacity: 0 } }

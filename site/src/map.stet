@@ -1,9 +1,10 @@
 // The three surveys, laid over one another, and the player's tracks between them.
 import ./glacier { Grid }
+import ./hex { Direction }
 import ./pieces { Sighting, Trail }
 import ./plane { middle_of }
 import ./play
-import ./survey { Dot, Track }
+import ./survey { Dot, Season, Track }
 import ./words
 
 pub view SurveyMap() {
@@ -18,6 +19,10 @@ pub view SurveyMap() {
     for track in play.board.marks.tracks key (track.from.cell, track.to.cell) {
       <MapTrack track={track}/>
     }
+    for season in play.seasons {
+      <Whiskers season={season}/>
+      if play.held is some(dot) and season.has(dot) { <Reach dot={dot} season={season}/> }
+    }
     for dot in play.board.dots key dot.cell { <MapDot dot={dot}/> }
   </svg>
 }
@@ -25,6 +30,7 @@ pub view SurveyMap() {
 view MapTrack(track: Track) {
   <g
     class="track"
+    class.aside={not play.seasons.has(track.season)}
     transform={plane.placed(track.from.cell, track.direction)}
     role="img"
     aria-label={words.track_name(track, play.level.radius)}
@@ -37,12 +43,45 @@ view MapTrack(track: Track) {
   </g>
 }
 
+// Once the compass is set, a dot that still has to roll shows the two ways that it could go.
+view Whiskers(season: Season) {
+  drift = play.board.marks.drift(season) else return
+
+  for dot in play.board.dots key dot.cell {
+    if dot.survey != season.start or play.board.marks.is_linked(dot, season) { continue }
+    for direction in [drift.first, drift.second] {
+      <path
+        class="whisker {season.name}"
+        d="M41 -8l9 8l-9 8"
+        transform={plane.placed(dot.cell, direction)}
+      />
+    }
+  }
+}
+
+// Marks the cells that the held ball could have rolled to or from, going by the compass alone.
+view Reach(dot: Dot, season: Season) {
+  drift = play.board.marks.drift(season)
+  sign = if dot.survey == season.start { 1 } else { -1 }
+
+  for direction in Direction.all {
+    if drift is some(chosen) and not chosen.has(direction) { continue }
+    for steps in 1..=3 {
+      cell = dot.cell.moved(direction, sign * steps)
+      if hex.center.distance_to(cell) > play.level.radius { continue }
+      <circle class="reach {season.name}" r="43" transform="translate({middle_of(cell).text()})"/>
+    }
+  }
+}
+
 view MapDot(dot: Dot) {
   <g
     class="dot"
+    class.aside={not play.is_in_play(dot)}
     transform="translate({middle_of(dot.cell).text()})"
     role="button"
-    tabindex="0"
+    tabindex={if play.is_in_play(dot) { 0 } else { -1 }}
+    aria-disabled={not play.is_in_play(dot)}
     aria-label={words.name_of(dot, play.level.radius)}
     aria-pressed={play.held == dot}
     on.click={play.tap(dot)}

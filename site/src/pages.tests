@@ -33,6 +33,11 @@ pub fn link(tab: BrowserTab, from: Int, to: Int) {
   tab.click(dot(to))
 }
 
+pub fn set_compasses(tab: BrowserTab) {
+  tab.click("In the thaw, east and north-east")
+  tab.click("In the frost, south-west and south-east")
+}
+
 pub fn track_count(tab: BrowserTab) -> Int { tab.count(css(".track")) }
 
 pub fn guidance(tab: BrowserTab) -> Text { tab.texts(css(".guide")).join("") }

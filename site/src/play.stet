@@ -1,7 +1,8 @@
 // The game in hand, and the moves that a player makes in it.
 import ./board { Board }
+import ./hex { Drift }
 import ./setter { Level, set_puzzle }
-import ./survey { Dot, Track }
+import ./survey { Dot, Season, Track }
 import ./words { Notice }
 
 pub var level = Level.ramble
@@ -11,7 +12,12 @@ pub var board = Board(set_puzzle(:ramble, 1).dots)
 pub var held: Dot? = none
 pub var notice: Notice? = none
 
+// The player can put one season aside, to see the other more clearly.
+pub var only_season: Season? = none
+pub live seasons = Season.all.filter(season => @only_season is none or @only_season == season)
+
 pub fn tap(dot: Dot) {
+  if not is_in_play(dot) { return }
   @notice = none
   match copy @held {
     some(first) if first == dot => @held = none
@@ -47,3 +53,23 @@ pub fn erase(track: Track) {
   @board.unlink(track)
   @notice = Notice { text: "Track rubbed out." }
 }
+
+// Sets a season's compass, or clears it if it already points that way.
+pub fn steer(season: Season, drift: Drift) {
+  let_go()
+  if @board.marks.drift(season) == drift {
+    @board.set_drift(season, none)
+    return
+  }
+
+  count_before = @board.marks.tracks.size
+  @board.set_drift(season, drift)
+  @notice = words.steered(season, drift, count_before - @board.marks.tracks.size)
+}
+
+pub fn show_only(season: Season?) {
+  let_go()
+  @only_season = season
+}
+
+pub fn is_in_play(dot: Dot) -> Bool { @seasons.any(season => season.has(dot)) }

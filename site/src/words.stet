@@ -1,6 +1,7 @@
 // What the page says about dots and moves.
+import ./hex { Drift }
 import ./rules { Objection }
-import ./survey { Dot, Track }
+import ./survey { Dot, Season, Track }
 
 // Rows are counted from the top, and cells from the left end of their row.
 fn place_of(dot: Dot, radius: Int) -> Text {
@@ -31,6 +32,15 @@ pub fn linked(track: Track) -> Notice {
   Notice {
     text: "Linked: {cells(track.distance)} {track.direction.label} in the {track.season.label}.",
   }
+}
+
+pub fn steered(season: Season, drift: Drift, tracks_lost: Int) -> Notice {
+  var text = "In the {season.label}, you have the herd going {drift.label()}."
+  if tracks_lost > 0 {
+    text.add(" That rubbed out {tracks_lost.with_noun("track", "tracks")} going another way.")
+  }
+
+  Notice { text }
 }
 
 pub fn refusal(objection: Objection, from: Dot, to: Dot) -> Notice {

@@ -1,0 +1,67 @@
+// A season's card, with the compass on which the player sets the herd's drift.
+import ./hex { Direction, Drift }
+import ./legend { Swatch }
+import ./plane { Point, degrees_of, polar }
+import ./play
+import ./survey { Season }
+
+pub view SeasonCard(season: Season) {
+  live drift = play.board.marks.drift(season)
+  live drawn = play.board.marks.tracks.count(track => track.season == season)
+
+  <section class="season {season.name}" aria-label="The {season.label}">
+    <Compass season={season} chosen={@drift}/>
+    <div class="facts">
+      <h2>"The {season.label}"</h2>
+      <p class="span">
+        <Swatch survey={season.start}/>
+        "{season.start.label} to "
+        <Swatch survey={season.end}/>
+        {season.end.label}
+      </p>
+      <p class="heading" class.unset={@drift is none}>
+        if @drift is some(drift) { {drift.label()} } else { "Which way? Pick a wedge." }
+      </p>
+      <progress max={play.level.balls} value={@drawn} aria-hidden="true"></progress>
+      <p class="tally">"{@drawn} of {play.level.balls} tracks"</p>
+    </div>
+  </section>
+}
+
+fn tip_of(direction: Direction, length: F64) -> Point { polar(F64(degrees_of(direction)), length) }
+
+view Compass(season: Season, chosen: Drift?) {
+  <svg
+    class="compass"
+    viewBox="-100 -92 200 184"
+    role="group"
+    aria-label="Compass for the {season.label}"
+  >
+    for drift in Drift.all {
+      <path
+        class="wedge"
+        d={plane.outline([
+          Point { x: 0.0, y: 0.0 },
+          tip_of(drift.first, 74.0),
+          tip_of(drift.second, 74.0),
+        ])}
+        role="button"
+        tabindex="0"
+        aria-label="In the {season.label}, {drift.label()}"
+        aria-pressed={chosen == drift}
+        on.click={play.steer(season, drift)}
+        on.keydown.enter.prevent={play.steer(season, drift)}
+        on.keydown.space.prevent={play.steer(season, drift)}
+      />
+    }
+    for direction in Direction.all {
+      <path
+        class="needle"
+        class.lit={chosen is some(drift) and drift.has(direction)}
+        d="M0 0H88m-12 -10l13 10l-13 10"
+        transform="rotate({degrees_of(direction)})"
+      />
+    }
+    <circle class="hub" r="9"/>
+  </svg>
+}

@@ -1,0 +1,70 @@
+import test_tabs { css }
+
+import ./pages { dot, guidance, link, open_ramble, set_compasses, track_count, track_of }
+
+with test_tabs
+
+test "a wedge lights its two needles, and a second press clears it" {
+  tab = open_ramble()
+  tab.click("In the frost, south-west and south-east")
+  expect tab.texts(css(".heading")) == ["Which way? Pick a wedge.", "south-west and south-east"]
+  expect tab.count(css(".lit")) == 2
+  expect tab.count(css(".frost .lit[transform='rotate(-240)']")) == 1
+  expect tab.count(css(".frost .lit[transform='rotate(-300)']")) == 1
+  expect tab.attribute(css(".wedge[aria-pressed=true]"), "d") == "M0.0 0.0L-37.0 64.1L37.0 64.1Z"
+  tab.click("In the frost, south-west and south-east")
+  expect tab.count(css(".lit")) == 0
+}
+
+test "each season counts its own tracks" {
+  tab = open_ramble()
+  link(tab, 12, 14)
+  link(tab, 32, 22)
+  link(tab, 14, 24)
+  expect tab.texts(css(".tally")) == ["2 of 7 tracks", "1 of 7 tracks"]
+}
+
+test "the compass refuses a track that goes against it, and rubs out those that did" {
+  tab = open_ramble()
+  link(tab, 12, 14)
+  link(tab, 32, 22)
+  tab.click("In the thaw, north-east and north-west")
+  expect guidance(tab).ends_with("That rubbed out 1 track going another way.")
+  expect track_count(tab) == 1 and tab.count(track_of(32, 22)) == 1
+  link(tab, 12, 14)
+  expect guidance(tab)
+    == "Your compass has the herd going north-east and north-west in that season."
+}
+
+test "a dot has whiskers until it has rolled" {
+  tab = open_ramble()
+  set_compasses(tab)
+  expect tab.count(css(".whisker.thaw")) == 14 and tab.count(css(".whisker.frost")) == 14
+  link(tab, 12, 14)
+  expect tab.count(css(".whisker.thaw")) == 12 and tab.count(css(".whisker.frost")) == 14
+}
+
+test "a held dot shows where it could have come from, and where it could go" {
+  tab = open_ramble()
+  tab.click(dot(55))
+  expect tab.count(css(".reach.frost")) == 18 and tab.count(css(".reach.thaw")) == 0
+  set_compasses(tab)
+  tab.click(dot(22))
+
+  // One cell lies to its west, and three to its south-west.
+  expect tab.count(css(".reach.thaw")) == 4 and tab.count(css(".reach.frost")) == 6
+  expect tab.count(css(".reach.thaw[transform='translate(-250.0 -259.8)']")) == 1
+  expect tab.count(css(".reach.frost[transform='translate(0.0 0.0)']")) == 1
+}
+
+test "showing one season puts the other's dots and tracks aside, and lets go of a held dot" {
+  tab = open_ramble()
+  link(tab, 14, 24)
+  tab.click(dot(55))
+  tab.click("Just thaw")
+  expect tab.count(css(".dot.aside")) == 7 and tab.count(css(".dot.aside .october")) == 7
+  expect tab.count(css(".track.aside")) == 1
+  expect tab.count(css(".dot[aria-pressed=true]")) == 0
+  tab.click("Both seasons")
+  expect tab.count(css(".aside")) == 0
+}
