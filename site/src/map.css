@@ -1,6 +1,6 @@
 /* Only the width is set, so that the drawing fills the element and a pointer can be located on it.
    No grid is less than 1.12 times as wide as it's high. */
-.map { position: relative; width: min(100cqw, 112cqh); overflow: visible; user-select: none }
+.map { position: relative; width: min(100cqw, 112cqh); overflow: visible; user-select: none; touch-action: none }
 .refusing { --spotlight: var(--alarm) }
 
 .track { cursor: pointer; animation: appear 0.25s }
@@ -19,7 +19,8 @@
 .frost { color: var(--frost) }
 .whisker { fill: none; stroke: currentColor; stroke-width: 5; stroke-linecap: round; stroke-linejoin: round }
 .reach { fill: currentColor; opacity: 0.17; animation: appear 0.2s }
-.whisker, .reach { pointer-events: none }
+.tether { stroke: var(--ink); stroke-width: 7; stroke-linecap: round; stroke-dasharray: 1 15 }
+.whisker, .reach, .tether { pointer-events: none }
 
 .dot, .track { transition: opacity 0.2s }
 .aside { opacity: 0.13; pointer-events: none }

@@ -1,4 +1,5 @@
 // The three surveys, laid over one another, and the player's tracks between them.
+import ./gestures
 import ./glacier { Grid }
 import ./hex { Direction }
 import ./pieces { Sighting, Trail }
@@ -14,6 +15,9 @@ pub view SurveyMap() {
     viewBox={plane.view_box(play.level.radius)}
     role="group"
     aria-label="Survey map"
+    on.pointermove={gestures.follow(event)}
+    on.pointerup={gestures.finish(event)}
+    on.pointercancel={gestures.cancel()}
   >
     <g on.click={play.let_go()}><Grid radius={play.level.radius}/></g>
     for track in play.board.marks.tracks key (track.from.cell, track.to.cell) {
@@ -22,6 +26,9 @@ pub view SurveyMap() {
     for season in play.seasons {
       <Whiskers season={season}/>
       if play.held is some(dot) and season.has(dot) { <Reach dot={dot} season={season}/> }
+    }
+    if gestures.tether is some((start, end)) {
+      <path class="tether" d="M{start.text()}L{end.text()}"/>
     }
     for dot in play.board.dots key dot.cell { <MapDot dot={dot}/> }
   </svg>
@@ -76,6 +83,7 @@ view Reach(dot: Dot, season: Season) {
 
 view MapDot(dot: Dot) {
   <g
+    id={gestures.id_of(dot)}
     class="dot"
     class.aside={not play.is_in_play(dot)}
     transform="translate({middle_of(dot.cell).text()})"
@@ -84,9 +92,11 @@ view MapDot(dot: Dot) {
     aria-disabled={not play.is_in_play(dot)}
     aria-label={words.name_of(dot, play.level.radius)}
     aria-pressed={play.held == dot}
-    on.click={play.tap(dot)}
-    on.keydown.enter.prevent={play.tap(dot)}
-    on.keydown.space.prevent={play.tap(dot)}
+    on.click={gestures.click(dot)}
+    on.keydown={gestures.press_key(dot, event)}
+    on.pointerdown={gestures.begin(dot, event)}
+    // This makes the dot keep the pointer, even off the map.
+    on.pointermove={}
   >
     <circle class="halo" r="44"/>
     if play.notice is some(notice) and notice.dots.has(dot) { <circle class="ring" r="45"/> }

@@ -10,6 +10,8 @@ pub data Point { x: F64, y: F64 }
 
 pub fn Point.text(self) -> Text { "{@x.to_fixed(1)} {@y.to_fixed(1)}" }
 
+pub fn Point.distance_to(self, other: Point) -> F64 { (other.x - @x).hypot(other.y - @y) }
+
 pub fn middle_of(cell: Cell) -> Point {
   Point { x: pitch * (F64(cell.q) + F64(cell.r) / 2.0), y: row_height * F64(cell.r) }
 }

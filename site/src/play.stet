@@ -18,12 +18,16 @@ pub live seasons = Season.all.filter(season => @only_season is none or @only_sea
 
 pub fn tap(dot: Dot) {
   if not is_in_play(dot) { return }
-  @notice = none
   match copy @held {
-    some(first) if first == dot => @held = none
+    some(first) if first == dot => let_go()
     some(first) if first.survey != dot.survey => connect(first, dot)
-    else => @held = dot
+    else => hold(dot)
   }
+}
+
+pub fn hold(dot: Dot) {
+  @held = dot
+  @notice = none
 }
 
 pub fn let_go() {

@@ -1,0 +1,76 @@
+import test_tabs { BrowserTab, css, open_blank_tab }
+
+import ./pages { dot, guidance, open_ramble, track_count, track_of }
+
+with test_tabs
+
+fn start_drag(tab: BrowserTab, from: Int, to: Int) {
+  tab.hover(dot(from))
+  tab.pointer_down()
+  tab.hover(dot(to))
+}
+
+fn held_count(tab: BrowserTab) -> Int { tab.count(css(".dot[aria-pressed=true]")) }
+
+test "a drag draws a track, and leaves nothing held" {
+  tab = open_ramble()
+  start_drag(tab, 63, 34)
+  expect tab.count(css(".tether")) == 1 and held_count(tab) == 1
+  tab.pointer_up()
+  expect tab.count(track_of(63, 34)) == 1
+  expect tab.count(css(".tether")) == 0 and held_count(tab) == 0
+  tab.click(dot(12))
+  expect held_count(tab) == 1
+}
+
+test "a drag that ends off the map, or back on its own dot, does nothing" {
+  tab = open_ramble()
+  start_drag(tab, 63, 34)
+  tab.hover(each(css("h1"), dot(63)))
+  tab.pointer_up()
+  expect track_count(tab) == 0 and held_count(tab) == 0
+}
+
+test "Escape calls off a drag" {
+  tab = open_ramble()
+  start_drag(tab, 63, 34)
+  tab.press("escape")
+  expect tab.count(css(".tether")) == 0
+  tab.pointer_up()
+  expect track_count(tab) == 0 and held_count(tab) == 0
+}
+
+test "a drag between dots of one survey is refused" {
+  tab = open_ramble()
+  start_drag(tab, 14, 15)
+  tab.pointer_up()
+  expect guidance(tab).starts_with("A track joins one survey to the next")
+}
+
+test "a finger can drag or tap, and a canceled touch draws nothing" {
+  tab = open_blank_tab()
+  tab.add_touch_screen()
+  tab.visit(pages.ramble)
+  tab.finger_down(dot(12), 30.0, 30.0)
+  tab.finger_move(dot(14), 30.0, 30.0)
+  tab.cancel_touch()
+  expect track_count(tab) == 0 and held_count(tab) == 0
+  tab.finger_down(dot(12), 30.0, 30.0)
+  tab.finger_move(dot(14), 30.0, 30.0)
+  tab.finger_up()
+  tab.tap(dot(32))
+  tab.tap(dot(22))
+  expect track_count(tab) == 2
+}
+
+test "the arrow keys go from dot to dot, and Enter or Space picks one" {
+  tab = open_ramble()
+  tab.focus(dot(12))
+  tab.press("enter")
+  tab.press("right")
+  expect tab.is_focused(dot(14))
+  tab.press("space")
+  expect tab.count(track_of(12, 14)) == 1
+  tab.press("up")
+  expect tab.is_focused(dot(14))
+}
