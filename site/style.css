@@ -94,5 +94,3 @@ main { display: grid; grid-template-columns: minmax(0, 1fr) 21rem; gap: 1.25rem 
 }
 
 aside, .seasons { display: flex; flex-direction: column; gap: 0.65rem }
-aside .segmented { display: flex; width: 100%; box-sizing: border-box }
-aside .segmented > * { flex: auto }

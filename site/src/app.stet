@@ -1,13 +1,20 @@
+import widgets/shortcuts
+
 import ./compass { SeasonCard }
 import ./glacier { Scenery }
 import ./guide { Guide }
 import ./legend { Legend, Swatch }
 import ./map { SurveyMap }
-import ./play
 import ./survey { Season }
+import ./tools { SeasonSwitch, Toolbar }
 
 view Page() {
-  <div class="page" on.keydown.escape={play.let_go()}>
+  var keys = shortcuts.Listener()
+
+  <div
+    class="page"
+    on.keydown={if @keys.press(event, tools.commands) is some(tool) { tools.run(tool) }}
+  >
     <header class="masthead">
       <h1><Swatch survey={:july}/>"The Moss Ball Herd"</h1>
     </header>
@@ -22,20 +29,8 @@ view Page() {
         <div class="seasons">
           for season in Season.all { <SeasonCard season={season}/> }
         </div>
+        <Toolbar/>
       </aside>
     </main>
-  </div>
-}
-
-view SeasonSwitch() {
-  <div class="segmented" role="group" aria-label="Seasons to show">
-    <button aria-pressed={play.only_season is none} on.click={play.show_only(none)}>
-      "Both seasons"
-    </button>
-    for season in Season.all {
-      <button aria-pressed={play.only_season == season} on.click={play.show_only(season)}>
-        "Just {season.label}"
-      </button>
-    }
   </div>
 }

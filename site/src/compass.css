@@ -16,7 +16,6 @@ h2, p { margin: 0 }
 h2 { color: var(--season); font-size: 1.2rem }
 .span { display: flex; align-items: center; gap: 0.25rem; white-space: nowrap }
 .heading { color: var(--ink); font-weight: 600 }
-.heading::first-letter { text-transform: uppercase }
 .unset, .tally { color: var(--muted-foreground); font-weight: normal }
 
 progress { width: 100%; height: 0.35rem; margin-top: 0.15rem; accent-color: var(--season) }

@@ -20,13 +20,19 @@ pub view SeasonCard(season: Season) {
         {season.end.label}
       </p>
       <p class="heading" class.unset={@drift is none}>
-        if @drift is some(drift) { {drift.label()} } else { "Which way? Pick a wedge." }
+        if @drift is some(drift) {
+          {capitalized(drift.label())}
+        } else {
+          "Which way? Pick a wedge."
+        }
       </p>
       <progress max={play.level.balls} value={@drawn} aria-hidden="true"></progress>
       <p class="tally">"{@drawn} of {play.level.balls} tracks"</p>
     </div>
   </section>
 }
+
+fn capitalized(text: Str) -> Text { text[..1].upper_ascii() + text[1..] }
 
 fn tip_of(direction: Direction, length: F64) -> Point { polar(F64(degrees_of(direction)), length) }
 

@@ -7,7 +7,7 @@ with test_tabs
 test "a wedge lights its two needles, and a second press clears it" {
   tab = open_ramble()
   tab.click("In the frost, south-west and south-east")
-  expect tab.texts(css(".heading")) == ["Which way? Pick a wedge.", "south-west and south-east"]
+  expect tab.texts(css(".heading")) == ["Which way? Pick a wedge.", "South-west and south-east"]
   expect tab.count(css(".lit")) == 2
   expect tab.count(css(".frost .lit[transform='rotate(-240)']")) == 1
   expect tab.count(css(".frost .lit[transform='rotate(-300)']")) == 1

@@ -1,4 +1,6 @@
 // The game in hand, and the moves that a player makes in it.
+import extra/undo { History }
+
 import ./board { Board }
 import ./hex { Drift }
 import ./setter { Level, set_puzzle }
@@ -7,6 +9,7 @@ import ./words { Notice }
 
 pub var level = Level.ramble
 pub var board = Board(set_puzzle(:ramble, 1).dots)
+pub var history = History<Board>.new()
 
 // The dot that has been picked as one end of a track.
 pub var held: Dot? = none
@@ -35,16 +38,21 @@ pub fn let_go() {
   @notice = none
 }
 
+// Makes one move, which Undo can take back. If it fails, the board stays as it was.
+fn change<E>(move: fn(edit Board) fails E) fails E {
+  let_go()
+  @history.change(edit @board, move)
+}
+
 // Links two dots, given in either order, or unlinks them if they already have a track.
 pub fn connect(one: Dot, other: Dot) {
-  let_go()
   (from, to) = if Int(one.survey) < Int(other.survey) { (one, other) } else { (other, one) }
   if @board.marks.track_joining(from, to) is some(track) {
     erase(track)
     return
   }
 
-  @board.link(from, to) catch objection {
+  change(it => it.link(from, to)) catch objection {
     @notice = words.refusal(objection, from, to)
     return
   }
@@ -53,22 +61,35 @@ pub fn connect(one: Dot, other: Dot) {
 }
 
 pub fn erase(track: Track) {
-  let_go()
-  @board.unlink(track)
+  change(it => it.unlink(track))
   @notice = Notice { text: "Track rubbed out." }
 }
 
 // Sets a season's compass, or clears it if it already points that way.
 pub fn steer(season: Season, drift: Drift) {
-  let_go()
   if @board.marks.drift(season) == drift {
-    @board.set_drift(season, none)
+    change(it => it.set_drift(season, none))
     return
   }
 
   count_before = @board.marks.tracks.size
-  @board.set_drift(season, drift)
+  change(it => it.set_drift(season, drift))
   @notice = words.steered(season, drift, count_before - @board.marks.tracks.size)
+}
+
+pub fn clear() {
+  change(it => it = Board(it.dots))
+  @notice = Notice { text: "The map is clear. Undo brings your marks back." }
+}
+
+pub fn undo() {
+  let_go()
+  @history.undo(edit @board)
+}
+
+pub fn redo() {
+  let_go()
+  @history.redo(edit @board)
 }
 
 pub fn show_only(season: Season?) {

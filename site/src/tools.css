@@ -1,0 +1,3 @@
+.toolbar { display: grid; grid-template-columns: repeat(3, 1fr); gap: 0.5rem }
+.segmented { display: flex; box-sizing: border-box; width: 100% }
+.segmented > * { flex: auto }

@@ -1,0 +1,53 @@
+// The buttons under the compasses, and the keys that do the same.
+import icons { Icon }
+import widgets/shortcuts { Command }
+
+import ./play
+import ./survey { Marks, Season }
+
+pub type Tool = undo | redo | let_go | show(Season?)
+
+pub const commands: List<Command<Tool>> = [
+  Command { id: :undo, label: "Undo", keys: "mod+z" },
+  Command { id: :redo, label: "Redo", keys: "mod+shift+z" },
+  Command { id: :show(Season.thaw), label: "Show just the thaw", keys: "1" },
+  Command { id: :show(Season.frost), label: "Show just the frost", keys: "2" },
+  Command { id: :show(none), label: "Show both seasons", keys: "3" },
+  Command { id: :let_go, label: "Let go of a dot", keys: "escape" },
+]
+
+pub fn run(tool: Tool) {
+  match tool {
+    :undo => play.undo()
+    :redo => play.redo()
+    :let_go => play.let_go()
+    :show(season) => play.show_only(season)
+  }
+}
+
+pub view Toolbar() {
+  <div class="toolbar">
+    <button disabled={not play.history.can_undo()} on.click={play.undo()}>
+      <Icon name={icons.undo_2}/>"Undo"
+    </button>
+    <button disabled={not play.history.can_redo()} on.click={play.redo()}>
+      <Icon name={icons.redo_2}/>"Redo"
+    </button>
+    <button disabled={play.board.marks == Marks {}} on.click={play.clear()}>
+      <Icon name={icons.eraser}/>"Clear"
+    </button>
+  </div>
+}
+
+pub view SeasonSwitch() {
+  <div class="segmented" role="group" aria-label="Seasons to show">
+    <button aria-pressed={play.only_season is none} on.click={play.show_only(none)}>
+      "Both seasons"
+    </button>
+    for season in Season.all {
+      <button aria-pressed={play.only_season == season} on.click={play.show_only(season)}>
+        "Just {season.label}"
+      </button>
+    }
+  </div>
+}
