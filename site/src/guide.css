@@ -14,3 +14,4 @@
 }
 
 .refusal { --tone: var(--alarm) }
+.hint { --tone: var(--spotlight) }

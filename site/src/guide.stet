@@ -23,7 +23,7 @@ fn next_job() -> Text {
 
   for season in play.seasons + Season.all {
     if marks.drift(season) is none {
-      return "Set the compass for the {season.label}. Dots at the edge of the herd give it away."
+      return "Set the compass for the {season.label}. Dots at the edge of the herd say the most."
     }
 
     if not play.board.is_all_linked(season) {

@@ -3,7 +3,7 @@
 .map { position: relative; width: min(100cqw, 112cqh); overflow: visible; user-select: none; touch-action: none }
 .refusing { --spotlight: var(--alarm) }
 
-.track { cursor: pointer; animation: appear 0.25s }
+.track { cursor: pointer; outline: none; animation: appear 0.25s }
 .track:hover { opacity: 0.6 }
 .glow { stroke: var(--spotlight); stroke-width: 44; stroke-linecap: round; opacity: 0.5 }
 

@@ -19,7 +19,7 @@ pub view SurveyMap() {
     on.pointerup={gestures.finish(event)}
     on.pointercancel={gestures.cancel()}
   >
-    <g on.click={play.let_go()}><Grid radius={play.level.radius}/></g>
+    <g role="presentation" on.click={play.let_go()}><Grid radius={play.level.radius}/></g>
     for track in play.board.marks.tracks key (track.from.cell, track.to.cell) {
       <MapTrack track={track}/>
     }
@@ -39,9 +39,11 @@ view MapTrack(track: Track) {
     class="track"
     class.aside={not play.seasons.has(track.season)}
     transform={plane.placed(track.from.cell, track.direction)}
-    role="img"
+    role="button"
+    tabindex="-1"
     aria-label={words.track_name(track, play.level.radius)}
     on.click={play.erase(track)}
+    on.keydown.enter={play.erase(track)}
   >
     if play.notice is some(notice) and notice.tracks.has(track) {
       <path class="glow" d="M0 0H{F64(track.distance) * plane.pitch}"/>

@@ -3,17 +3,23 @@ import extra/undo { History }
 
 import ./board { Board }
 import ./hex { Drift }
+import ./hints { Hint, hint_for }
 import ./setter { Level, set_puzzle }
 import ./survey { Dot, Season, Track }
 import ./words { Notice }
 
 pub var level = Level.ramble
-pub var board = Board(set_puzzle(:ramble, 1).dots)
+pub var puzzle = set_puzzle(:ramble, 1)
+pub var board = Board(@puzzle.dots)
 pub var history = History<Board>.new()
 
 // The dot that has been picked as one end of a track.
 pub var held: Dot? = none
 pub var notice: Notice? = none
+
+// The hint that has been pointed out, and that a second press would carry out.
+pub var offered: Hint? = none
+pub var hints_taken = 0
 
 // The player can put one season aside, to see the other more clearly.
 pub var only_season: Season? = none
@@ -29,13 +35,14 @@ pub fn tap(dot: Dot) {
 }
 
 pub fn hold(dot: Dot) {
+  let_go()
   @held = dot
-  @notice = none
 }
 
 pub fn let_go() {
   @held = none
   @notice = none
+  @offered = none
 }
 
 // Makes one move, which Undo can take back. If it fails, the board stays as it was.
@@ -62,7 +69,7 @@ pub fn connect(one: Dot, other: Dot) {
 
 pub fn erase(track: Track) {
   change(it => it.unlink(track))
-  @notice = Notice { text: "Track rubbed out." }
+  @notice = words.rubbed_out
 }
 
 // Sets a season's compass, or clears it if it already points that way.
@@ -75,6 +82,20 @@ pub fn steer(season: Season, drift: Drift) {
   count_before = @board.marks.tracks.size
   change(it => it.set_drift(season, drift))
   @notice = words.steered(season, drift, count_before - @board.marks.tracks.size)
+}
+
+pub fn ask_for_hint() {
+  if copy @offered is some(hint) {
+    change(it => hint.apply(edit it))
+    @notice = words.outcome(hint)
+    return
+  }
+
+  hint = hint_for(@puzzle, @board, @only_season else :thaw) else return
+  show_only(@only_season.map(_ => hint.season()))
+  @offered = hint
+  @notice = words.nudge(hint, @board)
+  @hints_taken += 1
 }
 
 pub fn clear() {

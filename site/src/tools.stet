@@ -5,9 +5,10 @@ import widgets/shortcuts { Command }
 import ./play
 import ./survey { Marks, Season }
 
-pub type Tool = undo | redo | let_go | show(Season?)
+pub type Tool = hint | undo | redo | let_go | show(Season?)
 
 pub const commands: List<Command<Tool>> = [
+  Command { id: :hint, label: "Hint", keys: "h" },
   Command { id: :undo, label: "Undo", keys: "mod+z" },
   Command { id: :redo, label: "Redo", keys: "mod+shift+z" },
   Command { id: :show(Season.thaw), label: "Show just the thaw", keys: "1" },
@@ -18,6 +19,7 @@ pub const commands: List<Command<Tool>> = [
 
 pub fn run(tool: Tool) {
   match tool {
+    :hint => play.ask_for_hint()
     :undo => play.undo()
     :redo => play.redo()
     :let_go => play.let_go()
@@ -27,6 +29,10 @@ pub fn run(tool: Tool) {
 
 pub view Toolbar() {
   <div class="toolbar">
+    <button class="primary" disabled={play.board.is_solved()} on.click={play.ask_for_hint()}>
+      <Icon name={icons.lightbulb}/>
+      if play.offered is none { "Hint" } else { "Show me" }
+    </button>
     <button disabled={not play.history.can_undo()} on.click={play.undo()}>
       <Icon name={icons.undo_2}/>"Undo"
     </button>

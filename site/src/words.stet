@@ -1,5 +1,7 @@
 // What the page says about dots and moves.
+import ./board { Board }
 import ./hex { Drift }
+import ./hints { Hint }
 import ./rules { Objection }
 import ./survey { Dot, Season, Track }
 
@@ -24,7 +26,9 @@ pub fn name_of(dot: Dot, radius: Int) -> Text {
 // What to tell the player, and what to point out on the map meanwhile.
 pub data Notice { text: Text, tone: Tone = :plain, dots: List<Dot> = [], tracks: List<Track> = [] }
 
-pub type Tone = plain | refusal
+pub type Tone = plain | refusal | hint
+
+pub const rubbed_out = Notice { text: "Track rubbed out." }
 
 fn cells(count: Int) -> Text { count.with_noun("cell", "cells") }
 
@@ -41,6 +45,44 @@ pub fn steered(season: Season, drift: Drift, tracks_lost: Int) -> Notice {
   }
 
   Notice { text }
+}
+
+// Says where to look, without giving the move away.
+pub fn nudge(hint: Hint, board: Board) -> Notice {
+  var notice = Notice { text: nudge_text(hint), tone: :hint }
+  match hint {
+    :wrong_compass(_) => {}
+    :wrong_track(track) => notice.tracks = [track]
+    :step(:steer(season, _)) => notice.dots = hints.witnesses(board, season)
+    :step(:link(_, dot)) => notice.dots = [dot]
+  }
+
+  notice
+}
+
+fn nudge_text(hint: Hint) -> Text {
+  season = hint.season()
+  (start, end) = (season.start.label, season.end.label)
+  match hint {
+    :wrong_compass(_) =>
+      "Your compass for the {season.label} is wrong. The herd didn't go that way."
+    :wrong_track(_) => "The glowing track keeps the rules, but it isn't where that ball went."
+    :step(:steer(_, _)) =>
+      "Only one wedge of the {season.label}'s compass gives every ringed dot a partner."
+    :step(:link(track, dot)) if dot == track.from =>
+      "The ringed {start} dot has only one {end} dot that it could have become."
+    :step(:link(_, _)) => "The ringed {end} dot has only one {start} dot that it could have been."
+  }
+}
+
+// Says what a hint has just done.
+pub fn outcome(hint: Hint) -> Notice {
+  match hint {
+    :wrong_compass(season) => Notice { text: "The compass for the {season.label} is clear again." }
+    :wrong_track(_) => rubbed_out
+    :step(:steer(season, drift)) => steered(season, drift, 0)
+    :step(:link(track, _)) => Notice { ..linked(track), tracks: [track] }
+  }
 }
 
 pub fn refusal(objection: Objection, from: Dot, to: Dot) -> Notice {

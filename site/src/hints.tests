@@ -1,0 +1,101 @@
+import test_tabs { css }
+
+import ./pages { guidance, link, open_ramble, set_compasses, track_count, track_of }
+import ./setter { Level, set_puzzle }
+
+type Attempt = link(from: u8, choice: u8) | steer(Season, Drift)
+
+// Makes marks that keep the rules, though many of them are wrong.
+fn scribble(edit board: Board, attempt: Attempt) {
+  match attempt {
+    :steer(season, drift) => board.set_drift(season, drift)
+    :link(from, choice) => {
+      dot = copy board.dots[Int(from) % board.dots.size]
+      tracks = deduce.options(board, dot, if dot.survey == :april { :thaw } else { :frost })
+      if tracks.is_empty() { return }
+      track = tracks[Int(choice) % tracks.size]
+      board.link(track.from, track.to) catch _ { panic("an option was refused") }
+    }
+  }
+}
+
+test "hints lead from any position to the answer" (
+  number: u8,
+  attempts: List<Attempt>,
+  season: Season,
+) {
+  set_time_limit(120s)
+  puzzle = set_puzzle(Level.all[Int(number) % 2], number)
+  var board = Board(puzzle.dots)
+  for attempt in attempts { scribble(edit board, attempt) }
+
+  // At worst, every mark has to be taken back and then made again.
+  for _ in 0..2 * (puzzle.answer.tracks.size + 2) {
+    hint = hint_for(puzzle, board, season) else break
+    hint.apply(edit board)
+  }
+
+  expect board.is_solved()
+}
+
+// In some puzzles, such as Ramble 3, a few tracks are forced before the drift is.
+test "the dots that a compass hint rings leave only the true drift" {
+  puzzle = set_puzzle(Level.all[each(0..4)], each(1..4))
+  var board = Board(puzzle.dots), checked = 0
+  while hint_for(puzzle, board, :thaw) is some(hint) {
+    if hint is :step(:steer(season, drift)) {
+      dots = witnesses(board, season)
+      left = Drift.all.filter(it => dots.all(dot => deduce.drifts_for(board, dot, season).has(it)))
+      expect left == [drift] and dots.size <= 3
+      checked += 1
+    }
+
+    hint.apply(edit board)
+  }
+
+  expect checked == 2
+}
+
+test "a hint first points, and only makes the move when it's asked again" with test_tabs {
+  tab = open_ramble()
+  tab.click("Hint")
+  expect guidance(tab) == "Only one wedge of the thaw's compass gives every ringed dot a partner."
+  expect tab.count(css(".ring")) == 2 and tab.count(css(".lit")) == 0
+  tab.click("Show me")
+  expect tab.texts(css(".heading"))[0] == "East and north-east"
+  tab.press("h")
+  expect guidance(tab) == "The ringed April dot has only one July dot that it could have become."
+  expect tab.count(css(".dot[aria-label='April, row 1, cell 2'] .ring")) == 1
+  tab.press("h")
+  expect track_count(tab) == 1 and tab.count(track_of(12, 14)) == 1
+}
+
+test "a hint finds a wrong track, even in the season that's put aside" with test_tabs {
+  tab = open_ramble()
+  link(tab, 12, 14)
+  link(tab, 64, 55)
+  tab.click("Just thaw")
+  tab.click("Hint")
+  expect guidance(tab) == "The glowing track keeps the rules, but it isn't where that ball went."
+  expect tab.count(css(".track:not(.aside) .glow")) == 1
+  tab.click("Show me")
+  expect track_count(tab) == 1 and tab.count(track_of(12, 14)) == 1
+}
+
+test "a hint finds a wrong compass" with test_tabs {
+  tab = open_ramble()
+  tab.click("In the frost, east and north-east")
+  tab.click("Hint")
+  expect guidance(tab) == "Your compass for the frost is wrong. The herd didn't go that way."
+  tab.click("Show me")
+  expect tab.count(css(".lit")) == 0
+}
+
+test "a hint is forgotten once the player has moved on" with test_tabs {
+  tab = open_ramble()
+  set_compasses(tab)
+  tab.click("Hint")
+  expect tab.is_visible("Show me")
+  link(tab, 12, 14)
+  expect tab.is_visible("Hint") and not tab.is_visible("Show me")
+}
