@@ -1,22 +1,28 @@
 import widgets/shortcuts
+import widgets/toasts
+import widgets/tooltips
 
 import ./compass { SeasonCard }
 import ./glacier { Scenery }
 import ./guide { Guide }
 import ./legend { Legend, Swatch }
 import ./map { SurveyMap }
+import ./picker { HerdPicker, Levels }
+import ./play
 import ./survey { Season }
 import ./tools { SeasonSwitch, Toolbar }
 
 view Page() {
   var keys = shortcuts.Listener()
 
+  <title>"The Moss Ball Herd: {play.herd.title()}"</title>
   <div
     class="page"
     on.keydown={if @keys.press(event, tools.commands) is some(tool) { tools.run(tool) }}
   >
     <header class="masthead">
       <h1><Swatch survey={:july}/>"The Moss Ball Herd"</h1>
+      <Levels/>
     </header>
     <main>
       <section class="field" aria-label="Glacier">
@@ -24,6 +30,7 @@ view Page() {
         <Legend/>
       </section>
       <aside>
+        <HerdPicker/>
         <Guide/>
         <SeasonSwitch/>
         <div class="seasons">
@@ -32,5 +39,7 @@ view Page() {
         <Toolbar/>
       </aside>
     </main>
+    <toasts.ToastList/>
+    <tooltips.Tooltips/>
   </div>
 }

@@ -26,8 +26,8 @@ pub view SeasonCard(season: Season) {
           "Which way? Pick a wedge."
         }
       </p>
-      <progress max={play.level.balls} value={@drawn} aria-hidden="true"></progress>
-      <p class="tally">"{@drawn} of {play.level.balls} tracks"</p>
+      <progress max={play.herd.level.balls} value={@drawn} aria-hidden="true"></progress>
+      <p class="tally">"{@drawn} of {play.herd.level.balls} tracks"</p>
     </div>
   </section>
 }

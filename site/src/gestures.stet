@@ -28,7 +28,7 @@ pub fn begin(dot: Dot, event: PointerEvent) {
 pub fn follow(event: PointerEvent) {
   var moved = @press else return
   if event.id != moved.pointer { return }
-  corner = plane.corner_of(play.level.radius)
+  corner = plane.corner_of(play.herd.level.radius)
   moved.at = Point {
     x: (2.0 * event.x / event.width - 1.0) * corner.x,
     y: (2.0 * event.y / event.height - 1.0) * corner.y,

@@ -12,14 +12,14 @@ pub view SurveyMap() {
   <svg
     class="map"
     class.refusing={play.notice?.tone == :refusal}
-    viewBox={plane.view_box(play.level.radius)}
+    viewBox={plane.view_box(play.herd.level.radius)}
     role="group"
     aria-label="Survey map"
     on.pointermove={gestures.follow(event)}
     on.pointerup={gestures.finish(event)}
     on.pointercancel={gestures.cancel()}
   >
-    <g role="presentation" on.click={play.let_go()}><Grid radius={play.level.radius}/></g>
+    <g role="presentation" on.click={play.let_go()}><Grid radius={play.herd.level.radius}/></g>
     for track in play.board.marks.tracks key (track.from.cell, track.to.cell) {
       <MapTrack track={track}/>
     }
@@ -41,7 +41,7 @@ view MapTrack(track: Track) {
     transform={plane.placed(track.from.cell, track.direction)}
     role="button"
     tabindex="-1"
-    aria-label={words.track_name(track, play.level.radius)}
+    aria-label={words.track_name(track, play.herd.level.radius)}
     on.click={play.erase(track)}
     on.keydown.enter={play.erase(track)}
   >
@@ -77,7 +77,7 @@ view Reach(dot: Dot, season: Season) {
     if drift is some(chosen) and not chosen.has(direction) { continue }
     for steps in 1..=3 {
       cell = dot.cell.moved(direction, sign * steps)
-      if hex.center.distance_to(cell) > play.level.radius { continue }
+      if hex.center.distance_to(cell) > play.herd.level.radius { continue }
       <circle class="reach {season.name}" r="43" transform="translate({middle_of(cell).text()})"/>
     }
   }
@@ -92,7 +92,7 @@ view MapDot(dot: Dot) {
     role="button"
     tabindex={if play.is_in_play(dot) { 0 } else { -1 }}
     aria-disabled={not play.is_in_play(dot)}
-    aria-label={words.name_of(dot, play.level.radius)}
+    aria-label={words.name_of(dot, play.herd.level.radius)}
     aria-pressed={play.held == dot}
     on.click={gestures.click(dot)}
     on.keydown={gestures.press_key(dot, event)}

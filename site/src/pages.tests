@@ -17,7 +17,7 @@ import test_tabs { BrowserTab, css, open_tab }
 pub const thaw_answer = [(12, 14), (32, 22), (35, 15), (63, 34), (65, 36), (75, 66), (82, 64)]
 pub const frost_answer = [(14, 24), (15, 48), (22, 55), (34, 45), (36, 68), (64, 84), (66, 86)]
 
-pub const ramble = "/"
+pub const ramble = "/?level=ramble&herd=1"
 
 pub fn open_ramble() -> BrowserTab { open_tab(ramble) }
 

@@ -1,15 +1,17 @@
 // The game in hand, and the moves that a player makes in it.
+import router
 import extra/undo { History }
 
+import ./address { HerdId }
 import ./board { Board }
 import ./hex { Drift }
 import ./hints { Hint, hint_for }
-import ./setter { Level, set_puzzle }
+import ./setter { set_puzzle }
 import ./survey { Dot, Season, Track }
 import ./words { Notice }
 
-pub var level = Level.ramble
-pub var puzzle = set_puzzle(:ramble, 1)
+pub var herd = address.requested else address.first_herd
+pub var puzzle = set_puzzle(@herd.level, @herd.number)
 pub var board = Board(@puzzle.dots)
 pub var history = History<Board>.new()
 
@@ -24,6 +26,29 @@ pub var hints_taken = 0
 // The player can put one season aside, to see the other more clearly.
 pub var only_season: Season? = none
 pub live seasons = Season.all.filter(season => @only_season is none or @only_season == season)
+
+task follow_address {
+  restart on address.requested
+
+  match address.requested {
+    some(wanted) => if wanted != @herd { open(wanted) }
+    none => router.replace(@herd.href())
+  }
+}
+
+fn open(wanted: HerdId) {
+  @herd = wanted
+  @puzzle = set_puzzle(wanted.level, wanted.number)
+  @board = Board(@puzzle.dots)
+  @hints_taken = 0
+  @history.clear()
+  show_only(none)
+}
+
+// Opens a herd that's before or after this one, at the same level.
+pub fn go_on(offset: Int) {
+  if @herd.plus(offset) is some(next) { router.push(next.href()) }
+}
 
 pub fn tap(dot: Dot) {
   if not is_in_play(dot) { return }

@@ -1,0 +1,17 @@
+.levels { display: flex; gap: 0.25rem }
+
+.levels a {
+  padding: 0.4rem 0.85rem;
+  border-radius: 2rem;
+  color: var(--ink);
+  font-weight: 600;
+  text-decoration: none;
+  white-space: nowrap;
+}
+
+.levels a:hover { background: color-mix(in srgb, var(--ice-edge) 30%, transparent) }
+.levels a[aria-current] { background: var(--ink); color: var(--paper) }
+.levels small { color: inherit; font-weight: normal; opacity: 0.8 }
+
+.picker { display: flex; align-items: center; gap: 0.35rem }
+h2 { margin: 0 auto 0 0; color: var(--ink); font-family: var(--font-heading); font-size: 1.5rem }
