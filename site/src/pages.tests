@@ -40,6 +40,11 @@ pub fn set_compasses(tab: BrowserTab) {
   tab.click("In the frost, south-west and south-east")
 }
 
+pub fn link_all(tab: BrowserTab) {
+  for (from, to) in thaw_answer { link(tab, from, to) }
+  for (from, to) in frost_answer { link(tab, from, to) }
+}
+
 pub fn track_count(tab: BrowserTab) -> Int { tab.count(css(".track")) }
 
 pub fn guidance(tab: BrowserTab) -> Text { tab.texts(css(".guide")).join("") }

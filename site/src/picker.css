@@ -14,4 +14,5 @@
 .levels small { color: inherit; font-weight: normal; opacity: 0.8 }
 
 .picker { display: flex; align-items: center; gap: 0.35rem }
-h2 { margin: 0 auto 0 0; color: var(--ink); font-family: var(--font-heading); font-size: 1.5rem }
+.copy { margin-left: auto }
+h2 { margin: 0 0.25rem 0 0; color: var(--ink); font-family: var(--font-heading); font-size: 1.5rem }

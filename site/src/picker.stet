@@ -3,7 +3,6 @@ import browser
 import icons { Icon }
 import widgets/toasts
 
-import ./address { HerdId }
 import ./play
 import ./setter { Level }
 
@@ -11,7 +10,7 @@ pub view Levels() {
   <nav class="levels" aria-label="Levels">
     for level in Level.all {
       is_open = level == play.herd.level
-      herd = if is_open { play.herd } else { HerdId { level, number: 1 } }
+      herd = if is_open { play.herd } else { play.notebook.first_unsolved(level) }
       <a href={herd.href()} aria-current={if is_open { "page" }}>
         "{level.label} "
         <small>"{level.balls} balls"</small>
@@ -23,8 +22,9 @@ pub view Levels() {
 pub view HerdPicker() {
   <div class="picker">
     <h2>{play.herd.title()}</h2>
+    if play.notebook.entry(play.herd).was_solved { <span class="badge success">"Solved"</span> }
     <button
-      class="ghost icon"
+      class="ghost icon copy"
       aria-label="Copy a link to this herd"
       data-tip="Copy a link"
       on.click={copy_link()}

@@ -1,18 +1,23 @@
 // The game in hand, and the moves that a player makes in it.
 import router
+import storage
 import extra/undo { History }
 
 import ./address { HerdId }
 import ./board { Board }
 import ./hex { Drift }
 import ./hints { Hint, hint_for }
+import ./notebook { Notebook }
 import ./setter { set_puzzle }
 import ./survey { Dot, Season, Track }
 import ./words { Notice }
 
-pub var herd = address.requested else address.first_herd
+live saved = storage.slot("moss-ball-herd", Notebook {}, on.outside_change: catch_up())
+pub live notebook = @saved.value
+
+pub var herd = address.requested else @notebook.bookmark()
 pub var puzzle = set_puzzle(@herd.level, @herd.number)
-pub var board = Board(@puzzle.dots)
+pub var board = @notebook.entry(@herd).restore(@puzzle.dots)
 pub var history = History<Board>.new()
 
 // The dot that has been picked as one end of a track.
@@ -21,7 +26,7 @@ pub var notice: Notice? = none
 
 // The hint that has been pointed out, and that a second press would carry out.
 pub var offered: Hint? = none
-pub var hints_taken = 0
+pub live hints_taken = @notebook.entry(@herd).hints_taken
 
 // The player can put one season aside, to see the other more clearly.
 pub var only_season: Season? = none
@@ -39,10 +44,23 @@ task follow_address {
 fn open(wanted: HerdId) {
   @herd = wanted
   @puzzle = set_puzzle(wanted.level, wanted.number)
-  @board = Board(@puzzle.dots)
-  @hints_taken = 0
+  @board = @notebook.entry(wanted).restore(@puzzle.dots)
   @history.clear()
   show_only(none)
+}
+
+fn save() {
+  (now_open, marked) = (copy @herd, copy @board)
+  @saved.change(it => it.write(now_open, marked))
+}
+
+// Takes in another tab's moves. Undo would erase them, so it starts afresh.
+fn catch_up() {
+  latest = @notebook.entry(@herd).restore(@puzzle.dots)
+  if latest == @board { return }
+  @board = latest
+  @history.clear()
+  let_go()
 }
 
 // Opens a herd that's before or after this one, at the same level.
@@ -74,6 +92,7 @@ pub fn let_go() {
 fn change<E>(move: fn(edit Board) fails E) fails E {
   let_go()
   @history.change(edit @board, move)
+  save()
 }
 
 // Links two dots, given in either order, or unlinks them if they already have a track.
@@ -120,7 +139,8 @@ pub fn ask_for_hint() {
   show_only(@only_season.map(_ => hint.season()))
   @offered = hint
   @notice = words.nudge(hint, @board)
-  @hints_taken += 1
+  now_open = copy @herd
+  @saved.change(it => it.count_hint(now_open))
 }
 
 pub fn clear() {
@@ -130,12 +150,12 @@ pub fn clear() {
 
 pub fn undo() {
   let_go()
-  @history.undo(edit @board)
+  if @history.undo(edit @board) { save() }
 }
 
 pub fn redo() {
   let_go()
-  @history.redo(edit @board)
+  if @history.redo(edit @board) { save() }
 }
 
 pub fn show_only(season: Season?) {

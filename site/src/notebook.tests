@@ -1,0 +1,77 @@
+import test_tabs { css, open_tab }
+
+import ./pages { link, link_all, open_ramble, set_compasses, track_count, track_of }
+import ./setter { set_puzzle }
+
+test "an entry of any kind gives a board, which is saved and restored unchanged" (entry: Entry) {
+  dots = set_puzzle(:stroll, 1).dots
+  board = entry.restore(dots)
+  var notebook = Notebook {}
+  notebook.write(address.first_herd, board)
+  expect notebook.entry(address.first_herd).restore(dots) == board
+}
+
+test "a saved link that's damaged or breaks a rule is left out" {
+  dots = set_puzzle(:ramble, 1).dots
+  board = Entry { links: [(0, 99), (-1, 1), (0, 2), (0, 1)], thaw: "up" }.restore(dots)
+  expect board.marks.tracks.map(track => (track.from, track.to)) == [(dots[0], dots[1])]
+  expect board.marks.thaw is none
+}
+
+test "marks outlast a reload and a visit to another herd, and so does an Undo" with test_tabs {
+  tab = open_ramble()
+  set_compasses(tab)
+  link(tab, 12, 14)
+  link(tab, 32, 22)
+  tab.click("Undo")
+  tab.click("Following herd")
+  tab.click("Previous herd")
+  expect track_count(tab) == 1
+  tab.visit("/")
+  expect track_count(tab) == 1 and tab.count(track_of(12, 14)) == 1
+  expect tab.texts(css(".heading")) == ["East and north-east", "South-west and south-east"]
+}
+
+test "a solved herd stays solved, and the next visit begins after it" with test_tabs {
+  tab = open_ramble()
+  link_all(tab)
+  expect not tab.is_visible("Solved")
+  set_compasses(tab)
+  tab.press("ctrl+z")
+  expect tab.is_visible("Solved")
+  tab.visit("/")
+  expect tab.texts(css(".picker h2")) == ["Ramble 2"] and not tab.is_visible("Solved")
+  tab.click("Trek 10 balls")
+  tab.click("Ramble 7 balls")
+  expect tab.texts(css(".picker h2")) == ["Ramble 2"]
+}
+
+test "two tabs share a herd's marks, and neither can undo the other's" with test_tabs {
+  (first, second) = (open_ramble(), open_ramble())
+  link(first, 12, 14)
+  link(second, 32, 22)
+  expect track_count(first) == 2 and track_count(second) == 2
+  expect first.is_disabled("Undo")
+}
+
+test "a tab on another herd leaves this one's marks and Undo alone" with test_tabs {
+  (first, second) = (open_ramble(), open_tab("/?level=trek&herd=3"))
+  link(first, 12, 14)
+  second.click("In the thaw, east and north-east")
+  expect track_count(first) == 1 and first.is_enabled("Undo")
+  first.reload()
+  expect track_count(first) == 1
+}
+
+test "the game goes on if the storage is unreadable or full" with test_tabs {
+  tab = open_ramble()
+  if each(true, false) {
+    tab.store(:local, "moss-ball-herd", "[oops")
+  } else {
+    tab.set_storage_full(true)
+  }
+
+  link(tab, 12, 14)
+  link(tab, 32, 22)
+  expect track_count(tab) == 2
+}
