@@ -93,4 +93,8 @@ main { display: grid; grid-template-columns: minmax(0, 1fr) 21rem; gap: 1.25rem 
   background: linear-gradient(170deg, var(--glacier-top), var(--glacier-foot));
 }
 
+/* Only the width is set, so that the drawing fills the element and a pointer can be located on it.
+   No grid is less than 1.12 times as wide as it's high. */
+.chart { position: relative; width: min(100cqw, 112cqh); overflow: visible }
+
 aside, .seasons { display: flex; flex-direction: column; gap: 0.65rem }

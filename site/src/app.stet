@@ -3,10 +3,12 @@ import widgets/toasts
 import widgets/tooltips
 
 import ./compass { SeasonCard }
+import ./ending { Ending }
 import ./glacier { Scenery }
 import ./guide { Guide }
 import ./legend { Legend, Swatch }
 import ./map { SurveyMap }
+import ./parade { Parade }
 import ./picker { HerdPicker, Levels }
 import ./play
 import ./survey { Season }
@@ -26,17 +28,23 @@ view Page() {
     </header>
     <main>
       <section class="field" aria-label="Glacier">
-        <div class="stage"><Scenery/><SurveyMap/></div>
+        <div class="stage">
+          <Scenery/>if play.is_solved { <Parade/> } else { <SurveyMap/> }
+        </div>
         <Legend/>
       </section>
       <aside>
         <HerdPicker/>
-        <Guide/>
-        <SeasonSwitch/>
-        <div class="seasons">
+        if play.is_solved {
+          <Ending/>
+        } else {
+          <Guide/>
+          <SeasonSwitch/>
+        }
+        <div class="seasons" inert={play.is_solved}>
           for season in Season.all { <SeasonCard season={season}/> }
         </div>
-        <Toolbar/>
+        if not play.is_solved { <Toolbar/> }
       </aside>
     </main>
     <toasts.ToastList/>

@@ -1,6 +1,4 @@
-/* Only the width is set, so that the drawing fills the element and a pointer can be located on it.
-   No grid is less than 1.12 times as wide as it's high. */
-.map { position: relative; width: min(100cqw, 112cqh); overflow: visible; user-select: none; touch-action: none }
+.map { user-select: none; touch-action: none }
 .refusing { --spotlight: var(--alarm) }
 
 .track { cursor: pointer; outline: none; animation: appear 0.25s }

@@ -10,7 +10,7 @@ import ./words
 
 pub view SurveyMap() {
   <svg
-    class="map"
+    class="chart map"
     class.refusing={play.notice?.tone == :refusal}
     viewBox={plane.view_box(play.herd.level.radius)}
     role="group"

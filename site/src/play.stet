@@ -18,6 +18,7 @@ pub live notebook = @saved.value
 pub var herd = address.requested else @notebook.bookmark()
 pub var puzzle = set_puzzle(@herd.level, @herd.number)
 pub var board = @notebook.entry(@herd).restore(@puzzle.dots)
+pub live is_solved = @board.is_solved()
 pub var history = History<Board>.new()
 
 // The dot that has been picked as one end of a track.

@@ -29,7 +29,7 @@ pub fn run(tool: Tool) {
 
 pub view Toolbar() {
   <div class="toolbar">
-    <button class="primary" disabled={play.board.is_solved()} on.click={play.ask_for_hint()}>
+    <button class="primary" on.click={play.ask_for_hint()}>
       <Icon name={icons.lightbulb}/>
       if play.offered is none { "Hint" } else { "Show me" }
     </button>

@@ -1,0 +1,75 @@
+import test_tabs { BrowserTab, css, open_blank_tab, wait }
+
+import ./pages { guidance, link_all, open_ramble, set_compasses, track_count }
+
+with test_tabs
+
+const cheer = "You found the herd!"
+
+fn solve(tab: BrowserTab) {
+  set_compasses(tab)
+  link_all(tab)
+}
+
+fn has_mouse_at(tab: BrowserTab, place: Str) -> Bool {
+  tab.count(css(".mouse[transform='translate({place})']")) == 1
+}
+
+test "linking every dot isn't enough without the compasses" {
+  tab = open_ramble()
+  link_all(tab)
+  expect not tab.is_visible(cheer) and guidance(tab).starts_with("Linked")
+  tab.press("escape")
+  expect guidance(tab).starts_with("Set the compass for the thaw.")
+  set_compasses(tab)
+  expect tab.is_visible(cheer)
+}
+
+// A wrong dot is nearer for 12, 35, 63 and 65 in the thaw, and for 15, 22, 36 and 64 in the frost.
+test "the result counts the hints, and the tracks that the nearest dot gets wrong" {
+  tab = open_ramble()
+  tab.click("Hint")
+  tab.click("Show me")
+  tab.click("Undo")
+  solve(tab)
+  expect tab.texts(css(".ending p")) == [
+    "All 7 balls are tracked, with 1 hint. "
+      + "Going by the nearest dot would have got at least 8 of these 14 tracks wrong.",
+  ]
+}
+
+test "the herd rolls to its October dots, and the slider takes it back" {
+  tab = open_ramble()
+  tab.set_frame_rate(20)
+  solve(tab)
+  wait(6s)
+
+  // This follows the ball that goes from 35 to 15 to 48.
+  expect tab.count(css(".mouse")) == 7 and has_mouse_at(tab, "350.0 -86.6")
+  tab.type("Month", "3")
+  expect has_mouse_at(tab, "200.0 -346.4") and tab.attribute("Month", "aria-valuetext") == "July"
+  tab.type("Month", "1.5")
+  wait(1s)
+  expect has_mouse_at(tab, "150.0 -259.8")
+  tab.click("Watch again")
+  wait(6s)
+  expect has_mouse_at(tab, "350.0 -86.6")
+}
+
+test "with reduced motion, the herd starts where it ends" {
+  tab = open_blank_tab()
+  tab.set_reduced_motion(true)
+  tab.visit(pages.ramble)
+  solve(tab)
+  expect has_mouse_at(tab, "350.0 -86.6")
+}
+
+test "a solved herd can be started over, or left for the next" {
+  tab = open_ramble()
+  solve(tab)
+  tab.click("Start over")
+  expect track_count(tab) == 0 and not tab.is_visible(cheer)
+  tab.click("Undo")
+  tab.click("Next herd")
+  expect tab.texts(css(".picker h2")) == ["Ramble 2"] and tab.count(css(".dot")) == 21
+}
