@@ -1,3 +1,4 @@
+import icons { Icon }
 import widgets/shortcuts
 import widgets/toasts
 import widgets/tooltips
@@ -6,6 +7,7 @@ import ./compass { SeasonCard }
 import ./ending { Ending }
 import ./glacier { Scenery }
 import ./guide { Guide }
+import ./help { Help, RulesInBrief }
 import ./legend { Legend, Swatch }
 import ./map { SurveyMap }
 import ./parade { Parade }
@@ -16,6 +18,7 @@ import ./tools { SeasonSwitch, Toolbar }
 
 view Page() {
   var keys = shortcuts.Listener()
+  var is_help_open = false
 
   <title>"The Moss Ball Herd: {play.herd.title()}"</title>
   <div
@@ -25,6 +28,7 @@ view Page() {
     <header class="masthead">
       <h1><Swatch survey={:july}/>"The Moss Ball Herd"</h1>
       <Levels/>
+      <button on.click={@is_help_open = true}><Icon name={icons.book_open}/>"How to play"</button>
     </header>
     <main>
       <section class="field" aria-label="Glacier">
@@ -44,9 +48,10 @@ view Page() {
         <div class="seasons" inert={play.is_solved}>
           for season in Season.all { <SeasonCard season={season}/> }
         </div>
-        if not play.is_solved { <Toolbar/> }
+        if not play.is_solved { <Toolbar/><RulesInBrief/> }
       </aside>
     </main>
+    if @is_help_open { <Help on.close={@is_help_open = false}/> }
     <toasts.ToastList/>
     <tooltips.Tooltips/>
   </div>
