@@ -61,12 +61,12 @@ body { background: var(--paper) }
   gap: 0.9rem;
   max-width: 84rem;
   height: 100dvh;
-  min-height: 40rem;
+  min-height: 32rem;
   margin: 0 auto;
   padding: 0.9rem 1.25rem;
 }
 
-.masthead { display: flex; align-items: center; gap: 0.6rem 1rem }
+.masthead { display: flex; flex-wrap: wrap; align-items: center; gap: 0.6rem 1rem }
 
 h1 {
   display: flex;
@@ -78,7 +78,7 @@ h1 {
   white-space: nowrap;
 }
 
-main { display: grid; grid-template-columns: minmax(0, 1fr) 21rem; gap: 1.25rem }
+main { display: grid; grid-template: minmax(0, 1fr) / minmax(0, 1fr) 21.5rem; gap: 1.25rem }
 
 .field { display: flex; flex-direction: column; gap: 0.6rem; min-height: 0 }
 
@@ -98,3 +98,19 @@ main { display: grid; grid-template-columns: minmax(0, 1fr) 21rem; gap: 1.25rem 
 .chart { position: relative; width: min(100cqw, 112cqh); overflow: visible }
 
 aside, .seasons { display: flex; flex-direction: column; gap: 0.65rem }
+
+/* The padding keeps focus rings from being cut off. */
+aside { margin: -0.25rem; padding: 0.25rem; overflow-y: auto }
+aside > * { flex: none }
+
+/* In one column, the map, the guide and the compasses come first, so that they're seen together. */
+@media (max-width: 52rem) {
+  .page { gap: 0.5rem; max-width: 40rem; height: auto; padding: 0.6rem 0.6rem 1.5rem; grid-template-columns: minmax(0, 1fr) }
+  h1 { font-size: 1.3rem }
+  main { display: flex; flex-direction: column; gap: 0.5rem }
+  .field, aside { display: contents }
+  .picker { order: -2 }
+  .stage { order: -1; flex: none; aspect-ratio: 1.1; border-radius: 14px }
+  .legend, .brief { order: 1 }
+  .seasons { display: grid; grid-template-columns: 1fr 1fr; gap: 0.5rem }
+}

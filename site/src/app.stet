@@ -28,7 +28,10 @@ view Page() {
     <header class="masthead">
       <h1><Swatch survey={:july}/>"The Moss Ball Herd"</h1>
       <Levels/>
-      <button on.click={@is_help_open = true}><Icon name={icons.book_open}/>"How to play"</button>
+      <button aria-label="How to play" on.click={@is_help_open = true}>
+        <Icon name={icons.book_open}/>
+        <span class="wide-only">"How to play"</span>
+      </button>
     </header>
     <main>
       <section class="field" aria-label="Glacier">

@@ -1,4 +1,4 @@
-import test_tabs { css }
+import test_tabs { css, open_tab }
 
 import ./pages { dot, guidance, link, open_ramble, track_count, track_of }
 
@@ -74,4 +74,20 @@ test "a dot's new track replaces its old one" {
   link(tab, 35, 34)
   link(tab, 35, 15)
   expect track_count(tab) == 1 and tab.count(track_of(35, 15)) == 1
+}
+
+test "the largest herd fits a phone, a tablet and a small laptop" {
+  (width, height) = each((340, 700), (390, 800), (850, 1100), (1280, 720))
+  tab = open_tab("/?level=stampede&herd=1")
+  tab.resize(width, height)
+  expect not tab.overflows_horizontally(css("html"))
+  map = tab.bounding_box(css(".map"))
+  stage = tab.bounding_box(css(".stage"))
+  expect map.y + map.height <= F64(height)
+  expect map.width <= stage.width + 0.5 and map.height <= stage.height + 0.5
+}
+
+test "random clicks and keys never break the page" {
+  set_time_limit(120s)
+  open_tab("/").run_random_steps(80)
 }

@@ -32,3 +32,10 @@ progress::-moz-progress-bar { background: var(--season) }
 .needle { fill: none; stroke: var(--ice-edge); stroke-width: 4; stroke-linecap: round; stroke-linejoin: round }
 .lit { stroke: var(--season); stroke-width: 8 }
 .hub { fill: var(--season) }
+
+@media (max-width: 40rem) {
+  .season { flex-direction: column; gap: 0; padding: 0.4rem 0.6rem 0.5rem; text-align: center }
+  .facts { gap: 0.1rem; width: 100%; font-size: 0.8rem }
+  h2 { font-size: 1rem }
+  .span { justify-content: center }
+}

@@ -3,7 +3,7 @@
   box-sizing: border-box;
   display: flex;
   align-items: center;
-  min-height: 6.25rem;
+  min-height: 5.25rem;
   margin: 0;
   padding: 0.6rem 1rem;
   border-radius: var(--radius);
@@ -15,3 +15,7 @@
 
 .refusal { --tone: var(--alarm) }
 .hint { --tone: var(--spotlight) }
+
+@media (max-width: 52rem) {
+  .guide { min-height: 4.3rem; padding: 0.3rem 0.75rem; font-size: 0.875rem }
+}

@@ -17,8 +17,8 @@ fn advice() -> Text {
 fn next_job() -> Text {
   marks = play.board.marks
   if marks == Marks {} {
-    return "Which dot became which? Work out which way the herd went, and set the compass. "
-      + "Then link each dot to its partner in the next survey."
+    return "Which dot became which? Set each compass the way the herd went, and drag "
+      + "each dot to its partner in the next survey."
   }
 
   for season in play.seasons + Season.all {

@@ -16,3 +16,13 @@
 .picker { display: flex; align-items: center; gap: 0.35rem }
 .copy { margin-left: auto }
 h2 { margin: 0 0.25rem 0 0; color: var(--ink); font-family: var(--font-heading); font-size: 1.5rem }
+
+@media (max-width: 64rem) {
+  .levels small { display: none }
+}
+
+@media (max-width: 52rem) {
+  .levels { order: 1; width: 100% }
+  .levels a { flex: auto; padding: 0.4rem 0.5rem; text-align: center }
+  h2 { font-size: 1.25rem }
+}

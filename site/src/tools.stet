@@ -33,16 +33,20 @@ pub view Toolbar() {
       <Icon name={icons.lightbulb}/>
       if play.offered is none { "Hint" } else { "Show me" }
     </button>
-    <button disabled={not play.history.can_undo()} on.click={play.undo()}>
-      <Icon name={icons.undo_2}/>"Undo"
-    </button>
-    <button disabled={not play.history.can_redo()} on.click={play.redo()}>
-      <Icon name={icons.redo_2}/>"Redo"
-    </button>
-    <button disabled={play.board.marks == Marks {}} on.click={play.clear()}>
-      <Icon name={icons.eraser}/>"Clear"
-    </button>
+    <ToolButton label="Undo" disabled={not play.history.can_undo()} on.click={play.undo()}>
+      <Icon name={icons.undo_2}/>
+    </ToolButton>
+    <ToolButton label="Redo" disabled={not play.history.can_redo()} on.click={play.redo()}>
+      <Icon name={icons.redo_2}/>
+    </ToolButton>
+    <ToolButton label="Clear" disabled={play.board.marks == Marks {}} on.click={play.clear()}>
+      <Icon name={icons.eraser}/>
+    </ToolButton>
   </div>
+}
+
+view ToolButton(label: Str, children: view(), ...button) {
+  <button aria-label={label} data-tip={label} ...>children()</button>
 }
 
 pub view SeasonSwitch() {
