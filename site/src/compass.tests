@@ -16,6 +16,17 @@ test "a wedge lights its two needles, and a second press clears it" {
   expect tab.count(css(".lit")) == 0
 }
 
+test "the guide leads on from the thaw to the frost" {
+  tab = open_ramble()
+  for (from, to) in pages.thaw_answer { link(tab, from, to) }
+  tab.click("In the thaw, east and north-east")
+  tab.press("escape")
+  expect guidance(tab).starts_with("Set the compass for the frost.")
+  tab.click("In the frost, south-west and south-east")
+  tab.press("escape")
+  expect guidance(tab).starts_with("Link each July dot to its October dot.")
+}
+
 test "each season counts its own tracks" {
   tab = open_ramble()
   link(tab, 12, 14)

@@ -18,9 +18,8 @@ fn has_mouse_at(tab: BrowserTab, place: Str) -> Bool {
 test "linking every dot isn't enough without the compasses" {
   tab = open_ramble()
   link_all(tab)
-  expect not tab.is_visible(cheer) and guidance(tab).starts_with("Linked")
-  tab.press("escape")
-  expect guidance(tab).starts_with("Set the compass for the thaw.")
+  expect not tab.is_visible(cheer)
+  expect guidance(tab) == "The thaw's tracks are all drawn. Set its compass to match."
   set_compasses(tab)
   expect tab.is_visible(cheer)
 }

@@ -109,7 +109,10 @@ pub fn connect(one: Dot, other: Dot) {
     return
   }
 
-  @notice = @board.marks.track_joining(from, to).map(words.linked)
+  track = @board.marks.track_joining(from, to) else panic("the new track is missing")
+
+  // After a season's last track, it's more useful to hear what's left to do.
+  if not @board.is_all_linked(track.season) { @notice = words.linked(track) }
 }
 
 pub fn erase(track: Track) {
