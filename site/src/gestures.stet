@@ -18,6 +18,13 @@ pub live tether = if @press is some(press) and press.is_drag and play.held == pr
   none
 }
 
+// The pressed dot may leave the map while the button is down, and then no release is heard.
+task forget_press {
+  restart on play.herd, play.seasons, play.is_solved
+
+  @press = none
+}
+
 pub fn begin(dot: Dot, event: PointerEvent) {
   @is_click_spent = false
   if event.button != 0 or not play.is_in_play(dot) { return }

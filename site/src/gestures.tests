@@ -40,6 +40,17 @@ test "Escape calls off a drag" {
   expect track_count(tab) == 0 and held_count(tab) == 0
 }
 
+test "a press doesn't become a drag once its dot has gone, or has been put aside" {
+  tab = open_ramble()
+  tab.click("Following herd")
+  tab.click("Previous herd")
+  tab.hover(dot(63))
+  tab.pointer_down()
+  if each(true, false) { tab.press("2") } else { tab.back() }
+  tab.point_at(css(".map"), 300.0, 60.0)
+  expect tab.count(css(".tether")) == 0 and held_count(tab) == 0
+}
+
 test "a drag between dots of one survey is refused" {
   tab = open_ramble()
   start_drag(tab, 14, 15)
