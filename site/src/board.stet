@@ -6,6 +6,12 @@ import ./survey { Dot, Marks, Season, Track }
 
 pub type Board { pub readonly dots: List<Dot>, pub readonly marks: Marks }
   claim laws.keeps_rules(@dots, @marks)
+  // No ball shrinks, over one season or over both.
+  claim every a in @marks.tracks {
+    every b in @marks.tracks {
+      if a == b or a.to == b.from { not laws.shrinks(a.from, b.to) }
+    }
+  }
   // No ball splits in two, and no two merge.
   claim every a in @marks.tracks {
     every b in @marks.tracks {
@@ -21,6 +27,14 @@ pub fn Board.new(take dots: List<Dot>) -> Board {
 
 pub fn Board.is_solved(self) -> Bool {
   claim result == laws.solves(@dots, @marks)
+
+  // In a solved herd, no ball vanishes and none comes from nowhere.
+  claim if result {
+    every dot in @dots {
+      (dot.survey == :october or any track in @marks.tracks { track.from == dot })
+        and (dot.survey == :april or any track in @marks.tracks { track.to == dot })
+    }
+  }
 
   Season.all.all(season => @marks.drift(season) is not none and @is_all_linked(season))
 }

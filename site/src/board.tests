@@ -50,6 +50,12 @@ test "a track can't run over a dot of its own season, but may over one of the ot
   expect open.marks.tracks.size == 1
 }
 
+test "a track that crosses another on an empty cell is refused" {
+  var board = Board([april(-1, 0), july(1, 0), april(-1, 1), july(1, -1)])
+  board.link(april(-1, 0), july(1, 0))
+  expect board.link(april(-1, 1), july(1, -1)) fails Objection.crosses(_)
+}
+
 test "only the board's own dots can be linked" {
   var board = pair()
   expect board.link(april(0, 0), july(1, 0)) fails Objection.unknown_dot

@@ -35,3 +35,13 @@ test "a number always gives the same puzzle, and the next number another" {
   expect set_puzzle(:stroll, 7).dots == set_puzzle(:stroll, 7).dots
   expect set_puzzle(:stroll, 7).dots != set_puzzle(:stroll, 8).dots
 }
+
+fn fingerprint(dot: Dot) -> Int {
+  place = (dot.cell.q + 7) * (dot.cell.r + 7)
+  place * (Int(dot.survey) + 1) + (dot.size else 0) + (dot.roll else 0)
+}
+
+test "the puzzles are the ones that people have saved and shared" {
+  fingerprints = Level.all.map(level => set_puzzle(level, 12).dots.sum(fingerprint))
+  expect fingerprints == [1121, 1661, 2787, 4348]
+}
