@@ -61,6 +61,12 @@ test "a track that breaks a rule is refused, with the reason" {
   expect guidance(tab) == reason and track_count(tab) == 0
 }
 
+test "a dot that's in the way is ringed" {
+  tab = open_ramble()
+  link(tab, 12, 15)
+  expect tab.name_of(css(".dot:has(.ring)")) == "July, row 1, cell 4"
+}
+
 test "a track that strays from the herd is refused, and the other is pointed out" {
   tab = open_ramble()
   link(tab, 12, 14)

@@ -33,6 +33,8 @@ test "each season counts its own tracks" {
   link(tab, 32, 22)
   link(tab, 14, 24)
   expect tab.texts(css(".tally")) == ["2 of 7 tracks", "1 of 7 tracks"]
+  expect tab.count(css(".thaw progress[max='7']")) == 1
+  expect tab.value(css(".thaw progress")) == "2"
 }
 
 test "the compass refuses a track that goes against it, and rubs out those that did" {
@@ -51,6 +53,10 @@ test "a dot has whiskers until it has rolled" {
   tab = open_ramble()
   set_compasses(tab)
   expect tab.count(css(".whisker.thaw")) == 14 and tab.count(css(".whisker.frost")) == 14
+  for turn in [0, -60] {
+    expect tab.count(css(".whisker[transform='translate(100.0 -173.2) rotate({turn})']")) == 1
+  }
+
   link(tab, 12, 14)
   expect tab.count(css(".whisker.thaw")) == 12 and tab.count(css(".whisker.frost")) == 14
 }

@@ -82,6 +82,14 @@ test "a hint finds a wrong track, even in the season that's put aside" with test
   expect track_count(tab) == 1 and tab.count(track_of(12, 14)) == 1
 }
 
+test "a hint is about the season that's showing" with test_tabs {
+  tab = open_ramble()
+  tab.click("Just frost")
+  tab.click("Hint")
+  tab.click("Show me")
+  expect tab.texts(css(".heading")) == ["Which way? Pick a wedge.", "South-west and south-east"]
+}
+
 test "a hint finds a wrong compass" with test_tabs {
   tab = open_ramble()
   tab.click("In the frost, east and north-east")

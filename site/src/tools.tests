@@ -14,6 +14,8 @@ test "Undo and Redo go a move at a time, and a refused track is no move" {
   expect track_count(tab) == 1 and tab.count(track_of(12, 14)) == 1
   tab.click("Redo")
   expect track_count(tab) == 2 and tab.is_disabled("Redo")
+  tab.reload()
+  expect track_count(tab) == 2
 }
 
 test "Undo brings back what a compass or Clear rubbed out" {
