@@ -18,6 +18,20 @@ test "a saved link that's damaged or breaks a rule is left out" {
   expect board.marks.thaw is none
 }
 
+// The first release wrote this text.
+const saved_ramble = `{"entries":{"Ramble 1":{"links":[[0,1],[5,3],[7,2],[12,6],[14,8],[17,15],`
+  + `[18,13],[1,4],[2,10],[3,11],[6,9],[8,16],[13,19],[15,20]],"thaw":"east_north_east",`
+  + `"frost":"south","hints_taken":1,"was_solved":true}},"last_played":"Ramble 1"}`
+
+test "a game that the first release saved still opens as it was left" with test_tabs {
+  tab = open_ramble()
+  tab.store(:local, "moss-ball-herd", saved_ramble)
+  tab.reload()
+  expect tab.texts(css(".ending p"))[0].starts_with("All 7 balls are tracked, with 1 hint.")
+  tab.visit("/")
+  expect tab.texts(css(".picker h2")) == ["Ramble 2"]
+}
+
 test "marks outlast a reload and a visit to another herd, and so does an Undo" with test_tabs {
   tab = open_ramble()
   set_compasses(tab)

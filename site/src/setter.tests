@@ -1,3 +1,6 @@
+import codec
+import sha256
+
 import ./board { Board }
 import ./rules
 
@@ -36,12 +39,35 @@ test "a number always gives the same puzzle, and the next number another" {
   expect set_puzzle(:stroll, 7).dots != set_puzzle(:stroll, 8).dots
 }
 
-fn fingerprint(dot: Dot) -> Int {
-  place = (dot.cell.q + 7) * (dot.cell.r + 7)
-  place * (Int(dot.survey) + 1) + (dot.size else 0) + (dot.roll else 0)
+// All that there is to each dot, in the order by which a saved game names them.
+fn listing(dots: [Dot]) -> List<Text> {
+  dots.map(dot => {
+    var line = "{dot.survey.name} {dot.cell.q},{dot.cell.r}"
+    if dot.size is some(size) { line.add(" size {size}") }
+    if dot.roll is some(roll) { line.add(" roll {roll}") }
+    line
+  })
 }
 
+test "Stroll 1 has the dots that it always had, in the same order" {
+  expect listing(set_puzzle(:stroll, 1).dots) == [
+    "october 1,-3", "april -2,-1 roll 2", "july 0,-1", "october 3,-1", "april -3,0",
+    "july -2,0 size 12", "april -1,0", "october 0,0 size 7", "april -2,1", "july -1,1",
+    "october 0,1", "july -2,3",
+  ]
+}
+
+// If this fails, mend the setter and not the digests, or everyone's links and saved games change.
 test "the puzzles are the ones that people have saved and shared" {
-  fingerprints = Level.all.map(level => set_puzzle(level, 12).dots.sum(fingerprint))
-  expect fingerprints == [1121, 1661, 2787, 4348]
+  set_time_limit(120s)
+  (level, digest) = each(
+    (Level.stroll, "d85164613cf07d74cae2522b"),
+    (Level.ramble, "f55eb9941b8ea2f54a5ffca0"),
+    (Level.trek, "7ab1855931a37df86c09d4c3"),
+    (Level.stampede, "12aebffd0871d18740918d0f"),
+  )
+  var numbers: List<Int> = [256, 65_536, 999_999]
+  for number in 1..=100 { numbers.push(number) }
+  text = numbers.map(number => listing(set_puzzle(level, number).dots).join(";")).join("\n")
+  expect codec.hex(sha256.sha256(text)[..12]) == digest
 }
