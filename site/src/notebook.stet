@@ -26,6 +26,10 @@ pub fn Notebook.entry(self, herd: HerdId) -> Entry { @entries.get(herd.title()) 
 
 // A herd stays solved even if its marks are cleared afterward.
 pub fn Notebook.write(edit self, herd: HerdId, board: Board) {
+  claim @entry(herd).was_solved == (old @entry(herd).was_solved or board.is_solved())
+  claim @hints_taken(herd) == old @hints_taken(herd)
+  claim keeps_other_herds(old self, self, herd)
+
   @entries[herd.title()] = Entry {
     links: board.marks.tracks.filter_map(track => {
       (try board.dots.find(track.from), try board.dots.find(track.to))
@@ -39,8 +43,26 @@ pub fn Notebook.write(edit self, herd: HerdId, board: Board) {
   @last_played = herd.title()
 }
 
+// Damaged storage may hold any count. A `where` would refuse it, but the whole notebook with it.
+pub fn Notebook.hints_taken(self, herd: HerdId) -> Int {
+  claim never panics
+  claim result >= 0
+
+  max(@entry(herd).hints_taken, 0)
+}
+
 pub fn Notebook.count_hint(edit self, herd: HerdId) {
-  @entries.get_or_insert(herd.title(), Entry {}).hints_taken += 1
+  claim never panics
+  claim @hints_taken(herd) == min(old @hints_taken(herd) + 1, Int.max_value())
+  claim @entry(herd) == Entry { ..old @entry(herd), hints_taken: @hints_taken(herd) }
+  claim keeps_other_herds(old self, self, herd)
+
+  count = @hints_taken(herd).saturating_add(1)
+  @entries.get_or_insert(herd.title(), Entry {}).hints_taken = count
+}
+
+spec fn keeps_other_herds(before: Notebook, after: Notebook, herd: HerdId) -> Bool {
+  every other: HerdId { other == herd or after.entry(other) == before.entry(other) }
 }
 
 // The marks are made again, move by move, so one that's damaged or breaks a rule is left out.
@@ -58,6 +80,13 @@ pub fn Entry.restore(self, dots: [Dot]) -> Board {
 }
 
 pub fn Notebook.first_unsolved(self, level: Level) -> HerdId {
+  claim never panics
+  claim terminates
+  claim result.level == level and (not @entry(result).was_solved or result.plus(1) is none)
+  claim every skipped: HerdId {
+    if skipped.level == level and skipped.number < result.number { @entry(skipped).was_solved }
+  }
+
   var herd = HerdId { level, number: 1 }
   while @entry(herd).was_solved { herd = herd.plus(1) else break }
 
@@ -66,6 +95,8 @@ pub fn Notebook.first_unsolved(self, level: Level) -> HerdId {
 
 // Where a visit to the bare address begins.
 pub fn Notebook.bookmark(self) -> HerdId {
+  claim never panics
+
   (label, number) = @last_played.cut(' ')
   herd = address.parse(label.lower_ascii(), number) else return address.first_herd
   if @entry(herd).was_solved { @first_unsolved(herd.level) } else { herd }

@@ -89,3 +89,39 @@ test "the game goes on if the storage is unreadable or full" with test_tabs {
   link(tab, 32, 22)
   expect track_count(tab) == 2
 }
+
+test "a damaged count of hints neither stops a hint nor goes below zero" with test_tabs {
+  (saved, shown) = each(
+    ("9223372036854775807", "9,223,372,036,854,775,807 hints"),
+    ("-1", "1 hint"),
+    ("-9223372036854775808", "1 hint"),
+  )
+  tab = open_ramble()
+  tab.store(:local, "moss-ball-herd", saved_ramble.replace(`taken":1`, `taken":` + saved))
+  tab.click("Start over")
+  tab.click("Hint")
+  expect tab.is_visible("Show me")
+  tab.click("Undo")
+  expect tab.texts(css(".ending p"))[0].starts_with("All 7 balls are tracked, with {shown}.")
+}
+
+test "a herd can be finished, however its entry was damaged" with test_tabs {
+  set_time_limit(120s)
+  entry = each(
+    `{"links":[[9223372036854775807,-9223372036854775808],[1,1],[2,1],[1,2],[1,2],[12,0]]}`,
+    `{"thaw":"","frost":"NORTH","was_solved":true,"hints_taken":9223372036854775806}`,
+    `{"links":[[1]],"hints_taken":1e400}`,
+  )
+  tab = open_tab("/?level=stroll&herd=1")
+  tab.store(:local, "moss-ball-herd", `{"entries":{"Stroll 1":` + entry + "}}")
+  tab.reload()
+
+  // There are ten marks to make, at two presses a hint.
+  for _ in 0..20 { tab.press("h") }
+  expect tab.is_visible("You found the herd!")
+}
+
+test "a bookmark that names no herd leads to the first" {
+  last_played = each("", "Trek", "Trek 0", "Trek 1000000", "Trek 2 3", "Trek 99999999999999999999")
+  expect Notebook { last_played }.bookmark() == address.first_herd
+}

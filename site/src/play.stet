@@ -27,7 +27,7 @@ pub var notice: Notice? = none
 
 // The hint that has been pointed out, and that a second press would carry out.
 pub var offered: Hint? = none
-pub live hints_taken = @notebook.entry(@herd).hints_taken
+pub live hints_taken = @notebook.hints_taken(@herd)
 
 // The player can put one season aside, to see the other more clearly.
 pub var only_season: Season? = none
