@@ -6,6 +6,7 @@ import ./survey { Dot, Marks, Season, Track }
 
 pub type Board { pub readonly dots: List<Dot>, pub readonly marks: Marks }
   claim laws.keeps_rules(@dots, @marks)
+  claim @marks.tracks.all_distinct(track => track)
   // No ball shrinks, over one season or over both.
   claim every a in @marks.tracks {
     every b in @marks.tracks {

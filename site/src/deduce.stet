@@ -109,6 +109,7 @@ pub fn next_step(board: Board, season: Season) -> Step? {
 
 pub type Puzzle { pub readonly dots: List<Dot>, pub readonly answer: Marks }
   claim laws.solves(@dots, @answer)
+  claim @answer.tracks.all_distinct(track => track)
   // There's no other answer, apart from the same tracks in another order.
   claim every other: Marks {
     if laws.solves(@dots, other) {

@@ -1,15 +1,16 @@
 // What takes the place of the guide once a herd is solved.
 import icons { Icon }
 
-import ./herd { misleading }
 import ./parade
 import ./play
-import ./survey { Survey }
+import ./setter { count_misleading }
+import ./survey { Season, Survey }
 
 const month_names: List<Text> = ["April", "May", "June", "July", "August", "September", "October"]
 
 pub view Ending() {
   live tracks = play.board.marks.tracks
+  live misled = Season.all.sum(season => count_misleading(play.puzzle, season))
   live help = if play.hints_taken == 0 {
     "no hints"
   } else {
@@ -20,7 +21,7 @@ pub view Ending() {
     <h2 tabindex="-1" autofocus>"You found the herd!"</h2>
     <p>
       "All {play.herd.level.balls} balls are tracked, with {@help}. "
-      "Going by the nearest dot would have got at least {misleading(@tracks).size} "
+      "Going by the nearest dot would have got at least {@misled} "
       "of these {@tracks.size} tracks wrong."
     </p>
     <Timeline/>

@@ -76,9 +76,17 @@ fn Herd.trickiness(self) -> Int { misleading(@tracks()).size + 2 * @decoys().siz
 
 // The tracks that someone who linked each dot to its nearest would get wrong, however ties fell.
 pub fn misleading(tracks: [Track]) -> List<Track> {
+  claim result == tracks.filter(track => has_nearer_end(tracks, track))
+
   tracks.filter(track => tracks.any(other => {
     other.season == track.season and track.from.cell.distance_to(other.to.cell) < track.distance
   }))
+}
+
+pub spec fn has_nearer_end(tracks: [Track], track: Track) -> Bool {
+  any other in tracks {
+    other.season == track.season and track.from.cell.steps_to(other.to.cell) < track.distance
+  }
 }
 
 // The false tracks that still look right to someone who knows the drift.

@@ -30,6 +30,15 @@ claim every direction: Direction {
 
 pub fn Drift.has(self, direction: Direction) -> Bool { direction == @first or direction == @second }
 
+// A herd's directions are never more than one step apart on the grid.
+claim every drift: Drift {
+  every a: Direction {
+    every b: Direction {
+      if drift.has(a) and drift.has(b) { fewest_steps(a.q - b.q, a.r - b.r) <= 1 }
+    }
+  }
+}
+
 pub fn Drift.label(self) -> Text { "{@first.label} and {@second.label}" }
 
 // Whether one herd could go both ways in the same season.
@@ -52,8 +61,22 @@ pub spec fn Cell.reaches(self, other: Cell, direction: Direction, steps: Int) ->
   other.q == @q + direction.q * steps and other.r == @r + direction.r * steps
 }
 
-// The fewest steps between two cells.
+// The fewest steps that move a ball by q and r.
+spec fn fewest_steps(q: Int, r: Int) -> Int { (q.abs() + r.abs() + (q + r).abs()) / 2 }
+
+// That formula is right, since no step saves more than one, and some step does save one.
+pub proof fn steps_are_fewest(q: Int, r: Int) {
+  spec steps = fewest_steps(q, r)
+  claim steps >= 0 and (steps == 0) == (q == 0 and r == 0)
+  claim every way: Direction { fewest_steps(q - way.q, r - way.r) >= steps - 1 }
+  claim steps == 0 or any way: Direction { fewest_steps(q - way.q, r - way.r) == steps - 1 }
+}
+
+pub spec fn Cell.steps_to(self, other: Cell) -> Int { fewest_steps(other.q - @q, other.r - @r) }
+
 pub fn Cell.distance_to(self, other: Cell) -> Int {
+  claim result == @steps_to(other)
+
   (q, r) = (other.q - @q, other.r - @r)
   max(max(q.abs(), r.abs()), (q + r).abs())
 }
@@ -61,7 +84,7 @@ pub fn Cell.distance_to(self, other: Cell) -> Int {
 // Returns none unless the cells are different, and on one of the grid's straight lines.
 pub fn Cell.direction_to(self, other: Cell) -> Direction? {
   claim every direction: Direction {
-    (result == direction) == (self != other and @reaches(other, direction, @distance_to(other)))
+    (result == direction) == (self != other and @reaches(other, direction, @steps_to(other)))
   }
 
   (q, r) = (other.q - @q, other.r - @r)

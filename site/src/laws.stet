@@ -29,7 +29,7 @@ pub spec fn passes(track: Track, cell: Cell) -> Bool {
 // Tracks cross if they have any cell in common, even an end. So two tracks that don't cross never
 // share a dot.
 pub spec fn cross(a: Track, b: Track) -> Bool {
-  any steps in 0..=a.distance { passes(b, a.from.cell.moved(a.direction, steps)) }
+  any cell: Cell { passes(a, cell) and passes(b, cell) }
 }
 
 pub spec fn share_a_drift(a: Track, b: Track) -> Bool {
@@ -39,9 +39,7 @@ pub spec fn share_a_drift(a: Track, b: Track) -> Bool {
 // Whether two different tracks can both be true. A ball can't shrink from April to October, even if
 // nobody measured it in July.
 pub spec fn agree(a: Track, b: Track) -> Bool {
-  if a.season == b.season {
-    return not cross(a, b) and not cross(b, a) and share_a_drift(a, b)
-  }
+  if a.season == b.season { return not cross(a, b) and share_a_drift(a, b) }
 
   not (a.to == b.from and shrinks(a.from, b.to)) and not (b.to == a.from and shrinks(b.from, a.to))
 }
@@ -74,9 +72,35 @@ pub spec fn solves(dots: [Dot], marks: Marks) -> Bool {
   keeps_rules(dots, marks) and is_finished(dots, marks)
 }
 
+// Whether a wrong dot of the next survey is nearer to the track's start than the right one is.
+pub spec fn misleads(dots: [Dot], track: Track) -> Bool {
+  any dot in dots {
+    dot.survey == track.season.end
+      and track.from.cell.steps_to(dot.cell) < track.from.cell.steps_to(track.to.cell)
+  }
+}
+
+// In each season, linking nearest dots gets at least half of the balls wrong.
+pub spec fn defeats_nearest(dots: [Dot], answer: Marks) -> Bool {
+  every season: Season {
+    2 * answer.tracks.count(track => track.season == season and misleads(dots, track))
+      >= answer.tracks.count(track => track.season == season)
+  }
+}
+
 // Every mark in `part` is in `whole` too.
 pub spec fn is_within(part: Marks, whole: Marks) -> Bool {
   (every track in part.tracks { whole.tracks.has(track) })
     and (part.thaw is none or part.thaw == whole.thaw)
     and (part.frost is none or part.frost == whole.frost)
+}
+
+// `agree` compares tracks two at a time, and that's enough to keep a whole herd to one drift.
+pub proof fn herd_keeps_one_drift(dots: [Dot], marks: Marks, season: Season) {
+  require keeps_rules(dots, marks)
+  claim any drift: Drift {
+    every track in marks.tracks {
+      if track.season == season { drift.has(track.direction) }
+    }
+  }
 }

@@ -7,6 +7,7 @@ import random { Rng }
 import ./deduce { Puzzle }
 import ./herd { Herd, misleading }
 import ./hex { Cell }
+import ./laws
 import ./survey { Distance, Dot, Season, Track, Width }
 
 // A size clue is a pair of measured dots.
@@ -21,21 +22,38 @@ pub table Level | label: Str | balls: Int | radius: Int | size_clues: Int | dist
 type Clues { sizes: Map<Cell, Width> = Map(), rolls: Map<Cell, Distance> = Map() }
 
 pub fn set_puzzle(level: Level, number: Int) -> Puzzle {
-  claim fools_nearest(result.answer.tracks, :thaw) and fools_nearest(result.answer.tracks, :frost)
+  claim laws.defeats_nearest(result.dots, result.answer)
 
   var rng = random.stream(number, Int(level))
   loop {
     herd = Herd.grow(edit rng, level.balls, level.radius) else continue
     clues = choose_clues(edit rng, herd, level) else continue
     puzzle = Puzzle.deduce(survey_dots(herd, clues)) else continue
-    if Season.all.all(season => fools_nearest(puzzle.answer.tracks, season)) { return puzzle }
+    if Season.all.all(season => fools_nearest(puzzle, season)) { return puzzle }
   }
 }
 
 // Whether linking nearest dots gets at least half of the season's tracks wrong.
-fn fools_nearest(tracks: [Track], season: Season) -> Bool {
-  in_season = tracks.filter(track => track.season == season)
-  2 * misleading(in_season).size >= in_season.size
+fn fools_nearest(puzzle: Puzzle, season: Season) -> Bool {
+  2 * count_misleading(puzzle, season) >= puzzle.answer.tracks.count(it => it.season == season)
+}
+
+pub fn count_misleading(puzzle: Puzzle, season: Season) -> Int {
+  claim result
+    == puzzle.answer.tracks.count(it => it.season == season and laws.misleads(puzzle.dots, it))
+
+  prove every track in puzzle.answer.tracks {
+    herd.has_nearer_end(puzzle.answer.tracks, track) == laws.misleads(puzzle.dots, track)
+  } by {
+    prove track.from.cell.steps_to(track.to.cell) == track.distance
+    prove every dot in puzzle.dots {
+      if dot.survey == track.season.end {
+        any other in puzzle.answer.tracks { other.season == track.season and other.to == dot }
+      }
+    }
+  }
+
+  misleading(puzzle.answer.tracks).count(track => track.season == season)
 }
 
 // Spends each clue on ruling out a decoy. Returns none if the herd has too few of those.

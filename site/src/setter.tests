@@ -2,6 +2,7 @@ import codec
 import sha256
 
 import ./board { Board }
+import ./plane { middle_of }
 import ./rules
 
 test "a puzzle has its level's dots and clues, each on a cell of its own" {
@@ -32,6 +33,23 @@ fn breaks_a_clue(dots: [Dot], track: Track) -> Bool {
   to = dots.first_where(dot => dot.cell == track.to.cell) else panic("no such dot")
   _ = rules.track_between(from, to) catch _ { return true }
   false
+}
+
+// This goes by distances in the drawing, as a player would, and shares nothing with the setter.
+test "the dot that looks nearest is wrong for at least half of each season's balls" {
+  puzzle = set_puzzle(Level.all[each(0..4)], each(1..6))
+  for season in Season.all {
+    tracks = puzzle.answer.tracks.filter(track => track.season == season)
+    misled = tracks.count(track => {
+      start = middle_of(track.from.cell)
+      right = start.distance_to(middle_of(track.to.cell))
+      puzzle.dots.any(dot => {
+        dot.survey == season.end and start.distance_to(middle_of(dot.cell)) < right - 1.0
+      })
+    })
+
+    expect 2 * misled >= tracks.size and misled >= count_misleading(puzzle, season)
+  }
 }
 
 test "a number always gives the same puzzle, and the next number another" {

@@ -1,5 +1,6 @@
 // What the surveys recorded, and the marks that a player makes on them.
 import ./hex { Cell, Direction, Drift }
+import ./laws
 
 pub table Survey | label: Str {
   april          | "April"
@@ -30,6 +31,8 @@ pub fn Track.has_end(self, dot: Dot) -> Bool { dot == @from or dot == @to }
 
 // Whether the track starts on this cell, ends on it or rolls over it.
 pub fn Track.covers(self, cell: Cell) -> Bool {
+  claim result == laws.passes(self, cell)
+
   (q, r) = (cell.q - @from.cell.q, cell.r - @from.cell.r)
   steps = if @direction.q == 0 { r * @direction.r } else { q * @direction.q }
   0 <= steps <= @distance and q == @direction.q * steps and r == @direction.r * steps
@@ -41,6 +44,8 @@ pub fn Track.runs_over(self, dot: Dot) -> Bool {
 }
 
 pub fn Track.meets(self, other: Track) -> Bool {
+  claim result == laws.cross(self, other)
+
   for steps in 0..=@distance {
     if other.covers(@from.cell.moved(@direction, steps)) { return true }
   }
