@@ -6,6 +6,7 @@ import ./survey { Dot, Marks, Season, Track }
 
 pub type Board { pub readonly dots: List<Dot>, pub readonly marks: Marks }
   claim laws.keeps_rules(@dots, @marks)
+  claim every track in @marks.tracks { laws.is_clear(@dots, track) }
   claim @marks.tracks.all_distinct(track => track)
   // No ball shrinks, over one season or over both.
   claim every a in @marks.tracks {
@@ -44,12 +45,29 @@ pub fn Board.is_all_linked(self, season: Season) -> Bool {
   @dots.all(dot => not season.has(dot) or @marks.is_linked(dot, season))
 }
 
+// Whether the objection is true of a track that's to be drawn beside these marks.
+spec fn stands(objection: Objection, dots: [Dot], marks: Marks, track: Track) -> Bool {
+  match objection {
+    :off_compass(drift) => marks.drift(track.season) == drift and not drift.has(track.direction)
+    :runs_over(dot) => dots.has(dot) and laws.is_in_the_way(dot, track)
+    else => any other in marks.tracks {
+      other != track and objection.is_true_of_tracks(track, other)
+    }
+  }
+}
+
 // Says why a lawful track can't join the marks that are there.
 pub fn Board.objection_to(self, track: Track) -> Objection? {
   claim if result is none { laws.follows_compass(track, @marks) }
   claim if result is none {
     every other in @marks.tracks { other == track or laws.agree(track, other) }
   }
+
+  claim if laws.is_lawful(track) and @dots.has(track.from) and @dots.has(track.to) {
+    (result is none) == laws.may_join(@dots, @marks, track)
+  }
+
+  claim if result is some(objection) { stands(objection, @dots, @marks, track) }
 
   // If the marks are right so far, no track of the answer is ever refused.
   claim every answer: Marks {
@@ -96,8 +114,35 @@ proof fn answers_keep_clear(dots: [Dot], answer: Marks, track: Track, dot: Dot) 
   }
 }
 
+// The marks that stay when a track is drawn between these dots.
+pub spec fn making_way(marks: Marks, from: Dot, to: Dot) -> Marks {
+  Marks { ..marks, tracks: marks.tracks.filter(other => other.from != from and other.to != to) }
+}
+
+// Whether the objection is a true reason not to link these dots.
+pub spec fn Board.bears_out(self, objection: Objection, from: Dot, to: Dot) -> Bool {
+  if objection is :unknown_dot { return not @dots.has(from) or not @dots.has(to) }
+  objection.is_true_of_dots(from, to) or any track: Track {
+    track.from == from
+      and track.to == to
+      and laws.is_lawful(track)
+      and stands(objection, @dots, making_way(@marks, from, to), track)
+  }
+}
+
+// Whether some track between these dots keeps every rule.
+pub spec fn Board.allows(self, from: Dot, to: Dot) -> Bool {
+  any track: Track {
+    track.from == from
+      and track.to == to
+      and laws.may_join(@dots, making_way(@marks, from, to), track)
+  }
+}
+
 // Draws a track, in place of any that left `from` or arrived at `to`.
 pub fn Board.link(edit self, from: Dot, to: Dot) {
+  claim succeeds == (old self).allows(from, to)
+  claim if fails objection { (old self).bears_out(objection, from, to) }
   claim if fails { identical(self, old self) }
   claim every answer: Marks {
     if laws.solves(old @dots, answer) and laws.is_within(old @marks, answer) {

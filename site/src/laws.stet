@@ -48,6 +48,29 @@ pub spec fn follows_compass(track: Track, marks: Marks) -> Bool {
   if marks.drift(track.season) is some(drift) { drift.has(track.direction) } else { true }
 }
 
+// Another ball's dot, from either end of the season, lies on the track. That ball needs a track of
+// its own, which would cross this one.
+pub spec fn is_in_the_way(dot: Dot, track: Track) -> Bool {
+  (dot.survey == track.season.start or dot.survey == track.season.end)
+    and dot != track.from
+    and dot != track.to
+    and passes(track, dot.cell)
+}
+
+pub spec fn is_clear(dots: [Dot], track: Track) -> Bool {
+  every dot in dots { not is_in_the_way(dot, track) }
+}
+
+// The track breaks no rule beside these marks, whether or not it's part of an answer.
+pub spec fn may_join(dots: [Dot], marks: Marks, track: Track) -> Bool {
+  dots.has(track.from)
+    and dots.has(track.to)
+    and is_lawful(track)
+    and follows_compass(track, marks)
+    and is_clear(dots, track)
+    and every other in marks.tracks { other == track or agree(track, other) }
+}
+
 // The marks break no rule, though they may be unfinished.
 pub spec fn keeps_rules(dots: [Dot], marks: Marks) -> Bool {
   every a in marks.tracks {

@@ -1,5 +1,5 @@
 // Judges one track, or a pair of them, and says which rule is broken.
-import ./hex { Drift }
+import ./hex { Direction, Drift }
 import ./laws
 import ./survey { Distance, Dot, Season, Track, Width }
 
@@ -15,6 +15,40 @@ pub type Objection =
   | crosses(other: Track)
   | strays_from(other: Track)
 
+// Whether the objection is true of two dots, whatever else is on the map.
+pub spec fn Objection.is_true_of_dots(self, from: Dot, to: Dot) -> Bool {
+  steps = from.cell.steps_to(to.cell)
+  match self {
+    :not_next_survey => Int(to.survey) != Int(from.survey) + 1
+    :not_straight => every direction: Direction {
+      steps == 0 or not from.cell.reaches(to.cell, direction, steps)
+    }
+    :too_far(distance) => distance == steps and distance > 3
+    :wrong_distance(clue, distance) => from.roll == clue and distance == steps and distance != clue
+    :shrinks(_, _) => @is_true_of_sizes(from, to)
+    else => false
+  }
+}
+
+// Whether the objection is true of `track`, given that `other` is on the map.
+pub spec fn Objection.is_true_of_tracks(self, track: Track, other: Track) -> Bool {
+  match self {
+    :crosses(named) => named == other and track.season == other.season and laws.cross(track, other)
+    :strays_from(named) =>
+      named == other and track.season == other.season and not laws.share_a_drift(track, other)
+    :shrinks(_, _) => (track.to == other.from and @is_true_of_sizes(track.from, other.to))
+      or (other.to == track.from and @is_true_of_sizes(other.from, track.to))
+    else => false
+  }
+}
+
+spec fn Objection.is_true_of_sizes(self, earlier: Dot, later: Dot) -> Bool {
+  self is :shrinks(before, after)
+    and earlier.size == before
+    and later.size == after
+    and after < before
+}
+
 // Makes the track from an earlier dot to a later one, if a ball could have rolled that way.
 pub fn track_between(from: Dot, to: Dot) -> Track {
   claim if succeeds {
@@ -26,6 +60,8 @@ pub fn track_between(from: Dot, to: Dot) -> Track {
       succeeds and result == track
     }
   }
+
+  claim if fails objection { objection.is_true_of_dots(from, to) }
 
   season = season_between(from, to) else fail Objection.not_next_survey
   direction = from.cell.direction_to(to.cell) else fail Objection.not_straight
@@ -52,6 +88,7 @@ fn shrinkage(earlier: Dot, later: Dot) -> Objection? {
 // Says why `track` can't be drawn while `other` is there.
 pub fn conflict(track: Track, other: Track) -> Objection? {
   claim (result is none) == (track == other or laws.agree(track, other))
+  claim if result is some(objection) { objection.is_true_of_tracks(track, other) }
 
   if track == other { return none }
   if track.season == other.season {

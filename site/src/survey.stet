@@ -40,6 +40,8 @@ pub fn Track.covers(self, cell: Cell) -> Bool {
 
 // Whether some other ball's dot, from either end of the season, lies on the track.
 pub fn Track.runs_over(self, dot: Dot) -> Bool {
+  claim result == laws.is_in_the_way(dot, self)
+
   @season.has(dot) and not @has_end(dot) and @covers(dot.cell)
 }
 
