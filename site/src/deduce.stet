@@ -16,15 +16,44 @@ spec fn finishes(board: Board, answer: Marks) -> Bool {
   laws.solves(board.dots, answer) and laws.is_within(board.marks, answer)
 }
 
-spec fn includes(answer: Marks, step: Step) -> Bool {
+pub spec fn includes(answer: Marks, step: Step) -> Bool {
   match step {
     :steer(season, drift) => answer.drift(season) == drift
     :link(track, _) => answer.tracks.has(track)
   }
 }
 
+// The step adds a mark that's missing, and the reason that goes with it is true.
+pub spec fn is_forced(dots: [Dot], marks: Marks, step: Step) -> Bool {
+  match step {
+    :steer(season, drift) =>
+      marks.drift(season) is none and laws.is_only_drift(dots, marks, dots, season, drift)
+    :link(track, dot) => dots.has(dot)
+      and track.has_end(dot)
+      and not marks.is_linked(dot, track.season)
+      and laws.may_join(dots, marks, track)
+      and laws.is_only_track(dots, marks, dot, track)
+  }
+}
+
+pub fn Step.season(self) -> Season {
+  match self {
+    :steer(season, _) => season
+    :link(track, _) => track.season
+  }
+}
+
 // The tracks that a dot could still have in a season.
 pub fn options(board: Board, dot: Dot, season: Season) -> List<Track> {
+  claim if board.dots.has(dot) {
+    every track: Track {
+      result.has(track)
+        == (track.season == season
+          and track.has_end(dot)
+          and laws.may_join(board.dots, board.marks, track))
+    }
+  }
+
   claim every answer: Marks {
     if finishes(board, answer) {
       every track in answer.tracks {
@@ -40,6 +69,12 @@ pub fn options(board: Board, dot: Dot, season: Season) -> List<Track> {
 
 // The lawful track between two dots, whichever of them starts the season.
 fn join(dot: Dot, other: Dot, season: Season) -> Track? {
+  claim if result is some(track) {
+    laws.is_lawful(track)
+      and track.season == season
+      and ((track.from, track.to) == (dot, other) or (track.from, track.to) == (other, dot))
+  }
+
   claim every track: Track {
     if laws.is_lawful(track) and track.season == season {
       if (track.from, track.to) == (dot, other) or (track.from, track.to) == (other, dot) {
@@ -55,6 +90,12 @@ fn join(dot: Dot, other: Dot, season: Season) -> Track? {
 
 // The drifts under which a dot has some partner.
 pub fn drifts_for(board: Board, dot: Dot, season: Season) -> List<Drift> {
+  claim if board.dots.has(dot) {
+    every drift: Drift {
+      result.has(drift) == laws.has_partner(board.dots, board.marks, dot, season, drift)
+    }
+  }
+
   claim every answer: Marks {
     if finishes(board, answer) and board.dots.has(dot) and season.has(dot) {
       answer.drift(season) is some(drift) and result.has(drift)
@@ -67,13 +108,21 @@ pub fn drifts_for(board: Board, dot: Dot, season: Season) -> List<Drift> {
 
 fn forced_drift(board: Board, season: Season) -> Drift? {
   claim if result is some(drift) {
+    laws.is_only_drift(board.dots, board.marks, board.dots, season, drift)
+  }
+
+  claim if result is some(drift) {
     every answer: Marks {
       if finishes(board, answer) { answer.drift(season) == drift }
     }
   }
 
   var drifts: List<Drift> = Drift.all
-  for dot in board.dots {
+  for at, dot in board.dots {
+    invariant every drift: Drift {
+      drifts.has(drift) == laws.suits(board.dots, board.marks, board.dots[..at], season, drift)
+    }
+
     invariant every answer: Marks {
       if finishes(board, answer) { answer.drift(season) is some(drift) and drifts.has(drift) }
     }
@@ -89,6 +138,10 @@ fn forced_drift(board: Board, season: Season) -> Drift? {
 
 // Finds a mark that the season lacks, and that has to be right if those on the board are.
 pub fn next_step(board: Board, season: Season) -> Step? {
+  claim if result is some(step) {
+    step.season() == season and is_forced(board.dots, board.marks, step)
+  }
+
   claim if result is some(step) {
     every answer: Marks {
       if finishes(board, answer) { includes(answer, step) }

@@ -7,13 +7,15 @@ import ./survey { Dot, Season, Track }
 
 pub type Hint = wrong_compass(Season) | wrong_track(Track) | step(Step)
 
-spec fn is_true(hint: Hint, puzzle: Puzzle, board: Board) -> Bool {
+// The hint is true, and has something to do on this board.
+pub spec fn is_true(hint: Hint, puzzle: Puzzle, board: Board) -> Bool {
   match hint {
     :wrong_compass(season) =>
       board.marks.drift(season) is some(drift) and puzzle.answer.drift(season) != drift
     :wrong_track(track) => board.marks.tracks.has(track) and not puzzle.answer.tracks.has(track)
-    :step(:steer(season, drift)) => puzzle.answer.drift(season) == drift
-    :step(:link(track, _)) => puzzle.answer.tracks.has(track)
+    :step(step) => laws.is_within(board.marks, puzzle.answer)
+      and deduce.includes(puzzle.answer, step)
+      and deduce.is_forced(board.dots, board.marks, step)
   }
 }
 
@@ -63,13 +65,38 @@ pub fn Hint.apply(self, edit board: Board) {
 
 // A few dots that between them rule out every drift but one, if the board's dots can.
 pub fn witnesses(board: Board, season: Season) -> List<Dot> {
+  claim every dot in result { board.dots.has(dot) }
+  claim every drift: Drift {
+    if laws.is_only_drift(board.dots, board.marks, board.dots, season, drift) {
+      laws.is_only_drift(board.dots, board.marks, result, season, drift)
+    }
+  }
+
   evidence = board.dots
     .filter(dot => season.has(dot))
     .map(dot => (dot, deduce.drifts_for(board, dot, season)))
   var open: List<Drift> = Drift.all, chosen = List<Dot>()
   loop {
+    invariant every dot in chosen { board.dots.has(dot) }
+    invariant every drift: Drift {
+      open.has(drift) == laws.suits(board.dots, board.marks, chosen, season, drift)
+    }
+
     (dot, allowed) = evidence.min_by(((_, drifts)) => open.count(it => drifts.has(it))) else break
-    if open.all(drift => allowed.has(drift)) { break }
+    if open.all(drift => allowed.has(drift)) {
+      prove open.count(it => allowed.has(it)) == open.size
+      prove every (_, drifts) in evidence { open.count(it => drifts.has(it)) == open.size }
+      prove every (_, drifts) in evidence {
+        every drift in open { drifts.has(drift) }
+      }
+
+      prove every drift in open {
+        laws.suits(board.dots, board.marks, board.dots, season, drift)
+      }
+
+      break
+    }
+
     open.retain(drift => allowed.has(drift))
     chosen.push(dot)
   }

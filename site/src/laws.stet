@@ -95,6 +95,50 @@ pub spec fn solves(dots: [Dot], marks: Marks) -> Bool {
   keeps_rules(dots, marks) and is_finished(dots, marks)
 }
 
+// The dot has no partner in the season but the one that `track` gives it.
+pub spec fn is_only_track(dots: [Dot], marks: Marks, dot: Dot, track: Track) -> Bool {
+  every other: Track {
+    if other.season == track.season and other.has_end(dot) and may_join(dots, marks, other) {
+      other == track
+    }
+  }
+}
+
+// Under this drift, the dot has some partner in the season.
+pub spec fn has_partner(dots: [Dot], marks: Marks, dot: Dot, season: Season, drift: Drift) -> Bool {
+  any track: Track {
+    track.season == season
+      and track.has_end(dot)
+      and drift.has(track.direction)
+      and may_join(dots, marks, track)
+  }
+}
+
+// Under this drift, each of the season's dots in `evidence` has a partner.
+pub spec fn suits(
+  dots: [Dot],
+  marks: Marks,
+  evidence: [Dot],
+  season: Season,
+  drift: Drift,
+) -> Bool {
+  every dot in evidence {
+    if season.has(dot) { has_partner(dots, marks, dot, season, drift) }
+  }
+}
+
+pub spec fn is_only_drift(
+  dots: [Dot],
+  marks: Marks,
+  evidence: [Dot],
+  season: Season,
+  drift: Drift,
+) -> Bool {
+  every tried: Drift {
+    suits(dots, marks, evidence, season, tried) == (tried == drift)
+  }
+}
+
 // Whether a wrong dot of the next survey is nearer to the track's start than the right one is.
 pub spec fn misleads(dots: [Dot], track: Track) -> Bool {
   any dot in dots {
