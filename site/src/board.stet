@@ -76,22 +76,20 @@ pub fn Board.objection_to(self, track: Track) -> Objection? {
     }
   }
 
+  prove every answer: Marks {
+    if laws.solves(@dots, answer) and laws.is_within(@marks, answer) and answer.tracks.has(track) {
+      laws.may_join(@dots, @marks, track)
+    }
+  } by {
+    laws.answers_may_join(@dots, answer, @marks, track)
+  }
+
   if @marks.drift(track.season) is some(drift) and not drift.has(track.direction) {
     return Objection.off_compass(drift)
   }
 
   for dot in @dots {
-    if track.runs_over(dot) {
-      prove every answer: Marks {
-        not (laws.solves(@dots, answer) and answer.tracks.has(track))
-      } by {
-        if laws.solves(@dots, answer) and answer.tracks.has(track) {
-          answers_keep_clear(@dots, answer, track, dot)
-        }
-      }
-
-      return Objection.runs_over(dot)
-    }
+    if track.runs_over(dot) { return Objection.runs_over(dot) }
   }
 
   for other in @marks.tracks {
@@ -99,19 +97,6 @@ pub fn Board.objection_to(self, track: Track) -> Objection? {
   }
 
   none
-}
-
-// No answer has a track that runs over a dot, since it would cross that dot's own track.
-proof fn answers_keep_clear(dots: [Dot], answer: Marks, track: Track, dot: Dot) {
-  require laws.solves(dots, answer) and answer.tracks.has(track) and dots.has(dot)
-  claim not track.runs_over(dot)
-
-  if not track.runs_over(dot) { return }
-  prove answer.is_linked(dot, track.season)
-  prove laws.passes(track, dot.cell)
-  prove every own in answer.tracks {
-    if own.has_end(dot) { laws.cross(own, track) }
-  }
 }
 
 // The marks that stay when a track is drawn between these dots.

@@ -36,6 +36,10 @@ pub spec fn is_forced(dots: [Dot], marks: Marks, step: Step) -> Bool {
   }
 }
 
+pub spec fn has_forced_step(dots: [Dot], marks: Marks) -> Bool {
+  any step: Step { is_forced(dots, marks, step) }
+}
+
 pub fn Step.season(self) -> Season {
   match self {
     :steer(season, _) => season
@@ -107,8 +111,8 @@ pub fn drifts_for(board: Board, dot: Dot, season: Season) -> List<Drift> {
 }
 
 fn forced_drift(board: Board, season: Season) -> Drift? {
-  claim if result is some(drift) {
-    laws.is_only_drift(board.dots, board.marks, board.dots, season, drift)
+  claim every drift: Drift {
+    (result == drift) == laws.is_only_drift(board.dots, board.marks, board.dots, season, drift)
   }
 
   claim if result is some(drift) {
@@ -132,12 +136,46 @@ fn forced_drift(board: Board, season: Season) -> Drift? {
     drifts.retain(drift => allowed.has(drift))
   }
 
-  [only] = drifts else return none
-  only
+  sole(drifts)
+}
+
+fn forced_track(board: Board, dot: Dot, season: Season) -> Track? {
+  proved require board.dots.has(dot) and not board.marks.is_linked(dot, season)
+  claim every track: Track {
+    (result == track)
+      == (track.season == season and is_forced(board.dots, board.marks, :link(track, dot)))
+  }
+
+  claim if result is some(track) {
+    every answer: Marks {
+      if finishes(board, answer) { answer.tracks.has(track) }
+    }
+  }
+
+  found = sole(options(board, dot, season))
+  if found is some(track) {
+    prove every answer: Marks {
+      if finishes(board, answer) { answer.tracks.has(track) }
+    } by {
+      forced_steps_are_right(board.dots, answer, board.marks, :link(track, dot))
+    }
+  }
+
+  found
+}
+
+// The one value in a list, however often it's there.
+fn sole<T: Copy + Equal>(items: [T]) -> T? {
+  first = try items.first()
+  if items.all(item => item == first) { first } else { none }
 }
 
 // Finds a mark that the season lacks, and that has to be right if those on the board are.
 pub fn next_step(board: Board, season: Season) -> Step? {
+  claim (result is none) == every step: Step {
+    step.season() != season or not is_forced(board.dots, board.marks, step)
+  }
+
   claim if result is some(step) {
     step.season() == season and is_forced(board.dots, board.marks, step)
   }
@@ -152,9 +190,15 @@ pub fn next_step(board: Board, season: Season) -> Step? {
     return Step.steer(season, drift)
   }
 
-  for dot in board.dots {
+  for at, dot in board.dots {
+    invariant every earlier in board.dots[..at] {
+      every track: Track {
+        track.season != season or not is_forced(board.dots, board.marks, :link(track, earlier))
+      }
+    }
+
     if not season.has(dot) or board.marks.is_linked(dot, season) { continue }
-    if options(board, dot, season) is [only] { return Step.link(only, dot) }
+    if forced_track(board, dot, season) is some(only) { return Step.link(only, dot) }
   }
 
   none
@@ -167,6 +211,12 @@ pub type Puzzle { pub readonly dots: List<Dot>, pub readonly answer: Marks }
   claim every other: Marks {
     if laws.solves(@dots, other) {
       laws.is_within(@answer, other) and laws.is_within(other, @answer)
+    }
+  }
+  // Nobody has to guess. Whichever right marks have been made, in any order, another is forced.
+  claim every marks: Marks {
+    if laws.is_within(marks, @answer) and not laws.is_within(@answer, marks) {
+      has_forced_step(@dots, marks)
     }
   }
 
@@ -182,10 +232,16 @@ pub fn Puzzle.deduce(dots: [Dot]) -> Puzzle? {
       if laws.solves(dots, answer) { finishes(board, answer) }
     }
 
-    match try (next_step(board, :thaw) else next_step(board, :frost)) {
+    invariant is_deducible(dots, board.marks)
+
+    step = try (next_step(board, :thaw) else next_step(board, :frost))
+    spec before = board.marks
+    match step {
       :steer(season, drift) => board.set_drift(season, drift)
       :link(track, _) => board.link(track.from, track.to) catch _ { return none }
     }
+
+    proof stays_deducible(dots, before, board.marks, step)
   }
 
   prove every other: Marks {
@@ -195,6 +251,85 @@ pub fn Puzzle.deduce(dots: [Dot]) -> Puzzle? {
   }
 
   Puzzle { dots: board.dots, answer: board.marks }
+}
+
+// Anyone whose marks are right, but who lacks one of those that were `reached`, has a forced step.
+spec fn is_deducible(dots: [Dot], reached: Marks) -> Bool {
+  every answer: Marks {
+    every marks: Marks {
+      if laws.solves(dots, answer)
+          and laws.is_within(marks, answer)
+          and not laws.is_within(reached, marks) {
+        has_forced_step(dots, marks)
+      }
+    }
+  }
+}
+
+proof fn stays_deducible(dots: [Dot], before: Marks, after: Marks, step: Step) {
+  require is_deducible(dots, before) and is_forced(dots, before, step)
+  require every marks: Marks {
+    if laws.is_within(before, marks) and includes(marks, step) { laws.is_within(after, marks) }
+  }
+
+  claim is_deducible(dots, after)
+
+  prove every answer: Marks {
+    every marks: Marks {
+      if laws.solves(dots, answer)
+          and laws.is_within(marks, answer)
+          and laws.is_within(before, marks)
+          and not includes(marks, step) {
+        is_forced(dots, marks, step)
+      }
+    }
+  } by {
+    stays_forced(dots, answer, before, marks, step)
+  }
+}
+
+// More right marks only take options away, so a forced step stays forced until it's taken.
+proof fn stays_forced(dots: [Dot], answer: Marks, fewer: Marks, more: Marks, step: Step) {
+  require laws.solves(dots, answer) and laws.is_within(fewer, more) and laws.is_within(more, answer)
+  require is_forced(dots, fewer, step) and not includes(more, step)
+  claim is_forced(dots, more, step)
+
+  prove every track: Track {
+    if laws.may_join(dots, more, track) { laws.may_join(dots, fewer, track) }
+  }
+
+  forced_steps_are_right(dots, answer, fewer, step)
+  prove every track in answer.tracks { laws.may_join(dots, more, track) } by {
+    laws.answers_may_join(dots, answer, more, track)
+  }
+
+  if step is :steer(season, drift) {
+    prove laws.suits(dots, more, dots, season, drift)
+    prove every tried: Drift {
+      if laws.suits(dots, more, dots, season, tried) {
+        laws.suits(dots, fewer, dots, season, tried)
+      }
+    }
+  }
+}
+
+// The answer's own marks are always among the options, so the only option is the answer's.
+proof fn forced_steps_are_right(dots: [Dot], answer: Marks, marks: Marks, step: Step) {
+  require laws.solves(dots, answer)
+    and laws.is_within(marks, answer)
+    and is_forced(dots, marks, step)
+  claim includes(answer, step)
+
+  prove every track in answer.tracks { laws.may_join(dots, marks, track) } by {
+    laws.answers_may_join(dots, answer, marks, track)
+  }
+
+  match step {
+    :steer(season, _) => if answer.drift(season) is some(right) {
+      prove laws.suits(dots, marks, dots, season, right)
+    }
+    :link(track, dot) => { prove answer.is_linked(dot, track.season) }
+  }
 }
 
 // Every dot of an answer is already linked, so one more track would cross one that's there.

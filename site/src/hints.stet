@@ -26,6 +26,9 @@ pub fn hint_for(puzzle: Puzzle, board: Board, preferred: Season) -> Hint? {
   // A hint never calls a right mark wrong, and never leads to a wrong one.
   claim if result is some(hint) { is_true(hint, puzzle, board) }
 
+  // There's always a hint, until the herd is solved.
+  claim (result is none) == laws.solves(board.dots, board.marks)
+
   // A mistake is never passed over.
   claim if not laws.is_within(board.marks, puzzle.answer) {
     result is some(:wrong_compass(_) | :wrong_track(_))

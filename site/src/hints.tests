@@ -25,7 +25,7 @@ test "hints lead from any position to the answer" (
   season: Season,
 ) {
   set_time_limit(120s)
-  puzzle = set_puzzle(Level.all[Int(number) % 2], number)
+  puzzle = set_puzzle(Level.all[Int(number) % 4], number)
   var board = Board(puzzle.dots)
   for attempt in attempts { scribble(edit board, attempt) }
 

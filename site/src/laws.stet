@@ -171,3 +171,19 @@ pub proof fn herd_keeps_one_drift(dots: [Dot], marks: Marks, season: Season) {
     }
   }
 }
+
+// A track of an answer may join any part of it. If a dot were in its way, it would cross that dot's
+// own track.
+pub proof fn answers_may_join(dots: [Dot], answer: Marks, part: Marks, track: Track) {
+  require solves(dots, answer) and is_within(part, answer) and answer.tracks.has(track)
+  claim may_join(dots, part, track)
+
+  prove every dot in dots { not is_in_the_way(dot, track) } by {
+    if is_in_the_way(dot, track) {
+      prove answer.is_linked(dot, track.season)
+      prove every own in answer.tracks {
+        if own.has_end(dot) { passes(own, dot.cell) and cross(own, track) }
+      }
+    }
+  }
+}
