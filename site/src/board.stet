@@ -27,6 +27,31 @@ pub fn Board.new(take dots: List<Dot>) -> Board {
   Board { dots, marks: Marks {} }
 }
 
+// The marks are made again, move by move, so one that breaks a rule is left out.
+pub fn Board.redrawn(dots: [Dot], marks: Marks) -> Board {
+  claim result.dots == dots
+
+  // Nothing that a board once held is lost.
+  claim every original: Board {
+    if original.dots == dots and original.marks == marks { result == original }
+  }
+
+  spec is_sound = any original: Board { original.dots == dots and original.marks == marks }
+  var board = Board(dots)
+  board.set_drift(:thaw, marks.thaw)
+  board.set_drift(:frost, marks.frost)
+  for at, track in marks.tracks {
+    invariant board.dots == dots
+    invariant if is_sound { board.marks == Marks { ..marks, tracks: marks.tracks[..at] } }
+
+    prove if is_sound { making_way(board.marks, track.from, track.to) == board.marks }
+    prove if is_sound { laws.may_join(dots, board.marks, track) }
+    board.link(track.from, track.to) catch _ { continue }
+  }
+
+  board
+}
+
 pub fn Board.is_solved(self) -> Bool {
   claim result == laws.solves(@dots, @marks)
 
@@ -140,6 +165,12 @@ pub fn Board.link(edit self, from: Dot, to: Dot) {
   claim @dots == old @dots and @marks.thaw == old @marks.thaw and @marks.frost == old @marks.frost
   claim if succeeds {
     any track in @marks.tracks { track.from == from and track.to == to }
+  }
+
+  claim every track: Track {
+    if succeeds and track.from == from and track.to == to and laws.is_lawful(track) {
+      @marks.tracks == making_way(old @marks, from, to).tracks + [track]
+    }
   }
 
   claim every track in @marks.tracks {

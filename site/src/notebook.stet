@@ -3,9 +3,10 @@ import json { Json }
 
 import ./address { HerdId }
 import ./board { Board }
-import ./hex { Drift }
+import ./hex { Cell, Drift }
+import ./rules
 import ./setter { Level }
-import ./survey { Dot }
+import ./survey { Dot, Marks, Track }
 
 // One herd's marks. A link is two positions in the puzzle's list of dots.
 pub data Entry {
@@ -26,14 +27,16 @@ pub fn Notebook.entry(self, herd: HerdId) -> Entry { @entries.get(herd.title()) 
 
 // A herd stays solved even if its marks are cleared afterward.
 pub fn Notebook.write(edit self, herd: HerdId, board: Board) {
+  claim never panics
+  claim @entry(herd).records(board)
   claim @entry(herd).was_solved == (old @entry(herd).was_solved or board.is_solved())
   claim @hints_taken(herd) == old @hints_taken(herd)
   claim keeps_other_herds(old self, self, herd)
 
   @entries[herd.title()] = Entry {
-    links: board.marks.tracks.filter_map(track => {
-      (try board.dots.find(track.from), try board.dots.find(track.to))
-    }),
+    links: board.marks.tracks.map(
+      track => (position(board.dots, track.from), position(board.dots, track.to))
+    ),
     thaw: board.marks.thaw.map(drift => Text(drift.name)),
     frost: board.marks.frost.map(drift => Text(drift.name)),
     hints_taken: @entry(herd).hints_taken,
@@ -41,6 +44,10 @@ pub fn Notebook.write(edit self, herd: HerdId, board: Board) {
   }
 
   @last_played = herd.title()
+}
+
+fn position(dots: [Dot], dot: Dot) -> Int {
+  dots.find(dot) else panic("a track ends at a dot that isn't on the board")
 }
 
 // Damaged storage may hold any count. A `where` would refuse it, but the whole notebook with it.
@@ -65,18 +72,41 @@ spec fn keeps_other_herds(before: Notebook, after: Notebook, herd: HerdId) -> Bo
   every other: HerdId { other == herd or after.entry(other) == before.entry(other) }
 }
 
-// The marks are made again, move by move, so one that's damaged or breaks a rule is left out.
+// A mark that's damaged or breaks a rule is left out.
 pub fn Entry.restore(self, dots: [Dot]) -> Board {
+  // The exceptions only do sums on the dots' cells, which never come from storage.
+  claim never panics except [
+    Cell.distance_to,
+    prelude.Int.abs,
+    Cell.direction_to,
+    Cell.moved,
+    Track.covers,
+  ]
+  claim terminates
   claim result.dots == dots
-
-  var board = Board(dots)
-  board.set_drift(:thaw, Drift.from_name(@thaw else ""))
-  board.set_drift(:frost, Drift.from_name(@frost else ""))
-  for (from, to) in @links {
-    board.link(dots.get(from) else continue, dots.get(to) else continue) catch _ { continue }
+  claim every board: Board {
+    if board.dots == dots and @records(board) { result == board }
   }
 
-  board
+  Board.redrawn(dots, Marks {
+    tracks: @links.filter_map(link => track_at(dots, link)),
+    thaw: Drift.from_name(@thaw else ""),
+    frost: Drift.from_name(@frost else ""),
+  })
+}
+
+fn track_at(dots: [Dot], link: (Int, Int)) -> Track? {
+  rules.track_between(try dots.get(link.0), try dots.get(link.1)) catch _ { return none }
+}
+
+// Whether the entry holds just this board's marks.
+pub spec fn Entry.records(self, board: Board) -> Bool {
+  Drift.from_name(@thaw else "") == board.marks.thaw
+    and Drift.from_name(@frost else "") == board.marks.frost
+    and @links.size == board.marks.tracks.size
+    and every at, track in board.marks.tracks {
+      board.dots.get(@links[at].0) == track.from and board.dots.get(@links[at].1) == track.to
+    }
 }
 
 pub fn Notebook.first_unsolved(self, level: Level) -> HerdId {
@@ -100,4 +130,8 @@ pub fn Notebook.bookmark(self) -> HerdId {
   (label, number) = @last_played.cut(' ')
   herd = address.parse(label.lower_ascii(), number) else return address.first_herd
   if @entry(herd).was_solved { @first_unsolved(herd.level) } else { herd }
+}
+
+pub proof fn reads_back(notebook: Notebook) {
+  claim json.try_decode<Notebook>(json.encode(notebook)) == notebook
 }
