@@ -5,7 +5,7 @@ import ./address { HerdId }
 import ./board { Board }
 import ./hex { Cell, Drift }
 import ./rules
-import ./setter { Level }
+import ./setter { Level, set_puzzle }
 import ./survey { Dot, Marks, Track }
 
 // One herd's marks. A link is two positions in the puzzle's list of dots.
@@ -27,6 +27,8 @@ pub fn Notebook.entry(self, herd: HerdId) -> Entry { @entries.get(herd.title()) 
 
 // A herd stays solved even if its marks are cleared afterward.
 pub fn Notebook.write(edit self, herd: HerdId, board: Board) {
+  // A board is only ever saved under its own herd's name.
+  proved require board.dots == set_puzzle(herd.level, herd.number).dots
   claim never panics
   claim @entry(herd).records(board)
   claim @entry(herd).was_solved == (old @entry(herd).was_solved or board.is_solved())

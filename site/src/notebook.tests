@@ -1,7 +1,6 @@
 import test_tabs { css, open_tab }
 
 import ./pages { link, link_all, open_ramble, set_compasses, track_count, track_of }
-import ./setter { set_puzzle }
 
 test "an entry of any kind gives a board, which is saved and restored unchanged" (entry: Entry) {
   dots = set_puzzle(:stroll, 1).dots
@@ -75,6 +74,15 @@ test "a tab on another herd leaves this one's marks and Undo alone" with test_ta
   expect track_count(first) == 1 and first.is_enabled("Undo")
   first.reload()
   expect track_count(first) == 1
+}
+
+test "another tab's move withdraws a hint that it has made out of date" with test_tabs {
+  (first, second) = (open_ramble(), open_ramble())
+  set_compasses(first)
+  first.click("Hint")
+  expect first.is_visible("Show me")
+  second.click("In the thaw, west and south-west")
+  expect first.is_visible("Hint") and not first.is_visible("Show me")
 }
 
 test "the game goes on if the storage is unreadable or full" with test_tabs {

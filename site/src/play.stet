@@ -1,37 +1,40 @@
 // The game in hand, and the moves that a player makes in it.
 import router
 import storage
-import extra/undo { History }
 
 import ./address { HerdId }
-import ./board { Board }
+import ./game { Game }
 import ./hex { Drift }
-import ./hints { Hint, hint_for }
 import ./notebook { Notebook }
-import ./setter { set_puzzle }
 import ./survey { Dot, Season, Track }
 import ./words { Notice }
 
 live saved = storage.slot("moss-ball-herd", Notebook {}, on.outside_change: catch_up())
 pub live notebook = @saved.value
 
-pub var herd = address.requested else @notebook.bookmark()
-pub var puzzle = set_puzzle(@herd.level, @herd.number)
-pub var board = @notebook.entry(@herd).restore(@puzzle.dots)
+var game = Game.open(address.requested else @notebook.bookmark(), @notebook)
+pub live herd = @game.herd
+pub live puzzle = @game.puzzle
+pub live board = @game.board
 pub live is_solved = @board.is_solved()
-pub var history = History<Board>.new()
+pub live can_undo = @game.history.can_undo()
+pub live can_redo = @game.history.can_redo()
+pub live offered = @game.offered
 
 // The dot that has been picked as one end of a track.
 pub var held: Dot? = none
 pub var notice: Notice? = none
 
-// The hint that has been pointed out, and that a second press would carry out.
-pub var offered: Hint? = none
 pub live hints_taken = @notebook.hints_taken(@herd)
 
 // The player can put one season aside, to see the other more clearly.
 pub var only_season: Season? = none
 pub live seasons = Season.all.filter(season => @only_season is none or @only_season == season)
+
+// The address, the saved marks and the picked dot all go with the game.
+tested claim address.requested is none or address.requested == @herd
+tested claim @saved.has_failed or @notebook.entry(@herd).restore(@board.dots) == @board
+tested claim if @held is some(dot) { @board.dots.has(dot) and is_in_play(dot) }
 
 task follow_address {
   restart on address.requested
@@ -43,25 +46,18 @@ task follow_address {
 }
 
 fn open(wanted: HerdId) {
-  @herd = wanted
-  @puzzle = set_puzzle(wanted.level, wanted.number)
-  @board = @notebook.entry(wanted).restore(@puzzle.dots)
-  @history.clear()
+  @game = Game.open(wanted, @notebook)
   show_only(none)
 }
 
 fn save() {
-  (now_open, marked) = (copy @herd, copy @board)
+  current = @game
+  (now_open, marked) = (copy current.herd, copy current.board)
   @saved.change(it => it.write(now_open, marked))
 }
 
-// Takes in another tab's moves. Undo would erase them, so it starts afresh.
 fn catch_up() {
-  latest = @notebook.entry(@herd).restore(@puzzle.dots)
-  if latest == @board { return }
-  @board = latest
-  @history.clear()
-  let_go()
+  if @game.catch_up(@notebook) { let_go() }
 }
 
 // Opens a herd that's before or after this one, at the same level.
@@ -86,13 +82,13 @@ pub fn hold(dot: Dot) {
 pub fn let_go() {
   @held = none
   @notice = none
-  @offered = none
+  @game.withdraw_hint()
 }
 
-// Makes one move, which Undo can take back. If it fails, the board stays as it was.
-fn change<E>(move: fn(edit Board) fails E) fails E {
+// Makes one move, and saves it unless it fails.
+fn change<E>(move: fn(edit Game) fails E) fails E {
   let_go()
-  @history.change(edit @board, move)
+  move(edit @game)
   save()
 }
 
@@ -133,33 +129,33 @@ pub fn steer(season: Season, drift: Drift) {
 }
 
 pub fn ask_for_hint() {
-  if copy @offered is some(hint) {
-    change(it => hint.apply(edit it))
-    @notice = words.outcome(hint)
+  if @game.take_hint() is some(taken) {
+    save()
+    @notice = words.outcome(taken)
     return
   }
 
-  hint = hint_for(@puzzle, @board, @only_season else :thaw) else return
-  show_only(@only_season.map(_ => hint.season()))
-  @offered = hint
+  hint = @game.offer_hint(@only_season else :thaw) else return
+  @held = none
+  @only_season = @only_season.map(_ => hint.season())
   @notice = words.nudge(hint, @board)
   now_open = copy @herd
   @saved.change(it => it.count_hint(now_open))
 }
 
 pub fn clear() {
-  change(it => it = Board(it.dots))
+  change(it => it.clear())
   @notice = Notice { text: "The map is clear. Undo brings your marks back." }
 }
 
 pub fn undo() {
   let_go()
-  if @history.undo(edit @board) { save() }
+  if @game.undo() { save() }
 }
 
 pub fn redo() {
   let_go()
-  if @history.redo(edit @board) { save() }
+  if @game.redo() { save() }
 }
 
 pub fn show_only(season: Season?) {

@@ -33,10 +33,10 @@ pub view Toolbar() {
       <Icon name={icons.lightbulb}/>
       if play.offered is none { "Hint" } else { "Show me" }
     </button>
-    <ToolButton label="Undo" disabled={not play.history.can_undo()} on.click={play.undo()}>
+    <ToolButton label="Undo" disabled={not play.can_undo} on.click={play.undo()}>
       <Icon name={icons.undo_2}/>
     </ToolButton>
-    <ToolButton label="Redo" disabled={not play.history.can_redo()} on.click={play.redo()}>
+    <ToolButton label="Redo" disabled={not play.can_redo} on.click={play.redo()}>
       <Icon name={icons.redo_2}/>
     </ToolButton>
     <ToolButton label="Clear" disabled={play.board.marks == Marks {}} on.click={play.clear()}>

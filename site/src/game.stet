@@ -1,0 +1,144 @@
+// The open herd, with its puzzle, its board and its Undo. They're one value, so that no handler can
+// change one of them and forget another.
+import extra/undo { History }
+
+import ./address { HerdId }
+import ./board { Board }
+import ./deduce { Puzzle }
+import ./hex { Drift }
+import ./hints { Hint, hint_for }
+import ./laws
+import ./notebook { Notebook }
+import ./setter { set_puzzle }
+import ./survey { Dot, Marks, Season, Track }
+
+pub type Game {
+  pub readonly herd: HerdId,
+  pub readonly puzzle: Puzzle,
+  pub readonly board: Board,
+  // This holds marks and not boards, so that Undo has no way to change the dots.
+  pub readonly history: History<Marks> = History.new(),
+  // The hint that has been pointed out, and that a second press would carry out.
+  pub readonly offered: Hint? = none,
+}
+  claim @puzzle == set_puzzle(@herd.level, @herd.number)
+  claim @board.dots == @puzzle.dots
+  // A hint that's on offer is never out of date.
+  claim if @offered is some(hint) { hints.is_true(hint, @puzzle, @board) }
+  // The only way to another herd is to open a new game.
+  claim every method { @herd == old @herd }
+
+pub fn Game.open(herd: HerdId, notebook: Notebook) -> Game {
+  claim result.herd == herd and result.shows(notebook)
+  claim not result.history.can_undo() and not result.history.can_redo() and result.offered is none
+
+  puzzle = set_puzzle(herd.level, herd.number)
+  Game { herd, board: notebook.entry(herd).restore(puzzle.dots), puzzle }
+}
+
+// If the notebook records a board for this herd, that's the board in play.
+pub spec fn Game.shows(self, notebook: Notebook) -> Bool {
+  every saved: Board {
+    if saved.dots == @puzzle.dots and notebook.entry(@herd).records(saved) { @board == saved }
+  }
+}
+
+// Takes in another tab's moves, and returns false if there were none. Undo would erase them, so it
+// starts afresh.
+pub fn Game.catch_up(edit self, notebook: Notebook) -> Bool {
+  claim @shows(notebook)
+  claim if result { not @history.can_undo() and not @history.can_redo() }
+  claim result == (@board != old @board)
+  claim result or identical(self, old self)
+
+  latest = notebook.entry(@herd).restore(@puzzle.dots)
+  if latest == @board { return false }
+  @board = latest
+  @history.clear()
+  @offered = none
+  true
+}
+
+pub fn Game.link(edit self, from: Dot, to: Dot) {
+  claim succeeds == (old @board).allows(from, to)
+  claim if fails objection { (old @board).bears_out(objection, from, to) }
+  claim if fails {
+    identical(self, old self)
+  } else {
+    @board.marks.track_joining(from, to) is not none
+  }
+
+  var next = @board
+  next.link(from, to)
+  @move_to(next)
+}
+
+pub fn Game.unlink(edit self, track: Track) {
+  claim @board.marks.tracks == (old @board.marks.tracks).filter(it => it != track)
+
+  var next = @board
+  next.unlink(track)
+  @move_to(next)
+}
+
+pub fn Game.set_drift(edit self, season: Season, drift: Drift?) {
+  claim @board.marks.drift(season) == drift
+
+  var next = @board
+  next.set_drift(season, drift)
+  @move_to(next)
+}
+
+pub fn Game.clear(edit self) {
+  claim @board.marks == Marks {}
+
+  @move_to(Board(@puzzle.dots))
+}
+
+// Makes one move, which Undo can take back.
+fn Game.move_to(edit self, take next: Board) {
+  proved require next.dots == @puzzle.dots
+
+  if next != @board { @history.record(@board.marks) }
+  @board = next
+  @offered = none
+}
+
+// Returns false if there's nothing to undo.
+pub fn Game.undo(edit self) -> Bool {
+  var marks = copy @board.marks
+  if not @history.undo(edit marks) { return false }
+  @board = Board.redrawn(@puzzle.dots, marks)
+  @offered = none
+  true
+}
+
+// Returns false if there's nothing to redo.
+pub fn Game.redo(edit self) -> Bool {
+  var marks = copy @board.marks
+  if not @history.redo(edit marks) { return false }
+  @board = Board.redrawn(@puzzle.dots, marks)
+  @offered = none
+  true
+}
+
+pub fn Game.offer_hint(edit self, preferred: Season) -> Hint? {
+  claim @offered == result and @board == old @board
+  claim (result is none) == laws.solves(@board.dots, @board.marks)
+
+  @offered = hint_for(@puzzle, @board, preferred)
+  @offered
+}
+
+pub fn Game.withdraw_hint(edit self) { @offered = none }
+
+// Carries out the hint that's on offer, if there is one, and returns it.
+pub fn Game.take_hint(edit self) -> Hint? {
+  claim result == old @offered and @offered is none
+
+  hint = try copy @offered
+  var next = @board
+  hint.apply(edit next)
+  @move_to(next)
+  hint
+}
