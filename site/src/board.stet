@@ -209,6 +209,8 @@ pub fn Board.set_drift(edit self, season: Season, drift: Drift?) {
       == ((old @marks.tracks).has(track) and laws.follows_compass(track, @marks))
   }
 
+  claim @marks.tracks == (old @marks.tracks).filter(track => laws.follows_compass(track, @marks))
+
   if drift is some(chosen) {
     @marks.tracks.retain(track => track.season != season or chosen.has(track.direction))
   }

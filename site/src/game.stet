@@ -135,10 +135,15 @@ pub fn Game.withdraw_hint(edit self) { @offered = none }
 // Carries out the hint that's on offer, if there is one, and returns it.
 pub fn Game.take_hint(edit self) -> Hint? {
   claim result == old @offered and @offered is none
+  claim if result is some(hint) {
+    hints.is_carried_out(hint, old @board.marks, @board.marks)
+      and hints.hints_needed(@board.marks, @puzzle.answer)
+        < hints.hints_needed(old @board.marks, @puzzle.answer)
+  }
 
   hint = try copy @offered
   var next = @board
-  hint.apply(edit next)
+  hint.apply(@puzzle, edit next)
   @move_to(next)
   hint
 }

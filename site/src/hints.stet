@@ -1,9 +1,9 @@
 // Chooses a hint: a mistake to take back if there is one, and otherwise the next forced step.
-import ./board { Board }
+import ./board { Board, making_way }
 import ./deduce { Puzzle, Step }
-import ./hex { Drift }
+import ./hex { Cell, Drift }
 import ./laws
-import ./survey { Dot, Season, Track }
+import ./survey { Dot, Marks, Season, Track }
 
 pub type Hint = wrong_compass(Season) | wrong_track(Track) | step(Step)
 
@@ -55,14 +55,99 @@ pub fn Hint.season(self) -> Season {
   }
 }
 
-pub fn Hint.apply(self, edit board: Board) {
+// How many hints it takes to finish: one for each mark to take back, and one for each to make.
+pub spec fn hints_needed(marks: Marks, answer: Marks) -> Int {
+  marks.tracks.count(track => not answer.tracks.has(track))
+    + answer.tracks.count(track => not marks.tracks.has(track))
+    + compass_hints(marks.thaw, answer.thaw)
+    + compass_hints(marks.frost, answer.frost)
+}
+
+spec fn compass_hints(marked: Drift?, right: Drift?) -> Int {
+  if marked == right { 0 } else if marked is none { 1 } else { 2 }
+}
+
+// The marks after a hint: the one that it names has changed, and no other.
+pub spec fn is_carried_out(hint: Hint, before: Marks, after: Marks) -> Bool {
+  (every season: Season {
+    after.drift(season) == match hint {
+      :wrong_compass(named) if named == season => none
+      :step(:steer(named, drift)) if named == season => some(drift)
+      else => before.drift(season)
+    }
+  })
+    and after.tracks == match hint {
+      :wrong_track(wrong) => before.tracks.filter(track => track != wrong)
+      :step(:link(track, _)) => before.tracks + [track]
+      else => before.tracks
+    }
+}
+
+pub fn Hint.apply(self, puzzle: Puzzle, edit board: Board) {
+  proved require board.dots == puzzle.dots and is_true(self, puzzle, board)
+  claim board.dots == puzzle.dots and is_carried_out(self, old board.marks, board.marks)
+
+  // Its track is never refused. The exceptions only do sums on the dots' cells.
+  claim never panics except [
+    Cell.distance_to,
+    prelude.Int.abs,
+    Cell.direction_to,
+    Cell.moved,
+    Track.covers,
+  ]
+
+  // A hint never takes away a right mark, and never adds a wrong one.
+  claim every track: Track {
+    if board.marks.tracks.has(track) != (old board.marks.tracks).has(track) {
+      board.marks.tracks.has(track) == puzzle.answer.tracks.has(track)
+    }
+  }
+
+  claim hints_needed(board.marks, puzzle.answer) == hints_needed(old board.marks, puzzle.answer) - 1
+
+  spec before = board
   match self {
     :wrong_compass(season) => board.set_drift(season, none)
     :wrong_track(track) => board.unlink(track)
     :step(:steer(season, drift)) => board.set_drift(season, drift)
-    :step(:link(track, _)) => board.link(track.from, track.to) catch _ {
-      panic("a hint's track was refused")
+    :step(:link(track, dot)) => {
+      proof replaces_nothing(puzzle, board, track, dot)
+      board.link(track.from, track.to) catch _ { panic("a hint's track was refused") }
     }
+  }
+
+  prove is_carried_out(self, before.marks, board.marks) by { cases self }
+  proof comes_one_nearer(self, puzzle, before, board.marks)
+}
+
+proof fn replaces_nothing(puzzle: Puzzle, board: Board, track: Track, dot: Dot) {
+  require board.dots == puzzle.dots and is_true(:step(:link(track, dot)), puzzle, board)
+  claim making_way(board.marks, track.from, track.to) == board.marks
+
+  prove not board.marks.tracks.has(track)
+  prove every other in board.marks.tracks { other.from != track.from and other.to != track.to } by {
+    prove laws.agree(track, other)
+    prove laws.passes(track, track.from.cell) and laws.passes(other, other.from.cell)
+    prove laws.passes(track, track.to.cell) and laws.passes(other, other.to.cell)
+  }
+}
+
+proof fn comes_one_nearer(hint: Hint, puzzle: Puzzle, board: Board, after: Marks) {
+  require is_true(hint, puzzle, board) and is_carried_out(hint, board.marks, after)
+  claim hints_needed(after, puzzle.answer) == hints_needed(board.marks, puzzle.answer) - 1
+
+  (marked, right) = (board.marks.tracks, puzzle.answer.tracks)
+  prove after.drift(:thaw) == after.thaw and after.drift(:frost) == after.frost
+  match hint {
+    :wrong_track(wrong) => if marked.find(wrong) is some(at) {
+      count_differs_at(marked, at, it => not right.has(it), it => it != wrong and not right.has(it))
+      count_same(right, it => not marked.has(it), it => not after.tracks.has(it))
+    }
+    :step(:link(track, _)) => if right.find(track) is some(at) {
+      prove not marked.has(track)
+      count_differs_at(right, at, it => not marked.has(it), it => not after.tracks.has(it))
+    }
+    else => {}
   }
 }
 
@@ -105,4 +190,18 @@ pub fn witnesses(board: Board, season: Season) -> List<Dot> {
   }
 
   chosen
+}
+
+// Only the prover uses this. It shows that hints lead from any position to the answer.
+pub fn follow_hints(puzzle: Puzzle, edit board: Board, preferred: Season) {
+  proved require board.dots == puzzle.dots
+  claim terminates
+  claim laws.solves(board.dots, board.marks)
+
+  while hint_for(puzzle, board, preferred) is some(hint) {
+    invariant board.dots == puzzle.dots
+    decreases hints_needed(board.marks, puzzle.answer)
+
+    hint.apply(puzzle, edit board)
+  }
 }

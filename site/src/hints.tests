@@ -32,7 +32,7 @@ test "hints lead from any position to the answer" (
   // At worst, every mark has to be taken back and then made again.
   for _ in 0..2 * (puzzle.answer.tracks.size + 2) {
     hint = hint_for(puzzle, board, season) else break
-    hint.apply(edit board)
+    hint.apply(puzzle, edit board)
   }
 
   expect board.is_solved()
@@ -50,7 +50,7 @@ test "the dots that a compass hint rings leave only the true drift" {
       checked += 1
     }
 
-    hint.apply(edit board)
+    hint.apply(puzzle, edit board)
   }
 
   expect checked == 2
