@@ -20,13 +20,53 @@ fn Ball.is_clear_of(self, other: Ball) -> Bool {
     and not @frost.meets(other.frost)
 }
 
-pub type Herd { thaw: Drift, frost: Drift, radius: Int, pub readonly balls: List<Ball> = [] }
+pub type Herd {
+  thaw: Drift,
+  frost: Drift,
+  pub readonly radius: Int,
+  pub readonly balls: List<Ball> = [],
+}
+  claim every ball in @balls { ball.fits(@radius) }
+  claim every i, a in @balls {
+    every j, b in @balls { i == j or are_apart(a, b) }
+  }
+
+// The ball's three dots are on the grid, each on a cell of its own.
+spec fn Ball.fits(self, radius: Int) -> Bool {
+  (every dot in @dots() { hex.center.steps_to(dot.cell) <= radius })
+    and @dots().all_distinct(dot => dot.cell)
+}
+
+spec fn are_apart(a: Ball, b: Ball) -> Bool {
+  every one in a.dots() {
+    every other in b.dots() { one.cell != other.cell }
+  }
+}
 
 pub fn Herd.tracks(self) -> List<Track> { @balls.flat_map(ball => [ball.thaw, ball.frost]) }
+
+pub fn Herd.dots(self) -> List<Dot> {
+  claim result.size == 3 * @balls.size and result.all_distinct(dot => dot.cell)
+  claim every dot in result { hex.center.steps_to(dot.cell) <= @radius }
+
+  var dots = List<Dot>()
+  for at, ball in @balls {
+    invariant dots.size == 3 * at and dots.all_distinct(dot => dot.cell)
+    invariant every dot in dots {
+      any i in 0..at { @balls[i].dots().has(dot) }
+    }
+
+    dots.extend(ball.dots())
+  }
+
+  dots
+}
 
 // Scatters a herd, and then moves one ball at a time, keeping each move that makes it no easier.
 // Returns none if the balls didn't all fit.
 pub fn Herd.grow(edit rng: Rng, size: Int, radius: Int) -> Herd? {
+  claim if result is some(herd) { herd.balls.size == max(size, 0) and herd.radius == radius }
+
   thaw = rng.below(6)
   turn = [1, 2, 4, 5][rng.below(4)]
   var herd = Herd { thaw: Drift.all[thaw], frost: Drift.all[(thaw + turn) % 6], radius }
@@ -48,6 +88,10 @@ pub fn Herd.grow(edit rng: Rng, size: Int, radius: Int) -> Herd? {
 }
 
 fn Herd.find_room(self, edit rng: Rng) -> Ball? {
+  claim if result is some(ball) {
+    ball.fits(@radius) and every other in @balls { are_apart(ball, other) }
+  }
+
   for _ in 0..200 {
     cell = Cell { q: rng.between(-@radius, @radius), r: rng.between(-@radius, @radius) }
     thaw = roll(edit rng, Dot { cell, survey: :april }, :thaw, @thaw)

@@ -24,6 +24,11 @@ type Clues { sizes: Map<Cell, Width> = Map(), rolls: Map<Cell, Distance> = Map()
 pub fn set_puzzle(level: Level, number: Int) -> Puzzle {
   claim laws.defeats_nearest(result.dots, result.answer)
 
+  // Every dot is on the level's grid, and none hides another.
+  claim result.dots.size == 3 * level.balls
+  claim every dot in result.dots { hex.center.steps_to(dot.cell) <= level.radius }
+  claim result.dots.all_distinct(dot => dot.cell)
+
   var rng = random.stream(number, Int(level))
   loop {
     herd = Herd.grow(edit rng, level.balls, level.radius) else continue
@@ -96,8 +101,11 @@ fn true_sizes(edit rng: Rng, herd: Herd) -> Map<Cell, Width> {
 
 // The dots come in reading order, which says nothing about which is which.
 fn survey_dots(herd: Herd, clues: Clues) -> List<Dot> {
-  herd.balls
-    .flat_map(ball => ball.dots())
+  claim result.size == 3 * herd.balls.size
+  claim every dot in result { hex.center.steps_to(dot.cell) <= herd.radius }
+  claim result.all_distinct(dot => dot.cell)
+
+  herd.dots()
     .map(dot => Dot { ..dot, size: clues.sizes.get(dot.cell), roll: clues.rolls.get(dot.cell) })
     .sorted_by(dot => (dot.cell.r, dot.cell.q))
 }
