@@ -19,6 +19,13 @@ pub fn HerdId.plus(self, offset: Int) -> HerdId? {
 }
 
 pub fn parse(level: Str?, number: Str?) -> HerdId? {
+  claim never panics
+
+  // The words in a herd's link lead back to that herd.
+  claim every herd: HerdId {
+    if level == herd.level.name and number == "{herd.number}" { result == herd }
+  }
+
   HerdId {
     level: try Level.from_name(try level),
     number: try HerdNumber.of(try (try number).to_int()),

@@ -30,7 +30,7 @@ pub fn Notebook.write(edit self, herd: HerdId, board: Board) {
   // A board is only ever saved under its own herd's name.
   proved require board.dots == set_puzzle(herd.level, herd.number).dots
   claim never panics
-  claim @entry(herd).records(board)
+  claim @entry(herd).records(board) and @last_played == herd.title()
   claim @entry(herd).was_solved == (old @entry(herd).was_solved or board.is_solved())
   claim @hints_taken(herd) == old @hints_taken(herd)
   claim keeps_other_herds(old self, self, herd)
@@ -55,7 +55,7 @@ fn position(dots: [Dot], dot: Dot) -> Int {
 // Damaged storage may hold any count. A `where` would refuse it, but the whole notebook with it.
 pub fn Notebook.hints_taken(self, herd: HerdId) -> Int {
   claim never panics
-  claim result >= 0
+  claim result >= 0 and (result == @entry(herd).hints_taken or @entry(herd).hints_taken < 0)
 
   max(@entry(herd).hints_taken, 0)
 }
@@ -128,12 +128,18 @@ pub fn Notebook.first_unsolved(self, level: Level) -> HerdId {
 // Where a visit to the bare address begins.
 pub fn Notebook.bookmark(self) -> HerdId {
   claim never panics
+  claim every herd: HerdId {
+    if @last_played == herd.title() {
+      result == if @entry(herd).was_solved { @first_unsolved(herd.level) } else { herd }
+    }
+  }
 
   (label, number) = @last_played.cut(' ')
   herd = address.parse(label.lower_ascii(), number) else return address.first_herd
   if @entry(herd).was_solved { @first_unsolved(herd.level) } else { herd }
 }
 
+// What goes into storage comes out the same.
 pub proof fn reads_back(notebook: Notebook) {
   claim json.try_decode<Notebook>(json.encode(notebook)) == notebook
 }
