@@ -1,0 +1,118 @@
+// Two tabs take random steps among three herds, and each is compared with a plain model.
+import random { Rng }
+import test_tabs { BrowserTab, css, open_tab }
+
+import ./board { Board }
+import ./setter { set_puzzle }
+import ./deduce
+
+type Step = link | steer | clear | undo | redo | next_herd | back | reload
+
+const steps: List<Step> = [
+  :link, :link, :link, :steer, :clear, :undo, :undo, :redo, :next_herd, :back, :reload,
+]
+
+// What one tab remembers. It's on the last of the herds that it has visited.
+data Visitor { visited: List<Int> = [1], earlier: List<Board> = [], later: List<Board> = [] }
+
+fn Visitor.number(self) -> Int { @visited[@visited.size - 1] }
+
+fn Visitor.forget_moves(edit self) {
+  @earlier.clear()
+  @later.clear()
+}
+
+// Only the thaw is played, so that no herd is solved and the map stays.
+fn make_move(tab: BrowserTab, step: Step, edit board: Board, edit rng: Rng) {
+  match step {
+    :link => {
+      tracks = board.dots.flat_map(dot => deduce.options(Board(board.dots), dot, :thaw))
+      track = tracks[rng.below(tracks.size)]
+      for dot in [track.from, track.to] {
+        tab.press_in(css(".dot[aria-label='{words.name_of(dot, 3)}']"), "enter")
+      }
+
+      if board.marks.tracks.has(track) {
+        board.unlink(track)
+      } else {
+        board.link(track.from, track.to) catch _ { return }
+      }
+    }
+    :steer => {
+      drift = Drift.all[rng.below(6)]
+      tab.press_in("In the thaw, {drift.label()}", "enter")
+      board.set_drift(:thaw, if board.marks.thaw == drift { none } else { drift })
+    }
+    else => {
+      if tab.is_enabled("Clear") { tab.click("Clear") }
+      board = Board(board.dots)
+    }
+  }
+}
+
+fn take_step(tab: BrowserTab, edit visitor: Visitor, edit board: Board, edit rng: Rng) {
+  step = steps[rng.below(steps.size)]
+  match step {
+    :link | :steer | :clear => {
+      before = copy board
+      make_move(tab, step, edit board, edit rng)
+      if board == before { return }
+      visitor.earlier.push(before)
+      visitor.later.clear()
+    }
+    :undo => if visitor.earlier.pop() is some(earlier) {
+      tab.click("Undo")
+      visitor.later.push(replace(edit board, earlier))
+    }
+    :redo => if visitor.later.pop() is some(later) {
+      tab.click("Redo")
+      visitor.earlier.push(replace(edit board, later))
+    }
+    :next_herd => if visitor.number() < 3 {
+      tab.click("Following herd")
+      visitor.visited.push(visitor.number() + 1)
+      visitor.forget_moves()
+    }
+    :back => if visitor.visited.size > 1 {
+      tab.back()
+      _ = visitor.visited.pop()
+      visitor.forget_moves()
+    }
+    :reload => {
+      tab.reload()
+      visitor.forget_moves()
+    }
+  }
+}
+
+fn expect_shown(tab: BrowserTab, visitor: Visitor, board: Board) {
+  expect tab.address() == "/?level=stroll&herd={visitor.number()}"
+  expect tab.texts(css(".picker h2")) == ["Stroll {visitor.number()}"]
+  labels = board.dots.map(dot => words.name_of(dot, 3))
+    + board.marks.tracks.map(track => words.track_name(track, 3))
+  expect tab.count(css(".dot, .track")) == labels.size
+  expect tab.count(css(labels.map(label => "[aria-label='{label}']").join(","))) == labels.size
+  expect tab.texts(css(".heading"))[0].lower_ascii()
+    == (board.marks.thaw.map(drift => drift.label()) else "which way? pick a wedge.")
+  expect tab.is_disabled("Undo") == visitor.earlier.is_empty()
+  expect tab.is_disabled("Redo") == visitor.later.is_empty()
+}
+
+test "two tabs show the right herd and marks after any mix of moves, Undo and Back" with test_tabs {
+  set_time_limit(120s)
+  var rng = random.new(each(0..4))
+  tabs = [open_tab("/?level=stroll&herd=1"), open_tab("/?level=stroll&herd=1")]
+  var visitors = [Visitor {}, Visitor {}], turn = 0
+  var boards = [1, 2, 3].map(number => Board(set_puzzle(:stroll, number).dots))
+  for _ in 0..100 {
+    if rng.chance(0.3) { turn = 1 - turn }
+    number = visitors[turn].number()
+    before = copy boards[number - 1]
+    take_step(tabs[turn], edit visitors[turn], edit boards[number - 1], edit rng)
+    if boards[number - 1] != before and visitors[1 - turn].number() == number {
+      visitors[1 - turn].forget_moves()
+    }
+
+    for i, visitor in visitors { expect_shown(tabs[i], visitor, boards[visitor.number() - 1]) }
+  }
+}
