@@ -45,7 +45,6 @@ pub fn Board.redrawn(dots: [Dot], marks: Marks) -> Board {
     invariant if is_sound { board.marks == Marks { ..marks, tracks: marks.tracks[..at] } }
 
     prove if is_sound { making_way(board.marks, track.from, track.to) == board.marks }
-    prove if is_sound { laws.may_join(dots, board.marks, track) }
     board.link(track.from, track.to) catch _ { continue }
   }
 

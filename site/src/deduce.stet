@@ -232,6 +232,7 @@ pub fn Puzzle.deduce(dots: [Dot]) -> Puzzle? {
       if laws.solves(dots, answer) { finishes(board, answer) }
     }
 
+    // Whoever lacks one of the marks made so far can take the first of these steps that they lack.
     invariant is_deducible(dots, board.marks)
 
     step = try (next_step(board, :thaw) else next_step(board, :frost))
@@ -324,11 +325,8 @@ proof fn forced_steps_are_right(dots: [Dot], answer: Marks, marks: Marks, step: 
     laws.answers_may_join(dots, answer, marks, track)
   }
 
-  match step {
-    :steer(season, _) => if answer.drift(season) is some(right) {
-      prove laws.suits(dots, marks, dots, season, right)
-    }
-    :link(track, dot) => { prove answer.is_linked(dot, track.season) }
+  if step is :steer(season, _) and answer.drift(season) is some(right) {
+    prove laws.suits(dots, marks, dots, season, right)
   }
 }
 

@@ -51,7 +51,6 @@ pub fn Herd.dots(self) -> List<Dot> {
 
   var dots = List<Dot>()
   for at, ball in @balls {
-    invariant dots.size == 3 * at and dots.all_distinct(dot => dot.cell)
     invariant every dot in dots {
       any i in 0..at { @balls[i].dots().has(dot) }
     }

@@ -124,9 +124,7 @@ proof fn replaces_nothing(puzzle: Puzzle, board: Board, track: Track, dot: Dot) 
   require board.dots == puzzle.dots and is_true(:step(:link(track, dot)), puzzle, board)
   claim making_way(board.marks, track.from, track.to) == board.marks
 
-  prove not board.marks.tracks.has(track)
   prove every other in board.marks.tracks { other.from != track.from and other.to != track.to } by {
-    prove laws.agree(track, other)
     prove laws.passes(track, track.from.cell) and laws.passes(other, other.from.cell)
     prove laws.passes(track, track.to.cell) and laws.passes(other, other.to.cell)
   }
@@ -137,7 +135,6 @@ proof fn comes_one_nearer(hint: Hint, puzzle: Puzzle, board: Board, after: Marks
   claim hints_needed(after, puzzle.answer) == hints_needed(board.marks, puzzle.answer) - 1
 
   (marked, right) = (board.marks.tracks, puzzle.answer.tracks)
-  prove after.drift(:thaw) == after.thaw and after.drift(:frost) == after.frost
   match hint {
     :wrong_track(wrong) => if marked.find(wrong) is some(at) {
       count_differs_at(marked, at, it => not right.has(it), it => it != wrong and not right.has(it))
@@ -165,7 +162,6 @@ pub fn witnesses(board: Board, season: Season) -> List<Dot> {
     .map(dot => (dot, deduce.drifts_for(board, dot, season)))
   var open: List<Drift> = Drift.all, chosen = List<Dot>()
   loop {
-    invariant every dot in chosen { board.dots.has(dot) }
     invariant every drift: Drift {
       open.has(drift) == laws.suits(board.dots, board.marks, chosen, season, drift)
     }
@@ -199,7 +195,6 @@ pub fn follow_hints(puzzle: Puzzle, edit board: Board, preferred: Season) {
   claim laws.solves(board.dots, board.marks)
 
   while hint_for(puzzle, board, preferred) is some(hint) {
-    invariant board.dots == puzzle.dots
     decreases hints_needed(board.marks, puzzle.answer)
 
     hint.apply(puzzle, edit board)

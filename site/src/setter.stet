@@ -49,13 +49,6 @@ pub fn count_misleading(puzzle: Puzzle, season: Season) -> Int {
 
   prove every track in puzzle.answer.tracks {
     herd.has_nearer_end(puzzle.answer.tracks, track) == laws.misleads(puzzle.dots, track)
-  } by {
-    prove track.from.cell.steps_to(track.to.cell) == track.distance
-    prove every dot in puzzle.dots {
-      if dot.survey == track.season.end {
-        any other in puzzle.answer.tracks { other.season == track.season and other.to == dot }
-      }
-    }
   }
 
   misleading(puzzle.answer.tracks).count(track => track.season == season)
