@@ -130,7 +130,11 @@ pub fn Game.offer_hint(edit self, preferred: Season) -> Hint? {
   @offered
 }
 
-pub fn Game.withdraw_hint(edit self) { @offered = none }
+pub fn Game.withdraw_hint(edit self) {
+  claim @offered is none and @board == old @board
+
+  @offered = none
+}
 
 // Carries out the hint that's on offer, if there is one, and returns it.
 pub fn Game.take_hint(edit self) -> Hint? {

@@ -85,3 +85,25 @@ test "the arrow keys go from dot to dot, and Enter or Space picks one" {
   tab.press("up")
   expect tab.is_focused(dot(14))
 }
+
+test "the left and down arrows lead their own ways" {
+  tab = open_ramble()
+  tab.focus(dot(15))
+  tab.press("left")
+  expect tab.is_focused(dot(14))
+
+  // 24 is nearer, but 35 is straight below.
+  tab.press("down")
+  expect tab.is_focused(dot(35))
+}
+
+test "a dot that's put aside can't be picked" {
+  tab = open_ramble()
+  tab.focus(dot(55))
+  tab.press("2")
+  tab.press("enter")
+  expect held_count(tab) == 1
+  tab.press("1")
+  tab.press("enter")
+  expect tab.is_focused(dot(55)) and held_count(tab) == 0
+}

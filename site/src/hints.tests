@@ -99,11 +99,27 @@ test "a hint finds a wrong compass" with test_tabs {
   expect tab.count(css(".lit")) == 0
 }
 
+test "a hint lets go of a picked dot" with test_tabs {
+  tab = open_ramble()
+  tab.click(pages.dot(12))
+  expect tab.count(css(".dot[aria-pressed=true]")) == 1
+  tab.click("Hint")
+  expect tab.count(css(".dot[aria-pressed=true]")) == 0
+}
+
 test "a hint is forgotten once the player has moved on" with test_tabs {
   tab = open_ramble()
   set_compasses(tab)
   tab.click("Hint")
   expect tab.is_visible("Show me")
   link(tab, 12, 14)
+  expect tab.is_visible("Hint") and not tab.is_visible("Show me")
+}
+
+test "a hint is withdrawn by Escape, though no mark has changed" with test_tabs {
+  tab = open_ramble()
+  tab.click("Hint")
+  expect tab.is_visible("Show me")
+  tab.press("escape")
   expect tab.is_visible("Hint") and not tab.is_visible("Show me")
 }

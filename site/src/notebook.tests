@@ -96,6 +96,10 @@ test "the game goes on if the storage is unreadable or full" with test_tabs {
   link(tab, 12, 14)
   link(tab, 32, 22)
   expect track_count(tab) == 2
+  tab.click("Hint")
+  tab.click("Following herd")
+  tab.back()
+  expect track_count(tab) == 2
 }
 
 test "a damaged count of hints neither stops a hint nor goes below zero" with test_tabs {
