@@ -19,7 +19,8 @@ It's written in Stet, whose pages are experimental. It has only been tried in Ch
 
 ## The rules
 
-[laws.stet](site/src/laws.stet) states them for the prover.
+[laws.stet](site/src/laws.stet) states them for the prover, apart from rule 7, which is on the type
+`Puzzle` in [deduce.stet](site/src/deduce.stet).
 
 1. Each dot links to exactly one dot in the next survey.
 2. In a season, a ball rolls one to three cells in a straight line.
@@ -27,6 +28,11 @@ It's written in Stet, whose pages are experimental. It has only been tried in Ch
 4. Tracks of one season never cross.
 5. A ball never shrinks, even across a survey in which it wasn't measured.
 6. A ball with pips rolls exactly that many cells in the season that follows.
+
+And the setter owes the player two things:
+
+7. A puzzle has one answer, which can be deduced without guessing.
+8. In each season, at least half of the balls have a wrong dot nearer than the right one.
 
 ### Where the brief was open
 
@@ -36,32 +42,83 @@ It's written in Stet, whose pages are experimental. It has only been tried in Ch
   are shortcuts: each is placed where it rules out a false track that fits the drift.
 - Every dot is drawn at one size, so that an unmeasured ball doesn't seem to shrink.
 - A herd is solved when every dot is linked and both compasses are set.
+- If storage is damaged, a mark that breaks a rule is left out, a negative count of hints is read as
+  none, and a count that can go no higher stays as it is. Unreadable text starts a new notebook.
 
 ## What's proved
 
 These hold for every call that returns.
 
-- **The marks on a board keep rules 2 to 6,** and no ball splits or merges, whatever moves are made
-  or restored from storage. A refused track changes nothing.
-- **A board counts as solved exactly when it keeps all six rules** and has both compasses set.
-- **While your marks are right, a track of the answer is never refused.**
-- **Every puzzle has exactly one answer,** compasses included. The setter only proposes dots. They
-  become a puzzle if a solver finishes them by steps that are each proved to be forced.
-- **A hint's move is true.** It never calls a right mark wrong, never adds a wrong one, and never
-  passes over a mistake.
+**The board**
 
-One more rule is checked on every call of the setter, which tries again until it holds: in each
-season, at least half of the balls have a wrong dot nearer than the right one. The counting behind
-that is only tested.
+- Its marks keep rules 2 to 6, and no ball splits or merges, whatever moves are made or restored
+  from storage.
+- It counts as solved exactly when it keeps rules 1 to 6 and has both compasses set.
+- A track is accepted exactly when it keeps rules 2 to 6 beside the marks that stay, follows the
+  compass and has no dot in its way, whether or not it's in the answer. While your marks are right,
+  a track of the answer is never refused.
+- A refused track changes nothing, and the reason for refusing it is true. Putting that reason into
+  words is only tested.
+
+**Puzzles**
+
+- Every puzzle has exactly one answer, compasses included. From any right marks, made in any order,
+  some step is forced, so nobody has to guess. The setter only proposes dots, and they become a
+  puzzle if a solver finishes them by forced steps.
+- A puzzle has three dots for each of its level's balls, all on the grid, and no two on one cell.
+
+**Hints**
+
+- There's a hint until the herd is solved. It never calls a right mark wrong, and never passes over
+  a mistake.
+- Its reason is true: the dot that it names has just one partner, or the dots chosen for a compass
+  hint leave just one wedge. The wording and the rings on the map are only tested.
+- Its move changes just the mark that it names, and is never refused. It never takes away a right
+  mark or adds a wrong one, so hints lead from any position to the answer, at every level.
+- A hint that's on offer is true of the board as it is now.
+
+**The open game**
+
+- The puzzle is the open herd's, and the board has that puzzle's dots, after any mix of moves, Undo,
+  Redo, Back and other tabs' moves. Opening a herd, or taking in another tab's moves, leaves nothing
+  to undo. That Undo brings back the right marks, and that the open herd is the one in the address,
+  are only tested.
+- The level and number of a herd are read back as that herd. Building the link and getting those
+  two words out of it are only tested.
+
+**Saving**
+
+- A board that's written in the notebook comes back the same, and so does a notebook that's turned
+  into JSON. A board is only written under its own herd's name, and other herds' entries are left
+  alone. A herd that was solved stays solved. That the page saves after each move is only tested.
+- Nothing in a notebook can make restoring a board, counting a hint or finding the bookmark panic.
+  That leaves out overflow in sums on the dots' cells, which never come from storage.
+
+The proofs take the laws on trust, along with the tables of directions and seasons, Stet's own
+libraries, and its model of pages. Those about the open game also assume that the setter returned,
+as it did to open that game.
+
+## What's checked at run time
+
+Rule 8 is checked on every call of the setter, which tries again until it holds. The counting in
+that check is proved to match the law.
 
 ## What's only tested
 
-- The setter finishes, gives each level its dots and clues, and gives the same puzzle for the same
-  number. Each clue rules out a track.
-- Two tracks share a cell exactly when their drawn lines touch.
-- Hints lead from any position to the answer, and the dots that they ring settle the compass.
-- Everything that the page shows and does: the drawing, the wording, taps, drags, touch, keys, Undo,
-  addresses, saving, two tabs at once, the replay, and the fit on a phone.
+- The setter finishes and gives each level its clues, and each clue rules out a track.
+- The numbered puzzles don't change: every dot, clue and position is pinned for 103 herds of each
+  level. A game saved by the first release still opens.
+- The laws say what the brief does. For 100 puzzles, a brute-force search that shares no rule with
+  them finds the same single answer. Two tracks share a cell exactly when their drawn lines touch.
+- Undo and Redo match a plain list of boards, and two tabs that take random steps, with Back and
+  reloads, match a plain model.
+- The open herd is the one in the address, the notebook holds the board that's showing, and a picked
+  dot is in play. These are tested claims, which page tests check as they go.
+- Everything that the page shows and does: the drawing, the wording, taps, drags, touch, keys,
+  addresses, storage that's full or damaged, the replay, and the fit on a phone.
+
+A browser has no lock on its storage, so if two tabs save within a few milliseconds, one move can be
+lost. Nothing checks or prevents that.
 
 ## The code
 
@@ -71,7 +128,7 @@ It's all in site/src, where a file's styles and tests sit beside it.
 |-|-|
 | Rules | hex, survey, laws, rules, board |
 | Solving and setting | deduce, hints, herd, setter |
-| State | play, gestures, address, notebook |
+| State | game, play, gestures, address, notebook |
 | Drawing | plane, glacier, pieces, map, parade |
 | Panels | app, guide, words, compass, tools, picker, legend, ending, help |
 
