@@ -338,8 +338,9 @@ proof fn nothing_can_be_added(dots: [Dot], answer: Marks, larger: Marks) {
   prove answer.drift(:thaw) is not none and answer.drift(:frost) is not none
   prove every track in larger.tracks { answer.tracks.has(track) } by {
     prove answer.is_linked(track.from, track.season)
+    prove laws.passes(track, track.from.cell)
     prove every own in answer.tracks {
-      if own.from == track.from { laws.cross(own, track) }
+      if own.from == track.from { laws.passes(own, track.from.cell) }
     }
   }
 }

@@ -182,7 +182,9 @@ pub proof fn answers_may_join(dots: [Dot], answer: Marks, part: Marks, track: Tr
     if is_in_the_way(dot, track) {
       prove answer.is_linked(dot, track.season)
       prove every own in answer.tracks {
-        if own.has_end(dot) { passes(own, dot.cell) and cross(own, track) }
+        if own.has_end(dot) { passes(own, dot.cell) }
+      } by {
+        prove own.from.cell.reaches(own.from.cell, own.direction, 0)
       }
     }
   }
