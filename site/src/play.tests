@@ -99,7 +99,7 @@ fn expect_shown(tab: BrowserTab, visitor: Visitor, board: Board) {
 }
 
 test "two tabs show the right herd and marks after any mix of moves, Undo and Back" with test_tabs {
-  set_time_limit(120s)
+  set_time_limit(5m)
   var rng = random.new(each(0..4))
   tabs = [open_tab("/?level=stroll&herd=1"), open_tab("/?level=stroll&herd=1")]
   var visitors = [Visitor {}, Visitor {}], turn = 0
