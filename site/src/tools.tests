@@ -42,3 +42,11 @@ test "the keys undo, redo and choose a season" {
   tab.press("3")
   expect tab.count(css(".dot.aside")) == 0
 }
+
+test "holding H down points out one hint, and doesn't play the herd" {
+  tab = open_ramble()
+  tab.key_down("h")
+  for _ in 0..40 { tab.key_repeat("h") }
+  tab.key_up("h")
+  expect tab.is_visible("Show me") and track_count(tab) == 0 and tab.count(css(".lit")) == 0
+}
