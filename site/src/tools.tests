@@ -1,4 +1,4 @@
-import test_tabs { css }
+import test_tabs { BrowserTab, css }
 
 import ./pages { dot, link, open_ramble, set_compasses, track_count, track_of }
 
@@ -49,4 +49,56 @@ test "holding H down points out one hint, and doesn't play the herd" {
   for _ in 0..40 { tab.key_repeat("h") }
   tab.key_up("h")
   expect tab.is_visible("Show me") and track_count(tab) == 0 and tab.count(css(".lit")) == 0
+}
+
+// Whatever the key does when it goes down, holding it there does nothing more.
+fn expect_no_repeat(tab: BrowserTab, key: Str) {
+  tab.key_down(key)
+  pressed = (tab.screen(), tab.stored(:local, "moss-ball-herd"))
+  for _ in 0..2 {
+    tab.key_repeat(key)
+    expect (tab.screen(), tab.stored(:local, "moss-ball-herd")) == pressed
+  }
+
+  tab.key_up(key)
+}
+
+test "a shortcut that's held down acts once, unless it's Undo or Redo" {
+  tab = open_ramble()
+  for command in commands {
+    if command.id is not (:undo | :redo) { expect_no_repeat(tab, command.keys) }
+  }
+}
+
+test "Enter or Space that's held down on any kind of control acts once" {
+  key = each("enter", "space")
+  tab = open_ramble()
+  link(tab, 32, 22)
+  wedge = "In the thaw, east and north-east"
+  for control in [
+    dot(12),
+    track_of(32, 22),
+    wedge,
+    "Hint",
+    "Just thaw",
+    "Clear",
+    "Following herd",
+  ] {
+    tab.focus(control)
+    expect_no_repeat(tab, key)
+  }
+}
+
+test "Undo and Redo go on for as long as their keys are held" {
+  tab = open_ramble()
+  for (from, to) in pages.thaw_answer { link(tab, from, to) }
+  tab.key_down("ctrl")
+  tab.key_down("z")
+  for _ in 0..4 { tab.key_repeat("z") }
+  tab.key_up("z")
+  expect track_count(tab) == 2
+  tab.key_down("shift")
+  tab.key_down("z")
+  for _ in 0..2 { tab.key_repeat("z") }
+  expect track_count(tab) == 5
 }
