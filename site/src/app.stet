@@ -23,7 +23,7 @@ view Page() {
   <title>"The Moss Ball Herd: {play.herd.title()}"</title>
   <div
     class="page"
-    on.keydown={if @keys.press(event, tools.commands) is some(tool) { tools.run(tool) }}
+    on.keydown={if @keys.press(event, tools.commands) is some(tool) { tools.run(tool, event) }}
   >
     <header class="masthead">
       <h1><Swatch survey={:july}/>"The Moss Ball Herd"</h1>

@@ -56,8 +56,8 @@ view Compass(season: Season, chosen: Drift?) {
         aria-label="In the {season.label}, {drift.label()}"
         aria-pressed={chosen == drift}
         on.click={play.steer(season, drift)}
-        on.keydown.enter.prevent={play.steer(season, drift)}
-        on.keydown.space.prevent={play.steer(season, drift)}
+        on.keydown.enter.prevent={if not event.repeat { play.steer(season, drift) }}
+        on.keydown.space.prevent={if not event.repeat { play.steer(season, drift) }}
       />
     }
     for direction in Direction.all {

@@ -17,7 +17,9 @@ pub const commands: List<Command<Tool>> = [
   Command { id: :let_go, label: "Let go of a dot", keys: "escape" },
 ]
 
-pub fn run(tool: Tool) {
+// Only Undo and Redo go on while their keys are held down. Hints would give the whole herd away.
+pub fn run(tool: Tool, event: KeyEvent) {
+  if event.repeat and tool is not (:undo | :redo) { return }
   match tool {
     :hint => play.ask_for_hint()
     :undo => play.undo()
