@@ -74,6 +74,24 @@ test "a finger can drag or tap, and a canceled touch draws nothing" {
   expect track_count(tab) == 2
 }
 
+// In Stroll 9, dot 42 is at (-200, 0). Its three pips reach out toward dot 51, which it can be
+// linked to. They're drawn largest on a phone.
+fn open_pips_on_phone() -> BrowserTab {
+  tab = open_blank_tab()
+  tab.resize(390, 800)
+  tab.add_touch_screen()
+  tab.visit("/?level=stroll&herd=9")
+  tab
+}
+
+test "a tap on the end of a dot's pips picks that dot, and draws nothing" {
+  tab = open_pips_on_phone()
+  tab.finger_down(css(".map"), -226.0, 45.0)
+  tab.finger_up()
+  expect track_count(tab) == 0
+  expect tab.attribute(dot(42), "aria-pressed") == "true"
+}
+
 test "the arrow keys go from dot to dot, and Enter or Space picks one" {
   tab = open_ramble()
   tab.focus(dot(12))
