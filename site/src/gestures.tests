@@ -92,6 +92,33 @@ test "a tap on the end of a dot's pips picks that dot, and draws nothing" {
   expect tab.attribute(dot(42), "aria-pressed") == "true"
 }
 
+test "a press that hardly moves picks just the dot that it lands on, wherever that is" {
+  set_time_limit(120s)
+  tab = open_pips_on_phone()
+  for degrees in 0..360 by 30 {
+    for length in [42.0, 48.0, 52.0] {
+      down = plane.polar(F64(degrees), length)
+      up = plane.polar(F64(degrees), length + 5.0)
+      tab.point_at(css(".map"), down.x - 200.0, down.y)
+      tab.pointer_down()
+      landed = tab.count(css(".dot:hover"))
+      tab.point_at(css(".map"), up.x - 200.0, up.y)
+      tab.pointer_up()
+      expect track_count(tab) == 0 and held_count(tab) == landed
+      if length == 42.0 { expect tab.attribute(dot(42), "aria-pressed") == "true" }
+      tab.press("escape")
+    }
+  }
+}
+
+test "the shortest drag, from the edge of one dot to the edge of the next, draws a track" {
+  tab = open_pips_on_phone()
+  tab.finger_down(css(".map"), -216.0, 28.0)
+  tab.finger_move(css(".map"), -234.0, 59.0)
+  tab.finger_up()
+  expect tab.count(track_of(51, 42)) == 1 and held_count(tab) == 0
+}
+
 test "the arrow keys go from dot to dot, and Enter or Space picks one" {
   tab = open_ramble()
   tab.focus(dot(12))
