@@ -3,8 +3,12 @@ import ./plane { Point, middle_of }
 import ./play
 import ./survey { Dot }
 
-// A press becomes a drag once the pointer has left its dot.
-data Press { dot: Dot, pointer: Int, at: Point, is_drag: Bool = false }
+// A press becomes a drag once the pointer has moved, and is off its dot. It takes both, since a tap
+// can land on a clue or a ring that reaches into the next cell.
+data Press { dot: Dot, pointer: Int, start_on_screen: Point, at: Point, is_drag: Bool = false }
+
+// How many pixels a finger or a mouse may slip during a tap.
+const slip = 8.0
 
 var press: Press? = none
 
@@ -28,8 +32,15 @@ task forget_press {
 pub fn begin(dot: Dot, event: PointerEvent) {
   @is_click_spent = false
   if event.button != 0 or not play.is_in_play(dot) { return }
-  @press = Press { dot, pointer: event.id, at: middle_of(dot.cell) }
+  @press = Press {
+    dot,
+    pointer: event.id,
+    start_on_screen: on_screen(event),
+    at: middle_of(dot.cell),
+  }
 }
+
+fn on_screen(event: PointerEvent) -> Point { Point { x: event.client_x, y: event.client_y } }
 
 // The event has to come from the whole map's handler, here and in `finish`.
 pub fn follow(event: PointerEvent) {
@@ -41,7 +52,8 @@ pub fn follow(event: PointerEvent) {
     y: (2.0 * event.y / event.height - 1.0) * corner.y,
   }
 
-  if not moved.is_drag and dot_at(moved.at) != moved.dot {
+  has_moved = on_screen(event).distance_to(moved.start_on_screen) > slip
+  if not moved.is_drag and has_moved and dot_at(moved.at) != moved.dot {
     moved.is_drag = true
     play.hold(moved.dot)
   }
