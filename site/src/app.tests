@@ -1,4 +1,4 @@
-import test_tabs { css, open_tab }
+import test_tabs { css, open_blank_tab, open_tab }
 
 import ./pages { dot, guidance, link, open_ramble, track_count, track_of }
 
@@ -91,6 +91,19 @@ test "the largest herd fits a phone, a tablet and a small laptop" {
   stage = tab.bounding_box(css(".stage"))
   expect map.y + map.height <= F64(height)
   expect map.width <= stage.width + 0.5 and map.height <= stage.height + 0.5
+}
+
+test "a phone on its side shows the whole map, and a finger beside it scrolls the page" {
+  tab = open_blank_tab()
+  tab.resize(640, 360)
+  tab.add_touch_screen()
+  tab.visit("/?level=stampede&herd=1")
+  tab.finger_down(css(".stage"), 60.0, 150.0)
+  before = tab.bounding_box(css(".map"))
+  tab.finger_move(css(".stage"), 60.0, 20.0)
+  tab.finger_up()
+  expect tab.bounding_box(css(".map")).y < before.y - 50.0
+  expect before.height <= 360.0
 }
 
 test "random clicks and keys never break the page" {
