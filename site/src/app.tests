@@ -106,6 +106,25 @@ test "a phone on its side shows the whole map, and a finger beside it scrolls th
   expect before.height <= 360.0
 }
 
+// A finger on the map draws tracks, so it needs some other place to scroll by.
+test "in a window of any shape, the whole map can be seen with a finger's width to spare" {
+  set_time_limit(120s)
+  finger = 44.0
+  tab = open_tab("/?level={each("stroll", "stampede")}&herd=1")
+  for width in [320, 480, 640, 830, 850, 1280] {
+    for height in [300, 375, 480, 520, 600, 900] {
+      tab.resize(width, height)
+      map = tab.bounding_box(css(".map"))
+      (across, down) = (F64(width) - map.width, F64(height) - map.height)
+      expect across >= 0.0 and down >= 0.0
+      expect across >= 2.0 * finger or down >= finger
+
+      // Nor is that bought by making the map small.
+      expect map.width >= 0.7 * F64(min(width, height)) or map.width >= 400.0
+    }
+  }
+}
+
 test "random clicks and keys never break the page" {
   set_time_limit(120s)
   open_tab("/").run_random_steps(80)
