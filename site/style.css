@@ -82,9 +82,11 @@ main { display: grid; grid-template: minmax(0, 1fr) / minmax(0, 1fr) 21.5rem; ga
 
 .field { display: flex; flex-direction: column; gap: 0.6rem; min-height: 0 }
 
+/* A finger on the map can't scroll the page, so the map must never fill the window. */
 .stage {
   position: relative;
   flex: 1;
+  max-height: calc(100svh - 3rem);
   display: grid;
   place-items: center;
   container-type: size;
@@ -110,7 +112,7 @@ aside > * { flex: none }
   main { display: flex; flex-direction: column; gap: 0.5rem }
   .field, aside { display: contents }
   .picker { order: -2 }
-  .stage { order: -1; flex: none; aspect-ratio: 1.1; border-radius: 14px }
+  .stage { order: -1; flex: none; width: 100%; aspect-ratio: 1.1; border-radius: 14px }
   .legend, .brief { order: 1 }
   .seasons { display: grid; grid-template-columns: 1fr 1fr; gap: 0.5rem }
 }
