@@ -1,4 +1,4 @@
-import test_tabs { BrowserTab, css, open_blank_tab }
+import test_tabs { BrowserTab, css, open_blank_tab, wait }
 
 import ./pages { dot, guidance, open_ramble, track_count, track_of }
 
@@ -151,4 +151,21 @@ test "a dot that's put aside can't be picked" {
   tab.press("1")
   tab.press("enter")
   expect tab.is_focused(dot(55)) and held_count(tab) == 0
+}
+
+// Whether the focused dot's outline is uppermost at this angle, which the pointer can tell.
+fn shows_focus(tab: BrowserTab, middle: Point, degrees: Int) -> Bool {
+  offset = plane.polar(F64(degrees), 43.0)
+  tab.point_at(css(".map"), middle.x + offset.x, middle.y + offset.y)
+  tab.count(css(".dot:focus-visible .halo:hover")) == 1
+}
+
+test "a hint's ring doesn't hide which dot has the focus" {
+  tab = open_ramble()
+  tab.focus(dot(12))
+  tab.press("h")
+  tab.press("right")
+  wait(1s)
+  expect tab.is_focused(dot(14)) and tab.count(css(".dot:focus .ring")) == 1
+  expect shows_focus(tab, Point { x: 100.0, y: -346.4 }, 90)
 }
