@@ -169,3 +169,32 @@ test "a hint's ring doesn't hide which dot has the focus" {
   expect tab.is_focused(dot(14)) and tab.count(css(".dot:focus .ring")) == 1
   expect shows_focus(tab, Point { x: 100.0, y: -346.4 }, 90)
 }
+
+type Decoration = plain | picked | linked | hinted | refused
+
+test "the focus shows all round a dot, whatever else the map says about it" {
+  set_time_limit(120s)
+  tab = open_ramble()
+  for decoration in Decoration.all {
+    match decoration {
+      :plain => {}
+      :picked => tab.press_in(dot(14), "enter")
+      :linked => for end in [12, 14] { tab.press_in(dot(end), "enter") }
+      :hinted => tab.press("h")
+      :refused => for end in [55, 14] { tab.press_in(dot(end), "enter") }
+    }
+
+    tab.press_in(dot(14), "up")
+    wait(1s)
+    expect tab.count(css(".dot:focus .ring"))
+      == if decoration is :hinted | :refused { 1 } else { 0 }
+
+    // These angles miss the ball's shadow, which the pointer finds though it hides nothing.
+    for degrees in 30..360 by 60 {
+      expect shows_focus(tab, Point { x: 100.0, y: -346.4 }, degrees)
+    }
+
+    tab.press("escape")
+    tab.press("ctrl+z")
+  }
+}
