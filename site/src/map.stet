@@ -100,8 +100,9 @@ view MapDot(dot: Dot) {
     // This makes the dot keep the pointer, even off the map.
     on.pointermove={}
   >
-    <circle class="halo" r="44"/>
     if play.notice is some(notice) and notice.dots.has(dot) { <circle class="ring" r="45"/> }
+    // This shows the focus, so it has to lie over the ring.
+    <circle class="halo" r="44"/>
     <g class="body"><Sighting dot={dot}/></g>
   </g>
 }
