@@ -3,7 +3,7 @@
 import extra/undo { History }
 
 import ./address { HerdId }
-import ./board { Board }
+import ./board { Board, making_way }
 import ./deduce { Puzzle }
 import ./hex { Drift }
 import ./hints { Hint, hint_for }
@@ -68,13 +68,23 @@ pub fn Game.link(edit self, from: Dot, to: Dot) {
     @board.marks.track_joining(from, to) is not none
   }
 
+  // It adds no other mark, and only rubs out a track that left `from` or arrived at `to`.
+  claim if succeeds {
+    any track: Track {
+      kept = making_way(old @board.marks, from, to)
+      (track.from, track.to) == (from, to)
+        and @board.marks == Marks { ..kept, tracks: kept.tracks + [track] }
+    }
+  }
+
   var next = @board
   next.link(from, to)
   @move_to(next)
 }
 
 pub fn Game.unlink(edit self, track: Track) {
-  claim @board.marks.tracks == (old @board.marks.tracks).filter(it => it != track)
+  claim @board.marks
+    == Marks { ..old @board.marks, tracks: (old @board.marks.tracks).filter(it => it != track) }
 
   var next = @board
   next.unlink(track)
@@ -82,7 +92,14 @@ pub fn Game.unlink(edit self, track: Track) {
 }
 
 pub fn Game.set_drift(edit self, season: Season, drift: Drift?) {
-  claim @board.marks.drift(season) == drift
+  claim every other: Season {
+    @board.marks.drift(other)
+      == if other == season { drift } else { (old @board.marks).drift(other) }
+  }
+
+  // It only rubs out the tracks that go against the compass.
+  claim @board.marks.tracks
+    == (old @board.marks.tracks).filter(track => laws.follows_compass(track, @board.marks))
 
   var next = @board
   next.set_drift(season, drift)
