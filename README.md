@@ -7,6 +7,7 @@ and October are laid over one another on a grid of hexagons, and you work out wh
 - **Link the dots** by dragging from one to another, by tapping both, or with the arrow keys and
   Enter. A track that breaks a rule is refused, with the reason. Tap a track to rub it out.
 - **Hint** first shows where to look, or what's wrong. Press it again and it makes the move.
+- A key that's held down acts once, apart from Undo, Redo and the arrows.
 - There are four levels, of 4 to 14 balls. Each herd has a number and a link to share, and your
   marks are kept in the browser.
 
@@ -16,6 +17,25 @@ It's written in Stet, whose pages are experimental. It has only been tried in Ch
     stet prove --thorough
     stet test --thorough --scripts     # needs Node 22.15 or later, and Chromium
     stet release                       # writes the site to site/dist
+
+## Questions for the owner
+
+1. **Should a puzzle need its clues?** The brief has the player use them, but 9,997 of 10,000 herds
+   that were tried can be deduced without any. To need them, the setter would have to choose other
+   layouts, which changes the puzzle behind every link and saved game.
+2. **Should marks outlast a browser crash?** A browser that's killed can lose the last minute's
+   moves. Stet's `:unsent` storage kept them in a trial, but every notebook would have to move to a
+   new key, which an older build can't see.
+3. **Should one unreadable entry cost the whole notebook?** It does now, with no message. The old
+   text is kept under "moss-ball-herd.unread", which the page never reads. Reading each entry on its
+   own would save the other herds. Only storage that's damaged from outside can get that way.
+4. **Should Clear and Start over ask first?** Undo brings the marks back, but not after a reload or
+   a visit to another herd.
+5. **What should the count of hints mean?** Now it's every time that a hint was pointed out for that
+   herd. Asking for the same hint again counts twice, and Start over keeps the count. It could be
+   the different hints of this attempt.
+6. **Should a one-cell track be easier to tap?** Its dots leave three to five pixels of it on a
+   phone. Tapping both dots rubs it out too. A larger target would make those dots harder to hit.
 
 ## The rules
 
@@ -38,8 +58,8 @@ And the setter owes the player two things:
 
 - A ball doesn't turn within a season, and tracks cross if they share any cell, even an end. So a
   track can't run over another dot from either end of its season.
-- Those two readings are strict enough that a patient player can do without the clues. So the clues
-  are shortcuts: each is placed where it rules out a false track that fits the drift.
+- Those two readings are strict enough that the clues are almost never needed. So they're
+  shortcuts: each is placed where it rules out a false track that fits the drift.
 - Every dot is drawn at one size, so that an unmeasured ball doesn't seem to shrink.
 - A herd is solved when every dot is linked and both compasses are set.
 - If storage is damaged, a mark that breaks a rule is left out, a negative count of hints is read as
@@ -83,6 +103,9 @@ These hold for every call that returns.
   Redo, Back and other tabs' moves. Opening a herd, or taking in another tab's moves, leaves nothing
   to undo. That Undo brings back the right marks, and that the open herd is the one in the address,
   are only tested.
+- A move leaves your other marks alone. A new track only replaces one that left the same dot or
+  arrived at the same dot, and a compass only rubs out the tracks that go against it. Which move a
+  tap, a drag or a key makes is only tested.
 - The level and number of a herd are read back as that herd. Building the link and getting those
   two words out of it are only tested.
 
@@ -95,8 +118,9 @@ These hold for every call that returns.
   That leaves out overflow in sums on the dots' cells, which never come from storage.
 
 The proofs take the laws on trust, along with the tables of directions and seasons, Stet's own
-libraries, and its model of pages. Those about the open game also assume that the setter returned,
-as it did to open that game.
+libraries, and its model of pages. They also share a few short helpers with the code, such as
+`Drift.has` and `Marks.is_linked`, so a slip in one of those is left to the tests. Those about the
+open game assume that the setter returned, as it did to open that game.
 
 ## What's checked at run time
 
@@ -115,10 +139,10 @@ that check is proved to match the law.
 - The open herd is the one in the address, the notebook holds the board that's showing, and a picked
   dot is in play. These are tested claims, which page tests check as they go.
 - Everything that the page shows and does: the drawing, the wording, taps, drags, touch, keys,
-  addresses, storage that's full or damaged, the replay, and the fit on a phone.
+  addresses, storage that's full or damaged, the replay, and the fit on a phone held either way.
 
 A browser has no lock on its storage, so if two tabs save within a few milliseconds, one move can be
-lost. Nothing checks or prevents that.
+lost, even if they're on different herds. Nothing checks or prevents that.
 
 ## The code
 
