@@ -18,24 +18,15 @@ It's written in Stet, whose pages are experimental. It has only been tried in Ch
     stet test --thorough --scripts     # needs Node 22.15 or later, and Chromium
     stet release                       # writes the site to site/dist
 
-## Questions for the owner
+## Limits
 
-1. **Should a puzzle need its clues?** The brief has the player use them, but 9,997 of 10,000 herds
-   that were tried can be deduced without any. To need them, the setter would have to choose other
-   layouts, which changes the puzzle behind every link and saved game.
-2. **Should marks outlast a browser crash?** A browser that's killed can lose the last minute's
-   moves. Stet's `:unsent` storage kept them in a trial, but every notebook would have to move to a
-   new key, which an older build can't see.
-3. **Should one unreadable entry cost the whole notebook?** It does now, with no message. The old
-   text is kept under "moss-ball-herd.unread", which the page never reads. Reading each entry on its
-   own would save the other herds. Only storage that's damaged from outside can get that way.
-4. **Should Clear and Start over ask first?** Undo brings the marks back, but not after a reload or
-   a visit to another herd.
-5. **What should the count of hints mean?** Now it's every time that a hint was pointed out for that
-   herd. Asking for the same hint again counts twice, and Start over keeps the count. It could be
-   the different hints of this attempt.
-6. **Should a one-cell track be easier to tap?** Its dots leave three to five pixels of it on a
-   phone. Tapping both dots rubs it out too. A larger target would make those dots harder to hit.
+- A puzzle seldom needs its clues: 9,997 of 10,000 herds that were tried can be deduced without any.
+  The levels keep their puzzles, since links and saved games depend on them.
+- A browser that's killed may lose its last minute's moves.
+- A browser has no lock on its storage, so if two tabs save within a few milliseconds, one move may
+  be lost, even if they're on different herds.
+- Clear and Start over don't ask first. Undo brings the marks back, but not after a reload or a
+  visit to another herd.
 
 ## The rules
 
@@ -64,6 +55,13 @@ And the setter owes the player two things:
 - A herd is solved when every dot is linked and both compasses are set.
 - If storage is damaged, a mark that breaks a rule is left out, a negative count of hints is read as
   none, and a count that can go no higher stays as it is. Unreadable text starts a new notebook.
+
+### On the map
+
+- In a phone's window of 390 by 664, the whole map, the guidance, Hint and Undo are in view together.
+- At any size of window, a track between neighbors shows that they're linked, and which way. No dot,
+  clue, ring or compass arrow covers an arrowhead.
+- A measured ball shows both its survey and its size.
 
 ## What's proved
 
@@ -140,9 +138,6 @@ that check is proved to match the law.
   dot is in play. These are tested claims, which page tests check as they go.
 - Everything that the page shows and does: the drawing, the wording, taps, drags, touch, keys,
   addresses, storage that's full or damaged, the replay, and the fit on a phone held either way.
-
-A browser has no lock on its storage, so if two tabs save within a few milliseconds, one move can be
-lost, even if they're on different herds. Nothing checks or prevents that.
 
 ## The code
 
