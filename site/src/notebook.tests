@@ -1,4 +1,4 @@
-import test_tabs { css, open_tab }
+import test_tabs { BrowserTab, css, open_blank_tab, open_tab }
 
 import ./pages { link, link_all, open_ramble, set_compasses, track_count, track_of }
 
@@ -100,6 +100,37 @@ test "the game goes on if the storage is unreadable or full" with test_tabs {
   tab.click("Following herd")
   tab.back()
   expect track_count(tab) == 2
+}
+
+const loss = "Some of your saved marks couldn't be read."
+
+fn open_with(saved: Str, address: Str = pages.ramble) -> BrowserTab {
+  tab = open_blank_tab()
+  tab.store(:local, "moss-ball-herd", saved)
+  tab.visit(address)
+  tab
+}
+
+const damaged_stroll = `"Stroll 1":{"links":[[1]]},`
+
+const partly_damaged = `{"entries":{"Ramble 1":{"links":[[0,1],[5,3]],"thaw":"east_north_east"},`
+  + damaged_stroll
+  + `"Stroll 2":{"was_solved":true}},"last_played":"Ramble 1"}`
+
+test "an unreadable entry costs just its herd, and the page says so until a move" with test_tabs {
+  tab = open_with(partly_damaged)
+  expect track_count(tab) == 2 and tab.texts(css(".heading"))[0] == "East and north-east"
+  expect tab.is_visible(loss)
+  tab.reload()
+  expect tab.is_visible(loss)
+  link(tab, 35, 15)
+  expect not tab.is_visible(loss)
+  tab.reload()
+  expect track_count(tab) == 3 and not tab.is_visible(loss)
+  tab.visit("/?level=stroll&herd=1")
+  expect track_count(tab) == 0 and not tab.is_visible("Solved") and not tab.is_visible(loss)
+  tab.click("Following herd")
+  expect tab.is_visible("Solved")
 }
 
 test "a damaged count of hints neither stops a hint nor goes below zero" with test_tabs {
