@@ -53,8 +53,15 @@ And the setter owes the player two things:
   shortcuts: each is placed where it rules out a false track that fits the drift.
 - Every dot is drawn at one size, so that an unmeasured ball doesn't seem to shrink.
 - A herd is solved when every dot is linked and both compasses are set.
-- If storage is damaged, a mark that breaks a rule is left out, a negative count of hints is read as
-  none, and a count that can go no higher stays as it is. Unreadable text starts a new notebook.
+
+### Damaged storage
+
+- An entry that can't be read costs that herd alone, which opens as new. If a herd has two entries,
+  it gets the last that can be read. If the whole text can't be read, a new notebook starts.
+- In each case the guidance says that some saved marks couldn't be read, as the page opens or as an
+  open page loses an entry. The next save, of a move or a hint, ends that.
+- Without a word, a mark that breaks a rule is left out, an unreadable bookmark is forgotten, a
+  negative count of hints is read as none, and a count that can go no higher stays as it is.
 
 ### On the map
 
@@ -112,6 +119,8 @@ These hold for every call that returns.
 - A board that's written in the notebook comes back the same, and so does a notebook that's turned
   into JSON. A board is only written under its own herd's name, and other herds' entries are left
   alone. A herd that was solved stays solved. That the page saves after each move is only tested.
+- Once a damaged notebook has been split into entries, each herd gets what its own entry says,
+  whatever is in the others. Splitting it, and telling the player of a loss, are only tested.
 - Nothing in a notebook can make restoring a board, counting a hint or finding the bookmark panic.
   That leaves out overflow in sums on the dots' cells, which never come from storage.
 

@@ -15,6 +15,7 @@ import ./picker { HerdPicker, Levels }
 import ./play
 import ./survey { Season }
 import ./tools { SeasonSwitch, Toolbar }
+import ./words
 
 view Page() {
   var keys = shortcuts.Listener()
@@ -43,6 +44,7 @@ view Page() {
       <aside>
         <HerdPicker/>
         if play.is_solved {
+          if play.notice == words.lost_marks { <Guide/> }
           <Ending/>
         } else {
           <Guide/>

@@ -23,6 +23,54 @@ pub data Notebook { entries: Map<Text, Entry> = Map(), last_played: Text = "" }
 Entry is Json
 Notebook is Json
 
+// Leaves out each entry that can't be read. Returns none if the text isn't a notebook at all.
+pub fn from_text(text: Str) -> Notebook? {
+  json.try_decode<Notebook>(text) else LooseLeaves.split(text)?.salvage()
+}
+
+// Whether `from_text` has to leave out any herd's marks.
+pub fn loses_marks(text: Str) -> Bool {
+  if json.try_decode<Notebook>(text) is not none { return false }
+  loose = LooseLeaves.split(text) else return true
+  loose.salvage().entries.size < loose.leaves.size
+}
+
+// A notebook that's been taken apart, with each entry still as JSON. Damage can repeat a title.
+data LooseLeaves { leaves: List<Leaf>, last_played: Text }
+data Leaf { title: Text, text: Text }
+
+fn LooseLeaves.split(text: Str) -> LooseLeaves? {
+  options = json.Options { allow_duplicates: true, keep_deeper_raw: true, max_depth: 2 }
+  document = json.parse_with(text, options) catch _ { return none }
+  var leaves = List<Leaf>()
+  for member in try document.at("entries").as_object() {
+    leaves.push(Leaf { title: member.name, text: member.value.json() })
+  }
+
+  LooseLeaves { leaves, last_played: document.at("last_played").as_text() else "" }
+}
+
+fn LooseLeaves.salvage(self) -> Notebook {
+  // A herd with a readable leaf is never lost, whatever has become of the others.
+  claim every leaf in @leaves {
+    json.try_decode<Entry>(leaf.text) is none or result.entries.has(leaf.title)
+  }
+
+  // And a herd only gets what a leaf of its own says.
+  claim every title, entry in result.entries {
+    any leaf in @leaves {
+      leaf.title == title and json.try_decode<Entry>(leaf.text) == entry
+    }
+  }
+
+  var notebook = Notebook { last_played: @last_played }
+  for leaf in @leaves {
+    notebook.entries[leaf.title] = json.try_decode<Entry>(leaf.text) else continue
+  }
+
+  notebook
+}
+
 pub fn Notebook.entry(self, herd: HerdId) -> Entry { @entries.get(herd.title()) else Entry {} }
 
 // A herd stays solved even if its marks are cleared afterward.
@@ -52,7 +100,7 @@ fn position(dots: [Dot], dot: Dot) -> Int {
   dots.find(dot) else panic("a track ends at a dot that isn't on the board")
 }
 
-// Damaged storage may hold any count. A `where` would refuse it, but the whole notebook with it.
+// Damaged storage may hold any count. A `where` would refuse it, but the herd's marks with it.
 pub fn Notebook.hints_taken(self, herd: HerdId) -> Int {
   claim never panics
   claim result >= 0 and (result == @entry(herd).hints_taken or @entry(herd).hints_taken < 0)
@@ -139,7 +187,8 @@ pub fn Notebook.bookmark(self) -> HerdId {
   if @entry(herd).was_solved { @first_unsolved(herd.level) } else { herd }
 }
 
-// What goes into storage comes out the same.
+// What goes into storage comes out the same, with no word of a loss.
 pub proof fn reads_back(notebook: Notebook) {
-  claim json.try_decode<Notebook>(json.encode(notebook)) == notebook
+  claim from_text(json.encode(notebook)) == notebook
+  claim not loses_marks(json.encode(notebook))
 }

@@ -138,6 +138,7 @@ const unreadable_entries: List<Text> = [
   "null",
   "7",
   `"oops"`,
+  `"\ud800"`,
   "[[0,1]]",
   `{"links":{}}`,
   `{"links":[[0,1],[0,1,2]]}`,
@@ -217,6 +218,13 @@ test "a fresh browser tells of no loss, until marks are lost while it's open" wi
   expect track_count(tab) == 1 and not tab.is_visible(loss)
   tab.store(:local, "moss-ball-herd", `{"entries":{"Ramble 1":7}}`)
   expect track_count(tab) == 0 and tab.is_visible(loss)
+}
+
+test "a title that damage has repeated costs no other herd" with test_tabs {
+  tab = open_with(partly_damaged.replace(damaged_stroll, each(`"Stroll 2":7,`, `"Stroll 2":{},`)))
+  expect track_count(tab) == 2 and tab.is_visible(loss)
+  tab.visit("/?level=stroll&herd=2")
+  expect tab.is_visible("Solved")
 }
 
 test "an unreadable bookmark costs no marks, and an unreadable entry no bookmark" with test_tabs {

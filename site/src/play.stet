@@ -5,11 +5,13 @@ import storage
 import ./address { HerdId }
 import ./game { Game }
 import ./hex { Drift }
-import ./notebook { Notebook }
+import ./notebook { Notebook, from_text, loses_marks }
 import ./survey { Dot, Season, Track }
 import ./words { Notice }
 
-live saved = storage.slot("moss-ball-herd", Notebook {}, on.outside_change: catch_up())
+const storage_key = "moss-ball-herd"
+
+live saved = storage.slot(storage_key, Notebook {}, from_text: from_text, on.outside_change: catch_up())
 pub live notebook = @saved.value
 
 var game = Game.open(address.requested else @notebook.bookmark(), @notebook)
@@ -23,7 +25,7 @@ pub live offered = @game.offered
 
 // The dot that has been picked as one end of a track.
 pub var held: Dot? = none
-pub var notice: Notice? = none
+pub var notice: Notice? = if has_lost_marks() { words.lost_marks } else { none }
 
 pub live hints_taken = @notebook.hints_taken(@herd)
 
@@ -58,7 +60,14 @@ fn save() {
 
 fn catch_up() {
   if @game.catch_up(@notebook) { let_go() }
+  if has_lost_marks() {
+    let_go()
+    @notice = words.lost_marks
+  }
 }
+
+// This stays true until the next save, which writes only what could be read.
+fn has_lost_marks() -> Bool { Storage.get(:local, storage_key) is some(text) and loses_marks(text) }
 
 // Opens a herd that's before or after this one, at the same level.
 pub fn go_on(offset: Int) {

@@ -29,6 +29,7 @@ pub data Notice { text: Text, tone: Tone = :plain, dots: List<Dot> = [], tracks:
 pub type Tone = plain | refusal | hint
 
 pub const rubbed_out = Notice { text: "Track rubbed out." }
+pub const lost_marks = Notice { text: "Some of your saved marks couldn't be read.", tone: :refusal }
 
 fn cells(count: Int) -> Text { count.with_noun("cell", "cells") }
 
