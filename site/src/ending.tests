@@ -37,6 +37,49 @@ test "the result counts the hints, and the tracks that the nearest dot gets wron
   ]
 }
 
+fn glance_at_hint(tab: BrowserTab) {
+  tab.click("Hint")
+  tab.press("escape")
+}
+
+fn verdict(tab: BrowserTab) -> Text { tab.texts(css(".ending p")).join("").cut('.').0 }
+
+test "a second look at a hint is free, even after a reload" {
+  set_time_limit(120s)
+  tab = open_ramble()
+  for _ in 0..3 { glance_at_hint(tab) }
+  tab.reload()
+  glance_at_hint(tab)
+  solve(tab)
+  expect verdict(tab) == "All 7 balls are tracked, with 1 hint"
+}
+
+test "a hint isn't counted again after Undo or Start over, which keep the count" {
+  set_time_limit(120s)
+  tab = open_ramble()
+  for button in ["Hint", "Show me", "Undo", "Hint", "Show me", "Hint", "Show me"] {
+    tab.click(button)
+  }
+
+  tab.click("In the frost, south-west and south-east")
+  for (from, to) in pages.thaw_answer[1..] + pages.frost_answer { pages.link(tab, from, to) }
+  expect verdict(tab) == "All 7 balls are tracked, with 2 hints"
+  tab.click("Start over")
+  glance_at_hint(tab)
+  solve(tab)
+  expect verdict(tab) == "All 7 balls are tracked, with 2 hints"
+}
+
+test "a count that the first release saved stays, and new hints add to it" {
+  set_time_limit(120s)
+  tab = pages.open_with(pages.saved_ramble)
+  expect verdict(tab) == "All 7 balls are tracked, with 1 hint"
+  tab.click("Start over")
+  for _ in 0..2 { glance_at_hint(tab) }
+  solve(tab)
+  expect verdict(tab) == "All 7 balls are tracked, with 2 hints"
+}
+
 test "the herd rolls to its October dots, and the slider takes it back" {
   tab = open_ramble()
   tab.set_frame_rate(20)

@@ -1,6 +1,8 @@
-import test_tabs { BrowserTab, css, open_blank_tab, open_tab }
+import test_tabs { css, open_blank_tab, open_tab }
 
-import ./pages { link, link_all, open_ramble, set_compasses, track_count, track_of }
+import ./pages {
+  link, link_all, open_ramble, open_with, saved_ramble, set_compasses, track_count, track_of,
+}
 
 test "an entry of any kind gives a board, which is saved and restored unchanged" (entry: Entry) {
   dots = set_puzzle(:stroll, 1).dots
@@ -16,11 +18,6 @@ test "a saved link that's damaged or breaks a rule is left out" {
   expect board.marks.tracks.map(track => (track.from, track.to)) == [(dots[0], dots[1])]
   expect board.marks.thaw is none
 }
-
-// The first release wrote this text.
-const saved_ramble = `{"entries":{"Ramble 1":{"links":[[0,1],[5,3],[7,2],[12,6],[14,8],[17,15],`
-  + `[18,13],[1,4],[2,10],[3,11],[6,9],[8,16],[13,19],[15,20]],"thaw":"east_north_east",`
-  + `"frost":"south","hints_taken":1,"was_solved":true}},"last_played":"Ramble 1"}`
 
 test "a game that the first release saved still opens as it was left" with test_tabs {
   tab = open_ramble()
@@ -103,13 +100,6 @@ test "the game goes on if the storage is unreadable or full" with test_tabs {
 }
 
 const loss = "Some of your saved marks couldn't be read."
-
-fn open_with(saved: Str, address: Str = pages.ramble) -> BrowserTab {
-  tab = open_blank_tab()
-  tab.store(:local, "moss-ball-herd", saved)
-  tab.visit(address)
-  tab
-}
 
 const damaged_stroll = `"Stroll 1":{"links":[[1]]},`
 

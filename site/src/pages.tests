@@ -12,7 +12,7 @@
 //     row 9          .   .   .   .   .
 //
 // A dot is written as its row and its cell, so 35 is row 3, cell 5.
-import test_tabs { BrowserTab, css, open_tab }
+import test_tabs { BrowserTab, css, open_blank_tab, open_tab }
 
 pub const thaw_answer = [(12, 14), (32, 22), (35, 15), (63, 34), (65, 36), (75, 66), (82, 64)]
 pub const frost_answer = [(14, 24), (15, 48), (22, 55), (34, 45), (36, 68), (64, 84), (66, 86)]
@@ -20,6 +20,18 @@ pub const frost_answer = [(14, 24), (15, 48), (22, 55), (34, 45), (36, 68), (64,
 pub const ramble = "/?level=ramble&herd=1"
 
 pub fn open_ramble() -> BrowserTab { open_tab(ramble) }
+
+pub fn open_with(saved: Str, address: Str = ramble) -> BrowserTab {
+  tab = open_blank_tab()
+  tab.store(:local, "moss-ball-herd", saved)
+  tab.visit(address)
+  tab
+}
+
+// The first release wrote this text.
+pub const saved_ramble = `{"entries":{"Ramble 1":{"links":[[0,1],[5,3],[7,2],[12,6],[14,8],[17,15],`
+  + `[18,13],[1,4],[2,10],[3,11],[6,9],[8,16],[13,19],[15,20]],"thaw":"east_north_east",`
+  + `"frost":"south","hints_taken":1,"was_solved":true}},"last_played":"Ramble 1"}`
 
 pub fn dot(place: Int) -> Text {
   css(".dot[aria-label*='row {place / 10}, cell {place % 10}']")
