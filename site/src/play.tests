@@ -1,10 +1,12 @@
 // Two tabs take random steps among three herds, and each is compared with a plain model.
+import json
 import random { Rng }
 import test_tabs { BrowserTab, css, open_tab }
 
 import ./board { Board }
-import ./setter { set_puzzle }
 import ./deduce
+import ./hints { hint_for }
+import ./setter { set_puzzle }
 
 type Step = link | steer | clear | undo | redo | next_herd | back | reload
 
@@ -85,6 +87,21 @@ fn take_step(tab: BrowserTab, edit visitor: Visitor, edit board: Board, edit rng
   }
 }
 
+fn take_turn(
+  tabs: [BrowserTab],
+  turn: Int,
+  edit visitors: [Visitor],
+  edit boards: [Board],
+  edit rng: Rng,
+) {
+  number = visitors[turn].number()
+  before = copy boards[number - 1]
+  take_step(tabs[turn], edit visitors[turn], edit boards[number - 1], edit rng)
+  if boards[number - 1] != before and visitors[1 - turn].number() == number {
+    visitors[1 - turn].forget_moves()
+  }
+}
+
 fn expect_shown(tab: BrowserTab, visitor: Visitor, board: Board) {
   expect tab.address() == "/?level=stroll&herd={visitor.number()}"
   expect tab.texts(css(".picker h2")) == ["Stroll {visitor.number()}"]
@@ -106,13 +123,43 @@ test "two tabs show the right herd and marks after any mix of moves, Undo and Ba
   var boards = [1, 2, 3].map(number => Board(set_puzzle(:stroll, number).dots))
   for _ in 0..100 {
     if rng.chance(0.3) { turn = 1 - turn }
-    number = visitors[turn].number()
-    before = copy boards[number - 1]
-    take_step(tabs[turn], edit visitors[turn], edit boards[number - 1], edit rng)
-    if boards[number - 1] != before and visitors[1 - turn].number() == number {
-      visitors[1 - turn].forget_moves()
-    }
-
+    take_turn(tabs, turn, edit visitors, edit boards, edit rng)
     for i, visitor in visitors { expect_shown(tabs[i], visitor, boards[visitor.number() - 1]) }
+  }
+}
+
+// Names a hint by what it would do to the marks.
+fn hinted_move(number: Int, before: Board, preferred: Season) -> Text {
+  stroll = set_puzzle(:stroll, number)
+  hint = hint_for(stroll, before, preferred) else panic("the herd is solved")
+  var after = copy before
+  hint.apply(stroll, edit after)
+  for track in before.marks.tracks + after.marks.tracks {
+    if not before.marks.tracks.has(track) { return "draw {words.track_name(track, 3)}" }
+    if not after.marks.tracks.has(track) { return "rub out {words.track_name(track, 3)}" }
+  }
+
+  season = if before.marks.thaw != after.marks.thaw { Season.thaw } else { Season.frost }
+  if after.marks.drift(season) is none { "clear {season.name}" } else { "set {season.name}" }
+}
+
+test "a herd's count is the number of different moves that any tab has hinted at" with test_tabs {
+  set_time_limit(5m)
+  var rng = random.new(each(0..3))
+  tabs = [open_tab("/?level=stroll&herd=1"), open_tab("/?level=stroll&herd=1")]
+  var visitors = [Visitor {}, Visitor {}], seen = List.filled(3, Set<Text>())
+  var boards = [1, 2, 3].map(number => Board(set_puzzle(:stroll, number).dots))
+  for _ in 0..60 {
+    turn = rng.below(2)
+    take_turn(tabs, turn, edit visitors, edit boards, edit rng)
+    number = visitors[turn].number()
+    (key, season) = if rng.chance(0.3) { ("2", Season.frost) } else { ("1", Season.thaw) }
+    for press in [key, "h", "3"] { tabs[turn].press(press) }
+    seen[number - 1].add(hinted_move(number, boards[number - 1], season))
+
+    stored = json.decode<Notebook>(tabs[turn].stored(:local, "moss-ball-herd") else "")
+    for at, moves in seen {
+      expect stored.hints_taken(HerdId { level: :stroll, number: at + 1 }) == moves.size
+    }
   }
 }
