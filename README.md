@@ -54,6 +54,13 @@ And the setter owes the player two things:
 - Every dot is drawn at one size, so that an unmeasured ball doesn't seem to shrink.
 - A herd is solved when every dot is linked and both compasses are set.
 
+### The count of hints
+
+- It's the number of different hints that have been pointed out for the herd. Two are the same if
+  they'd draw the same track, rub out the same track, set the same compass or clear the same compass.
+- A hint is never counted twice, even after Undo, Clear, Start over or a reload, or in another tab.
+- The first release saved a count but not which hints it had counted, so any hint adds to that once.
+
 ### Damaged storage
 
 - An entry that can't be read costs that herd alone, which opens as new. If a herd has two entries,
@@ -119,6 +126,9 @@ These hold for every call that returns.
 - A board that's written in the notebook comes back the same, and so does a notebook that's turned
   into JSON. A board is only written under its own herd's name, and other herds' entries are left
   alone. A herd that was solved stays solved. That the page saves after each move is only tested.
+- Counting a new hint adds one, unless the count can go no higher. Counting one again changes
+  nothing, and writing a board forgets none. Two hints count as one exactly when they'd make the
+  same move. That the page counts each hint that it points out is only tested.
 - Once a damaged notebook has been split into entries, each herd gets what its own entry says,
   whatever is in the others. Splitting it, and telling the player of a loss, are only tested.
 - Nothing in a notebook can make restoring a board, counting a hint or finding the bookmark panic.

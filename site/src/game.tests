@@ -56,8 +56,8 @@ test "hints finish a game, whatever was saved for it" (entry: Entry, moves: List
   notebook.entries["Stroll 1"] = entry
   var game = Game.open(address.first_herd, notebook)
   for move in moves { make(edit game, move) }
-  while game.offer_hint(:frost) is not none {
-    notebook.count_hint(game.herd)
+  while game.offer_hint(:frost) is some(hint) {
+    notebook.count_hint(game.herd, hint.move())
     _ = game.take_hint()
     notebook.write(game.herd, game.board)
   }

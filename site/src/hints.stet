@@ -55,6 +55,36 @@ pub fn Hint.season(self) -> Season {
   }
 }
 
+// What a hint would do, whatever reason it gives. A track is named by the cells at its ends.
+pub type HintedMove =
+  | draw(from: Cell, to: Cell)
+  | rub_out(from: Cell, to: Cell)
+  | set_compass(Season)
+  | clear_compass(Season)
+
+pub fn Hint.move(self) -> HintedMove {
+  match self {
+    :wrong_compass(season) => :clear_compass(season)
+    :wrong_track(track) => :rub_out(track.from.cell, track.to.cell)
+    :step(:steer(season, _)) => :set_compass(season)
+    :step(:link(track, _)) => :draw(track.from.cell, track.to.cell)
+  }
+}
+
+// Two of a puzzle's hints have one move just if they do the same to the same track or compass.
+pub proof fn moves_tell_hints_apart(puzzle: Puzzle, a: Hint, then: Board, b: Hint, now: Board) {
+  require puzzle.dots.all_distinct(dot => dot.cell)
+  require then.dots == puzzle.dots and is_true(a, puzzle, then)
+  require now.dots == puzzle.dots and is_true(b, puzzle, now)
+  claim (a.move() == b.move()) == match (a, b) {
+    (:step(:link(one, _)), :step(:link(other, _))) => one == other
+    (:wrong_track(one), :wrong_track(other)) => one == other
+    (:step(:steer(one, _)), :step(:steer(other, _))) => one == other
+    (:wrong_compass(one), :wrong_compass(other)) => one == other
+    else => false
+  }
+}
+
 // How many hints it takes to finish: one for each mark to take back, and one for each to make.
 pub spec fn hints_needed(marks: Marks, answer: Marks) -> Int {
   marks.tracks.count(track => not answer.tracks.has(track))

@@ -4,6 +4,7 @@ import json { Json }
 import ./address { HerdId }
 import ./board { Board }
 import ./hex { Cell, Drift }
+import ./hints { HintedMove }
 import ./rules
 import ./setter { Level, set_puzzle }
 import ./survey { Dot, Marks, Track }
@@ -13,7 +14,9 @@ pub data Entry {
   links: List<(Int, Int)> = [],
   thaw: Text? = none,
   frost: Text? = none,
+  // This can be more than those in `hints_seen`, which the first release didn't keep.
   hints_taken: Int = 0,
+  hints_seen: List<HintedMove> = [],
   was_solved: Bool = false,
 }
 
@@ -81,15 +84,16 @@ pub fn Notebook.write(edit self, herd: HerdId, board: Board) {
   claim @entry(herd).records(board) and @last_played == herd.title()
   claim @entry(herd).was_solved == (old @entry(herd).was_solved or board.is_solved())
   claim @hints_taken(herd) == old @hints_taken(herd)
+  claim @entry(herd).hints_seen == old @entry(herd).hints_seen
   claim keeps_other_herds(old self, self, herd)
 
   @entries[herd.title()] = Entry {
+    ..@entry(herd),
     links: board.marks.tracks.map(
       track => (position(board.dots, track.from), position(board.dots, track.to))
     ),
     thaw: board.marks.thaw.map(drift => Text(drift.name)),
     frost: board.marks.frost.map(drift => Text(drift.name)),
-    hints_taken: @entry(herd).hints_taken,
     was_solved: board.is_solved() or @entry(herd).was_solved,
   }
 
@@ -108,14 +112,30 @@ pub fn Notebook.hints_taken(self, herd: HerdId) -> Int {
   max(@entry(herd).hints_taken, 0)
 }
 
-pub fn Notebook.count_hint(edit self, herd: HerdId) {
+// A new hint adds one to the count, and one that has been seen before adds nothing.
+pub fn Notebook.count_hint(edit self, herd: HerdId, move: HintedMove) {
+  spec seen = old @entry(herd).hints_seen
   claim never panics
-  claim @hints_taken(herd) == min(old @hints_taken(herd) + 1, Int.max_value())
-  claim @entry(herd) == Entry { ..old @entry(herd), hints_taken: @hints_taken(herd) }
+  claim if seen.has(move) {
+    identical(self, old self)
+  } else {
+    @hints_taken(herd) == min(old @hints_taken(herd) + 1, Int.max_value())
+      and @entry(herd).hints_seen == seen + [move]
+  }
+
+  claim @entry(herd) == Entry {
+    ..old @entry(herd),
+    hints_taken: @entry(herd).hints_taken,
+    hints_seen: @entry(herd).hints_seen,
+  }
+
   claim keeps_other_herds(old self, self, herd)
 
+  if @entry(herd).hints_seen.has(move) { return }
   count = @hints_taken(herd).saturating_add(1)
-  @entries.get_or_insert(herd.title(), Entry {}).hints_taken = count
+  edit entry = @entries.get_or_insert(herd.title(), Entry {})
+  entry.hints_taken = count
+  entry.hints_seen.push(move)
 }
 
 spec fn keeps_other_herds(before: Notebook, after: Notebook, herd: HerdId) -> Bool {

@@ -138,11 +138,17 @@ const unreadable_entries: List<Text> = [
   `{"frost":["\ud800"]}`,
   `{"hints_taken":9223372036854775808}`,
   `{"hints_taken":1e400}`,
+  `{"hints_seen":[{"set_compass":"spring"}]}`,
   `{"was_solved":true,"was_solved":"yes"}`,
 ]
 
 const three_strolls: List<Entry> = [
-  Entry { links: [(0, 1), (5, 3)], thaw: "north", hints_taken: 2 },
+  Entry {
+    links: [(0, 1), (5, 3)],
+    thaw: "north",
+    hints_taken: 2,
+    hints_seen: [:set_compass(:frost)],
+  },
   Entry { frost: "south", hints_taken: 5, was_solved: true },
   Entry { links: [(4, 2)], was_solved: true },
 ]

@@ -11,7 +11,9 @@ import ./words { Notice }
 
 const storage_key = "moss-ball-herd"
 
-live saved = storage.slot(storage_key, Notebook {}, from_text: from_text, on.outside_change: catch_up())
+live saved =
+  storage.slot(storage_key, Notebook {}, from_text: from_text, on.outside_change: catch_up())
+
 pub live notebook = @saved.value
 
 var game = Game.open(address.requested else @notebook.bookmark(), @notebook)
@@ -67,7 +69,9 @@ fn catch_up() {
 }
 
 // This stays true until the next save, which writes only what could be read.
-fn has_lost_marks() -> Bool { Storage.get(:local, storage_key) is some(text) and loses_marks(text) }
+fn has_lost_marks() -> Bool {
+  Storage.get(:local, storage_key) is some(text) and loses_marks(text)
+}
 
 // Opens a herd that's before or after this one, at the same level.
 pub fn go_on(offset: Int) {
@@ -149,7 +153,7 @@ pub fn ask_for_hint() {
   @only_season = @only_season.map(_ => hint.season())
   @notice = words.nudge(hint, @board)
   now_open = copy @herd
-  @saved.change(it => it.count_hint(now_open))
+  @saved.change(it => it.count_hint(now_open, hint.move()))
 }
 
 pub fn clear() {
