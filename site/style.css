@@ -105,14 +105,15 @@ aside, .seasons { display: flex; flex-direction: column; gap: 0.65rem }
 aside { margin: -0.25rem; padding: 0.25rem; overflow-y: auto }
 aside > * { flex: none }
 
-/* In one column, the map, the guide and the compasses come first, so that they're seen together. */
+/* In one column, the map, the guide and the toolbar come first, so that they're seen together. */
 @media (max-width: 52rem) {
   .page { gap: 0.5rem; max-width: 40rem; height: auto; padding: 0.6rem 0.6rem 1.5rem; grid-template-columns: minmax(0, 1fr) }
   h1 { font-size: 1.3rem }
   main { display: flex; flex-direction: column; gap: 0.5rem }
   .field, aside { display: contents }
   .picker { order: -2 }
-  .stage { order: -1; flex: none; width: 100%; aspect-ratio: 1.1; border-radius: 14px }
+  .stage, .guide, .toolbar { order: -1 }
+  .stage { flex: none; width: 100%; aspect-ratio: 1.1; border-radius: 14px }
   .legend, .brief { order: 1 }
   .seasons { display: grid; grid-template-columns: 1fr 1fr; gap: 0.5rem }
 }

@@ -1,4 +1,4 @@
-import test_tabs { css, open_blank_tab, open_tab }
+import test_tabs { BrowserTab, css, open_blank_tab, open_tab }
 
 import ./pages { dot, guidance, link, open_ramble, track_count, track_of }
 
@@ -91,6 +91,28 @@ test "the largest herd fits a phone, a tablet and a small laptop" {
   stage = tab.bounding_box(css(".stage"))
   expect map.y + map.height <= F64(height)
   expect map.width <= stage.width + 0.5 and map.height <= stage.height + 0.5
+}
+
+fn expect_in_view(tab: BrowserTab, targets: [Text]) {
+  for target in targets {
+    for box in tab.bounding_boxes(target) {
+      expect box.x >= 0.0 and box.x + box.width <= 390.0
+      expect box.y >= 0.0 and box.y + box.height <= 664.0
+    }
+  }
+}
+
+test "a phone shows the whole map, the guidance, Hint and Undo together, with no scrolling" {
+  set_time_limit(120s)
+  tab = open_blank_tab()
+  tab.resize(390, 664)
+  tab.add_touch_screen()
+  tab.visit("/?level={each("stroll", "ramble", "trek", "stampede")}&herd=1")
+  expect tab.bounding_box(css(".map")).width > 370.8
+  for button in ["Hint", "Show me", "Hint"] {
+    expect_in_view(tab, [css("h1"), css(".map"), css(".dot"), css(".guide"), button, "Undo"])
+    tab.tap(button)
+  }
 }
 
 test "a phone on its side shows the whole map, and a finger beside it scrolls the page" {

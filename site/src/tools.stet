@@ -1,4 +1,4 @@
-// The buttons under the compasses, and the keys that do the same.
+// The buttons that go with the map, and the keys that do the same.
 import icons { Icon }
 import widgets/shortcuts { Command }
 
