@@ -4,7 +4,7 @@ import ./play
 import ./survey { Dot }
 
 // A press becomes a drag once the pointer has moved, and is off its dot. It takes both, since a tap
-// can land on a clue or a ring that reaches into the next cell.
+// on a dot's edge can slip into the next cell.
 data Press { dot: Dot, pointer: Int, start_on_screen: Point, at: Point, is_drag: Bool = false }
 
 // How many pixels a finger or a mouse may slip during a tap.

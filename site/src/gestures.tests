@@ -75,7 +75,7 @@ test "a finger can drag or tap, and a canceled touch draws nothing" {
 }
 
 // In Stroll 9, dot 42 is at (-200, 0). Its three pips reach out toward dot 51, which it can be
-// linked to. They're drawn largest on a phone.
+// linked to.
 fn open_pips_on_phone() -> BrowserTab {
   tab = open_blank_tab()
   tab.resize(390, 800)
@@ -86,7 +86,16 @@ fn open_pips_on_phone() -> BrowserTab {
 
 test "a tap on the end of a dot's pips picks that dot, and draws nothing" {
   tab = open_pips_on_phone()
-  tab.finger_down(css(".map"), -226.0, 45.0)
+  tab.finger_down(css(".map"), -226.0, 18.0)
+  tab.finger_up()
+  expect track_count(tab) == 0
+  expect tab.attribute(dot(42), "aria-pressed") == "true"
+}
+
+test "a tap that slips from a dot's edge into the next cell draws nothing" {
+  tab = open_pips_on_phone()
+  tab.finger_down(css(".map"), -221.0, 36.0)
+  tab.finger_move(css(".map"), -226.0, 45.0)
   tab.finger_up()
   expect track_count(tab) == 0
   expect tab.attribute(dot(42), "aria-pressed") == "true"

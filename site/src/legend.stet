@@ -1,18 +1,21 @@
-import ./pieces { Moss, RollTag, SizeTag }
-import ./survey { Survey }
+import ./hex
+import ./pieces { Moss, RollTag, Sighting }
+import ./survey { Dot, Survey }
+
+const measured = Dot { cell: hex.center, survey: :april, size: 8 }
 
 pub view Legend() {
   <ul class="legend" aria-label="Key to the map">
     for survey in Survey.all { <li><Swatch survey={survey}/>{survey.label}</li> }
-    <li><Symbol><SizeTag size={8}/></Symbol>"Size in cm"</li>
-    <li><Symbol><RollTag roll={2}/></Symbol>"Cells it rolls next"</li>
+    <li><Symbol><Sighting dot={measured}/></Symbol>"Size in cm"</li>
+    <li><Symbol><g transform="scale(1.7)"><RollTag roll={2}/></g></Symbol>"Cells it rolls next"</li>
   </ul>
 }
 
 pub view Swatch(survey: Survey) {
-  <svg class="swatch" viewBox="-38 -38 76 76" aria-hidden="true"><Moss survey={survey}/></svg>
+  <Symbol><Moss survey={survey}/></Symbol>
 }
 
 view Symbol(children: view()) {
-  <svg class="swatch" viewBox="-24 -24 48 48" aria-hidden="true">children()</svg>
+  <svg class="swatch" viewBox="-38 -38 76 76" aria-hidden="true">children()</svg>
 }

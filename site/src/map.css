@@ -25,8 +25,3 @@
 
 @keyframes appear { from { opacity: 0 } }
 @keyframes close-in { from { scale: 1.7; opacity: 0 } }
-
-/* A large grid has small cells on a phone, so its clues take up more of them. */
-@media (max-width: 40rem) {
-  .body :global(.size-tag), .body :global(.roll-tag) { scale: 1.25 }
-}

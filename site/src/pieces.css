@@ -7,9 +7,21 @@
 .fleck { fill: var(--fleck) }
 .shadow { fill: var(--shadow) }
 
-.size-tag circle { fill: white; stroke: var(--clue); stroke-width: 3 }
-.size-tag text { fill: #3d2687; font-size: 25px; font-weight: 750; letter-spacing: -1px; text-anchor: middle }
-.roll-tag rect { fill: var(--clue); stroke: white; stroke-width: 2.5 }
+/* A size is written on the moss itself, so that the survey's color shows. Its rim hides the flecks. */
+.size-tag {
+  fill: #1d1240;
+  stroke-width: 6;
+  stroke-linejoin: round;
+  paint-order: stroke;
+  font-weight: 750;
+  letter-spacing: -1px;
+  text-anchor: middle;
+}
+
+.april + .size-tag { stroke: var(--april) }
+.july + .size-tag { fill: white; stroke: #1d6336 }
+.october + .size-tag { stroke: #f6a55c }
+.roll-tag rect { fill: var(--clue) }
 .roll-tag circle { fill: white }
 
 .thaw { color: var(--thaw) }

@@ -16,22 +16,29 @@ pub view Moss(survey: Survey) {
   </g>
 }
 
+// A dot's clues stay within its ball, which leaves the ice between dots to the arrows.
 pub view Sighting(dot: Dot) {
   <ellipse class="shadow" cx="4" cy="24" rx="29" ry="12"/>
   <Moss survey={dot.survey}/>
-  if dot.size is some(size) { <SizeTag size={size}/> }
-  if dot.roll is some(roll) { <g transform="translate(0 31)"><RollTag roll={roll}/></g> }
-}
-
-pub view SizeTag(size: Int) {
-  <g class="size-tag"><circle r="19"/><text y="9">"{size}"</text></g>
+  if dot.size is some(size) {
+    <text
+      class="size-tag"
+      y={if dot.roll is none { 14 } else { 0 }}
+      font-size={if dot.roll is none { 40 } else { 33 }}
+    >
+      "{size}"
+    </text>
+  }
+  if dot.roll is some(roll) {
+    <g transform="translate(0 14)"><RollTag roll={roll}/></g>
+  }
 }
 
 // One pip for each cell that the ball rolls.
 pub view RollTag(roll: Distance) {
   <g class="roll-tag">
-    <rect x={-8 * roll - 6} y="-12" width={16 * roll + 12} height="24" rx="12"/>
-    for pip in 0..roll { <circle cx={16 * pip - 8 * (roll - 1)} r="5.5"/> }
+    <rect x={-9 * roll - 2} y="-11" width={18 * roll + 4} height="22" rx="11"/>
+    for pip in 0..roll { <circle cx={18 * pip - 9 * (roll - 1)} r="6"/> }
   </g>
 }
 
