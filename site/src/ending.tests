@@ -88,7 +88,7 @@ test "the herd rolls to its October dots, and the slider takes it back" {
 
   // This follows the ball that goes from 35 to 15 to 48.
   expect tab.count(css(".mouse")) == 7 and has_mouse_at(tab, "350.0 -86.6")
-  expect tab.count(css(".past .trail")) == 14
+  expect tab.count(css(".past .trail")) == 14 and tab.count(css(".past .arrowhead")) == 14
   expect tab.count(css(".past [transform='translate(100.0 -173.2) rotate(-60)'] [d='M0 0H200']"))
     == 1
   tab.type("Month", "3")

@@ -5,7 +5,7 @@ import widgets/shortcuts
 
 import ./glacier { Grid }
 import ./hex { Cell }
-import ./pieces { Sighting, Trail }
+import ./pieces { Arrowhead, Sighting, Trail }
 import ./plane { middle_of }
 import ./rules
 import ./survey { Distance, Dot, Survey }
@@ -93,17 +93,21 @@ pub view Help(on.close) {
 }
 
 view Diagram(lesson: Lesson) {
+  live tracks = lesson.pairs.map(((from, to)) => {
+    rules.track_between(from, to) catch _ { panic("a lesson's track breaks a rule") }
+  })
+
   <svg viewBox={plane.view_box(2)} aria-hidden="true">
     <Grid radius={2}/>
-    for i, (from, to) in lesson.pairs key i {
-      track = rules.track_between(from, to) catch _ { panic("a lesson's track breaks a rule") }
-      <g transform={plane.placed(from.cell, track.direction)}>
+    for i, track in @tracks key i {
+      <g transform={plane.placed(track.from.cell, track.direction)}>
         <Trail season={track.season} distance={track.distance}/>
       </g>
     }
     for i, dot in lesson.pairs.flat_map(((from, to)) => [from, to]) key i {
       <g transform="translate({middle_of(dot.cell).text()})"><Sighting dot={dot}/></g>
     }
+    for i, track in @tracks key i { <Arrowhead track={track}/> }
     if lesson.is_wrong {
       <path class="forbidden" d="M36 0A36 36 0 1 0 -36 0A36 36 0 1 0 36 0M-25 -25L25 25"/>
     }

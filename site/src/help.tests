@@ -14,6 +14,7 @@ test "the help opens and closes, and the game's keys wait meanwhile" with test_t
   link(tab, 12, 14)
   tab.click("How to play")
   expect tab.count(css("dialog figure .trail")) == 9
+  expect tab.count(css("dialog figure .arrowhead")) == 9
   tab.press("ctrl+z")
   tab.press("escape")
   expect not tab.is_visible(role(:dialog)) and track_count(tab) == 1

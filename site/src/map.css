@@ -3,7 +3,7 @@
 
 .track { cursor: pointer; outline: none; animation: appear 0.25s }
 .track:hover { opacity: 0.6 }
-.glow { stroke: var(--spotlight); stroke-width: 44; stroke-linecap: round; opacity: 0.5 }
+.glow { stroke: var(--spotlight); stroke-width: 80; stroke-linecap: round; opacity: 0.5 }
 
 .dot { cursor: pointer; outline: none; -webkit-tap-highlight-color: transparent }
 .body { transition: scale 0.15s }
@@ -18,9 +18,10 @@
 .whisker { fill: none; stroke: currentColor; stroke-width: 5; stroke-linecap: round; stroke-linejoin: round }
 .reach { fill: currentColor; opacity: 0.17; animation: appear 0.2s }
 .tether { stroke: var(--ink); stroke-width: 7; stroke-linecap: round; stroke-dasharray: 1 15 }
-.whisker, .reach, .tether { pointer-events: none }
+.tip { animation: appear 0.25s }
+.glow, .whisker, .reach, .tether, .tip { pointer-events: none }
 
-.dot, .track { transition: opacity 0.2s }
+.dot, .track, .tip { transition: opacity 0.2s }
 .aside { opacity: 0.13; pointer-events: none }
 
 @keyframes appear { from { opacity: 0 } }

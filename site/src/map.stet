@@ -2,7 +2,7 @@
 import ./gestures
 import ./glacier { Grid }
 import ./hex { Direction }
-import ./pieces { Sighting, Trail }
+import ./pieces { Arrowhead, Sighting, Trail }
 import ./plane { middle_of }
 import ./play
 import ./survey { Dot, Season, Track }
@@ -31,6 +31,10 @@ pub view SurveyMap() {
       <path class="tether" d="M{start.text()}L{end.text()}"/>
     }
     for dot in play.board.dots key dot.cell { <MapDot dot={dot}/> }
+    // These come last, so that nothing covers them.
+    for track in play.board.marks.tracks key (track.from.cell, track.to.cell) {
+      <g class="tip" class.aside={not play.seasons.has(track.season)}><Arrowhead track={track}/></g>
+    }
   </svg>
 }
 
@@ -59,13 +63,23 @@ view Whiskers(season: Season) {
   for dot in play.board.dots key dot.cell {
     if dot.survey != season.start or play.board.marks.is_linked(dot, season) { continue }
     for direction in [drift.first, drift.second] {
+      // It steps aside for a track, away from the other whisker.
+      side = if direction == drift.first { 1 } else { -1 }
+      shift = if has_track_beside(dot, direction) { 34 * side } else { 0 }
       <path
         class="whisker {season.name}"
-        d="M41 -8l9 8l-9 8"
+        d="M41 {shift - 8}l9 8l-9 8"
         transform={plane.placed(dot.cell, direction)}
       />
     }
   }
+}
+
+fn has_track_beside(dot: Dot, direction: Direction) -> Bool {
+  next = dot.cell.moved(direction, 1)
+  play.board.marks.tracks.any(track => {
+    play.seasons.has(track.season) and track.covers(dot.cell) and track.covers(next)
+  })
 }
 
 // Marks the cells that the held ball could have rolled to or from, going by the compass alone.

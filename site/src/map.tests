@@ -1,5 +1,5 @@
 import test_tabs { BoundingBox, BrowserTab, css, open_blank_tab }
-import ./pages
+import ./pages { dot, link, set_compasses, track_count }
 
 with test_tabs
 
@@ -34,4 +34,52 @@ test "pips stay on their ball" {
   tab = open_sized(each(pages.ramble, "/?level=stampede&herd=51"), each(phone, laptop))
   balls = tab.bounding_boxes(css(".dot:has(.roll-tag) .coat"))
   for at, pips in tab.bounding_boxes(css(".dot .roll-tag")) { expect is_inside(pips, balls[at]) }
+}
+
+test "a one-cell track has a large arrowhead, which nothing covers" {
+  set_time_limit(120s)
+  tab = open_sized(pages.ramble, each(phone, laptop))
+  set_compasses(tab)
+  link(tab, 32, 22)
+  link(tab, 75, 66)
+  for end in ["-150.0 -259.8", "150.0 86.6"] {
+    expect tab.count(css(".arrowhead.thaw[transform='translate({end}) rotate(-60)']")) == 1
+  }
+
+  cell = tab.bounding_box(css(".map")).width / 9.4
+  for head in tab.bounding_boxes(css(".arrow")) { expect min(head.width, head.height) > 0.4 * cell }
+
+  // Neither a hint's rings nor a picked dot's marks are drawn after an arrowhead.
+  for target in ["Hint", dot(22)] {
+    tab.click(target)
+    expect tab.count(css(".map > .tip")) == 2 and tab.count(css(".tip ~ :not(.tip)")) == 0
+  }
+}
+
+test "a tap on an arrowhead's tip picks the dot under it, and both ends rub the track out" {
+  tab = open_blank_tab()
+  tab.resize(phone.0, phone.1)
+  tab.add_touch_screen()
+  tab.visit(pages.ramble)
+  for end in [32, 22, 75, 66] { tab.tap(dot(end)) }
+  expect track_count(tab) == 2
+  tab.finger_down(css(".map"), -166.0, -232.0)
+  tab.finger_up()
+  tab.tap(dot(32))
+  expect track_count(tab) == 1
+  for end in [75, 66] { tab.tap(dot(end)) }
+  expect track_count(tab) == 0 and tab.count(css(".arrowhead")) == 0
+}
+
+test "a whisker steps aside for a track, unless that track is put aside" {
+  tab = pages.open_ramble()
+  set_compasses(tab)
+  south_west = css(".whisker[transform='translate(-150.0 -259.8) rotate(-240)']")
+  south_east = css(".whisker[transform='translate(-150.0 -259.8) rotate(-300)']")
+  expect tab.attribute(south_west, "d") == "M41 -8l9 8l-9 8"
+  link(tab, 32, 22)
+  expect tab.attribute(south_west, "d") == "M41 26l9 8l-9 8"
+  expect tab.attribute(south_east, "d") == "M41 -8l9 8l-9 8"
+  tab.click("Just frost")
+  expect tab.attribute(south_west, "d") == "M41 -8l9 8l-9 8" and tab.count(css(".tip.aside")) == 1
 }

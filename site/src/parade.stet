@@ -1,6 +1,6 @@
 // Once a herd is solved, it rolls along the player's tracks.
 import ./glacier { Grid }
-import ./pieces { Moss, Trail }
+import ./pieces { Arrowhead, Moss, Trail }
 import ./plane { Point, middle_of }
 import ./play
 import ./survey { Survey, Track }
@@ -79,6 +79,7 @@ pub view Parade() {
           <Moss survey={dot.survey}/>
         </g>
       }
+      for i, track in @tracks key i { <Arrowhead track={track}/> }
     </g>
     for i, thaw in @tracks key i {
       frost = @tracks.first_where(track => track.from == thaw.to) else continue

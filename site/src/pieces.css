@@ -27,5 +27,6 @@
 .thaw { color: var(--thaw) }
 .frost { color: var(--frost) }
 .bed { stroke: currentColor; stroke-width: 30; stroke-linecap: round; opacity: 0.16 }
-.rut { stroke: currentColor; stroke-width: 8 }
+.rut { fill: currentColor }
+.rim { fill: none; stroke: var(--ice); stroke-width: 10; stroke-linecap: round; stroke-linejoin: round }
 .arrow { fill: currentColor; stroke: currentColor; stroke-width: 3; stroke-linejoin: round }

@@ -1,6 +1,6 @@
-// The things that stand on the ice. Each is drawn around (0, 0), for its caller to place.
+// The things that stand on the ice. Most are drawn around (0, 0), for their caller to place.
 import ./plane { polar, tufted }
-import ./survey { Distance, Dot, Season, Survey }
+import ./survey { Distance, Dot, Season, Survey, Track }
 
 // Each survey has its own outline, so that color isn't the only way to tell them apart.
 const outlines: List<Text> = [tufted(9, 26.0, 32.0), tufted(22, 28.0, 33.0), tufted(15, 26.0, 34.5)]
@@ -42,13 +42,33 @@ pub view RollTag(roll: Distance) {
   </g>
 }
 
-// A track that runs east from (0, 0), with an arrowhead just short of the dot where it ends.
+// A track that runs east from (0, 0). It goes under the dots.
 pub view Trail(season: Season, distance: Distance) {
   length = F64(distance) * plane.pitch
 
   <g class="trail {season.name}">
     <path class="bed" d="M0 0H{length}"/>
-    <path class="rut" d="M0 0H{length - 50.0}"/>
-    <path class="arrow" d="M{length - 56.0} -13l21 13l-21 13z"/>
+    <rect class="rut" y="-6" width={length - 50.0} height="12"/>
+  </g>
+}
+
+// How near to a dot's middle an arrow may come, so that it hides no clue.
+fn berth(dot: Dot) -> F64 {
+  if dot.size is none and dot.roll is none { 17.0 } else { 28.0 }
+}
+
+// This goes over the dots, and places itself. Two neighbors leave too little ice for an arrow, so
+// its tip lies on one ball and its tail on the other.
+pub view Arrowhead(track: Track) {
+  live barbs = "M-54 -21L{-berth(track.to)} 0L-54 21"
+  live tail = if track.distance == 1 {
+    "M-54 4.5H{berth(track.from) - plane.pitch}v-9H-54"
+  } else {
+    ""
+  }
+
+  <g class="arrowhead {track.season.name}" transform={plane.placed(track.to.cell, track.direction)}>
+    <path class="rim" d="{@barbs}{@tail}"/>
+    <path class="arrow" d="{@barbs}Z{@tail}"/>
   </g>
 }
