@@ -5,7 +5,8 @@ and October are laid over one another on a grid of hexagons, and you work out wh
 
 - **Set each season's compass** by picking the wedge between the herd's two directions.
 - **Link the dots** by dragging from one to another, by tapping both, or with the arrow keys and
-  Enter. A track that breaks a rule is refused, with the reason. Tap a track to rub it out.
+  Enter. A track that breaks a rule is refused, with the reason. Tap a track, or both of its ends,
+  to rub it out.
 - **Hint** first shows where to look, or what's wrong. Press it again and it makes the move.
 - A key that's held down acts once, apart from Undo, Redo and the arrows.
 - There are four levels, of 4 to 14 balls. Each herd has a number and a link to share, and your

@@ -79,8 +79,8 @@ pub view Help(on.close) {
     </div>
     <p>
       "Pick a wedge on each compass, and link every dot. Drag from one dot to another, or tap one "
-      "and then the other. Tap a track to rub it out. Every herd has one answer, and you never need "
-      "to guess, but don't trust the nearest dot."
+      "and then the other. To rub a track out, tap or click both of its ends, or the track itself. "
+      "Every herd has one answer, and you never need to guess, but don't trust the nearest dot."
     </p>
     <details>
       <summary>"Keyboard"</summary>

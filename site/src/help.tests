@@ -19,3 +19,9 @@ test "the help opens and closes, and the game's keys wait meanwhile" with test_t
   tab.press("escape")
   expect not tab.is_visible(role(:dialog)) and track_count(tab) == 1
 }
+
+test "the help says that both ends rub a track out, outside its part on keys" with test_tabs {
+  tab = open_ramble()
+  tab.click("How to play")
+  expect tab.has_text(css("dialog > p"), "To rub a track out, tap or click both of its ends")
+}
