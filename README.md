@@ -153,11 +153,12 @@ that check is proved to match the law.
 - The laws say what the brief does. For 100 puzzles, a brute-force search that shares no rule with
   them finds the same single answer. Two tracks share a cell exactly when their drawn lines touch.
 - Undo and Redo match a plain list of boards, and two tabs that take random steps, with Back and
-  reloads, match a plain model.
+  reloads, match a plain model. So does each herd's count of hints.
 - The open herd is the one in the address, the notebook holds the board that's showing, and a picked
   dot is in play. These are tested claims, which page tests check as they go.
 - Everything that the page shows and does: the drawing, the wording, taps, drags, touch, keys,
   addresses, storage that's full or damaged, the replay, and the fit on a phone held either way.
+  Tests measure where arrowheads and clues lie, but how plain they look was judged from pictures.
 
 ## The code
 
@@ -177,4 +178,5 @@ draws changes everyone's puzzles. A test pins them.
 The page uses Stet's look, icons, dialog, toasts, tooltips, shortcuts and extra/undo. It leaves out
 extra/zoomable, whose drags and arrow keys the map needs for itself, and widgets/list_keys, which
 moves along one axis where the dots are scattered over two. It also leaves out widgets/tabs, since
-the levels are links and the season switch filters one map.
+the levels are links and the season switch filters one map. Lost marks are told in the guidance and
+not a toast, so that the words stay until the player acts.
