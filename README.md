@@ -9,8 +9,9 @@ and October are laid over one another on a grid of hexagons, and you work out wh
   to rub it out.
 - **Hint** first shows where to look, or what's wrong. Press it again and it makes the move.
 - A key that's held down acts once, apart from Undo, Redo and the arrows.
-- There are four levels, of 4 to 14 balls. Each herd has a number and a link to share, and your
-  marks are kept in the browser.
+- There are five levels, of 4 to 14 balls. In Stroll, Ramble, Trek and Stampede, a season's tracks
+  never touch. In **Tangle** they may, and the clues decide.
+- Each herd has a number and a link to share, and your marks are kept in the browser.
 
 It's written in Stet, whose pages are experimental. It has only been tried in Chromium.
 
@@ -21,8 +22,10 @@ It's written in Stet, whose pages are experimental. It has only been tried in Ch
 
 ## Limits
 
-- A puzzle seldom needs its clues: 9,997 of 10,000 herds that were tried can be deduced without any.
-  The levels keep their puzzles, since links and saved games depend on them.
+The first is about the first four levels, and the rest are about all five.
+
+- Outside Tangle, a puzzle seldom needs its clues: 9,997 of 10,000 herds that were tried can be
+  deduced without any. Those levels keep their puzzles, since links and saved games depend on them.
 - A browser that's killed may lose its last minute's moves.
 - A browser has no lock on its storage, so if two tabs save within a few milliseconds, one move may
   be lost, even if they're on different herds.
@@ -31,13 +34,19 @@ It's written in Stet, whose pages are experimental. It has only been tried in Ch
 
 ## The rules
 
-[laws.stet](site/src/laws.stet) states them for the prover, apart from rule 7, which is on the type
-`Puzzle` in [deduce.stet](site/src/deduce.stet).
+Rules 1 to 8 are about all five levels, and so is the rest of this section, except where it names
+some. [laws.stet](site/src/laws.stet) states them for the prover, apart from rule 7, which is on the
+type `Puzzle` in [deduce.stet](site/src/deduce.stet).
 
 1. Each dot links to exactly one dot in the next survey.
 2. In a season, a ball rolls one to three cells in a straight line.
 3. In a season, the whole herd keeps to two adjacent directions.
-4. Tracks of one season never cross.
+4. Tracks of one season never cross, by their own level's rule.
+   - In the first four levels, they cross if they share any cell, even an end. So a track can't run
+     over another dot from either end of its season.
+   - In Tangle, they cross only if they share a start, share an end, share two or more cells, or
+     both roll through the same cell. So a ball may roll over a cell where another starts or stops,
+     and a dot is never in the way.
 5. A ball never shrinks, even across a survey in which it wasn't measured.
 6. A ball with pips rolls exactly that many cells in the season that follows.
 
@@ -46,12 +55,32 @@ And the setter owes the player two things:
 7. A puzzle has one answer, which can be deduced without guessing.
 8. In each season, at least half of the balls have a wrong dot nearer than the right one.
 
+### Tangle
+
+A Tangle has 10 balls on Trek's grid, with no two dots on a cell. The setter also owes these:
+
+9. It has three to eight clues, of both kinds. One dot's size is a clue, and so is one dot's pips.
+10. Every clue is needed: with any one hidden, there's more than one answer.
+11. With all clues hidden, each season can be linked in more than one way.
+12. The seasons are tied together: if sizes were compared only between neighboring surveys, there
+    would be more than one answer.
+13. No two tracks of the answer share two or more cells, even if their seasons differ.
+
+Tangles are numbered 1 to 999,999, and each opens within a second. Only in a Tangle:
+
+- If the dot that a hint names would have another partner with the clues hidden and the marks as
+  they are, the hint adds that the clues rule out the rest. It puts purple corners, and not a ring,
+  round every dot whose clue rules out such a partner. It's the same hint for the count. A compass
+  hint names no one dot, and says nothing of clues.
+- When a track is refused because a ball would shrink, the two measured dots are ringed, even if one
+  is in the third survey. The other levels ring the track's own ends.
+
 ### Where the brief was open
 
-- A ball doesn't turn within a season, and tracks cross if they share any cell, even an end. So a
-  track can't run over another dot from either end of its season.
-- Those two readings are strict enough that the clues are almost never needed. So they're
-  shortcuts: each is placed where it rules out a false track that fits the drift.
+- A ball doesn't turn within a season.
+- In the first four levels, that and their rule for crossing are so strict that the clues are almost
+  never needed. So there they're shortcuts: each is placed where it rules out a false track that
+  fits the drift.
 - Every dot is drawn at one size, so that an unmeasured ball doesn't seem to shrink.
 - A herd is solved when every dot is linked and both compasses are set.
 
@@ -73,10 +102,14 @@ And the setter owes the player two things:
 
 ### On the map
 
-- In a phone's window of 390 by 664, the whole map, the guidance, Hint and Undo are in view together.
+- In a phone's window of 390 by 664, the five levels, the whole map, the guidance, Hint and Undo are
+  in view together.
 - At any size of window, a track between neighbors shows that they're linked, and which way. No dot,
   clue, ring or compass arrow covers an arrowhead.
 - A measured ball shows both its survey and its size.
+- A track that rolls over a dot plainly goes on. That dot's survey and clues stay readable, its own
+  tracks stay plain, and a tap on it picks the dot.
+- The rules beside the map are those of the open level.
 
 ## What's proved
 
