@@ -2,11 +2,15 @@
 import ./hex { Drift }
 import ./laws
 import ./rules { Objection }
-import ./survey { Dot, Marks, Season, Track }
+import ./survey { Dot, Marks, Season, Spacing, Track }
 
-pub type Board { pub readonly dots: List<Dot>, pub readonly marks: Marks }
-  claim laws.keeps_rules(@dots, @marks)
-  claim every track in @marks.tracks { laws.is_clear(@dots, track) }
+pub type Board {
+  pub readonly spacing: Spacing,
+  pub readonly dots: List<Dot>,
+  pub readonly marks: Marks,
+}
+  claim laws.keeps_rules(@spacing, @dots, @marks)
+  claim every track in @marks.tracks { laws.is_clear(@spacing, @dots, track) }
   claim @marks.tracks.all_distinct(track => track)
   // No ball shrinks, over one season or over both.
   claim every a in @marks.tracks {
@@ -20,28 +24,35 @@ pub type Board { pub readonly dots: List<Dot>, pub readonly marks: Marks }
       if a.from == b.from or a.to == b.to { a == b }
     }
   }
+  // No move changes the dots, or the rule that they're linked by.
+  claim every method { @dots == old @dots and @spacing == old @spacing }
 
-pub fn Board.new(take dots: List<Dot>) -> Board {
-  claim result.dots == dots and result.marks == Marks {}
+pub fn Board.new(spacing: Spacing, take dots: List<Dot>) -> Board {
+  claim result.is_of(spacing, dots) and result.marks == Marks {}
 
-  Board { dots, marks: Marks {} }
+  Board { spacing, dots, marks: Marks {} }
+}
+
+// Whether the board has these dots, and goes by this rule for crossing.
+pub fn Board.is_of(self, spacing: Spacing, dots: [Dot]) -> Bool {
+  @spacing == spacing and @dots == dots
 }
 
 // The marks are made again, move by move, so one that breaks a rule is left out.
-pub fn Board.redrawn(dots: [Dot], marks: Marks) -> Board {
-  claim result.dots == dots
+pub fn Board.redrawn(spacing: Spacing, dots: [Dot], marks: Marks) -> Board {
+  claim result.is_of(spacing, dots)
 
   // Nothing that a board once held is lost.
   claim every original: Board {
-    if original.dots == dots and original.marks == marks { result == original }
+    if original.is_of(spacing, dots) and original.marks == marks { result == original }
   }
 
-  spec is_sound = any original: Board { original.dots == dots and original.marks == marks }
-  var board = Board(dots)
+  spec is_sound = any original: Board { original.is_of(spacing, dots) and original.marks == marks }
+  var board = Board(spacing, dots)
   board.set_drift(:thaw, marks.thaw)
   board.set_drift(:frost, marks.frost)
   for at, track in marks.tracks {
-    invariant board.dots == dots
+    invariant board.is_of(spacing, dots)
     invariant if is_sound { board.marks == Marks { ..marks, tracks: marks.tracks[..at] } }
 
     prove if is_sound { making_way(board.marks, track.from, track.to) == board.marks }
@@ -52,7 +63,7 @@ pub fn Board.redrawn(dots: [Dot], marks: Marks) -> Board {
 }
 
 pub fn Board.is_solved(self) -> Bool {
-  claim result == laws.solves(@dots, @marks)
+  claim result == laws.solves(@spacing, @dots, @marks)
 
   // In a solved herd, no ball vanishes and none comes from nowhere.
   claim if result {
@@ -70,12 +81,18 @@ pub fn Board.is_all_linked(self, season: Season) -> Bool {
 }
 
 // Whether the objection is true of a track that's to be drawn beside these marks.
-spec fn stands(objection: Objection, dots: [Dot], marks: Marks, track: Track) -> Bool {
+spec fn stands(
+  objection: Objection,
+  spacing: Spacing,
+  dots: [Dot],
+  marks: Marks,
+  track: Track,
+) -> Bool {
   match objection {
     :off_compass(drift) => marks.drift(track.season) == drift and not drift.has(track.direction)
-    :runs_over(dot) => dots.has(dot) and laws.is_in_the_way(dot, track)
+    :runs_over(dot) => spacing == :apart and dots.has(dot) and laws.is_in_the_way(dot, track)
     else => any other in marks.tracks {
-      other != track and objection.is_true_of_tracks(track, other)
+      other != track and objection.is_true_of_tracks(spacing, track, other)
     }
   }
 }
@@ -84,28 +101,32 @@ spec fn stands(objection: Objection, dots: [Dot], marks: Marks, track: Track) ->
 pub fn Board.objection_to(self, track: Track) -> Objection? {
   claim if result is none { laws.follows_compass(track, @marks) }
   claim if result is none {
-    every other in @marks.tracks { other == track or laws.agree(track, other) }
+    every other in @marks.tracks { other == track or laws.agree(@spacing, track, other) }
   }
 
   claim if laws.is_lawful(track) and @dots.has(track.from) and @dots.has(track.to) {
-    (result is none) == laws.may_join(@dots, @marks, track)
+    (result is none) == laws.may_join(@spacing, @dots, @marks, track)
   }
 
-  claim if result is some(objection) { stands(objection, @dots, @marks, track) }
+  claim if result is some(objection) { stands(objection, @spacing, @dots, @marks, track) }
 
   // If the marks are right so far, no track of the answer is ever refused.
   claim every answer: Marks {
-    if laws.solves(@dots, answer) and laws.is_within(@marks, answer) and answer.tracks.has(track) {
+    if laws.solves(@spacing, @dots, answer)
+        and laws.is_within(@marks, answer)
+        and answer.tracks.has(track) {
       result is none
     }
   }
 
   prove every answer: Marks {
-    if laws.solves(@dots, answer) and laws.is_within(@marks, answer) and answer.tracks.has(track) {
-      laws.may_join(@dots, @marks, track)
+    if laws.solves(@spacing, @dots, answer)
+        and laws.is_within(@marks, answer)
+        and answer.tracks.has(track) {
+      laws.may_join(@spacing, @dots, @marks, track)
     }
   } by {
-    laws.answers_may_join(@dots, answer, @marks, track)
+    laws.answers_may_join(@spacing, @dots, answer, @marks, track)
   }
 
   if @marks.drift(track.season) is some(drift) and not drift.has(track.direction) {
@@ -113,11 +134,11 @@ pub fn Board.objection_to(self, track: Track) -> Objection? {
   }
 
   for dot in @dots {
-    if track.runs_over(dot) { return Objection.runs_over(dot) }
+    if @spacing == :apart and track.runs_over(dot) { return Objection.runs_over(dot) }
   }
 
   for other in @marks.tracks {
-    if rules.conflict(track, other) is some(objection) { return objection }
+    if rules.conflict(@spacing, track, other) is some(objection) { return objection }
   }
 
   none
@@ -135,7 +156,7 @@ pub spec fn Board.bears_out(self, objection: Objection, from: Dot, to: Dot) -> B
     track.from == from
       and track.to == to
       and laws.is_lawful(track)
-      and stands(objection, @dots, making_way(@marks, from, to), track)
+      and stands(objection, @spacing, @dots, making_way(@marks, from, to), track)
   }
 }
 
@@ -144,7 +165,7 @@ pub spec fn Board.allows(self, from: Dot, to: Dot) -> Bool {
   any track: Track {
     track.from == from
       and track.to == to
-      and laws.may_join(@dots, making_way(@marks, from, to), track)
+      and laws.may_join(@spacing, @dots, making_way(@marks, from, to), track)
   }
 }
 
@@ -154,14 +175,14 @@ pub fn Board.link(edit self, from: Dot, to: Dot) {
   claim if fails objection { (old self).bears_out(objection, from, to) }
   claim if fails { identical(self, old self) }
   claim every answer: Marks {
-    if laws.solves(old @dots, answer) and laws.is_within(old @marks, answer) {
+    if laws.solves(old @spacing, old @dots, answer) and laws.is_within(old @marks, answer) {
       every track in answer.tracks {
         if track.from == from and track.to == to { succeeds }
       }
     }
   }
 
-  claim @dots == old @dots and @marks.thaw == old @marks.thaw and @marks.frost == old @marks.frost
+  claim @marks.thaw == old @marks.thaw and @marks.frost == old @marks.frost
   claim if succeeds {
     any track in @marks.tracks { track.from == from and track.to == to }
   }
@@ -190,7 +211,6 @@ pub fn Board.link(edit self, from: Dot, to: Dot) {
 }
 
 pub fn Board.unlink(edit self, track: Track) {
-  claim @dots == old @dots
   claim @marks == Marks { ..old @marks, tracks: (old @marks.tracks).filter(it => it != track) }
 
   @marks.tracks.retain(other => other != track)
@@ -198,7 +218,6 @@ pub fn Board.unlink(edit self, track: Track) {
 
 // Sets or clears a season's compass, and rubs out the tracks that go against it.
 pub fn Board.set_drift(edit self, season: Season, drift: Drift?) {
-  claim @dots == old @dots
   claim every other: Season {
     @marks.drift(other) == if other == season { drift } else { (old @marks).drift(other) }
   }

@@ -1,8 +1,8 @@
-import ./helpers { april, july, october, track }
+import ./helpers { april, dot_at, july, knot, october, placed, track, tracks_at }
 
 // Two balls roll east and then south-east. One of them could also go north-east in the thaw.
 fn pair() -> Board {
-  Board([april(0, 0), july(2, 0), october(2, 1), april(1, 1), july(4, 1), october(4, 2)])
+  Board(:apart, [april(0, 0), july(2, 0), october(2, 1), april(1, 1), july(4, 1), october(4, 2)])
 }
 
 test "a board is solved once every dot is linked and both compasses are set" {
@@ -43,15 +43,15 @@ test "a compass rubs out only its own season's tracks that go against it" {
 }
 
 test "a track can't run over a dot of its own season, but may over one of the other survey" {
-  var blocked = Board([april(0, 0), april(1, 0), july(2, 0)])
+  var blocked = Board(:apart, [april(0, 0), april(1, 0), july(2, 0)])
   expect blocked.link(april(0, 0), july(2, 0)) fails Objection.runs_over(april(1, 0))
-  var open = Board([april(0, 0), october(1, 0), july(2, 0)])
+  var open = Board(:apart, [april(0, 0), october(1, 0), july(2, 0)])
   open.link(april(0, 0), july(2, 0))
   expect open.marks.tracks.size == 1
 }
 
 test "a track that crosses another on an empty cell is refused" {
-  var board = Board([april(-1, 0), july(1, 0), april(-1, 1), july(1, -1)])
+  var board = Board(:apart, [april(-1, 0), july(1, 0), april(-1, 1), july(1, -1)])
   board.link(april(-1, 0), july(1, 0))
   expect board.link(april(-1, 1), july(1, -1)) fails Objection.crosses(_)
 }
@@ -59,4 +59,35 @@ test "a track that crosses another on an empty cell is refused" {
 test "only the board's own dots can be linked" {
   var board = pair()
   expect board.link(april(0, 0), july(1, 0)) fails Objection.unknown_dot
+}
+
+fn link_at(edit board: Board, from: Int, to: Int) {
+  (start, end) = (copy dot_at(board.dots, from), copy dot_at(board.dots, to))
+  board.link(start, end)
+}
+
+test "a dot is only in the way where tracks are kept apart" {
+  var apart = Board(:apart, knot), tangled = Board(:tangled, knot)
+  expect link_at(edit apart, 63, 65) fails Objection.runs_over(dot_at(knot, 64))
+  link_at(edit tangled, 63, 65)
+  link_at(edit tangled, 64, 74)
+  expect tangled.marks.tracks == tracks_at(knot, [(63, 65), (64, 74)])
+}
+
+test "in a tangle, no ball shrinks, and a new track replaces one with the same end" {
+  var board = Board(:tangled, knot)
+  link_at(edit board, 83, 92)
+  expect link_at(edit board, 63, 83) fails Objection.shrinks(9, 7)
+  link_at(edit board, 63, 65)
+  link_at(edit board, 64, 65)
+  expect board.marks.tracks == tracks_at(knot, [(83, 92), (64, 65)])
+}
+
+test "in a tangle, tracks cross if they share two cells, or both roll through one" {
+  ((a, b), (c, d)) = each(((63, 65), (64, 66)), ((73, 75), (64, 84)))
+  dots = [placed(:april, a), placed(:july, b), placed(:april, c), placed(:july, d)]
+  var board = Board(:tangled, dots)
+  link_at(edit board, a, b)
+  expect link_at(edit board, c, d) fails Objection.crosses(_)
+  expect board.marks.tracks.size == 1
 }

@@ -3,7 +3,7 @@ import ./board { Board }
 import ./hex { Drift }
 import ./laws
 import ./rules
-import ./survey { Dot, Marks, Season, Track }
+import ./survey { Dot, Marks, Season, Spacing, Track }
 
 pub type Step =
   // Any other drift leaves some dot without a partner.
@@ -13,7 +13,7 @@ pub type Step =
 
 // Whether `answer` is a way to finish the board.
 spec fn finishes(board: Board, answer: Marks) -> Bool {
-  laws.solves(board.dots, answer) and laws.is_within(board.marks, answer)
+  laws.solves(board.spacing, board.dots, answer) and laws.is_within(board.marks, answer)
 }
 
 pub spec fn includes(answer: Marks, step: Step) -> Bool {
@@ -24,20 +24,20 @@ pub spec fn includes(answer: Marks, step: Step) -> Bool {
 }
 
 // The step adds a mark that's missing, and the reason that goes with it is true.
-pub spec fn is_forced(dots: [Dot], marks: Marks, step: Step) -> Bool {
+pub spec fn is_forced(spacing: Spacing, dots: [Dot], marks: Marks, step: Step) -> Bool {
   match step {
     :steer(season, drift) =>
-      marks.drift(season) is none and laws.is_only_drift(dots, marks, dots, season, drift)
+      marks.drift(season) is none and laws.is_only_drift(spacing, dots, marks, dots, season, drift)
     :link(track, dot) => dots.has(dot)
       and track.has_end(dot)
       and not marks.is_linked(dot, track.season)
-      and laws.may_join(dots, marks, track)
-      and laws.is_only_track(dots, marks, dot, track)
+      and laws.may_join(spacing, dots, marks, track)
+      and laws.is_only_track(spacing, dots, marks, dot, track)
   }
 }
 
-pub spec fn has_forced_step(dots: [Dot], marks: Marks) -> Bool {
-  any step: Step { is_forced(dots, marks, step) }
+pub spec fn has_forced_step(spacing: Spacing, dots: [Dot], marks: Marks) -> Bool {
+  any step: Step { is_forced(spacing, dots, marks, step) }
 }
 
 pub fn Step.season(self) -> Season {
@@ -54,7 +54,7 @@ pub fn options(board: Board, dot: Dot, season: Season) -> List<Track> {
       result.has(track)
         == (track.season == season
           and track.has_end(dot)
-          and laws.may_join(board.dots, board.marks, track))
+          and laws.may_join(board.spacing, board.dots, board.marks, track))
     }
   }
 
@@ -96,7 +96,8 @@ fn join(dot: Dot, other: Dot, season: Season) -> Track? {
 pub fn drifts_for(board: Board, dot: Dot, season: Season) -> List<Drift> {
   claim if board.dots.has(dot) {
     every drift: Drift {
-      result.has(drift) == laws.has_partner(board.dots, board.marks, dot, season, drift)
+      result.has(drift)
+        == laws.has_partner(board.spacing, board.dots, board.marks, dot, season, drift)
     }
   }
 
@@ -112,7 +113,8 @@ pub fn drifts_for(board: Board, dot: Dot, season: Season) -> List<Drift> {
 
 fn forced_drift(board: Board, season: Season) -> Drift? {
   claim every drift: Drift {
-    (result == drift) == laws.is_only_drift(board.dots, board.marks, board.dots, season, drift)
+    (result == drift)
+      == laws.is_only_drift(board.spacing, board.dots, board.marks, board.dots, season, drift)
   }
 
   claim if result is some(drift) {
@@ -124,7 +126,8 @@ fn forced_drift(board: Board, season: Season) -> Drift? {
   var drifts: List<Drift> = Drift.all
   for at, dot in board.dots {
     invariant every drift: Drift {
-      drifts.has(drift) == laws.suits(board.dots, board.marks, board.dots[..at], season, drift)
+      drifts.has(drift)
+        == laws.suits(board.spacing, board.dots, board.marks, board.dots[..at], season, drift)
     }
 
     invariant every answer: Marks {
@@ -143,7 +146,8 @@ fn forced_track(board: Board, dot: Dot, season: Season) -> Track? {
   proved require board.dots.has(dot) and not board.marks.is_linked(dot, season)
   claim every track: Track {
     (result == track)
-      == (track.season == season and is_forced(board.dots, board.marks, :link(track, dot)))
+      == (track.season == season
+        and is_forced(board.spacing, board.dots, board.marks, :link(track, dot)))
   }
 
   claim if result is some(track) {
@@ -157,7 +161,7 @@ fn forced_track(board: Board, dot: Dot, season: Season) -> Track? {
     prove every answer: Marks {
       if finishes(board, answer) { answer.tracks.has(track) }
     } by {
-      forced_steps_are_right(board.dots, answer, board.marks, :link(track, dot))
+      forced_steps_are_right(board.spacing, board.dots, answer, board.marks, :link(track, dot))
     }
   }
 
@@ -173,11 +177,11 @@ fn sole<T: Copy + Equal>(items: [T]) -> T? {
 // Finds a mark that the season lacks, and that has to be right if those on the board are.
 pub fn next_step(board: Board, season: Season) -> Step? {
   claim (result is none) == every step: Step {
-    step.season() != season or not is_forced(board.dots, board.marks, step)
+    step.season() != season or not is_forced(board.spacing, board.dots, board.marks, step)
   }
 
   claim if result is some(step) {
-    step.season() == season and is_forced(board.dots, board.marks, step)
+    step.season() == season and is_forced(board.spacing, board.dots, board.marks, step)
   }
 
   claim if result is some(step) {
@@ -193,7 +197,8 @@ pub fn next_step(board: Board, season: Season) -> Step? {
   for at, dot in board.dots {
     invariant every earlier in board.dots[..at] {
       every track: Track {
-        track.season != season or not is_forced(board.dots, board.marks, :link(track, earlier))
+        track.season != season
+          or not is_forced(board.spacing, board.dots, board.marks, :link(track, earlier))
       }
     }
 
@@ -204,36 +209,40 @@ pub fn next_step(board: Board, season: Season) -> Step? {
   none
 }
 
-pub type Puzzle { pub readonly dots: List<Dot>, pub readonly answer: Marks }
-  claim laws.solves(@dots, @answer)
+pub type Puzzle {
+  pub readonly spacing: Spacing,
+  pub readonly dots: List<Dot>,
+  pub readonly answer: Marks,
+}
+  claim laws.solves(@spacing, @dots, @answer)
   claim @answer.tracks.all_distinct(track => track)
   // There's no other answer, apart from the same tracks in another order.
   claim every other: Marks {
-    if laws.solves(@dots, other) {
+    if laws.solves(@spacing, @dots, other) {
       laws.is_within(@answer, other) and laws.is_within(other, @answer)
     }
   }
   // Nobody has to guess. Whichever right marks have been made, in any order, another is forced.
   claim every marks: Marks {
     if laws.is_within(marks, @answer) and not laws.is_within(@answer, marks) {
-      has_forced_step(@dots, marks)
+      has_forced_step(@spacing, @dots, marks)
     }
   }
 
 // Returns none unless forced steps lead all the way to an answer. There's no other way to make a
 // Puzzle.
-pub fn Puzzle.deduce(dots: [Dot]) -> Puzzle? {
-  claim if result is some(puzzle) { puzzle.dots == dots }
+pub fn Puzzle.deduce(spacing: Spacing, dots: [Dot]) -> Puzzle? {
+  claim if result is some(puzzle) { puzzle.spacing == spacing and puzzle.dots == dots }
 
-  var board = Board(dots)
+  var board = Board(spacing, dots)
   while not board.is_solved() {
-    invariant board.dots == dots
+    invariant board.is_of(spacing, dots)
     invariant every answer: Marks {
-      if laws.solves(dots, answer) { finishes(board, answer) }
+      if laws.solves(spacing, dots, answer) { finishes(board, answer) }
     }
 
     // Whoever lacks one of the marks made so far can take the first of these steps that they lack.
-    invariant is_deducible(dots, board.marks)
+    invariant is_deducible(spacing, dots, board.marks)
 
     step = try (next_step(board, :thaw) else next_step(board, :frost))
     spec before = board.marks
@@ -242,97 +251,117 @@ pub fn Puzzle.deduce(dots: [Dot]) -> Puzzle? {
       :link(track, _) => board.link(track.from, track.to) catch _ { return none }
     }
 
-    proof stays_deducible(dots, before, board.marks, step)
+    proof stays_deducible(spacing, dots, before, board.marks, step)
   }
 
   prove every other: Marks {
-    if laws.solves(dots, other) { laws.is_within(other, board.marks) }
+    if laws.solves(spacing, dots, other) { laws.is_within(other, board.marks) }
   } by {
-    if laws.solves(dots, other) { nothing_can_be_added(dots, board.marks, other) }
+    if laws.solves(spacing, dots, other) { nothing_can_be_added(spacing, dots, board.marks, other) }
   }
 
-  Puzzle { dots: board.dots, answer: board.marks }
+  Puzzle { spacing, dots: board.dots, answer: board.marks }
 }
 
+// Whether the board has this puzzle's dots, and goes by its rule for crossing.
+pub fn Puzzle.is_on(self, board: Board) -> Bool { board.is_of(@spacing, @dots) }
+
 // Anyone whose marks are right, but who lacks one of those that were `reached`, has a forced step.
-spec fn is_deducible(dots: [Dot], reached: Marks) -> Bool {
+spec fn is_deducible(spacing: Spacing, dots: [Dot], reached: Marks) -> Bool {
   every answer: Marks {
     every marks: Marks {
-      if laws.solves(dots, answer)
+      if laws.solves(spacing, dots, answer)
           and laws.is_within(marks, answer)
           and not laws.is_within(reached, marks) {
-        has_forced_step(dots, marks)
+        has_forced_step(spacing, dots, marks)
       }
     }
   }
 }
 
-proof fn stays_deducible(dots: [Dot], before: Marks, after: Marks, step: Step) {
-  require is_deducible(dots, before) and is_forced(dots, before, step)
+proof fn stays_deducible(spacing: Spacing, dots: [Dot], before: Marks, after: Marks, step: Step) {
+  require is_deducible(spacing, dots, before) and is_forced(spacing, dots, before, step)
   require every marks: Marks {
     if laws.is_within(before, marks) and includes(marks, step) { laws.is_within(after, marks) }
   }
 
-  claim is_deducible(dots, after)
+  claim is_deducible(spacing, dots, after)
 
   prove every answer: Marks {
     every marks: Marks {
-      if laws.solves(dots, answer)
+      if laws.solves(spacing, dots, answer)
           and laws.is_within(marks, answer)
           and laws.is_within(before, marks)
           and not includes(marks, step) {
-        is_forced(dots, marks, step)
+        is_forced(spacing, dots, marks, step)
       }
     }
   } by {
-    stays_forced(dots, answer, before, marks, step)
+    stays_forced(spacing, dots, answer, before, marks, step)
   }
 }
 
 // More right marks only take options away, so a forced step stays forced until it's taken.
-proof fn stays_forced(dots: [Dot], answer: Marks, fewer: Marks, more: Marks, step: Step) {
-  require laws.solves(dots, answer) and laws.is_within(fewer, more) and laws.is_within(more, answer)
-  require is_forced(dots, fewer, step) and not includes(more, step)
-  claim is_forced(dots, more, step)
+proof fn stays_forced(
+  spacing: Spacing,
+  dots: [Dot],
+  answer: Marks,
+  fewer: Marks,
+  more: Marks,
+  step: Step,
+) {
+  require laws.solves(spacing, dots, answer)
+    and laws.is_within(fewer, more)
+    and laws.is_within(more, answer)
+  require is_forced(spacing, dots, fewer, step) and not includes(more, step)
+  claim is_forced(spacing, dots, more, step)
 
   prove every track: Track {
-    if laws.may_join(dots, more, track) { laws.may_join(dots, fewer, track) }
+    if laws.may_join(spacing, dots, more, track) { laws.may_join(spacing, dots, fewer, track) }
   }
 
-  forced_steps_are_right(dots, answer, fewer, step)
-  prove every track in answer.tracks { laws.may_join(dots, more, track) } by {
-    laws.answers_may_join(dots, answer, more, track)
+  forced_steps_are_right(spacing, dots, answer, fewer, step)
+  prove every track in answer.tracks { laws.may_join(spacing, dots, more, track) } by {
+    laws.answers_may_join(spacing, dots, answer, more, track)
   }
 
   if step is :steer(season, drift) {
-    prove laws.suits(dots, more, dots, season, drift)
+    prove laws.suits(spacing, dots, more, dots, season, drift)
     prove every tried: Drift {
-      if laws.suits(dots, more, dots, season, tried) {
-        laws.suits(dots, fewer, dots, season, tried)
+      if laws.suits(spacing, dots, more, dots, season, tried) {
+        laws.suits(spacing, dots, fewer, dots, season, tried)
       }
     }
   }
 }
 
 // The answer's own marks are always among the options, so the only option is the answer's.
-proof fn forced_steps_are_right(dots: [Dot], answer: Marks, marks: Marks, step: Step) {
-  require laws.solves(dots, answer)
+proof fn forced_steps_are_right(
+  spacing: Spacing,
+  dots: [Dot],
+  answer: Marks,
+  marks: Marks,
+  step: Step,
+) {
+  require laws.solves(spacing, dots, answer)
     and laws.is_within(marks, answer)
-    and is_forced(dots, marks, step)
+    and is_forced(spacing, dots, marks, step)
   claim includes(answer, step)
 
-  prove every track in answer.tracks { laws.may_join(dots, marks, track) } by {
-    laws.answers_may_join(dots, answer, marks, track)
+  prove every track in answer.tracks { laws.may_join(spacing, dots, marks, track) } by {
+    laws.answers_may_join(spacing, dots, answer, marks, track)
   }
 
   if step is :steer(season, _) and answer.drift(season) is some(right) {
-    prove laws.suits(dots, marks, dots, season, right)
+    prove laws.suits(spacing, dots, marks, dots, season, right)
   }
 }
 
 // Every dot of an answer is already linked, so one more track would cross one that's there.
-proof fn nothing_can_be_added(dots: [Dot], answer: Marks, larger: Marks) {
-  require laws.solves(dots, answer) and laws.solves(dots, larger) and laws.is_within(answer, larger)
+proof fn nothing_can_be_added(spacing: Spacing, dots: [Dot], answer: Marks, larger: Marks) {
+  require laws.solves(spacing, dots, answer)
+    and laws.solves(spacing, dots, larger)
+    and laws.is_within(answer, larger)
   claim laws.is_within(larger, answer)
 
   prove answer.drift(:thaw) is not none and answer.drift(:frost) is not none

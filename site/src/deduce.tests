@@ -1,4 +1,4 @@
-import ./helpers { april, july, october, track }
+import ./helpers { april, july, knot, knot_frost, knot_thaw, october, track, tracks_at }
 
 // In the thaw, the ball at (1, 1) could reach either of the first two July dots.
 fn trio() -> List<Dot> {
@@ -7,7 +7,7 @@ fn trio() -> List<Dot> {
 }
 
 test "a herd is solved by forced steps" {
-  puzzle = Puzzle.deduce(trio()) else panic("it wasn't solved")
+  puzzle = Puzzle.deduce(:apart, trio()) else panic("it wasn't solved")
   expect puzzle.answer.thaw == Drift.east_north_east
   expect puzzle.answer.frost == Drift.south
   expect puzzle.answer.tracks.size == 6
@@ -15,7 +15,7 @@ test "a herd is solved by forced steps" {
 }
 
 test "a dot with two partners is passed over for a dot with one" {
-  var board = Board(trio())
+  var board = Board(:apart, trio())
   expect next_step(board, :thaw) == Step.steer(:thaw, :east_north_east)
   board.set_drift(:thaw, Drift.east_north_east)
   expect options(board, april(1, 1), :thaw).size == 2
@@ -24,15 +24,22 @@ test "a dot with two partners is passed over for a dot with one" {
 
 test "a clue takes a partner away" {
   fork = april(1, 1, roll: 3)
-  board = Board([fork, july(2, 0), july(4, 1)])
+  board = Board(:apart, [fork, july(2, 0), july(4, 1)])
   expect options(board, fork, :thaw) == [track(fork, july(4, 1))]
 }
 
 test "a herd that uses one direction is no puzzle, since two drifts fit it" {
-  expect Puzzle.deduce([april(0, 0), july(1, 0), october(2, 0)]) is none
+  expect Puzzle.deduce(:apart, [april(0, 0), july(1, 0), october(2, 0)]) is none
 }
 
 test "dots that have no answer are no puzzle" {
-  expect Puzzle.deduce(trio() + [april(-5, 0)]) is none
-  expect Puzzle.deduce([]) is none
+  expect Puzzle.deduce(:apart, trio() + [april(-5, 0)]) is none
+  expect Puzzle.deduce(:apart, []) is none
+}
+
+test "a knot is solved by way of October, but only where tracks may touch" {
+  puzzle = Puzzle.deduce(:tangled, knot) else panic("it wasn't solved")
+  expect puzzle.answer.thaw == Drift.east_south_east and puzzle.answer.frost == Drift.south
+  expect Set.of(puzzle.answer.tracks) == Set.of(tracks_at(knot, knot_thaw + knot_frost))
+  expect Puzzle.deduce(:apart, knot) is none
 }

@@ -22,7 +22,9 @@ pub type Game {
   pub readonly offered: Hint? = none,
 }
   claim @puzzle == set_puzzle(@herd.level, @herd.number)
-  claim @board.dots == @puzzle.dots
+  claim @puzzle.is_on(@board)
+  // The board keeps its own level's rule for crossing.
+  claim @board.spacing == @herd.level.spacing
   // A hint that's on offer is never out of date.
   claim if @offered is some(hint) { hints.is_true(hint, @puzzle, @board) }
   // The only way to another herd is to open a new game.
@@ -33,13 +35,13 @@ pub fn Game.open(herd: HerdId, notebook: Notebook) -> Game {
   claim not result.history.can_undo() and not result.history.can_redo() and result.offered is none
 
   puzzle = set_puzzle(herd.level, herd.number)
-  Game { herd, board: notebook.entry(herd).restore(puzzle.dots), puzzle }
+  Game { herd, board: notebook.entry(herd).restore(puzzle.spacing, puzzle.dots), puzzle }
 }
 
 // If the notebook records a board for this herd, that's the board in play.
 pub spec fn Game.shows(self, notebook: Notebook) -> Bool {
   every saved: Board {
-    if saved.dots == @puzzle.dots and notebook.entry(@herd).records(saved) { @board == saved }
+    if @puzzle.is_on(saved) and notebook.entry(@herd).records(saved) { @board == saved }
   }
 }
 
@@ -51,7 +53,7 @@ pub fn Game.catch_up(edit self, notebook: Notebook) -> Bool {
   claim result == (@board != old @board)
   claim result or identical(self, old self)
 
-  latest = notebook.entry(@herd).restore(@puzzle.dots)
+  latest = notebook.entry(@herd).restore(@puzzle.spacing, @puzzle.dots)
   if latest == @board { return false }
   @board = latest
   @history.clear()
@@ -109,12 +111,12 @@ pub fn Game.set_drift(edit self, season: Season, drift: Drift?) {
 pub fn Game.clear(edit self) {
   claim @board.marks == Marks {}
 
-  @move_to(Board(@puzzle.dots))
+  @move_to(Board(@puzzle.spacing, @puzzle.dots))
 }
 
 // Makes one move, which Undo can take back.
 fn Game.move_to(edit self, take next: Board) {
-  proved require next.dots == @puzzle.dots
+  proved require @puzzle.is_on(next)
 
   if next != @board { @history.record(@board.marks) }
   @board = next
@@ -125,7 +127,7 @@ fn Game.move_to(edit self, take next: Board) {
 pub fn Game.undo(edit self) -> Bool {
   var marks = copy @board.marks
   if not @history.undo(edit marks) { return false }
-  @board = Board.redrawn(@puzzle.dots, marks)
+  @board = Board.redrawn(@puzzle.spacing, @puzzle.dots, marks)
   @offered = none
   true
 }
@@ -134,14 +136,14 @@ pub fn Game.undo(edit self) -> Bool {
 pub fn Game.redo(edit self) -> Bool {
   var marks = copy @board.marks
   if not @history.redo(edit marks) { return false }
-  @board = Board.redrawn(@puzzle.dots, marks)
+  @board = Board.redrawn(@puzzle.spacing, @puzzle.dots, marks)
   @offered = none
   true
 }
 
 pub fn Game.offer_hint(edit self, preferred: Season) -> Hint? {
   claim @offered == result and @board == old @board
-  claim (result is none) == laws.solves(@board.dots, @board.marks)
+  claim (result is none) == laws.solves(@board.spacing, @board.dots, @board.marks)
 
   @offered = hint_for(@puzzle, @board, preferred)
   @offered

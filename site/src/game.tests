@@ -16,7 +16,7 @@ fn make(edit game: Game, move: Move) {
       season = if dot.survey == :april { Season.thaw } else { Season.frost }
 
       // These are the dot's tracks on a bare board, so some replace a track and some are refused.
-      tracks = deduce.options(Board(game.board.dots), dot, season)
+      tracks = deduce.options(Board(game.board.spacing, game.board.dots), dot, season)
       track = tracks[Int(choice) % tracks.size]
       game.link(track.from, track.to) catch _ { return }
     }

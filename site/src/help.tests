@@ -5,7 +5,8 @@ import ./pages { link, open_ramble, track_count }
 test "the pictures keep the rules, apart from the one that's marked as wrong" {
   for lesson in lessons {
     tracks = lesson.pairs.map(((from, to)) => rules.track_between(from, to))
-    expect tracks.any(a => tracks.any(b => rules.conflict(a, b) is not none)) == lesson.is_wrong
+    expect tracks.any(a => tracks.any(b => rules.conflict(:apart, a, b) is not none))
+      == lesson.is_wrong
   }
 }
 

@@ -15,19 +15,19 @@ pub spec fn is_true(hint: Hint, puzzle: Puzzle, board: Board) -> Bool {
     :wrong_track(track) => board.marks.tracks.has(track) and not puzzle.answer.tracks.has(track)
     :step(step) => laws.is_within(board.marks, puzzle.answer)
       and deduce.includes(puzzle.answer, step)
-      and deduce.is_forced(board.dots, board.marks, step)
+      and deduce.is_forced(board.spacing, board.dots, board.marks, step)
   }
 }
 
 // A step comes from the `preferred` season, unless that has none left.
 pub fn hint_for(puzzle: Puzzle, board: Board, preferred: Season) -> Hint? {
-  require board.dots == puzzle.dots
+  require puzzle.is_on(board)
 
   // A hint never calls a right mark wrong, and never leads to a wrong one.
   claim if result is some(hint) { is_true(hint, puzzle, board) }
 
   // There's always a hint, until the herd is solved.
-  claim (result is none) == laws.solves(board.dots, board.marks)
+  claim (result is none) == laws.solves(board.spacing, board.dots, board.marks)
 
   // A mistake is never passed over.
   claim if not laws.is_within(board.marks, puzzle.answer) {
@@ -74,8 +74,8 @@ pub fn Hint.move(self) -> HintedMove {
 // Two of a puzzle's hints have one move just if they do the same to the same track or compass.
 pub proof fn moves_tell_hints_apart(puzzle: Puzzle, a: Hint, then: Board, b: Hint, now: Board) {
   require puzzle.dots.all_distinct(dot => dot.cell)
-  require then.dots == puzzle.dots and is_true(a, puzzle, then)
-  require now.dots == puzzle.dots and is_true(b, puzzle, now)
+  require puzzle.is_on(then) and is_true(a, puzzle, then)
+  require puzzle.is_on(now) and is_true(b, puzzle, now)
   claim (a.move() == b.move()) == match (a, b) {
     (:step(:link(one, _)), :step(:link(other, _))) => one == other
     (:wrong_track(one), :wrong_track(other)) => one == other
@@ -114,8 +114,8 @@ pub spec fn is_carried_out(hint: Hint, before: Marks, after: Marks) -> Bool {
 }
 
 pub fn Hint.apply(self, puzzle: Puzzle, edit board: Board) {
-  proved require board.dots == puzzle.dots and is_true(self, puzzle, board)
-  claim board.dots == puzzle.dots and is_carried_out(self, old board.marks, board.marks)
+  proved require puzzle.is_on(board) and is_true(self, puzzle, board)
+  claim puzzle.is_on(board) and is_carried_out(self, old board.marks, board.marks)
 
   // Its track is never refused. The exceptions only do sums on the dots' cells.
   claim never panics except [
@@ -151,7 +151,7 @@ pub fn Hint.apply(self, puzzle: Puzzle, edit board: Board) {
 }
 
 proof fn replaces_nothing(puzzle: Puzzle, board: Board, track: Track, dot: Dot) {
-  require board.dots == puzzle.dots and is_true(:step(:link(track, dot)), puzzle, board)
+  require puzzle.is_on(board) and is_true(:step(:link(track, dot)), puzzle, board)
   claim making_way(board.marks, track.from, track.to) == board.marks
 
   prove every other in board.marks.tracks { other.from != track.from and other.to != track.to } by {
@@ -182,8 +182,8 @@ proof fn comes_one_nearer(hint: Hint, puzzle: Puzzle, board: Board, after: Marks
 pub fn witnesses(board: Board, season: Season) -> List<Dot> {
   claim every dot in result { board.dots.has(dot) }
   claim every drift: Drift {
-    if laws.is_only_drift(board.dots, board.marks, board.dots, season, drift) {
-      laws.is_only_drift(board.dots, board.marks, result, season, drift)
+    if laws.is_only_drift(board.spacing, board.dots, board.marks, board.dots, season, drift) {
+      laws.is_only_drift(board.spacing, board.dots, board.marks, result, season, drift)
     }
   }
 
@@ -193,7 +193,7 @@ pub fn witnesses(board: Board, season: Season) -> List<Dot> {
   var open: List<Drift> = Drift.all, chosen = List<Dot>()
   loop {
     invariant every drift: Drift {
-      open.has(drift) == laws.suits(board.dots, board.marks, chosen, season, drift)
+      open.has(drift) == laws.suits(board.spacing, board.dots, board.marks, chosen, season, drift)
     }
 
     (dot, allowed) = evidence.min_by(((_, drifts)) => open.count(it => drifts.has(it))) else break
@@ -205,7 +205,7 @@ pub fn witnesses(board: Board, season: Season) -> List<Dot> {
       }
 
       prove every drift in open {
-        laws.suits(board.dots, board.marks, board.dots, season, drift)
+        laws.suits(board.spacing, board.dots, board.marks, board.dots, season, drift)
       }
 
       break
@@ -220,9 +220,9 @@ pub fn witnesses(board: Board, season: Season) -> List<Dot> {
 
 // Only the prover uses this. It shows that hints lead from any position to the answer.
 pub fn follow_hints(puzzle: Puzzle, edit board: Board, preferred: Season) {
-  proved require board.dots == puzzle.dots
+  proved require puzzle.is_on(board)
   claim terminates
-  claim laws.solves(board.dots, board.marks)
+  claim laws.solves(board.spacing, board.dots, board.marks)
 
   while hint_for(puzzle, board, preferred) is some(hint) {
     decreases hints_needed(board.marks, puzzle.answer)

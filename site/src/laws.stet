@@ -1,7 +1,7 @@
 // The puzzle's rules, as plainly as they can be put. None of this runs: it's what the claims in the
 // other files hold their code to.
 import ./hex { Cell, Drift }
-import ./survey { Dot, Marks, Season, Track }
+import ./survey { Dot, Marks, Season, Spacing, Track }
 
 // A ball rolls one to three cells in a straight line, to a dot of the next survey.
 pub spec fn is_a_roll(track: Track) -> Bool {
@@ -26,10 +26,33 @@ pub spec fn passes(track: Track, cell: Cell) -> Bool {
   any steps in 0..=track.distance { track.from.cell.reaches(cell, track.direction, steps) }
 }
 
-// Tracks cross if they have any cell in common, even an end. So two tracks that don't cross never
-// share a dot.
-pub spec fn cross(a: Track, b: Track) -> Bool {
+pub spec fn rolls_through(track: Track, cell: Cell) -> Bool {
+  passes(track, cell) and cell != track.from.cell and cell != track.to.cell
+}
+
+// The tracks have a cell in common, even if it's an end.
+pub spec fn touch(a: Track, b: Track) -> Bool {
   any cell: Cell { passes(a, cell) and passes(b, cell) }
+}
+
+// The tracks have two or more cells in common.
+pub spec fn overlap(a: Track, b: Track) -> Bool {
+  any one: Cell {
+    any other: Cell {
+      one != other and passes(a, one) and passes(b, one) and passes(a, other) and passes(b, other)
+    }
+  }
+}
+
+// By either rule, two tracks of a season that don't cross never share a dot.
+pub spec fn cross(spacing: Spacing, a: Track, b: Track) -> Bool {
+  match spacing {
+    :apart => touch(a, b)
+    :tangled => a.from.cell == b.from.cell
+      or a.to.cell == b.to.cell
+      or overlap(a, b)
+      or any cell: Cell { rolls_through(a, cell) and rolls_through(b, cell) }
+  }
 }
 
 pub spec fn share_a_drift(a: Track, b: Track) -> Bool {
@@ -38,8 +61,8 @@ pub spec fn share_a_drift(a: Track, b: Track) -> Bool {
 
 // Whether two different tracks can both be true. A ball can't shrink from April to October, even if
 // nobody measured it in July.
-pub spec fn agree(a: Track, b: Track) -> Bool {
-  if a.season == b.season { return not cross(a, b) and share_a_drift(a, b) }
+pub spec fn agree(spacing: Spacing, a: Track, b: Track) -> Bool {
+  if a.season == b.season { return not cross(spacing, a, b) and share_a_drift(a, b) }
 
   not (a.to == b.from and shrinks(a.from, b.to)) and not (b.to == a.from and shrinks(b.from, a.to))
 }
@@ -49,7 +72,7 @@ pub spec fn follows_compass(track: Track, marks: Marks) -> Bool {
 }
 
 // Another ball's dot, from either end of the season, lies on the track. That ball needs a track of
-// its own, which would cross this one.
+// its own, which would touch this one.
 pub spec fn is_in_the_way(dot: Dot, track: Track) -> Bool {
   (dot.survey == track.season.start or dot.survey == track.season.end)
     and dot != track.from
@@ -57,28 +80,29 @@ pub spec fn is_in_the_way(dot: Dot, track: Track) -> Bool {
     and passes(track, dot.cell)
 }
 
-pub spec fn is_clear(dots: [Dot], track: Track) -> Bool {
-  every dot in dots { not is_in_the_way(dot, track) }
+// Where tracks may touch, no dot is an obstacle.
+pub spec fn is_clear(spacing: Spacing, dots: [Dot], track: Track) -> Bool {
+  spacing == :tangled or every dot in dots { not is_in_the_way(dot, track) }
 }
 
 // The track breaks no rule beside these marks, whether or not it's part of an answer.
-pub spec fn may_join(dots: [Dot], marks: Marks, track: Track) -> Bool {
+pub spec fn may_join(spacing: Spacing, dots: [Dot], marks: Marks, track: Track) -> Bool {
   dots.has(track.from)
     and dots.has(track.to)
     and is_lawful(track)
     and follows_compass(track, marks)
-    and is_clear(dots, track)
-    and every other in marks.tracks { other == track or agree(track, other) }
+    and is_clear(spacing, dots, track)
+    and every other in marks.tracks { other == track or agree(spacing, track, other) }
 }
 
 // The marks break no rule, though they may be unfinished.
-pub spec fn keeps_rules(dots: [Dot], marks: Marks) -> Bool {
+pub spec fn keeps_rules(spacing: Spacing, dots: [Dot], marks: Marks) -> Bool {
   every a in marks.tracks {
     dots.has(a.from)
       and dots.has(a.to)
       and is_lawful(a)
       and follows_compass(a, marks)
-      and every b in marks.tracks { a == b or agree(a, b) }
+      and every b in marks.tracks { a == b or agree(spacing, a, b) }
   }
 }
 
@@ -91,31 +115,47 @@ pub spec fn is_finished(dots: [Dot], marks: Marks) -> Bool {
   }
 }
 
-pub spec fn solves(dots: [Dot], marks: Marks) -> Bool {
-  keeps_rules(dots, marks) and is_finished(dots, marks)
+pub spec fn solves(spacing: Spacing, dots: [Dot], marks: Marks) -> Bool {
+  keeps_rules(spacing, dots, marks) and is_finished(dots, marks)
 }
 
 // The dot has no partner in the season but the one that `track` gives it.
-pub spec fn is_only_track(dots: [Dot], marks: Marks, dot: Dot, track: Track) -> Bool {
+pub spec fn is_only_track(
+  spacing: Spacing,
+  dots: [Dot],
+  marks: Marks,
+  dot: Dot,
+  track: Track,
+) -> Bool {
   every other: Track {
-    if other.season == track.season and other.has_end(dot) and may_join(dots, marks, other) {
+    if other.season == track.season
+        and other.has_end(dot)
+        and may_join(spacing, dots, marks, other) {
       other == track
     }
   }
 }
 
 // Under this drift, the dot has some partner in the season.
-pub spec fn has_partner(dots: [Dot], marks: Marks, dot: Dot, season: Season, drift: Drift) -> Bool {
+pub spec fn has_partner(
+  spacing: Spacing,
+  dots: [Dot],
+  marks: Marks,
+  dot: Dot,
+  season: Season,
+  drift: Drift,
+) -> Bool {
   any track: Track {
     track.season == season
       and track.has_end(dot)
       and drift.has(track.direction)
-      and may_join(dots, marks, track)
+      and may_join(spacing, dots, marks, track)
   }
 }
 
 // Under this drift, each of the season's dots in `evidence` has a partner.
 pub spec fn suits(
+  spacing: Spacing,
   dots: [Dot],
   marks: Marks,
   evidence: [Dot],
@@ -123,11 +163,12 @@ pub spec fn suits(
   drift: Drift,
 ) -> Bool {
   every dot in evidence {
-    if season.has(dot) { has_partner(dots, marks, dot, season, drift) }
+    if season.has(dot) { has_partner(spacing, dots, marks, dot, season, drift) }
   }
 }
 
 pub spec fn is_only_drift(
+  spacing: Spacing,
   dots: [Dot],
   marks: Marks,
   evidence: [Dot],
@@ -135,7 +176,7 @@ pub spec fn is_only_drift(
   drift: Drift,
 ) -> Bool {
   every tried: Drift {
-    suits(dots, marks, evidence, season, tried) == (tried == drift)
+    suits(spacing, dots, marks, evidence, season, tried) == (tried == drift)
   }
 }
 
@@ -163,8 +204,8 @@ pub spec fn is_within(part: Marks, whole: Marks) -> Bool {
 }
 
 // `agree` compares tracks two at a time, and that's enough to keep a whole herd to one drift.
-pub proof fn herd_keeps_one_drift(dots: [Dot], marks: Marks, season: Season) {
-  require keeps_rules(dots, marks)
+pub proof fn herd_keeps_one_drift(spacing: Spacing, dots: [Dot], marks: Marks, season: Season) {
+  require keeps_rules(spacing, dots, marks)
   claim any drift: Drift {
     every track in marks.tracks {
       if track.season == season { drift.has(track.direction) }
@@ -174,10 +215,17 @@ pub proof fn herd_keeps_one_drift(dots: [Dot], marks: Marks, season: Season) {
 
 // A track of an answer may join any part of it. If a dot were in its way, it would cross that dot's
 // own track.
-pub proof fn answers_may_join(dots: [Dot], answer: Marks, part: Marks, track: Track) {
-  require solves(dots, answer) and is_within(part, answer) and answer.tracks.has(track)
-  claim may_join(dots, part, track)
+pub proof fn answers_may_join(
+  spacing: Spacing,
+  dots: [Dot],
+  answer: Marks,
+  part: Marks,
+  track: Track,
+) {
+  require solves(spacing, dots, answer) and is_within(part, answer) and answer.tracks.has(track)
+  claim may_join(spacing, dots, part, track)
 
+  if spacing == :tangled { return }
   prove every dot in dots { not is_in_the_way(dot, track) } by {
     if is_in_the_way(dot, track) {
       prove answer.is_linked(dot, track.season)

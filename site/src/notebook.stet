@@ -7,7 +7,7 @@ import ./hex { Cell, Drift }
 import ./hints { HintedMove }
 import ./rules
 import ./setter { Level, set_puzzle }
-import ./survey { Dot, Marks, Track }
+import ./survey { Dot, Marks, Spacing, Track }
 
 // One herd's marks. A link is two positions in the puzzle's list of dots.
 pub data Entry {
@@ -79,7 +79,7 @@ pub fn Notebook.entry(self, herd: HerdId) -> Entry { @entries.get(herd.title()) 
 // A herd stays solved even if its marks are cleared afterward.
 pub fn Notebook.write(edit self, herd: HerdId, board: Board) {
   // A board is only ever saved under its own herd's name.
-  proved require board.dots == set_puzzle(herd.level, herd.number).dots
+  proved require set_puzzle(herd.level, herd.number).is_on(board)
   claim never panics
   claim @entry(herd).records(board) and @last_played == herd.title()
   claim @entry(herd).was_solved == (old @entry(herd).was_solved or board.is_solved())
@@ -143,7 +143,7 @@ spec fn keeps_other_herds(before: Notebook, after: Notebook, herd: HerdId) -> Bo
 }
 
 // A mark that's damaged or breaks a rule is left out.
-pub fn Entry.restore(self, dots: [Dot]) -> Board {
+pub fn Entry.restore(self, spacing: Spacing, dots: [Dot]) -> Board {
   // The exceptions only do sums on the dots' cells, which never come from storage.
   claim never panics except [
     Cell.distance_to,
@@ -153,12 +153,12 @@ pub fn Entry.restore(self, dots: [Dot]) -> Board {
     Track.covers,
   ]
   claim terminates
-  claim result.dots == dots
+  claim result.is_of(spacing, dots)
   claim every board: Board {
-    if board.dots == dots and @records(board) { result == board }
+    if board.is_of(spacing, dots) and @records(board) { result == board }
   }
 
-  Board.redrawn(dots, Marks {
+  Board.redrawn(spacing, dots, Marks {
     tracks: @links.filter_map(link => track_at(dots, link)),
     thaw: Drift.from_name(@thaw else ""),
     frost: Drift.from_name(@frost else ""),

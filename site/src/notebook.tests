@@ -6,15 +6,15 @@ import ./pages {
 
 test "an entry of any kind gives a board, which is saved and restored unchanged" (entry: Entry) {
   dots = set_puzzle(:stroll, 1).dots
-  board = entry.restore(dots)
+  board = entry.restore(:apart, dots)
   var notebook = Notebook {}
   notebook.write(address.first_herd, board)
-  expect notebook.entry(address.first_herd).restore(dots) == board
+  expect notebook.entry(address.first_herd).restore(:apart, dots) == board
 }
 
 test "a saved link that's damaged or breaks a rule is left out" {
   dots = set_puzzle(:ramble, 1).dots
-  board = Entry { links: [(0, 99), (-1, 1), (0, 2), (0, 1)], thaw: "up" }.restore(dots)
+  board = Entry { links: [(0, 99), (-1, 1), (0, 2), (0, 1)], thaw: "up" }.restore(:apart, dots)
   expect board.marks.tracks.map(track => (track.from, track.to)) == [(dots[0], dots[1])]
   expect board.marks.thaw is none
 }

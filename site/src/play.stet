@@ -37,7 +37,7 @@ pub live seasons = Season.all.filter(season => @only_season is none or @only_sea
 
 // The address, the saved marks and the picked dot all go with the game.
 tested claim address.requested is none or address.requested == @herd
-tested claim @notebook.entry(@herd).restore(@board.dots) == @board
+tested claim @notebook.entry(@herd).restore(@board.spacing, @board.dots) == @board
 tested claim if @held is some(dot) { @board.dots.has(dot) and is_in_play(dot) }
 
 task follow_address {

@@ -28,7 +28,8 @@ fn Visitor.forget_moves(edit self) {
 fn make_move(tab: BrowserTab, step: Step, edit board: Board, edit rng: Rng) {
   match step {
     :link => {
-      tracks = board.dots.flat_map(dot => deduce.options(Board(board.dots), dot, :thaw))
+      tracks =
+        board.dots.flat_map(dot => deduce.options(Board(board.spacing, board.dots), dot, :thaw))
       track = tracks[rng.below(tracks.size)]
       for dot in [track.from, track.to] {
         tab.press_in(css(".dot[aria-label='{words.name_of(dot, 3)}']"), "enter")
@@ -47,7 +48,7 @@ fn make_move(tab: BrowserTab, step: Step, edit board: Board, edit rng: Rng) {
     }
     else => {
       if tab.is_enabled("Clear") { tab.click("Clear") }
-      board = Board(board.dots)
+      board = Board(board.spacing, board.dots)
     }
   }
 }
@@ -120,7 +121,7 @@ test "two tabs show the right herd and marks after any mix of moves, Undo and Ba
   var rng = random.new(each(0..4))
   tabs = [open_tab("/?level=stroll&herd=1"), open_tab("/?level=stroll&herd=1")]
   var visitors = [Visitor {}, Visitor {}], turn = 0
-  var boards = [1, 2, 3].map(number => Board(set_puzzle(:stroll, number).dots))
+  var boards = [1, 2, 3].map(number => Board(:apart, set_puzzle(:stroll, number).dots))
   for _ in 0..100 {
     if rng.chance(0.3) { turn = 1 - turn }
     take_turn(tabs, turn, edit visitors, edit boards, edit rng)
@@ -148,7 +149,7 @@ test "a herd's count is the number of different moves that any tab has hinted at
   var rng = random.new(each(0..3))
   tabs = [open_tab("/?level=stroll&herd=1"), open_tab("/?level=stroll&herd=1")]
   var visitors = [Visitor {}, Visitor {}], seen = List.filled(3, Set<Text>())
-  var boards = [1, 2, 3].map(number => Board(set_puzzle(:stroll, number).dots))
+  var boards = [1, 2, 3].map(number => Board(:apart, set_puzzle(:stroll, number).dots))
   for _ in 0..60 {
     turn = rng.below(2)
     take_turn(tabs, turn, edit visitors, edit boards, edit rng)

@@ -1,7 +1,7 @@
 // Judges one track, or a pair of them, and says which rule is broken.
 import ./hex { Direction, Drift }
 import ./laws
-import ./survey { Distance, Dot, Season, Track, Width }
+import ./survey { Distance, Dot, Season, Spacing, Track, Width }
 
 pub type Objection =
   | unknown_dot
@@ -31,9 +31,15 @@ pub spec fn Objection.is_true_of_dots(self, from: Dot, to: Dot) -> Bool {
 }
 
 // Whether the objection is true of `track`, given that `other` is on the map.
-pub spec fn Objection.is_true_of_tracks(self, track: Track, other: Track) -> Bool {
+pub spec fn Objection.is_true_of_tracks(
+  self,
+  spacing: Spacing,
+  track: Track,
+  other: Track,
+) -> Bool {
   match self {
-    :crosses(named) => named == other and track.season == other.season and laws.cross(track, other)
+    :crosses(named) =>
+      named == other and track.season == other.season and laws.cross(spacing, track, other)
     :strays_from(named) =>
       named == other and track.season == other.season and not laws.share_a_drift(track, other)
     :shrinks(_, _) => (track.to == other.from and @is_true_of_sizes(track.from, other.to))
@@ -86,13 +92,13 @@ fn shrinkage(earlier: Dot, later: Dot) -> Objection? {
 }
 
 // Says why `track` can't be drawn while `other` is there.
-pub fn conflict(track: Track, other: Track) -> Objection? {
-  claim (result is none) == (track == other or laws.agree(track, other))
-  claim if result is some(objection) { objection.is_true_of_tracks(track, other) }
+pub fn conflict(spacing: Spacing, track: Track, other: Track) -> Objection? {
+  claim (result is none) == (track == other or laws.agree(spacing, track, other))
+  claim if result is some(objection) { objection.is_true_of_tracks(spacing, track, other) }
 
   if track == other { return none }
   if track.season == other.season {
-    if track.meets(other) { return Objection.crosses(other) }
+    if track.crosses(other, spacing) { return Objection.crosses(other) }
     if not track.direction.goes_with(other.direction) { return Objection.strays_from(other) }
     return none
   }

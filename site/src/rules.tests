@@ -14,20 +14,20 @@ expect track(april(0, 0, size: 7), july(1, 0, size: 7)).distance == 1
 test "a ball can't shrink across a survey in which it wasn't measured" {
   first = track(april(0, 0, size: 9), july(1, 0))
   second = track(july(1, 0), october(2, 0, size: 8))
-  expect conflict(first, second) == Objection.shrinks(9, 8)
-  expect conflict(second, first) == Objection.shrinks(9, 8)
+  expect conflict(:apart, first, second) == Objection.shrinks(9, 8)
+  expect conflict(:apart, second, first) == Objection.shrinks(9, 8)
 }
 
 test "tracks may cross only if they're in different seasons" {
   across = track(april(-1, 0), july(1, 0))
-  expect conflict(across, track(april(0, -1), july(0, 1))) is some(:crosses(_))
-  expect conflict(across, track(july(0, -1), october(0, 1))) is none
+  expect conflict(:apart, across, track(april(0, -1), july(0, 1))) is some(:crosses(_))
+  expect conflict(:apart, across, track(july(0, -1), october(0, 1))) is none
 }
 
 test "tracks of one season keep to adjacent directions" {
   east = track(april(0, 0), july(1, 0))
-  expect conflict(east, track(april(0, 5), july(1, 4))) is none
-  expect conflict(east, track(april(0, 5), july(0, 4))) is some(:strays_from(_))
+  expect conflict(:apart, east, track(april(0, 5), july(1, 4))) is none
+  expect conflict(:apart, east, track(april(0, 5), july(0, 4))) is some(:strays_from(_))
 }
 
 // Which side of the line from a to b the point is on. Axial coordinates are a skewed plane, and
@@ -59,6 +59,27 @@ test "two tracks share a cell exactly when their drawn lines touch" {
   for a in rolls_from(hex.center) {
     for b in hex.cells_within(7).flat_map(rolls_from) {
       expect a.meets(b) == lines_touch(a.from.cell, a.to.cell, b.from.cell, b.to.cell)
+    }
+  }
+}
+
+fn cells_of(roll: Track) -> List<Cell> {
+  List.filled_by(roll.distance + 1, steps => roll.from.cell.moved(roll.direction, steps))
+}
+
+test "tangled tracks may share just one cell, where one starts or stops and the other doesn't too" {
+  for a in rolls_from(hex.center) {
+    for b in hex.cells_within(7).flat_map(rolls_from) {
+      shared = cells_of(a).filter(cell => cells_of(b).has(cell))
+      is_allowed = match shared {
+        [] => true
+        [cell] =>
+          (cell == a.from.cell, cell == a.to.cell) != (cell == b.from.cell, cell == b.to.cell)
+        else => false
+      }
+
+      expect a.crosses(b, :tangled) == not is_allowed
+      expect a.overlaps(b) == (shared.size >= 2)
     }
   }
 }

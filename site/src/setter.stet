@@ -8,20 +8,22 @@ import ./deduce { Puzzle }
 import ./herd { Herd, misleading }
 import ./hex { Cell }
 import ./laws
-import ./survey { Distance, Dot, Season, Track, Width }
+import ./survey { Distance, Dot, Season, Spacing, Track, Width }
 
 // A size clue is a pair of measured dots.
-pub table Level | label: Str | balls: Int | radius: Int | size_clues: Int | distance_clues: Int {
-  stroll        | "Stroll"   | 4          | 3           | 1               | 1
-  ramble        | "Ramble"   | 7          | 4           | 2               | 2
-  trek          | "Trek"     | 10         | 5           | 2               | 2
-  stampede      | "Stampede" | 14         | 6           | 2               | 2
+pub table Level | label: Str | balls: Int | radius: Int | spacing: Spacing | size_clues: Int
+    | distance_clues: Int {
+  stroll   | "Stroll"   | 4  | 3 | :apart | 1 | 1
+  ramble   | "Ramble"   | 7  | 4 | :apart | 2 | 2
+  trek     | "Trek"     | 10 | 5 | :apart | 2 | 2
+  stampede | "Stampede" | 14 | 6 | :apart | 2 | 2
 }
 
 // No two dots of a herd share a cell, so a cell is enough to name one.
 type Clues { sizes: Map<Cell, Width> = Map(), rolls: Map<Cell, Distance> = Map() }
 
 pub fn set_puzzle(level: Level, number: Int) -> Puzzle {
+  claim result.spacing == level.spacing
   claim laws.defeats_nearest(result.dots, result.answer)
 
   // Every dot is on the level's grid, and none hides another.
@@ -33,7 +35,7 @@ pub fn set_puzzle(level: Level, number: Int) -> Puzzle {
   loop {
     herd = Herd.grow(edit rng, level.balls, level.radius) else continue
     clues = choose_clues(edit rng, herd, level) else continue
-    puzzle = Puzzle.deduce(survey_dots(herd, clues)) else continue
+    puzzle = Puzzle.deduce(level.spacing, survey_dots(herd, clues)) else continue
     if Season.all.all(season => fools_nearest(puzzle, season)) { return puzzle }
   }
 }

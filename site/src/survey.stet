@@ -15,6 +15,10 @@ pub table Season | start: Survey | end: Survey | label: Str {
 
 pub fn Season.has(self, dot: Dot) -> Bool { dot.survey == @start or dot.survey == @end }
 
+// How near to one another a season's tracks may come. They're either kept apart, or a ball may roll
+// over a cell where another starts or stops.
+pub type Spacing = apart | tangled
+
 // How many cells a ball rolls in a season.
 pub type Distance = Int where 1 <= it <= 3
 
@@ -38,6 +42,12 @@ pub fn Track.covers(self, cell: Cell) -> Bool {
   0 <= steps <= @distance and q == @direction.q * steps and r == @direction.r * steps
 }
 
+pub fn Track.rolls_through(self, cell: Cell) -> Bool {
+  claim result == laws.rolls_through(self, cell)
+
+  @covers(cell) and cell != @from.cell and cell != @to.cell
+}
+
 // Whether some other ball's dot, from either end of the season, lies on the track.
 pub fn Track.runs_over(self, dot: Dot) -> Bool {
   claim result == laws.is_in_the_way(dot, self)
@@ -46,13 +56,40 @@ pub fn Track.runs_over(self, dot: Dot) -> Bool {
 }
 
 pub fn Track.meets(self, other: Track) -> Bool {
-  claim result == laws.cross(self, other)
+  claim result == laws.touch(self, other)
 
   for steps in 0..=@distance {
     if other.covers(@from.cell.moved(@direction, steps)) { return true }
   }
 
   false
+}
+
+// Whether the tracks share two or more cells. Both are straight, so two of those are neighbors.
+pub fn Track.overlaps(self, other: Track) -> Bool {
+  claim result == laws.overlap(self, other)
+
+  for steps in 1..=@distance {
+    if other.covers(@from.cell.moved(@direction, steps))
+        and other.covers(@from.cell.moved(@direction, steps - 1)) {
+      return true
+    }
+  }
+
+  false
+}
+
+pub fn Track.crosses(self, other: Track, spacing: Spacing) -> Bool {
+  claim result == laws.cross(spacing, self, other)
+
+  if spacing == :apart { return @meets(other) }
+  if @from.cell == other.from.cell or @to.cell == other.to.cell { return true }
+  for steps in 0..=@distance {
+    cell = @from.cell.moved(@direction, steps)
+    if other.rolls_through(cell) and @rolls_through(cell) { return true }
+  }
+
+  @overlaps(other)
 }
 
 // A whole answer, or a part of one.

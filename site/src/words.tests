@@ -6,7 +6,7 @@ fn refusal_of(edit board: Board, from: Dot, to: Dot) -> Notice {
 }
 
 test "a crossing is refused in words, and the track that it crosses is pointed out" {
-  var board = Board([april(-1, 0), july(1, 0), april(-1, 1), july(1, -1)])
+  var board = Board(:apart, [april(-1, 0), july(1, 0), april(-1, 1), july(1, -1)])
   board.link(april(-1, 0), july(1, 0))
   notice = refusal_of(edit board, april(-1, 1), july(1, -1))
   expect notice.text == "That would cross another track of the same season."
@@ -16,7 +16,7 @@ test "a crossing is refused in words, and the track that it crosses is pointed o
 test "shrinking across July names April's size first, whichever track is drawn first" {
   dots = [april(0, 0, size: 9), july(1, 0), october(2, 0, size: 8)]
   (first, second) = each((0, 1), (1, 0))
-  var board = Board(dots)
+  var board = Board(:apart, dots)
   board.link(dots[first], dots[first + 1])
   expect refusal_of(edit board, dots[second], dots[second + 1]).text
     == "A ball never shrinks, so 9 cm can't become 8 cm."
