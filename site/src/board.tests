@@ -77,7 +77,10 @@ test "a dot is only in the way where tracks are kept apart" {
 test "in a tangle, no ball shrinks, and a new track replaces one with the same end" {
   var board = Board(:tangled, knot)
   link_at(edit board, 83, 92)
-  expect link_at(edit board, 63, 83) fails Objection.shrinks(9, 7)
+  expect link_at(edit board, 63, 83) fails Objection.shrinks(
+    Dot { size: some(9), .. },
+    Dot { size: some(7), .. },
+  )
   link_at(edit board, 63, 65)
   link_at(edit board, 64, 65)
   expect board.marks.tracks == tracks_at(knot, [(83, 92), (64, 65)])

@@ -114,7 +114,7 @@ pub fn connect(one: Dot, other: Dot) {
   }
 
   change(it => it.link(from, to)) catch objection {
-    @notice = words.refusal(objection, from, to)
+    @notice = words.refusal(objection, @board.spacing, from, to)
     return
   }
 

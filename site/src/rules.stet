@@ -1,7 +1,7 @@
 // Judges one track, or a pair of them, and says which rule is broken.
 import ./hex { Direction, Drift }
 import ./laws
-import ./survey { Distance, Dot, Season, Spacing, Track, Width }
+import ./survey { Distance, Dot, Season, Spacing, Track }
 
 pub type Objection =
   | unknown_dot
@@ -9,7 +9,7 @@ pub type Objection =
   | not_straight
   | too_far(distance: Int)
   | wrong_distance(clue: Distance, distance: Distance)
-  | shrinks(before: Width, after: Width)
+  | shrinks(earlier: Dot, later: Dot)
   | off_compass(drift: Drift)
   | runs_over(dot: Dot)
   | crosses(other: Track)
@@ -49,10 +49,7 @@ pub spec fn Objection.is_true_of_tracks(
 }
 
 spec fn Objection.is_true_of_sizes(self, earlier: Dot, later: Dot) -> Bool {
-  self is :shrinks(before, after)
-    and earlier.size == before
-    and later.size == after
-    and after < before
+  self == :shrinks(earlier, later) and laws.shrinks(earlier, later)
 }
 
 // Makes the track from an earlier dot to a later one, if a ball could have rolled that way.
@@ -88,7 +85,7 @@ fn season_between(from: Dot, to: Dot) -> Season? {
 
 fn shrinkage(earlier: Dot, later: Dot) -> Objection? {
   (before, after) = (try earlier.size, try later.size)
-  if after < before { Objection.shrinks(before, after) } else { none }
+  if after < before { Objection.shrinks(earlier, later) } else { none }
 }
 
 // Says why `track` can't be drawn while `other` is there.

@@ -8,14 +8,19 @@ expect track_between(july(0, 0), april(1, 0)) fails Objection.not_next_survey
 expect track_between(april(0, 0), july(1, 1)) fails Objection.not_straight
 expect track_between(april(0, 0), july(4, 0)) fails Objection.too_far(4)
 expect track_between(april(0, 0, roll: 2), july(3, 0)) fails Objection.wrong_distance(2, 3)
-expect track_between(april(0, 0, size: 7), july(1, 0, size: 6)) fails Objection.shrinks(7, 6)
+
+expect track_between(april(0, 0, size: 7), july(1, 0, size: 6)) fails Objection.shrinks(
+  Dot { size: some(7), .. },
+  Dot { size: some(6), .. },
+)
+
 expect track(april(0, 0, size: 7), july(1, 0, size: 7)).distance == 1
 
 test "a ball can't shrink across a survey in which it wasn't measured" {
   first = track(april(0, 0, size: 9), july(1, 0))
   second = track(july(1, 0), october(2, 0, size: 8))
-  expect conflict(:apart, first, second) == Objection.shrinks(9, 8)
-  expect conflict(:apart, second, first) == Objection.shrinks(9, 8)
+  expect conflict(:apart, first, second) == Objection.shrinks(first.from, second.to)
+  expect conflict(:apart, second, first) == Objection.shrinks(first.from, second.to)
 }
 
 test "tracks may cross only if they're in different seasons" {

@@ -3,7 +3,7 @@ import ./board { Board }
 import ./hex { Drift }
 import ./hints { Hint }
 import ./rules { Objection }
-import ./survey { Dot, Season, Track }
+import ./survey { Dot, Season, Spacing, Track, Width }
 
 // Rows are counted from the top, and cells from the left end of their row.
 fn place_of(dot: Dot, radius: Int) -> Text {
@@ -86,9 +86,10 @@ pub fn outcome(hint: Hint) -> Notice {
   }
 }
 
-pub fn refusal(objection: Objection, from: Dot, to: Dot) -> Notice {
+pub fn refusal(objection: Objection, spacing: Spacing, from: Dot, to: Dot) -> Notice {
   var notice = Notice { text: reason(objection), tone: :refusal, dots: [from, to] }
   match objection {
+    :shrinks(earlier, later) if spacing == :tangled => notice.dots = [earlier, later]
     :runs_over(dot) => notice.dots = [dot]
     :crosses(other) | :strays_from(other) => notice.tracks = [other]
     else => {}
@@ -104,7 +105,8 @@ fn reason(objection: Objection) -> Text {
     :not_straight => "A ball rolls in a straight line, and those two dots aren't on one."
     :too_far(distance) => "That's {cells(distance)}, and a ball rolls 3 at most."
     :wrong_distance(clue, distance) => "That ball rolled exactly {cells(clue)}, and not {distance}."
-    :shrinks(before, after) => "A ball never shrinks, so {before} cm can't become {after} cm."
+    :shrinks(earlier, later) =>
+      "A ball never shrinks, so {size_of(earlier)} cm can't become {size_of(later)} cm."
     :off_compass(drift) => "Your compass has the herd going {drift.label()} in that season."
     :runs_over(_) => "Another ball's dot is in the way, so their tracks would cross."
     :crosses(_) => "That would cross another track of the same season."
@@ -112,3 +114,5 @@ fn reason(objection: Objection) -> Text {
       "Another track goes {other.direction.label}, and a season's two directions are side by side."
   }
 }
+
+fn size_of(measured: Dot) -> Width { measured.size else panic("an unmeasured ball shrank") }

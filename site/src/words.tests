@@ -1,7 +1,7 @@
-import ./helpers { april, july, october, track }
+import ./helpers { april, dot_at, july, knot, october, track }
 
 fn refusal_of(edit board: Board, from: Dot, to: Dot) -> Notice {
-  board.link(from, to) catch objection { return refusal(objection, from, to) }
+  board.link(from, to) catch objection { return refusal(objection, board.spacing, from, to) }
   panic("the track was accepted")
 }
 
@@ -20,4 +20,22 @@ test "shrinking across July names April's size first, whichever track is drawn f
   board.link(dots[first], dots[first + 1])
   expect refusal_of(edit board, dots[second], dots[second + 1]).text
     == "A ball never shrinks, so 9 cm can't become 8 cm."
+}
+
+test "where a ball would shrink, only a tangle points out the measured dot of the third survey" {
+  (spacing, pointed_out) = each((Spacing.tangled, [0, 2]), (Spacing.apart, [0, 1]))
+  dots = [april(0, 0, size: 9), july(1, 0), october(2, 0, size: 8)]
+  var board = Board(spacing, dots)
+  board.link(dots[1], dots[2])
+  expect refusal_of(edit board, dots[0], dots[1]).dots == pointed_out.map(at => dots[at])
+}
+
+test "a knot's two sizes are pointed out, whichever track would have joined them" {
+  dots = [63, 83, 92].map(place => dot_at(knot, place))
+  (first, second) = each((0, 1), (1, 0))
+  var board = Board(:tangled, knot)
+  board.link(dots[first], dots[first + 1])
+  notice = refusal_of(edit board, dots[second], dots[second + 1])
+  expect notice.text == "A ball never shrinks, so 9 cm can't become 7 cm."
+  expect notice.dots == [dots[0], dots[2]]
 }
