@@ -95,6 +95,32 @@ pub spec fn may_join(spacing: Spacing, dots: [Dot], marks: Marks, track: Track) 
     and every other in marks.tracks { other == track or agree(spacing, track, other) }
 }
 
+// The track could join these marks if every clue were hidden.
+pub spec fn may_join_but_for_clues(spacing: Spacing, dots: [Dot], marks: Marks, track: Track) -> Bool {
+  dots.has(track.from)
+    and dots.has(track.to)
+    and is_a_roll(track)
+    and follows_compass(track, marks)
+    and is_clear(spacing, dots, track)
+    and every other in marks.tracks {
+      other == track or other.season != track.season or agree(spacing, track, other)
+    }
+}
+
+// The track goes against the pips on `clue`, or makes a ball shrink from or to the size on it.
+pub spec fn rules_out(clue: Dot, marks: Marks, track: Track) -> Bool {
+  (clue == track.from and clue.roll is some(roll) and roll != track.distance)
+    or shrinks_at(clue, track.from, track.to)
+    or any other in marks.tracks {
+      (other.to == track.from and shrinks_at(clue, other.from, track.to))
+        or (other.from == track.to and shrinks_at(clue, track.from, other.to))
+    }
+}
+
+spec fn shrinks_at(clue: Dot, earlier: Dot, later: Dot) -> Bool {
+  (clue == earlier or clue == later) and shrinks(earlier, later)
+}
+
 // The marks break no rule, though they may be unfinished.
 pub spec fn keeps_rules(spacing: Spacing, dots: [Dot], marks: Marks) -> Bool {
   every a in marks.tracks {

@@ -66,12 +66,21 @@ pub fn track_between(from: Dot, to: Dot) -> Track {
 
   claim if fails objection { objection.is_true_of_dots(from, to) }
 
+  track = roll_between(from, to)
+  if from.roll is some(clue) and clue != track.distance {
+    fail Objection.wrong_distance(clue, track.distance)
+  }
+
+  if shrinkage(from, to) is some(objection) { fail objection }
+  track
+}
+
+// The same, but it ignores the dots' clues.
+pub fn roll_between(from: Dot, to: Dot) -> Track {
   season = season_between(from, to) else fail Objection.not_next_survey
   direction = from.cell.direction_to(to.cell) else fail Objection.not_straight
   cells = from.cell.distance_to(to.cell)
   distance = Distance.of(cells) else fail Objection.too_far(cells)
-  if from.roll is some(clue) and clue != distance { fail Objection.wrong_distance(clue, distance) }
-  if shrinkage(from, to) is some(objection) { fail objection }
   Track { from, to, season, direction, distance }
 }
 
@@ -83,7 +92,7 @@ fn season_between(from: Dot, to: Dot) -> Season? {
   }
 }
 
-fn shrinkage(earlier: Dot, later: Dot) -> Objection? {
+pub fn shrinkage(earlier: Dot, later: Dot) -> Objection? {
   (before, after) = (try earlier.size, try later.size)
   if after < before { Objection.shrinks(earlier, later) } else { none }
 }

@@ -1,5 +1,6 @@
 // What the page says about dots and moves.
 import ./board { Board }
+import ./clues
 import ./hex { Drift }
 import ./hints { Hint }
 import ./rules { Objection }
@@ -24,7 +25,14 @@ pub fn name_of(dot: Dot, radius: Int) -> Text {
 }
 
 // What to tell the player, and what to point out on the map meanwhile.
-pub data Notice { text: Text, tone: Tone = :plain, dots: List<Dot> = [], tracks: List<Track> = [] }
+pub data Notice {
+  text: Text,
+  tone: Tone = :plain,
+  dots: List<Dot> = [],
+  tracks: List<Track> = [],
+  // These dots are pointed out for their clues, and in another way than `dots` are.
+  clues: List<Dot> = [],
+}
 
 pub type Tone = plain | refusal | hint
 
@@ -55,7 +63,16 @@ pub fn nudge(hint: Hint, board: Board) -> Notice {
     :wrong_compass(_) => {}
     :wrong_track(track) => notice.tracks = [track]
     :step(:steer(season, _)) => notice.dots = hints.witnesses(board, season)
-    :step(:link(_, dot)) => notice.dots = [dot]
+    :step(:link(track, dot)) => {
+      notice.dots = [dot]
+      if board.spacing == :tangled {
+        notice.clues = clues.ruling_out_partners(board, dot, track.season)
+      }
+    }
+  }
+
+  if not notice.clues.is_empty() {
+    notice.text.add(" The clues in purple corners rule out the rest.")
   }
 
   notice

@@ -1,4 +1,6 @@
-import ./helpers { april, dot_at, july, knot, october, track }
+import ./deduce { Puzzle }
+import ./helpers { april, dot_at, july, knot, knot_frost, october, track, tracks_at }
+import ./survey { Marks }
 
 fn refusal_of(edit board: Board, from: Dot, to: Dot) -> Notice {
   board.link(from, to) catch objection { return refusal(objection, board.spacing, from, to) }
@@ -38,4 +40,31 @@ test "a knot's two sizes are pointed out, whichever track would have joined them
   notice = refusal_of(edit board, dots[second], dots[second + 1])
   expect notice.text == "A ball never shrinks, so 9 cm can't become 7 cm."
   expect notice.dots == [dots[0], dots[2]]
+}
+
+test "a hint says when clues rule out the other partners, and points them out" {
+  puzzle = Puzzle.deduce(:tangled, knot) else panic("it wasn't solved")
+  marks = Marks { tracks: tracks_at(knot, knot_frost), thaw: :east_south_east, frost: :south }
+  var board = Board.redrawn(:tangled, knot, marks)
+  hint = hints.hint_for(puzzle, board, :thaw) else panic("there's no hint")
+  expect nudge(hint, board) == Notice {
+    text: "The ringed April dot has only one July dot that it could have become. "
+      + "The clues in purple corners rule out the rest.",
+    tone: :hint,
+    dots: [dot_at(knot, 63)],
+    clues: [dot_at(knot, 63), dot_at(knot, 92)],
+  }
+
+  hint.apply(puzzle, edit board)
+  next = nudge(hints.hint_for(puzzle, board, :thaw) else panic("there's no hint"), board)
+  expect next.text == "The ringed April dot has only one July dot that it could have become."
+  expect next.clues.is_empty()
+}
+
+test "where tracks are kept apart, a hint says nothing of clues" {
+  dots = [april(1, 1, roll: 3), july(2, 0), july(4, 1)]
+  hint = Hint.step(:link(track(dots[0], dots[2]), dots[0]))
+  expect nudge(hint, Board(:tangled, dots)).clues == [dots[0]]
+  notice = nudge(hint, Board(:apart, dots))
+  expect notice.clues.is_empty() and not notice.text.contains("clues")
 }

@@ -1,0 +1,82 @@
+// Finds the clues that keep a dot from its other partners, where tracks may touch.
+import ./board { Board }
+import ./laws
+import ./rules
+import ./survey { Dot, Marks, Season, Track }
+
+// The dots whose clues rule out a track that `dot` could have if every clue were hidden.
+pub fn ruling_out_partners(board: Board, dot: Dot, season: Season) -> List<Dot> {
+  require board.spacing == :tangled and board.dots.has(dot)
+  claim every clue: Dot {
+    result.has(clue) == any track: Track {
+      is_tempting(board, dot, season, track) and laws.rules_out(clue, board.marks, track)
+    }
+  }
+
+  // There are none just if hiding the clues would give the dot no more partners.
+  claim result.is_empty() == every track: Track {
+    if is_tempting(board, dot, season, track) {
+      laws.may_join(board.spacing, board.dots, board.marks, track)
+    }
+  }
+
+  tempting_tracks(board, dot, season).flat_map(track => clues_against(track, board.marks))
+}
+
+spec fn is_tempting(board: Board, dot: Dot, season: Season, track: Track) -> Bool {
+  track.season == season
+    and track.has_end(dot)
+    and laws.may_join_but_for_clues(board.spacing, board.dots, board.marks, track)
+}
+
+fn tempting_tracks(board: Board, dot: Dot, season: Season) -> List<Track> {
+  proved require board.spacing == :tangled and board.dots.has(dot)
+  claim every track: Track { result.has(track) == is_tempting(board, dot, season, track) }
+
+  board.dots
+    .filter_map(other => roll_joining(dot, other, season))
+    .filter(track => has_room(board, track))
+}
+
+// The roll between two dots, whichever of them starts the season, and whatever their clues say.
+fn roll_joining(dot: Dot, other: Dot, season: Season) -> Track? {
+  claim every track: Track {
+    (result == track)
+      == (laws.is_a_roll(track)
+        and track.season == season
+        and ((track.from, track.to) == (dot, other) or (track.from, track.to) == (other, dot)))
+  }
+
+  (from, to) = if dot.survey == season.start { (dot, other) } else { (other, dot) }
+  if from.survey != season.start or to.survey != season.end { return none }
+  rules.roll_between(from, to) catch _ { return none }
+}
+
+fn has_room(board: Board, track: Track) -> Bool {
+  if board.marks.drift(track.season) is some(drift) and not drift.has(track.direction) {
+    return false
+  }
+
+  board.marks.tracks.all(other => {
+    other.season != track.season or rules.conflict(board.spacing, track, other) is none
+  })
+}
+
+fn clues_against(track: Track, marks: Marks) -> List<Dot> {
+  claim every clue: Dot { result.has(clue) == laws.rules_out(clue, marks, track) }
+
+  by_pips: List<Dot> = if track.from.roll is some(roll) and roll != track.distance {
+    [track.from]
+  } else {
+    []
+  }
+
+  by_pips
+    + if_shrinking(track.from, track.to)
+    + marks.tracks.filter(it => it.to == track.from).flat_map(it => if_shrinking(it.from, track.to))
+    + marks.tracks.filter(it => it.from == track.to).flat_map(it => if_shrinking(track.from, it.to))
+}
+
+fn if_shrinking(earlier: Dot, later: Dot) -> List<Dot> {
+  if rules.shrinkage(earlier, later) is none { [] } else { [earlier, later] }
+}

@@ -1,0 +1,38 @@
+import ./helpers { april, dot_at, july, knot, knot_frost, october, tracks_at }
+import ./hex { Drift }
+
+test "sizes rule out a partner by way of the third survey, once the track to it is drawn" {
+  start = dot_at(knot, each(63, 83))
+  marks = Marks { thaw: :east_south_east, frost: :south }
+  expect ruling_out_partners(Board.redrawn(:tangled, knot, marks), start, :thaw).is_empty()
+  board = Board.redrawn(:tangled, knot, Marks { ..marks, tracks: tracks_at(knot, knot_frost) })
+  expect ruling_out_partners(board, start, :thaw) == [dot_at(knot, 63), dot_at(knot, 92)]
+  expect ruling_out_partners(board, dot_at(knot, 64), :thaw).is_empty()
+}
+
+test "an April size rules out a track of the frost" {
+  dots = [april(0, 0, size: 9), july(1, 0), october(1, 1, size: 8), october(0, 1)]
+  var board = Board(:tangled, dots)
+  board.link(dots[0], dots[1])
+  expect ruling_out_partners(board, dots[1], :frost) == [dots[0], dots[2]]
+}
+
+test "every clue that rules out a partner is found, and no other" {
+  dots: List<Dot> = [
+    april(0, 0, size: 9),
+    july(1, 0, size: 8),
+    april(1, 2, roll: 1),
+    april(1, -1, roll: 1),
+  ] + [april(-1, 0, size: 8), april(3, 0, size: 10, roll: 3)]
+  found = ruling_out_partners(Board(:tangled, dots), dots[1], :thaw)
+  expect Set.of(found) == Set.of([dots[0], dots[1], dots[2], dots[5]])
+}
+
+test "a clue isn't named for a partner that the marks rule out anyway" {
+  dots = [april(-1, 0, roll: 1), july(1, 0), april(0, -1), july(0, 1)]
+  var board = Board(:tangled, dots)
+  expect ruling_out_partners(board, dots[1], :thaw) == [dots[0]]
+  if each(true, false) { board.link(dots[2], dots[3]) } else { board.set_drift(:thaw, Drift.north) }
+
+  expect ruling_out_partners(board, dots[1], :thaw).is_empty()
+}
