@@ -145,6 +145,34 @@ pub spec fn solves(spacing: Spacing, dots: [Dot], marks: Marks) -> Bool {
   keeps_rules(spacing, dots, marks) and is_finished(dots, marks)
 }
 
+// Two answers only count as different if their tracks are.
+pub spec fn has_two_answers(spacing: Spacing, dots: [Dot]) -> Bool {
+  any one: Marks {
+    any other: Marks {
+      solves(spacing, dots, one)
+        and solves(spacing, dots, other)
+        and any track in one.tracks { not other.tracks.has(track) }
+    }
+  }
+}
+
+pub spec fn links_season(spacing: Spacing, dots: [Dot], marks: Marks, season: Season) -> Bool {
+  keeps_rules(spacing, dots, marks) and every dot in dots {
+    if season.has(dot) { marks.is_linked(dot, season) }
+  }
+}
+
+// The season can be linked in more than one way, if the other is left unlinked.
+pub spec fn has_two_linkings(spacing: Spacing, dots: [Dot], season: Season) -> Bool {
+  any one: Marks {
+    any other: Marks {
+      links_season(spacing, dots, one, season)
+        and links_season(spacing, dots, other, season)
+        and any track in one.tracks { track.season == season and not other.tracks.has(track) }
+    }
+  }
+}
+
 // The dot has no partner in the season but the one that `track` gives it.
 pub spec fn is_only_track(
   spacing: Spacing,
