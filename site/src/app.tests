@@ -102,15 +102,23 @@ fn expect_in_view(tab: BrowserTab, targets: [Text]) {
   }
 }
 
-test "a phone shows the whole map, the guidance, Hint and Undo together, with no scrolling" {
+test "a phone shows the levels, the whole map, the guidance, Hint and Undo, with no scrolling" {
   set_time_limit(120s)
   tab = open_blank_tab()
   tab.resize(390, 664)
   tab.add_touch_screen()
-  tab.visit("/?level={each("stroll", "ramble", "trek", "stampede")}&herd=1")
+  tab.visit("/?level={each("stroll", "ramble", "trek", "stampede", "tangle")}&herd=1")
   expect tab.bounding_box(css(".map")).width > 370.8
   for button in ["Hint", "Show me", "Hint"] {
-    expect_in_view(tab, [css("h1"), css(".map"), css(".dot"), css(".guide"), button, "Undo"])
+    expect_in_view(tab, [
+      css("h1"),
+      css(".levels a"),
+      css(".map"),
+      css(".dot"),
+      css(".guide"),
+      button,
+      "Undo",
+    ])
     tab.tap(button)
   }
 }

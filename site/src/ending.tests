@@ -1,4 +1,4 @@
-import test_tabs { BrowserTab, css, open_blank_tab, wait }
+import test_tabs { BrowserTab, css, open_blank_tab, open_tab, wait }
 
 import ./pages { guidance, link_all, open_ramble, set_compasses, track_count }
 
@@ -117,4 +117,25 @@ test "a solved herd can be started over, or left for the next" {
   tab.click("Undo")
   tab.click("Next herd")
   expect tab.texts(css(".picker h2")) == ["Ramble 2"] and tab.count(css(".dot")) == 21
+}
+
+test "hints solve a Tangle, across a reload, and some speak of the clues" {
+  set_time_limit(120s)
+  tab = open_tab("/?level=tangle&herd=1")
+  var about_clues = 0
+  for count in 0..22 {
+    if count == 11 { tab.reload() }
+    tab.click("Hint")
+    if guidance(tab).ends_with("rule out the rest.") {
+      about_clues += 1
+      tab.press("escape")
+      tab.click("Hint")
+    }
+
+    tab.click("Show me")
+  }
+
+  expect verdict(tab) == "All 10 balls are tracked, with 22 hints" and about_clues > 0
+  tab.click("Next herd")
+  expect tab.texts(css(".picker h2")) == ["Tangle 2"] and track_count(tab) == 0
 }

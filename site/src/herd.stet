@@ -61,14 +61,43 @@ pub fn Herd.dots(self) -> List<Dot> {
   dots
 }
 
+// Returns none unless every dot is on the grid, and on a cell of its own.
+pub fn Herd.of(balls: [Ball], thaw: Drift, frost: Drift, radius: Int) -> Herd? {
+  claim if result is some(herd) { herd.balls.size == balls.size and herd.radius == radius }
+
+  var herd = Herd { thaw, frost, radius }
+  for ball in balls {
+    if not herd.has_cells_for(ball) { return none }
+    herd.balls.push(ball)
+  }
+
+  herd
+}
+
+fn Herd.has_cells_for(self, ball: Ball) -> Bool {
+  claim result == (ball.fits(@radius) and every other in @balls { are_apart(ball, other) })
+
+  [april, july, october] = ball.dots().map(dot => dot.cell) else panic("a ball has three dots")
+  april != july and july != october and april != october and ball.dots().all(dot => {
+    hex.center.distance_to(dot.cell) <= @radius
+      and @balls.all(other => other.dots().all(it => it.cell != dot.cell))
+  })
+}
+
+// The herd turns between the thaw and the frost, but never right round.
+pub fn choose_drifts(edit rng: Rng) -> (Drift, Drift) {
+  thaw = rng.below(6)
+  turn = [1, 2, 4, 5][rng.below(4)]
+  (Drift.all[thaw], Drift.all[(thaw + turn) % 6])
+}
+
 // Scatters a herd, and then moves one ball at a time, keeping each move that makes it no easier.
 // Returns none if the balls didn't all fit.
 pub fn Herd.grow(edit rng: Rng, size: Int, radius: Int) -> Herd? {
   claim if result is some(herd) { herd.balls.size == max(size, 0) and herd.radius == radius }
 
-  thaw = rng.below(6)
-  turn = [1, 2, 4, 5][rng.below(4)]
-  var herd = Herd { thaw: Drift.all[thaw], frost: Drift.all[(thaw + turn) % 6], radius }
+  (thaw, frost) = choose_drifts(edit rng)
+  var herd = Herd { thaw, frost, radius }
   for _ in 0..size { herd.balls.push(try herd.find_room(edit rng)) }
 
   var best = herd.trickiness()

@@ -25,7 +25,7 @@ test "hints lead from any position to the answer" (
   season: Season,
 ) {
   set_time_limit(120s)
-  puzzle = set_puzzle(Level.all[Int(number) % 4], number)
+  puzzle = set_puzzle(Level.all[Int(number) % Level.all.size], number)
   var board = Board(puzzle.spacing, puzzle.dots)
   for attempt in attempts { scribble(edit board, attempt) }
 
@@ -40,7 +40,7 @@ test "hints lead from any position to the answer" (
 
 // In some puzzles, such as Ramble 3, a few tracks are forced before the drift is.
 test "the dots that a compass hint rings leave only the true drift" {
-  puzzle = set_puzzle(Level.all[each(0..4)], each(1..4))
+  puzzle = set_puzzle(each(Level.all), each(1..4))
   var board = Board(puzzle.spacing, puzzle.dots), checked = 0
   while hint_for(puzzle, board, :thaw) is some(hint) {
     if hint is :step(:steer(season, drift)) {

@@ -96,7 +96,12 @@ pub spec fn may_join(spacing: Spacing, dots: [Dot], marks: Marks, track: Track) 
 }
 
 // The track could join these marks if every clue were hidden.
-pub spec fn may_join_but_for_clues(spacing: Spacing, dots: [Dot], marks: Marks, track: Track) -> Bool {
+pub spec fn may_join_but_for_clues(
+  spacing: Spacing,
+  dots: [Dot],
+  marks: Marks,
+  track: Track,
+) -> Bool {
   dots.has(track.from)
     and dots.has(track.to)
     and is_a_roll(track)
@@ -248,6 +253,49 @@ pub spec fn defeats_nearest(dots: [Dot], answer: Marks) -> Bool {
     2 * answer.tracks.count(track => track.season == season and misleads(dots, track))
       >= answer.tracks.count(track => track.season == season)
   }
+}
+
+// One dot's size is a clue, and so is one dot's pips. A Tangle has three to eight, of both kinds.
+pub spec fn has_few_clues(dots: [Dot]) -> Bool {
+  sizes = dots.count(dot => dot.size is not none)
+  pips = dots.count(dot => dot.roll is not none)
+  sizes >= 1 and pips >= 1 and 3 <= sizes + pips <= 8
+}
+
+pub spec fn with_size_hidden(dots: [Dot], hidden: Dot) -> [Dot] {
+  dots.map(dot => if dot == hidden { Dot { ..dot, size: none } } else { dot })
+}
+
+pub spec fn with_pips_hidden(dots: [Dot], hidden: Dot) -> [Dot] {
+  dots.map(dot => if dot == hidden { Dot { ..dot, roll: none } } else { dot })
+}
+
+pub spec fn with_clues_hidden(dots: [Dot]) -> [Dot] {
+  dots.map(dot => Dot { ..dot, size: none, roll: none })
+}
+
+pub spec fn needs_every_clue(dots: [Dot]) -> Bool {
+  every dot in dots {
+    (dot.size is none or has_two_answers(:tangled, with_size_hidden(dots, dot)))
+      and (dot.roll is none or has_two_answers(:tangled, with_pips_hidden(dots, dot)))
+  }
+}
+
+// Only comparing April with October lets one season bear on the other. So without that, a season
+// with two linkings would give two answers.
+pub spec fn ties_seasons(dots: [Dot]) -> Bool {
+  any season: Season { has_two_linkings(:tangled, dots, season) }
+}
+
+// What the setter owes the player of a Tangle, besides what it does at every level.
+pub spec fn is_a_tangle(dots: [Dot], answer: Marks) -> Bool {
+  has_few_clues(dots)
+    and needs_every_clue(dots)
+    and (every season: Season { has_two_linkings(:tangled, with_clues_hidden(dots), season) })
+    and ties_seasons(dots)
+    and every a in answer.tracks {
+      every b in answer.tracks { a == b or not overlap(a, b) }
+    }
 }
 
 // Every mark in `part` is in `whole` too.

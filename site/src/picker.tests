@@ -41,3 +41,11 @@ test "the copied link names the herd" {
   tab.click("Copy a link to this herd")
   expect tab.copied() is some(text) and text.starts_with("http") and text.ends_with(pages.ramble)
 }
+
+test "Tangle follows Stampede, and has Trek's grid" {
+  tab = open_ramble()
+  expect tab.texts(css(".levels a"))[3..] == ["Stampede 14 balls", "Tangle 10 balls"]
+  tab.click("Tangle 10 balls")
+  expect tab.address() == "/?level=tangle&herd=1" and tab.texts(css(".picker h2")) == ["Tangle 1"]
+  expect tab.count(css(".map .tile")) == 91 and tab.count(css(".dot")) == 30
+}

@@ -1,22 +1,27 @@
 // Sets the puzzles. The setter only proposes, and `Puzzle.deduce` decides what's fit to play.
 //
 // Shared links and saved games name a puzzle by its level and number alone. So a change to how
-// random numbers are drawn, here or in herd.stet, gives everyone different puzzles.
+// random numbers are drawn, here or in herd.stet, knots.stet or tangles.stet, gives everyone
+// different puzzles.
 import random { Rng }
 
 import ./deduce { Puzzle }
 import ./herd { Herd, misleading }
 import ./hex { Cell }
+import ./knots
 import ./laws
 import ./survey { Distance, Dot, Season, Spacing, Track, Width }
+import ./tangles
 
-// A size clue is a pair of measured dots.
+// A size clue is a pair of measured dots. A Tangle has at least these clues, and more if it needs
+// them.
 pub table Level | label: Str | balls: Int | radius: Int | spacing: Spacing | size_clues: Int
     | distance_clues: Int {
-  stroll   | "Stroll"   | 4  | 3 | :apart | 1 | 1
-  ramble   | "Ramble"   | 7  | 4 | :apart | 2 | 2
-  trek     | "Trek"     | 10 | 5 | :apart | 2 | 2
-  stampede | "Stampede" | 14 | 6 | :apart | 2 | 2
+  stroll   | "Stroll"   | 4  | 3 | :apart   | 1 | 1
+  ramble   | "Ramble"   | 7  | 4 | :apart   | 2 | 2
+  trek     | "Trek"     | 10 | 5 | :apart   | 2 | 2
+  stampede | "Stampede" | 14 | 6 | :apart   | 2 | 2
+  tangle   | "Tangle"   | 10 | 5 | :tangled | 1 | 1
 }
 
 // No two dots of a herd share a cell, so a cell is enough to name one.
@@ -25,6 +30,7 @@ type Clues { sizes: Map<Cell, Width> = Map(), rolls: Map<Cell, Distance> = Map()
 pub fn set_puzzle(level: Level, number: Int) -> Puzzle {
   claim result.spacing == level.spacing
   claim laws.defeats_nearest(result.dots, result.answer)
+  claim if level == :tangle { laws.is_a_tangle(result.dots, result.answer) }
 
   // Every dot is on the level's grid, and none hides another.
   claim result.dots.size == 3 * level.balls
@@ -33,10 +39,22 @@ pub fn set_puzzle(level: Level, number: Int) -> Puzzle {
 
   var rng = random.stream(number, Int(level))
   loop {
-    herd = Herd.grow(edit rng, level.balls, level.radius) else continue
+    herd = lay_out(edit rng, level) else continue
     clues = choose_clues(edit rng, herd, level) else continue
     puzzle = Puzzle.deduce(level.spacing, survey_dots(herd, clues)) else continue
-    if Season.all.all(season => fools_nearest(puzzle, season)) { return puzzle }
+    if not Season.all.all(season => fools_nearest(puzzle, season)) { continue }
+    if level != :tangle or tangles.is_a_tangle(puzzle) { return puzzle }
+  }
+}
+
+fn lay_out(edit rng: Rng, level: Level) -> Herd? {
+  claim if result is some(herd) {
+    herd.balls.size == level.balls and herd.radius == level.radius
+  }
+
+  match level.spacing {
+    :apart => Herd.grow(edit rng, level.balls, level.radius)
+    :tangled => knots.knotted_herd(edit rng, level.balls, level.radius)
   }
 }
 
@@ -56,9 +74,23 @@ pub fn count_misleading(puzzle: Puzzle, season: Season) -> Int {
   misleading(puzzle.answer.tracks).count(track => track.season == season)
 }
 
-// Spends each clue on ruling out a decoy. Returns none if the herd has too few of those.
+// Returns none if the herd has no use for as many clues as the level has.
 fn choose_clues(edit rng: Rng, herd: Herd, level: Level) -> Clues? {
   sizes = true_sizes(edit rng, herd)
+  clues = try match level.spacing {
+    :apart => clues_for_decoys(edit rng, herd, sizes, level)
+    :tangled => clues_for_knots(edit rng, herd, sizes)
+  }
+
+  if clues.sizes.size < 2 * level.size_clues or clues.rolls.size < level.distance_clues {
+    return none
+  }
+
+  clues
+}
+
+// Spends each clue on ruling out a decoy.
+fn clues_for_decoys(edit rng: Rng, herd: Herd, sizes: Map<Cell, Width>, level: Level) -> Clues? {
   var decoys = herd.decoys(), clues = Clues {}
   rng.shuffle(edit decoys)
   for decoy in decoys {
@@ -74,8 +106,16 @@ fn choose_clues(edit rng: Rng, herd: Herd, level: Level) -> Clues? {
     }
   }
 
-  if clues.sizes.size < 2 * level.size_clues or clues.rolls.size < level.distance_clues {
-    return none
+  clues
+}
+
+fn clues_for_knots(edit rng: Rng, herd: Herd, sizes: Map<Cell, Width>) -> Clues? {
+  var clues = Clues {}
+  for clue in try tangles.needed_clues(edit rng, herd, sizes) {
+    match clue {
+      :size(cell) => clues.sizes[cell] = sizes[cell]
+      :pips(track) => clues.rolls[track.from.cell] = track.distance
+    }
   }
 
   clues

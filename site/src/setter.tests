@@ -37,7 +37,7 @@ fn breaks_a_clue(dots: [Dot], track: Track) -> Bool {
 
 // This goes by distances in the drawing, as a player would, and shares nothing with the setter.
 test "the dot that looks nearest is wrong for at least half of each season's balls" {
-  puzzle = set_puzzle(Level.all[each(0..4)], each(1..6))
+  puzzle = set_puzzle(each(Level.all), each(1..6))
   for season in Season.all {
     tracks = puzzle.answer.tracks.filter(track => track.season == season)
     misled = tracks.count(track => {
@@ -83,6 +83,7 @@ test "the puzzles are the ones that people have saved and shared" {
     (Level.ramble, "f55eb9941b8ea2f54a5ffca0"),
     (Level.trek, "7ab1855931a37df86c09d4c3"),
     (Level.stampede, "12aebffd0871d18740918d0f"),
+    (Level.tangle, "a6e6542d89988d84e5a6de22"),
   )
   var numbers: List<Int> = [256, 65_536, 999_999]
   for number in 1..=100 { numbers.push(number) }
