@@ -1,6 +1,6 @@
-import test_tabs { BrowserTab, css, open_blank_tab, open_tab }
+import test_tabs { css, open_blank_tab, open_tab }
 
-import ./pages { dot, guidance, link, open_ramble, track_count, track_of }
+import ./pages { dot, expect_in_view, guidance, link, open_ramble, track_count, track_of }
 
 with test_tabs
 
@@ -91,15 +91,6 @@ test "the largest herd fits a phone, a tablet and a small laptop" {
   stage = tab.bounding_box(css(".stage"))
   expect map.y + map.height <= F64(height)
   expect map.width <= stage.width + 0.5 and map.height <= stage.height + 0.5
-}
-
-fn expect_in_view(tab: BrowserTab, targets: [Text]) {
-  for target in targets {
-    for box in tab.bounding_boxes(target) {
-      expect box.x >= 0.0 and box.x + box.width <= 390.0
-      expect box.y >= 0.0 and box.y + box.height <= 664.0
-    }
-  }
 }
 
 test "a phone shows the levels, the whole map, the guidance, Hint and Undo, with no scrolling" {

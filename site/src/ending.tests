@@ -121,7 +121,7 @@ test "a solved herd can be started over, or left for the next" {
 
 test "hints solve a Tangle, across a reload, and some speak of the clues" {
   set_time_limit(120s)
-  tab = open_tab("/?level=tangle&herd=1")
+  tab = open_tab(pages.tangle)
   var about_clues = 0
   for count in 0..22 {
     if count == 11 { tab.reload() }
@@ -136,6 +136,7 @@ test "hints solve a Tangle, across a reload, and some speak of the clues" {
   }
 
   expect verdict(tab) == "All 10 balls are tracked, with 22 hints" and about_clues > 0
+  expect tab.count(css(".past .overpass")) == 10
   tab.click("Next herd")
   expect tab.texts(css(".picker h2")) == ["Tangle 2"] and track_count(tab) == 0
 }

@@ -105,9 +105,11 @@ view Diagram(lesson: Lesson) {
       </g>
     }
     for i, dot in lesson.pairs.flat_map(((from, to)) => [from, to]) key i {
-      <g transform="translate({middle_of(dot.cell).text()})"><Sighting dot={dot}/></g>
+      <g transform="translate({middle_of(dot.cell).text()})">
+        <Sighting dot={dot} tracks={@tracks}/>
+      </g>
     }
-    for i, track in @tracks key i { <Arrowhead track={track}/> }
+    for i, track in @tracks key i { <Arrowhead track={track} tracks={@tracks}/> }
     if lesson.is_wrong {
       <path class="forbidden" d="M36 0A36 36 0 1 0 -36 0A36 36 0 1 0 36 0M-25 -25L25 25"/>
     }

@@ -7,7 +7,7 @@ const measured = Dot { cell: hex.center, survey: :april, size: 8 }
 pub view Legend() {
   <ul class="legend" aria-label="Key to the map">
     for survey in Survey.all { <li><Swatch survey={survey}/>{survey.label}</li> }
-    <li><Symbol><Sighting dot={measured}/></Symbol>"Size in cm"</li>
+    <li><Symbol><Sighting dot={measured} tracks={[]}/></Symbol>"Size in cm"</li>
     <li><Symbol><g transform="scale(1.7)"><RollTag roll={2}/></g></Symbol>"Cells it rolls next"</li>
   </ul>
 }

@@ -8,6 +8,8 @@ import ./play
 import ./survey { Dot, Season, Track }
 import ./words
 
+live tracks_in_play = play.board.marks.tracks.filter(track => play.seasons.has(track.season))
+
 pub view SurveyMap() {
   <svg
     class="chart map"
@@ -33,7 +35,9 @@ pub view SurveyMap() {
     for dot in play.board.dots key dot.cell { <MapDot dot={dot}/> }
     // These come last, so that nothing covers them.
     for track in play.board.marks.tracks key (track.from.cell, track.to.cell) {
-      <g class="tip" class.aside={not play.seasons.has(track.season)}><Arrowhead track={track}/></g>
+      <g class="tip" class.aside={not play.seasons.has(track.season)}>
+        <Arrowhead track={track} tracks={@tracks_in_play}/>
+      </g>
     }
   </svg>
 }
@@ -77,9 +81,7 @@ view Whiskers(season: Season) {
 
 fn has_track_beside(dot: Dot, direction: Direction) -> Bool {
   next = dot.cell.moved(direction, 1)
-  play.board.marks.tracks.any(track => {
-    play.seasons.has(track.season) and track.covers(dot.cell) and track.covers(next)
-  })
+  @tracks_in_play.any(track => track.covers(dot.cell) and track.covers(next))
 }
 
 // Marks the cells that the held ball could have rolled to or from, going by the compass alone.
@@ -117,6 +119,6 @@ view MapDot(dot: Dot) {
     if play.notice is some(notice) and notice.dots.has(dot) { <circle class="ring" r="45"/> }
     // This shows the focus, so it has to lie over the ring.
     <circle class="halo" r="44"/>
-    <g class="body"><Sighting dot={dot}/></g>
+    <g class="body"><Sighting dot={dot} tracks={@tracks_in_play}/></g>
   </g>
 }

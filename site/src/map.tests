@@ -1,5 +1,7 @@
-import test_tabs { BoundingBox, BrowserTab, css, open_blank_tab }
-import ./pages { dot, link, set_compasses, track_count }
+import test_tabs { BoundingBox, BrowserTab, css, open_blank_tab, open_tab }
+
+import ./pages { dot, expect_in_view, link, set_compasses, tangle_dot, track_count }
+import ./setter { set_puzzle }
 
 with test_tabs
 
@@ -82,4 +84,48 @@ test "a whisker steps aside for a track, unless that track is put aside" {
   expect tab.attribute(south_east, "d") == "M41 -8l9 8l-9 8"
   tab.click("Just frost")
   expect tab.attribute(south_west, "d") == "M41 -8l9 8l-9 8" and tab.count(css(".tip.aside")) == 1
+}
+
+test "on a phone, a nearly finished Tangle is all in view, and a tap picks a dot under a track" {
+  set_time_limit(120s)
+  puzzle = set_puzzle(:tangle, 1)
+  drawn = puzzle.answer.tracks[..19]
+  tab = open_blank_tab()
+  tab.resize(phone.0, phone.1)
+  tab.add_touch_screen()
+  tab.visit(pages.tangle)
+  for end in drawn.flat_map(track => [track.from, track.to]) { tab.tap(tangle_dot(end)) }
+  expect tab.count(css(".levels a")) == 5 and tab.count(css(".dot")) == 30
+  expect_in_view(tab, [css(".levels a"), css(".dot"), css(".guide"), "Hint", "Undo"])
+  expect tab.count(css(".map > .tip")) == 19 and tab.count(css(".tip ~ :not(.tip)")) == 0
+
+  rolled_over = puzzle.dots.filter(it => drawn.any(track => track.rolls_through(it.cell)))
+  expect rolled_over.size == 10 and tab.count(css(".dot .overpass")) == 10
+  for under in rolled_over {
+    tab.tap(tangle_dot(under))
+    expect tab.attribute(tangle_dot(under), "aria-pressed") == "true" and track_count(tab) == 19
+    tab.press("escape")
+  }
+}
+
+test "a track goes on right across a ball, over its moss and under its pips" {
+  tab = open_sized(pages.tangle, each(phone, laptop))
+  link(tab, 79, 76)
+  under = ".dot[aria-label='April, row 7, cell 8, rolls 1']"
+  expect tab.count(css(".overpass")) == 1
+  expect tab.count(css("{under} .april + .overpass.thaw ~ g .roll-tag")) == 1
+  (ball, lane) = (tab.bounding_box(css("{under} .coat")), tab.bounding_box(css("{under} .lane")))
+  expect lane.x < ball.x and lane.x + lane.width > ball.x + ball.width
+  expect lane.height < 0.25 * ball.height
+}
+
+test "a track goes round a size, on the side that the dot's own track leaves free" {
+  tab = open_tab(pages.tangle)
+  lane = css(".dot[aria-label$='12 cm'] .lane")
+  link(tab, 74, 42)
+  expect tab.attribute(lane, "d") == "M-54 0Q-40 0 -35 -12A37 37 0 0 1 35 -12Q40 0 54 0"
+  link(tab, 53, 52)
+  expect tab.attribute(lane, "d") == "M-54 0Q-40 0 -35 12A37 37 0 0 0 35 12Q40 0 54 0"
+  tab.click("Just frost")
+  expect tab.count(lane) == 0
 }

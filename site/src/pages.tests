@@ -14,10 +14,17 @@
 // A dot is written as its row and its cell, so 35 is row 3, cell 5.
 import test_tabs { BrowserTab, css, open_blank_tab, open_tab }
 
+import ./survey { Dot }
+import ./words
+
 pub const thaw_answer = [(12, 14), (32, 22), (35, 15), (63, 34), (65, 36), (75, 66), (82, 64)]
 pub const frost_answer = [(14, 24), (15, 48), (22, 55), (34, 45), (36, 68), (64, 84), (66, 86)]
 
 pub const ramble = "/?level=ramble&herd=1"
+
+pub const tangle = "/?level=tangle&herd=1"
+
+pub fn tangle_dot(wanted: Dot) -> Text { css(".dot[aria-label='{words.name_of(wanted, 5)}']") }
 
 pub fn open_ramble() -> BrowserTab { open_tab(ramble) }
 
@@ -60,3 +67,13 @@ pub fn link_all(tab: BrowserTab) {
 pub fn track_count(tab: BrowserTab) -> Int { tab.count(css(".track")) }
 
 pub fn guidance(tab: BrowserTab) -> Text { tab.texts(css(".guide")).join("") }
+
+// In a phone's window of 390 by 664.
+pub fn expect_in_view(tab: BrowserTab, targets: [Text]) {
+  for target in targets {
+    for box in tab.bounding_boxes(target) {
+      expect box.x >= 0.0 and box.x + box.width <= 390.0
+      expect box.y >= 0.0 and box.y + box.height <= 664.0
+    }
+  }
+}

@@ -1,6 +1,6 @@
 // Once a herd is solved, it rolls along the player's tracks.
 import ./glacier { Grid }
-import ./pieces { Arrowhead, Moss, Trail }
+import ./pieces { Arrowhead, Moss, Overpasses, Trail }
 import ./plane { Point, middle_of }
 import ./play
 import ./survey { Survey, Track }
@@ -75,11 +75,12 @@ pub view Parade() {
         </g>
       }
       for dot in play.board.dots key dot.cell {
-        <g transform="translate({middle_of(dot.cell).text()}) scale(0.62)">
-          <Moss survey={dot.survey}/>
+        <g transform="translate({middle_of(dot.cell).text()})">
+          <g transform="scale(0.62)"><Moss survey={dot.survey}/></g>
+          <Overpasses dot={dot} tracks={@tracks}/>
         </g>
       }
-      for i, track in @tracks key i { <Arrowhead track={track}/> }
+      for i, track in @tracks key i { <Arrowhead track={track} tracks={@tracks}/> }
     </g>
     for i, thaw in @tracks key i {
       frost = @tracks.first_where(track => track.from == thaw.to) else continue

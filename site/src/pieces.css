@@ -18,9 +18,9 @@
   text-anchor: middle;
 }
 
-.april + .size-tag { stroke: var(--april) }
-.july + .size-tag { fill: white; stroke: #1d6336 }
-.october + .size-tag { stroke: #f6a55c }
+.april ~ .size-tag { stroke: var(--april) }
+.july ~ .size-tag { fill: white; stroke: #1d6336 }
+.october ~ .size-tag { stroke: #f6a55c }
 .roll-tag rect { fill: var(--clue) }
 .roll-tag circle { fill: white }
 
@@ -28,5 +28,8 @@
 .frost { color: var(--frost) }
 .bed { stroke: currentColor; stroke-width: 30; stroke-linecap: round; opacity: 0.16 }
 .rut { fill: currentColor }
+.overpass { fill: none; pointer-events: none }
+.verge { stroke: var(--ice); stroke-width: 18 }
+.lane { stroke: currentColor; stroke-width: 11 }
 .rim { fill: none; stroke: var(--ice); stroke-width: 10; stroke-linecap: round; stroke-linejoin: round }
 .arrow { fill: currentColor; stroke: currentColor; stroke-width: 3; stroke-linejoin: round }

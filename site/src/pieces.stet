@@ -1,5 +1,6 @@
 // The things that stand on the ice. Most are drawn around (0, 0), for their caller to place.
-import ./plane { polar, tufted }
+import ./hex { Direction }
+import ./plane { degrees_of, polar, tufted }
 import ./survey { Distance, Dot, Season, Survey, Track }
 
 // Each survey has its own outline, so that color isn't the only way to tell them apart.
@@ -16,10 +17,12 @@ pub view Moss(survey: Survey) {
   </g>
 }
 
-// A dot's clues stay within its ball, which leaves the ice between dots to the arrows.
-pub view Sighting(dot: Dot) {
+// A dot's clues stay within its ball, which leaves the ice between dots to the arrows. They lie
+// over any of the `tracks` that roll over it.
+pub view Sighting(dot: Dot, tracks: [Track]) {
   <ellipse class="shadow" cx="4" cy="24" rx="29" ry="12"/>
   <Moss survey={dot.survey}/>
+  <Overpasses dot={dot} tracks={tracks}/>
   if dot.size is some(size) {
     <text
       class="size-tag"
@@ -52,17 +55,50 @@ pub view Trail(season: Season, distance: Distance) {
   </g>
 }
 
-// How near to a dot's middle an arrow may come, so that it hides no clue.
-fn berth(dot: Dot) -> F64 {
-  if dot.size is none and dot.roll is none { 17.0 } else { 28.0 }
+// The stretch of each track that rolls over the dot. It lies on top of the ball, or the track would
+// seem to stop there and start again.
+pub view Overpasses(dot: Dot, tracks: [Track]) {
+  for track in tracks key track.from.cell {
+    if not track.rolls_through(dot.cell) { continue }
+    course = course_over(dot, track, tracks)
+    <g class="overpass {track.season.name}" transform="rotate({degrees_of(track.direction)})">
+      <path class="verge" d={course}/>
+      <path class="lane" d={course}/>
+    </g>
+  }
+}
+
+// A size fills its ball, so a track goes round the rim. It keeps away from the track that leaves
+// the ball, which would seem to branch off it, or else from the one that arrives.
+fn course_over(dot: Dot, track: Track, tracks: [Track]) -> Text {
+  if dot.size is none { return "M-50 0H50" }
+  crowding_on_left = tracks.sum(own => {
+    side = leftward(own.direction, track.direction)
+    if own.from == dot { 2 * side } else if own.to == dot { -side } else { 0 }
+  })
+
+  (y, sweep) = if crowding_on_left > 0 { (12, 0) } else { (-12, 1) }
+  "M-54 0Q-40 0 -35 {y}A37 37 0 0 {sweep} 35 {y}Q40 0 54 0"
+}
+
+// This is 1 if a direction points to the left of `ahead`, -1 if to its right, and otherwise 0.
+fn leftward(direction: Direction, ahead: Direction) -> Int {
+  direction.q * ahead.r - direction.r * ahead.q
+}
+
+// How near to a dot's middle an arrow may come, so that it hides no clue, and doesn't run into a
+// track that rolls over the dot.
+fn berth(dot: Dot, tracks: [Track]) -> F64 {
+  is_bare = dot.size is none and dot.roll is none
+  if is_bare and not tracks.any(track => track.rolls_through(dot.cell)) { 17.0 } else { 28.0 }
 }
 
 // This goes over the dots, and places itself. Two neighbors leave too little ice for an arrow, so
 // its tip lies on one ball and its tail on the other.
-pub view Arrowhead(track: Track) {
-  live barbs = "M-54 -21L{-berth(track.to)} 0L-54 21"
+pub view Arrowhead(track: Track, tracks: [Track]) {
+  live barbs = "M-54 -21L{-berth(track.to, tracks)} 0L-54 21"
   live tail = if track.distance == 1 {
-    "M-54 4.5H{berth(track.from) - plane.pitch}v-9H-54"
+    "M-54 4.5H{berth(track.from, tracks) - plane.pitch}v-9H-54"
   } else {
     ""
   }
