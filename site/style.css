@@ -24,6 +24,7 @@
   --thaw: #2b7f39;
   --frost: #b8531a;
   --clue: #5b3fb0;
+  --clue-mark: #8a2fd0;
   --spotlight: #0f7fd1;
   --alarm: #d62c4b;
 }
@@ -47,6 +48,7 @@
     --thaw: #a5dd7a;
     --frost: #ffb06e;
     --clue: #7c5fe0;
+    --clue-mark: #d19bff;
     --spotlight: #6cc8ff;
     --alarm: #ff7088;
   }

@@ -1,5 +1,8 @@
 import ./helpers { april, dot_at, july, knot, knot_frost, october, tracks_at }
+import ./deduce
 import ./hex { Drift }
+import ./hints { hint_for }
+import ./setter { set_puzzle }
 
 test "sizes rule out a partner by way of the third survey, once the track to it is drawn" {
   start = dot_at(knot, each(63, 83))
@@ -35,4 +38,38 @@ test "a clue isn't named for a partner that the marks rule out anyway" {
   if each(true, false) { board.link(dots[2], dots[3]) } else { board.set_drift(:thaw, Drift.north) }
 
   expect ruling_out_partners(board, dots[1], :thaw).is_empty()
+}
+
+// Where the dot could go if only the clues on `shown` were there, and the marks were the same.
+fn partners(board: Board, dot: Dot, season: Season, shown: [Dot]) -> Int {
+  dots =
+    board.dots.map(it => if shown.has(it) { it } else { Dot { cell: it.cell, survey: it.survey } })
+  tracks =
+    board.marks.tracks.map(it => Track { ..it, from: same(dots, it.from), to: same(dots, it.to) })
+  hidden = Board.redrawn(:tangled, dots, Marks { ..board.marks, tracks })
+  deduce.options(hidden, same(dots, dot), season).size
+}
+
+fn same(dots: [Dot], dot: Dot) -> Dot {
+  dots.first_where(it => it.cell == dot.cell) else panic("no such dot")
+}
+
+test "a hint names clues just if hiding them all gives its dot more partners, and they're enough" {
+  set_time_limit(120s)
+  puzzle = set_puzzle(:tangle, each(1..=40))
+  preferred = each(Season.all)
+  var board = Board(:tangled, puzzle.dots), spoke_of_clues = false
+  while hint_for(puzzle, board, preferred) is some(hint) {
+    if hint is :step(:link(track, dot)) {
+      found = ruling_out_partners(board, dot, track.season)
+      expect found.is_empty() == (partners(board, dot, track.season, []) == 1)
+      expect partners(board, dot, track.season, found) == 1
+      expect found.all(clue => clue.size is not none or clue.roll is not none)
+      if not found.is_empty() { spoke_of_clues = true }
+    }
+
+    hint.apply(puzzle, edit board)
+  }
+
+  expect spoke_of_clues
 }

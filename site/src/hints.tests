@@ -1,4 +1,4 @@
-import test_tabs { css }
+import test_tabs { css, open_tab }
 
 import ./pages { guidance, link, open_ramble, set_compasses, track_count, track_of }
 import ./setter { Level, set_puzzle }
@@ -122,4 +122,28 @@ test "a hint is withdrawn by Escape, though no mark has changed" with test_tabs 
   expect tab.is_visible("Show me")
   tab.press("escape")
   expect tab.is_visible("Hint") and not tab.is_visible("Show me")
+}
+
+test "a Tangle's hint puts corners round clues, even in the survey that's put aside"
+    with test_tabs {
+  set_time_limit(120s)
+  tab = open_tab(pages.tangle)
+  tab.resize(390, 664)
+  for _ in 0..20 { tab.press("h") }
+  guide = tab.bounding_box(css(".guide"))
+  tab.press("1")
+  tab.press("h")
+  expect guidance(tab)
+    == "The ringed July dot has only one April dot that it could have been. "
+      + "The clues in purple corners rule out the rest."
+  expect tab.name_of(css(".dot:has(.ring)")) == "July, row 4, cell 2"
+  expect tab.count(css(".corners")) == 2
+  expect tab.count(css(".dot[aria-label='April, row 5, cell 3, 12 cm'] .corners")) == 1
+  expect tab.count(css(".aside.pointed-out[aria-label='October, row 7, cell 1, 5 cm'] .corners"))
+    == 1
+
+  // The longer words move nothing.
+  expect tab.bounding_box(css(".guide")).height == guide.height
+  for _ in 0..2 { tab.press("h") }
+  expect tab.count(css(".corners")) == 0 and not guidance(tab).contains("clues")
 }

@@ -100,10 +100,14 @@ view Reach(dot: Dot, season: Season) {
 }
 
 view MapDot(dot: Dot) {
+  live is_ringed = play.notice is some(notice) and notice.dots.has(dot)
+  live is_cited = play.notice is some(notice) and notice.clues.has(dot)
+
   <g
     id={gestures.id_of(dot)}
     class="dot"
     class.aside={not play.is_in_play(dot)}
+    class.pointed-out={@is_ringed or @is_cited}
     transform="translate({middle_of(dot.cell).text()})"
     role="button"
     tabindex={if play.is_in_play(dot) { 0 } else { -1 }}
@@ -116,7 +120,10 @@ view MapDot(dot: Dot) {
     // This makes the dot keep the pointer, even off the map.
     on.pointermove={}
   >
-    if play.notice is some(notice) and notice.dots.has(dot) { <circle class="ring" r="45"/> }
+    if @is_ringed { <circle class="ring" r="45"/> }
+    if @is_cited {
+      <path class="corners" d="M-47 -26V-47H-26M26 -47H47V-26M47 26V47H26M-26 47H-47V26"/>
+    }
     // This shows the focus, so it has to lie over the ring.
     <circle class="halo" r="44"/>
     <g class="body"><Sighting dot={dot} tracks={@tracks_in_play}/></g>
