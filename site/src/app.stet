@@ -53,7 +53,7 @@ view Page() {
         <div class="seasons" inert={play.is_solved}>
           for season in Season.all { <SeasonCard season={season}/> }
         </div>
-        if not play.is_solved { <Toolbar/><RulesInBrief/> }
+        if not play.is_solved { <Toolbar/><RulesInBrief spacing={play.board.spacing}/> }
       </aside>
     </main>
     if @is_help_open { <Help on.close={@is_help_open = false}/> }

@@ -8,15 +8,23 @@ import ./hex { Cell }
 import ./pieces { Arrowhead, Sighting, Trail }
 import ./plane { middle_of }
 import ./rules
-import ./survey { Distance, Dot, Survey }
+import ./survey { Distance, Dot, Spacing, Survey }
 import ./tools
 
-pub view RulesInBrief() {
+pub view RulesInBrief(spacing: Spacing) {
   <ul class="brief" aria-label="The rules in brief">
     <li>"A ball rolls 1 to 3 cells, in a straight line."</li>
     <li>"Each season, the whole herd uses two directions that are side by side."</li>
-    <li>"A season's tracks never cross or touch."</li>
-    <li>"A ball never shrinks."</li>
+    match spacing {
+      :apart => {
+        <li>"A season's tracks never cross or touch."</li>
+        <li>"A ball never shrinks."</li>
+      }
+      :tangled => {
+        <li>"A ball may roll over a dot, but a season's tracks never cross or run together."</li>
+        <li>"A ball never shrinks, from April to October."</li>
+      }
+    }
   </ul>
 }
 
@@ -43,7 +51,8 @@ const lessons: List<Lesson> = [
   },
   Lesson {
     title: "Tracks never cross",
-    text: "Two tracks of one season can't share a cell. A frost track may cross a thaw track.",
+    text: "Outside Tangle, two tracks of one season can't share a cell. "
+      + "A frost track may always cross a thaw track.",
     pairs: [(at(:april, -2, 0), at(:july, 1, 0)), (at(:april, -1, 1), at(:july, 1, -1))],
     is_wrong: true,
   },
@@ -54,6 +63,25 @@ const lessons: List<Lesson> = [
       (at(:april, -1, -1, size: 7), at(:july, 1, -1, size: 8)),
       (at(:april, -2, 1, roll: 3), at(:july, 1, 1)),
     ],
+  },
+]
+
+const tangle_lessons: List<Lesson> = [
+  Lesson {
+    title: "A ball may roll over a dot",
+    text: "It may pass where another ball starts or stops. Two tracks of one season only cross if "
+      + "they share a start, an end or two cells, or both roll through the same cell.",
+    pairs: [(at(:april, -2, 0), at(:july, 1, 0)), (at(:april, -1, 0), at(:july, -1, 2))],
+  },
+  Lesson {
+    title: "Look ahead to October",
+    text: "This July dot became a ball of 7 cm. A ball never shrinks, so the April ball of 9 cm "
+      + "can't be the one that rolled there.",
+    pairs: [
+      (at(:april, -2, 2, size: 9), at(:july, 1, -1)),
+      (at(:july, 1, -1), at(:october, 1, 1, size: 7)),
+    ],
+    is_wrong: true,
   },
 ]
 
@@ -69,19 +97,16 @@ pub view Help(on.close) {
       "On some glaciers, balls of moss called glacier mice creep over the ice in herds. "
       "Three surveys mapped this herd, but nobody wrote down which ball was which."
     </p>
-    <div class="lessons">
-      for lesson in lessons key lesson.title {
-        <figure>
-          <Diagram lesson={lesson}/>
-          <figcaption><strong>{lesson.title}</strong>" {lesson.text}"</figcaption>
-        </figure>
-      }
-    </div>
+    <Lessons shown={lessons}/>
     <p>
       "Pick a wedge on each compass, and link every dot. Drag from one dot to another, or tap one "
       "and then the other. To rub a track out, tap or click both of its ends, or the track itself. "
       "Every herd has one answer, and you never need to guess, but don't trust the nearest dot."
     </p>
+    <section aria-label="Tangle">
+      <h3>"In Tangle, tracks may touch, and the clues decide"</h3>
+      <Lessons shown={tangle_lessons}/>
+    </section>
     <details>
       <summary>"Keyboard"</summary>
       <p>
@@ -90,6 +115,17 @@ pub view Help(on.close) {
       <shortcuts.Sheet commands={tools.commands}/>
     </details>
   </dialog.Dialog>
+}
+
+view Lessons(shown: [Lesson]) {
+  <div class="lessons">
+    for lesson in shown key lesson.title {
+      <figure>
+        <Diagram lesson={lesson}/>
+        <figcaption><strong>{lesson.title}</strong>" {lesson.text}"</figcaption>
+      </figure>
+    }
+  </div>
 }
 
 view Diagram(lesson: Lesson) {
