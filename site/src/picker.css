@@ -17,12 +17,12 @@
 .copy { margin-left: auto }
 h2 { margin: 0 0.25rem 0 0; color: var(--ink); font-family: var(--font-heading); font-size: 1.5rem }
 
-@media (max-width: 64rem) {
+@media (max-width: 68rem) {
   .levels small { display: none }
 }
 
 @media (max-width: 52rem) {
-  .levels { order: 1; width: 100% }
-  .levels a { flex: auto; padding: 0.4rem 0.5rem; text-align: center }
+  .levels { order: 1; gap: 0; width: 100% }
+  .levels a { flex: auto; padding: 0.4rem 0.2rem; text-align: center }
   h2 { font-size: 1.25rem }
 }

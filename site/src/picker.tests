@@ -49,3 +49,14 @@ test "Tangle follows Stampede, and has Trek's grid" {
   expect tab.address() == "/?level=tangle&herd=1" and tab.texts(css(".picker h2")) == ["Tangle 1"]
   expect tab.count(css(".map .tile")) == 91 and tab.count(css(".dot")) == 30
 }
+
+test "the five levels fit a narrow phone, and leave a laptop's heading on one line" {
+  set_time_limit(120s)
+  tab = open_tab(pages.tangle)
+  tab.resize(320, 568)
+  expect not tab.overflows_horizontally(css("html"))
+  for width in [840, 1030, 1090] {
+    tab.resize(width, 720)
+    expect tab.bounding_box(css(".masthead")).height < 50.0
+  }
+}
