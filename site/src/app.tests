@@ -77,11 +77,11 @@ test "a track that strays from the herd is refused, and the other is pointed out
 
 test "a Tangle rings both sizes when a ball would shrink, even one that's put aside" {
   tab = open_tab(pages.tangle)
-  link(tab, 42, 71)
+  link(tab, 64, 91)
   tab.click("Just thaw")
-  link(tab, 53, 42)
-  expect guidance(tab) == "A ball never shrinks, so 12 cm can't become 5 cm."
-  expect tab.texts(css(".pointed-out:has(.ring) .size-tag")) == ["12", "5"]
+  link(tab, 62, 64)
+  expect guidance(tab) == "A ball never shrinks, so 11 cm can't become 5 cm."
+  expect tab.texts(css(".pointed-out:has(.ring) .size-tag")) == ["11", "5"]
   expect tab.count(css(".ring")) == 2 and track_count(tab) == 1
 }
 

@@ -56,7 +56,7 @@ test "the rules beside the map are the open level's, and a herd opens as it was 
   tab = open_ramble()
   link(tab, 12, 14)
   tab.click("Tangle 10 balls")
-  link(tab, 79, 76)
+  link(tab, 52, 55)
   expect tab.texts(css(".brief li"))[2..] == [
     "A ball may roll over a dot, but a season's tracks never cross or run together.",
     "A ball never shrinks, from April to October.",

@@ -129,17 +129,17 @@ test "a Tangle's hint puts corners round clues, even in the survey that's put as
   set_time_limit(120s)
   tab = open_tab(pages.tangle)
   tab.resize(390, 664)
-  for _ in 0..20 { tab.press("h") }
+  for _ in 0..24 { tab.press("h") }
   guide = tab.bounding_box(css(".guide"))
   tab.press("1")
   tab.press("h")
   expect guidance(tab)
-    == "The ringed July dot has only one April dot that it could have been. "
+    == "The ringed April dot has only one July dot that it could have become. "
       + "The clues in purple corners rule out the rest."
-  expect tab.name_of(css(".dot:has(.ring)")) == "July, row 4, cell 2"
+  expect tab.name_of(css(".dot:has(.ring)")) == "April, row 6, cell 2, 11 cm"
   expect tab.count(css(".corners")) == 2
-  expect tab.count(css(".dot[aria-label='April, row 5, cell 3, 12 cm'] .corners")) == 1
-  expect tab.count(css(".aside.pointed-out[aria-label='October, row 7, cell 1, 5 cm'] .corners"))
+  expect tab.count(css(".dot[aria-label='April, row 6, cell 2, 11 cm'] .corners")) == 1
+  expect tab.count(css(".aside.pointed-out[aria-label='October, row 9, cell 1, 5 cm'] .corners"))
     == 1
 
   // The longer words move nothing.

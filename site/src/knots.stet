@@ -19,7 +19,8 @@ type Sketch {
 
 const most_knots = 4
 
-// Returns none if the balls didn't all fit, a season has no knot, or too few tracks mislead.
+// Returns none if the balls didn't all fit plainly, a season has no knot, or too few tracks
+// mislead.
 pub fn knotted_herd(edit rng: Rng, size: Int, radius: Int) -> Herd? {
   claim if result is some(herd) { herd.balls.size == size and herd.radius == radius }
 
@@ -39,7 +40,7 @@ pub fn knotted_herd(edit rng: Rng, size: Int, radius: Int) -> Herd? {
     balls.push(sketch.finish_ball(edit rng, cell) else continue)
   }
 
-  if balls.size != size { return none }
+  if balls.size != size or balls.any(ball => sketch.buries(ball.thaw.to)) { return none }
 
   // Most herds are too easy, and it's much quicker to drop them before they're solved.
   misled = misleading(sketch.true_tracks)
@@ -70,6 +71,11 @@ fn Sketch.july_cells(self) -> List<Cell> {
   }
 
   cells
+}
+
+// Under a track of each season, and with two of its own, a July dot could hardly be seen.
+fn Sketch.buries(self, dot: Dot) -> Bool {
+  @true_tracks.count(track => track.rolls_through(dot.cell)) > 1
 }
 
 fn Sketch.has_room_for(self, track: Track) -> Bool {

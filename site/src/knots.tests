@@ -1,5 +1,6 @@
 import ./ambiguity
 import ./helpers { track }
+import ./setter
 
 fn ends_of(tracks: [Track]) -> List<Dot> { tracks.flat_map(it => [it.from, it.to]) }
 
@@ -22,4 +23,12 @@ test "a knotted herd keeps the rules, and each season can be linked in another w
   expect tracks.size == 20 and tracks.all(it => track(it.from, it.to) == it)
   expect tracks.all(a => tracks.all(b => rules.conflict(:tangled, a, b) is none))
   expect Season.all.all(season => ambiguity.has_two_linkings(knotted.dots(), season))
+}
+
+test "no dot of a Tangle is under two of its answer's tracks, or one of a season that it's not in" {
+  puzzle = setter.set_puzzle(:tangle, each(1..=40))
+  for dot in puzzle.dots {
+    over = puzzle.answer.tracks.filter(it => it.rolls_through(dot.cell))
+    expect over.size <= 1 and over.all(it => it.season.has(dot))
+  }
 }

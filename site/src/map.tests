@@ -100,7 +100,7 @@ test "on a phone, a nearly finished Tangle is all in view, and a tap picks a dot
   expect tab.count(css(".map > .tip")) == 19 and tab.count(css(".tip ~ :not(.tip)")) == 0
 
   rolled_over = puzzle.dots.filter(it => drawn.any(track => track.rolls_through(it.cell)))
-  expect rolled_over.size == 10 and tab.count(css(".dot .overpass")) == 10
+  expect rolled_over.size == 7 and tab.count(css(".dot .overpass")) == 7
   for under in rolled_over {
     tab.tap(tangle_dot(under))
     expect tab.attribute(tangle_dot(under), "aria-pressed") == "true" and track_count(tab) == 19
@@ -110,10 +110,10 @@ test "on a phone, a nearly finished Tangle is all in view, and a tap picks a dot
 
 test "a track goes on right across a ball, over its moss and under its pips" {
   tab = open_sized(pages.tangle, each(phone, laptop))
-  link(tab, 79, 76)
-  under = ".dot[aria-label='April, row 7, cell 8, rolls 1']"
+  link(tab, 68, 66)
+  under = ".dot[aria-label='April, row 6, cell 7, rolls 1']"
   expect tab.count(css(".overpass")) == 1
-  expect tab.count(css("{under} .april + .overpass.thaw ~ g .roll-tag")) == 1
+  expect tab.count(css("{under} .april + .overpass.frost ~ g .roll-tag")) == 1
   (ball, lane) = (tab.bounding_box(css("{under} .coat")), tab.bounding_box(css("{under} .lane")))
   expect lane.x < ball.x and lane.x + lane.width > ball.x + ball.width
   expect lane.height < 0.25 * ball.height
@@ -121,11 +121,11 @@ test "a track goes on right across a ball, over its moss and under its pips" {
 
 test "a track goes round a size, on the side that the dot's own track leaves free" {
   tab = open_tab(pages.tangle)
-  lane = css(".dot[aria-label$='12 cm'] .lane")
-  link(tab, 74, 42)
+  lane = css(".dot[aria-label$='10 cm'] .lane")
+  link(tab, 56, 84)
   expect tab.attribute(lane, "d") == "M-54 0Q-40 0 -35 -12A37 37 0 0 1 35 -12Q40 0 54 0"
-  link(tab, 53, 52)
+  link(tab, 68, 66)
   expect tab.attribute(lane, "d") == "M-54 0Q-40 0 -35 12A37 37 0 0 0 35 12Q40 0 54 0"
-  tab.click("Just frost")
+  tab.click("Just thaw")
   expect tab.count(lane) == 0
 }

@@ -67,15 +67,15 @@ test "two tabs share a herd's marks, and neither can undo the other's" with test
 test "a Tangle's tracks over dots outlast Undo and a reload, and reach another tab" with test_tabs {
   set_time_limit(120s)
   (first, second) = (open_tab(pages.tangle), open_tab(pages.tangle))
-  link(first, 79, 76)
-  link(second, 38, 36)
-  link(second, 78, 68)
+  link(first, 52, 55)
+  link(second, 62, 92)
+  link(second, 53, 64)
   second.click("Undo")
   expect track_count(first) == 2 and track_count(second) == 2 and first.is_disabled("Undo")
   second.click("Redo")
   first.visit("/")
   expect first.address() == pages.tangle and track_count(first) == 3
-  expect first.count(track_of(79, 76)) == 1 and first.count(track_of(38, 36)) == 1
+  expect first.count(track_of(52, 55)) == 1 and first.count(track_of(62, 92)) == 1
 }
 
 test "a tab on another herd leaves this one's marks and Undo alone" with test_tabs {

@@ -83,7 +83,7 @@ test "the puzzles are the ones that people have saved and shared" {
     (Level.ramble, "f55eb9941b8ea2f54a5ffca0"),
     (Level.trek, "7ab1855931a37df86c09d4c3"),
     (Level.stampede, "12aebffd0871d18740918d0f"),
-    (Level.tangle, "a6e6542d89988d84e5a6de22"),
+    (Level.tangle, "ecef4adf7de4322c3df16cd4"),
   )
   var numbers: List<Int> = [256, 65_536, 999_999]
   for number in 1..=100 { numbers.push(number) }
