@@ -20,7 +20,28 @@ pub fn ruling_out_partners(board: Board, dot: Dot, season: Season) -> List<Dot> 
     }
   }
 
-  tempting_tracks(board, dot, season).flat_map(track => clues_against(track, board.marks))
+  prove every track: Track {
+    if is_tempting(board, dot, season, track) {
+      laws.may_join(board.spacing, board.dots, board.marks, track)
+        == not any clue: Dot { laws.rules_out(clue, board.marks, track) }
+    }
+  } by {
+    laws.only_clues_rule_out(board.spacing, board.dots, board.marks, track)
+  }
+
+  tempting = tempting_tracks(board, dot, season)
+  var found = List<Dot>()
+  for at, track in tempting {
+    invariant every clue: Dot {
+      found.has(clue)
+        == any earlier in tempting[..at] { laws.rules_out(clue, board.marks, earlier) }
+    }
+
+    found.extend(clues_against(track, board.marks))
+  }
+
+  prove found.is_empty() or found.has(found[0])
+  found
 }
 
 spec fn is_tempting(board: Board, dot: Dot, season: Season, track: Track) -> Bool {
@@ -65,18 +86,22 @@ fn has_room(board: Board, track: Track) -> Bool {
 fn clues_against(track: Track, marks: Marks) -> List<Dot> {
   claim every clue: Dot { result.has(clue) == laws.rules_out(clue, marks, track) }
 
-  by_pips: List<Dot> = if track.from.roll is some(roll) and roll != track.distance {
-    [track.from]
-  } else {
-    []
+  var found = if_shrinking(track.from, track.to)
+  if track.from.roll is some(roll) and roll != track.distance { found.push(track.from) }
+  for at, other in marks.tracks {
+    invariant every clue: Dot {
+      found.has(clue) == laws.rules_out(clue, Marks { tracks: marks.tracks[..at] }, track)
+    }
+
+    if other.to == track.from { found.extend(if_shrinking(other.from, track.to)) }
+    if other.from == track.to { found.extend(if_shrinking(track.from, other.to)) }
   }
 
-  by_pips
-    + if_shrinking(track.from, track.to)
-    + marks.tracks.filter(it => it.to == track.from).flat_map(it => if_shrinking(it.from, track.to))
-    + marks.tracks.filter(it => it.from == track.to).flat_map(it => if_shrinking(track.from, it.to))
+  found
 }
 
 fn if_shrinking(earlier: Dot, later: Dot) -> List<Dot> {
+  claim every clue: Dot { result.has(clue) == laws.shrinks_at(clue, earlier, later) }
+
   if rules.shrinkage(earlier, later) is none { [] } else { [earlier, later] }
 }

@@ -122,7 +122,7 @@ pub spec fn rules_out(clue: Dot, marks: Marks, track: Track) -> Bool {
     }
 }
 
-spec fn shrinks_at(clue: Dot, earlier: Dot, later: Dot) -> Bool {
+pub spec fn shrinks_at(clue: Dot, earlier: Dot, later: Dot) -> Bool {
   (clue == earlier or clue == later) and shrinks(earlier, later)
 }
 
@@ -338,4 +338,14 @@ pub proof fn answers_may_join(
       }
     }
   }
+}
+
+// A track that could join the marks but for the clues is kept out just if some clue rules it out.
+pub proof fn only_clues_rule_out(spacing: Spacing, dots: [Dot], marks: Marks, track: Track) {
+  require keeps_rules(spacing, dots, marks) and may_join_but_for_clues(spacing, dots, marks, track)
+  claim may_join(spacing, dots, marks, track) == not any clue: Dot { rules_out(clue, marks, track) }
+
+  prove may_join(spacing, dots, marks, track)
+    or rules_out(track.from, marks, track)
+    or rules_out(track.to, marks, track)
 }

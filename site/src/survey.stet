@@ -70,8 +70,9 @@ pub fn Track.overlaps(self, other: Track) -> Bool {
   claim result == laws.overlap(self, other)
 
   for steps in 1..=@distance {
-    if other.covers(@from.cell.moved(@direction, steps))
-        and other.covers(@from.cell.moved(@direction, steps - 1)) {
+    (last, next) = (@from.cell.moved(@direction, steps - 1), @from.cell.moved(@direction, steps))
+    if other.covers(last) and other.covers(next) {
+      prove last != next and laws.passes(self, last) and laws.passes(self, next)
       return true
     }
   }
