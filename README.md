@@ -66,6 +66,9 @@ A Tangle has 10 balls on Trek's grid, with no two dots on a cell. The setter als
     would be more than one answer.
 13. No two tracks of the answer share two or more cells, even if their seasons differ.
 
+To keep the map plain, no track of the answer rolls over a dot of the third survey, and no dot is
+under two of them. The player's own tracks may do both.
+
 Tangles are numbered 1 to 999,999, and each opens within a second. Only in a Tangle:
 
 - If the dot that a hint names would have another partner with the clues hidden and the marks as
@@ -107,8 +110,10 @@ Tangles are numbered 1 to 999,999, and each opens within a second. Only in a Tan
 - At any size of window, a track between neighbors shows that they're linked, and which way. No dot,
   clue, ring or compass arrow covers an arrowhead.
 - A measured ball shows both its survey and its size.
-- A track that rolls over a dot plainly goes on. That dot's survey and clues stay readable, its own
-  tracks stay plain, and a tap on it picks the dot.
+- A track that rolls over a dot plainly goes on: it's drawn over the moss and under any pips, or
+  round the rim of a ball that has a size. That dot's own tracks stay plain, and a tap on it picks
+  the dot. In the first four levels, only a wrong track can do that, over a dot of the third survey.
+- A dot that's pointed out shows in full, even if its survey has been put aside.
 - The rules beside the map are those of the open level.
 
 ## What's proved
@@ -118,13 +123,13 @@ These hold for every call that returns.
 **The board**
 
 - Its marks keep rules 2 to 6, and no ball splits or merges, whatever moves are made or restored
-  from storage.
+  from storage. So it never holds two tracks that cross by its own rule, which no move changes.
 - It counts as solved exactly when it keeps rules 1 to 6 and has both compasses set.
 - A track is accepted exactly when it keeps rules 2 to 6 beside the marks that stay, follows the
-  compass and has no dot in its way, whether or not it's in the answer. While your marks are right,
-  a track of the answer is never refused.
-- A refused track changes nothing, and the reason for refusing it is true. Putting that reason into
-  words is only tested.
+  compass and, outside Tangle, has no dot in its way, whether or not it's in the answer. While your
+  marks are right, a track of the answer is never refused.
+- A refused track changes nothing, and the reason for refusing it is true, down to the two dots
+  between which a ball would shrink. Putting that reason into words and rings is only tested.
 
 **Puzzles**
 
@@ -139,16 +144,19 @@ These hold for every call that returns.
   a mistake.
 - Its reason is true: the dot that it names has just one partner, or the dots chosen for a compass
   hint leave just one wedge. The wording and the rings on the map are only tested.
+- In a Tangle, the clues that are found for a dot are exactly those that rule out a partner that it
+  would otherwise have, and none is found just if there's no such partner. That a hint asks about
+  its own dot, and shows what was found, is only tested.
 - Its move changes just the mark that it names, and is never refused. It never takes away a right
   mark or adds a wrong one, so hints lead from any position to the answer, at every level.
 - A hint that's on offer is true of the board as it is now.
 
 **The open game**
 
-- The puzzle is the open herd's, and the board has that puzzle's dots, after any mix of moves, Undo,
-  Redo, Back and other tabs' moves. Opening a herd, or taking in another tab's moves, leaves nothing
-  to undo. That Undo brings back the right marks, and that the open herd is the one in the address,
-  are only tested.
+- The puzzle is the open herd's, and the board has that puzzle's dots and its level's rule for
+  crossing, after any mix of moves, Undo, Redo, Back and other tabs' moves. Opening a herd, or taking
+  in another tab's moves, leaves nothing to undo. That Undo brings back the right marks, and that the
+  open herd is the one in the address, are only tested.
 - A move leaves your other marks alone. A new track only replaces one that left the same dot or
   arrived at the same dot, and a compass only rubs out the tracks that go against it. Which move a
   tap, a drag or a key makes is only tested.
@@ -168,8 +176,8 @@ These hold for every call that returns.
 - Nothing in a notebook can make restoring a board, counting a hint or finding the bookmark panic.
   That leaves out overflow in sums on the dots' cells, which never come from storage.
 
-The proofs take the laws on trust, along with the tables of directions and seasons, Stet's own
-libraries, and its model of pages. They also share a few short helpers with the code, such as
+The proofs take the laws on trust, along with the tables of directions, seasons and levels, Stet's
+own libraries, and its model of pages. They also share a few short helpers with the code, such as
 `Drift.has` and `Marks.is_linked`, so a slip in one of those is left to the tests. Those about the
 open game assume that the setter returned, as it did to open that game.
 
@@ -178,13 +186,22 @@ open game assume that the setter returned, as it did to open that game.
 Rule 8 is checked on every call of the setter, which tries again until it holds. The counting in
 that check is proved to match the law.
 
+Rules 9 to 13 are checked in the same way for every Tangle, and it's proved that a puzzle that
+passes keeps them. For rules 10 to 12, a search proposes two ways to link the dots, and a board has
+to accept both. For rule 12, that's two ways to link one season with every clue showing.
+
 ## What's only tested
 
-- The setter finishes and gives each level its clues, and each clue rules out a track.
+- The setter finishes and gives each level its clues, and each clue rules out a track. It keeps a
+  Tangle's answer plain on the map.
 - The numbered puzzles don't change: every dot, clue and position is pinned for 103 herds of each
   level. A game saved by the first release still opens.
-- The laws say what the brief does. For 100 puzzles, a brute-force search that shares no rule with
-  them finds the same single answer. Two tracks share a cell exactly when their drawn lines touch.
+- The laws say what the brief does. For 100 puzzles of the first four levels, a brute-force search
+  that shares no rule with them finds the same single answer. For Tangles 1 to 100 and 999,999, it
+  bears out rules 7 to 13. Two tracks share a cell exactly when their drawn lines touch.
+- A Tangle opens within a second. That was measured by hand, and no test times it. All 999,999 were
+  set once, and the five slowest then opened in Chromium in 0.4 s or less, though not on a phone.
+- A Tangle's hint speaks of clues just when really hiding them would give its dot another partner.
 - Undo and Redo match a plain list of boards, and two tabs that take random steps, with Back and
   reloads, match a plain model. So does each herd's count of hints.
 - The open herd is the one in the address, the notebook holds the board that's showing, and a picked
@@ -200,10 +217,14 @@ It's all in site/src, where a file's styles and tests sit beside it.
 | Part | Files |
 |-|-|
 | Rules | hex, survey, laws, rules, board |
-| Solving and setting | deduce, hints, herd, setter |
+| Solving and setting | deduce, ambiguity, hints, clues, herd, knots, tangles, setter |
 | State | game, play, gestures, address, notebook |
 | Drawing | plane, glacier, pieces, map, parade |
 | Panels | app, guide, words, compass, tools, picker, legend, ending, help |
+
+A herd that's scattered by chance can hardly ever be linked in two ways. So a Tangle is built round
+two to four *knots*, each of three balls whose season can go either way, and is then given just
+enough clues to rule out every wrong answer.
 
 Links and saved games name a puzzle by its level and number, so a change to the setter's random
 draws changes everyone's puzzles. A test pins them.
