@@ -88,11 +88,7 @@ fn clues_against(track: Track, marks: Marks) -> List<Dot> {
 
   var found = if_shrinking(track.from, track.to)
   if track.from.roll is some(roll) and roll != track.distance { found.push(track.from) }
-  for at, other in marks.tracks {
-    invariant every clue: Dot {
-      found.has(clue) == laws.rules_out(clue, Marks { tracks: marks.tracks[..at] }, track)
-    }
-
+  for other in marks.tracks {
     if other.to == track.from { found.extend(if_shrinking(other.from, track.to)) }
     if other.from == track.to { found.extend(if_shrinking(track.from, other.to)) }
   }

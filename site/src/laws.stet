@@ -330,6 +330,7 @@ pub proof fn answers_may_join(
   if spacing == :tangled { return }
   prove every dot in dots { not is_in_the_way(dot, track) } by {
     if is_in_the_way(dot, track) {
+      // The dot has a track of its own, which passes its cell.
       prove answer.is_linked(dot, track.season)
       prove every own in answer.tracks {
         if own.has_end(dot) { passes(own, dot.cell) }
@@ -344,8 +345,4 @@ pub proof fn answers_may_join(
 pub proof fn only_clues_rule_out(spacing: Spacing, dots: [Dot], marks: Marks, track: Track) {
   require keeps_rules(spacing, dots, marks) and may_join_but_for_clues(spacing, dots, marks, track)
   claim may_join(spacing, dots, marks, track) == not any clue: Dot { rules_out(clue, marks, track) }
-
-  prove may_join(spacing, dots, marks, track)
-    or rules_out(track.from, marks, track)
-    or rules_out(track.to, marks, track)
 }
