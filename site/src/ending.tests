@@ -136,7 +136,7 @@ test "hints solve a Tangle, across a reload, and some speak of the clues" {
   }
 
   expect verdict(tab) == "All 10 balls are tracked, with 22 hints" and about_clues > 0
-  expect tab.count(css(".past .overpass")) == 7
+  expect tab.count(css(".past .overpass .lane[d='M-50 0H50']")) == 7
   tab.click("Next herd")
   expect tab.texts(css(".picker h2")) == ["Tangle 2"] and track_count(tab) == 0
 }

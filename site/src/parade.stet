@@ -3,7 +3,7 @@ import ./glacier { Grid }
 import ./pieces { Arrowhead, Moss, Overpasses, Trail }
 import ./plane { Point, middle_of }
 import ./play
-import ./survey { Survey, Track }
+import ./survey { Dot, Survey, Track }
 
 const ms_a_month = 800.0
 
@@ -77,7 +77,8 @@ pub view Parade() {
       for dot in play.board.dots key dot.cell {
         <g transform="translate({middle_of(dot.cell).text()})">
           <g transform="scale(0.62)"><Moss survey={dot.survey}/></g>
-          <Overpasses dot={dot} tracks={@tracks}/>
+          // No size is written here, so no track has to go round one.
+          <Overpasses dot={Dot { ..dot, size: none }} tracks={@tracks}/>
         </g>
       }
       for i, track in @tracks key i { <Arrowhead track={track} tracks={@tracks}/> }
