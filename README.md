@@ -3,7 +3,8 @@
 A logic puzzle in a web page. Balls of moss creep over a glacier in a herd. Surveys in April, July
 and October are laid over one another on a grid of hexagons, and you work out which dot became which.
 
-- **Set each season's compass** by picking the wedge between the herd's two directions.
+- **Set each season's compass** by picking the wedge between the herd's two directions, or let your
+  tracks set it, which they do once they go in two directions.
 - **Link the dots** by dragging from one to another, by tapping both, or with the arrow keys and
   Enter. A track that breaks a rule is refused, with the reason. Tap a track, or both of its ends,
   to rub it out.
@@ -55,6 +56,22 @@ And the setter owes the player two things:
 7. A puzzle has one answer, which can be deduced without guessing.
 8. In each season, at least half of the balls have a wrong dot nearer than the right one.
 
+### The compass
+
+- While a season's tracks go in two directions, its compass is set to the wedge between them, and is
+  never blank. It looks and counts like a picked one, so the last track solves the herd.
+- Such a compass refuses no track of its own accord, so a track that replaces another may turn it.
+  It goes blank once the tracks no longer go in two directions.
+- A wedge that was picked, by the player or by a hint, stays whatever happens to the tracks.
+- While the tracks go in two directions, picking the lit wedge changes nothing, and the guidance
+  says that they hold it there. Picking another rubs out the tracks that go against it.
+- When a new track sets or turns a compass, the guidance ends "That sets the compass." It does so
+  for a hint's track too, and for a season's last, of which it otherwise says nothing.
+- No hint asks for a compass that's set, or offers to clear one that the tracks hold. If that one is
+  wrong then so is a track, and the hint is about a wrong track.
+- Only picked wedges are saved, so all of this holds after Undo, Redo or a reload, in another tab and
+  for older games. One that was saved with every track drawn and a blank compass counts as solved.
+
 ### Tangle
 
 A Tangle has 10 balls on Trek's grid, with no two dots on a cell. The setter also owes these:
@@ -85,7 +102,7 @@ Tangles are numbered 1 to 999,999, and each opens within a second. Only in a Tan
   never needed. So there they're shortcuts: each is placed where it rules out a false track that
   fits the drift.
 - Every dot is drawn at one size, so that an unmeasured ball doesn't seem to shrink.
-- A herd is solved when every dot is linked and both compasses are set.
+- A herd is solved when every dot is linked and both compasses are set, by picks or by tracks.
 
 ### The count of hints
 
