@@ -62,7 +62,18 @@ pub fn Board.redrawn(spacing: Spacing, dots: [Dot], marks: Marks) -> Board {
   board
 }
 
-pub fn Board.is_solved(self) -> Bool {
+// The board as the player sees it, where a compass that the tracks set counts as a picked one.
+pub fn Board.as_shown(self) -> Board {
+  Board {
+    ..self,
+    marks: Marks { ..@marks, thaw: @marks.compass(:thaw), frost: @marks.compass(:frost) },
+  }
+}
+
+pub fn Board.is_solved(self) -> Bool { @as_shown().is_an_answer() }
+
+// Whether the marks are a whole answer as they stand, with both wedges picked.
+pub fn Board.is_an_answer(self) -> Bool {
   claim result == laws.solves(@spacing, @dots, @marks)
 
   // In a solved herd, no ball vanishes and none comes from nowhere.

@@ -6,7 +6,7 @@ import ./play
 import ./survey { Season }
 
 pub view SeasonCard(season: Season) {
-  live drift = play.board.marks.drift(season)
+  live drift = play.board.marks.compass(season)
   live drawn = play.board.marks.tracks.count(track => track.season == season)
 
   <section class="season {season.name}" aria-label="The {season.label}">

@@ -1,6 +1,8 @@
 import test_tabs { css }
 
-import ./pages { dot, guidance, link, open_ramble, set_compasses, track_count, track_of }
+import ./pages {
+  blank, dot, guidance, headings, link, open_ramble, set_compasses, track_count, track_of,
+}
 
 with test_tabs
 
@@ -18,9 +20,8 @@ test "a wedge lights its two needles, and a second press clears it" {
 
 test "the guide leads on from the thaw to the frost" {
   tab = open_ramble()
+  if each(true, false) { tab.click("In the thaw, east and north-east") }
   for (from, to) in pages.thaw_answer { link(tab, from, to) }
-  tab.click("In the thaw, east and north-east")
-  tab.press("escape")
   expect guidance(tab).starts_with("Set the compass for the frost.")
   tab.click("In the frost, south-west and south-east")
   tab.press("escape")
@@ -84,4 +85,70 @@ test "showing one season puts the other's dots and tracks aside, and lets go of 
   expect tab.count(css(".dot[aria-pressed=true]")) == 0
   tab.click("Both seasons")
   expect tab.count(css(".aside")) == 0
+}
+
+test "tracks in two directions set the compass, which looks like a picked one" {
+  tab = open_ramble()
+  link(tab, 12, 14)
+  expect headings(tab) == [blank, blank] and tab.count(css(".whisker")) == 0
+  link(tab, 32, 22)
+  expect headings(tab) == ["East and north-east", blank]
+  expect tab.name_of(css(".wedge[aria-pressed=true]")) == "In the thaw, east and north-east"
+  expect tab.count(css(".thaw .lit")) == 2 and tab.count(css(".frost .lit")) == 0
+  expect tab.count(css(".whisker.thaw")) == 10 and tab.count(css(".whisker.frost")) == 0
+  tab.press("escape")
+  expect guidance(tab).starts_with("Link each April dot to its July dot.")
+  tab.click(dot(63))
+  expect tab.count(css(".reach")) == 6
+}
+
+test "a compass comes and goes with its tracks, through Undo, Redo and a reload" {
+  tab = open_ramble()
+  link(tab, 12, 14)
+  link(tab, 32, 22)
+  tab.click("Undo")
+  expect track_count(tab) == 1 and headings(tab) == [blank, blank]
+  tab.click("Redo")
+  expect track_count(tab) == 2 and headings(tab) == ["East and north-east", blank]
+  tab.reload()
+  expect headings(tab) == ["East and north-east", blank]
+  link(tab, 12, 14)
+  expect track_count(tab) == 1 and headings(tab) == [blank, blank]
+}
+
+test "a picked wedge outlasts the tracks, until it's picked again" {
+  tab = open_ramble()
+  tab.click("In the thaw, east and north-east")
+  link(tab, 12, 14)
+  link(tab, 32, 22)
+  expect guidance(tab) == "Linked: 1 cell north-east in the thaw."
+  tab.reload()
+  link(tab, 12, 14)
+  link(tab, 32, 22)
+  expect track_count(tab) == 0 and headings(tab) == ["East and north-east", blank]
+  tab.click("In the thaw, east and north-east")
+  expect headings(tab) == [blank, blank]
+}
+
+test "a track that replaces another may turn a compass that wasn't picked" {
+  tab = open_ramble()
+  link(tab, 15, 48)
+  link(tab, 66, 84)
+  expect headings(tab) == [blank, "South-west and south-east"]
+  link(tab, 22, 24)
+  expect guidance(tab).starts_with("Another track goes south-west,") and track_count(tab) == 2
+  link(tab, 66, 68)
+  expect track_count(tab) == 2 and tab.count(track_of(66, 68)) == 1
+  expect headings(tab) == [blank, "South-east and east"]
+}
+
+test "the tracks of an older game set its compass, in every tab" {
+  first = pages.open_with(`{"entries":{"Ramble 1":{"links":[[0,1],[5,3]]}}}`)
+  second = open_ramble()
+  for tab in [first, second] { expect headings(tab) == ["East and north-east", blank] }
+  (from, to) = each((12, 14), (32, 22))
+  link(second, from, to)
+  for tab in [first, second] {
+    expect track_count(tab) == 1 and headings(tab) == [blank, blank]
+  }
 }

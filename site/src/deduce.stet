@@ -235,7 +235,7 @@ pub fn Puzzle.deduce(spacing: Spacing, dots: [Dot]) -> Puzzle? {
   claim if result is some(puzzle) { puzzle.spacing == spacing and puzzle.dots == dots }
 
   var board = Board(spacing, dots)
-  while not board.is_solved() {
+  while not board.is_an_answer() {
     invariant board.is_of(spacing, dots)
     invariant every answer: Marks {
       if laws.solves(spacing, dots, answer) { finishes(board, answer) }

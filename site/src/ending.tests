@@ -1,6 +1,7 @@
 import test_tabs { BrowserTab, css, open_blank_tab, open_tab, wait }
 
 import ./pages { guidance, link_all, open_ramble, set_compasses, track_count }
+import ./setter
 
 with test_tabs
 
@@ -15,13 +16,30 @@ fn has_mouse_at(tab: BrowserTab, place: Str) -> Bool {
   tab.count(css(".mouse[transform='translate({place})']")) == 1
 }
 
-test "linking every dot isn't enough without the compasses" {
+test "linking every dot is enough, with no wedge picked" {
   tab = open_ramble()
   link_all(tab)
-  expect not tab.is_visible(cheer)
-  expect guidance(tab) == "The thaw's tracks are all drawn. Set its compass to match."
-  set_compasses(tab)
   expect tab.is_visible(cheer)
+  tab.press("ctrl+z")
+  expect not tab.is_visible(cheer) and track_count(tab) == 13
+}
+
+test "a Tangle is solved on a phone's first screen, and stays solved" {
+  set_time_limit(120s)
+  tab = open_blank_tab()
+  tab.resize(390, 664)
+  tab.add_touch_screen()
+  tab.visit(pages.tangle)
+  map = tab.bounding_box(css(".map"))
+  for track in setter.set_puzzle(:tangle, 1).answer.tracks {
+    expect tab.bounding_box(css(".map")) == map
+    pages.expect_in_view(tab, [css(".map"), css(".guide"), "Undo"])
+    for dot in [track.from, track.to] { tab.tap(pages.tangle_dot(dot)) }
+  }
+
+  expect tab.is_visible(cheer)
+  tab.tap("Start over")
+  expect track_count(tab) == 0 and tab.is_visible("Solved")
 }
 
 // A wrong dot is nearer for 12, 35, 63 and 65 in the thaw, and for 15, 22, 36 and 64 in the frost.

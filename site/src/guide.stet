@@ -22,16 +22,11 @@ fn next_job() -> Text {
   }
 
   for season in play.seasons + Season.all {
-    is_linked = play.board.is_all_linked(season)
-    if marks.drift(season) is none {
-      if is_linked {
-        return "The {season.label}'s tracks are all drawn. Set its compass to match."
-      }
-
+    if marks.compass(season) is none {
       return "Set the compass for the {season.label}. Dots at the edge of the herd say the most."
     }
 
-    if not is_linked {
+    if not play.board.is_all_linked(season) {
       return "Link each {season.start.label} dot to its {season.end.label} dot. "
         + "Start with one that has only one way to go."
     }

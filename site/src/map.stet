@@ -62,7 +62,7 @@ view MapTrack(track: Track) {
 
 // Once the compass is set, a dot that still has to roll shows the two ways that it could go.
 view Whiskers(season: Season) {
-  drift = play.board.marks.drift(season) else return
+  drift = play.board.marks.compass(season) else return
 
   for dot in play.board.dots key dot.cell {
     if dot.survey != season.start or play.board.marks.is_linked(dot, season) { continue }
@@ -86,7 +86,7 @@ fn has_track_beside(dot: Dot, direction: Direction) -> Bool {
 
 // Marks the cells that the held ball could have rolled to or from, going by the compass alone.
 view Reach(dot: Dot, season: Season) {
-  drift = play.board.marks.drift(season)
+  drift = play.board.marks.compass(season)
   sign = if dot.survey == season.start { 1 } else { -1 }
 
   for direction in Direction.all {

@@ -44,9 +44,9 @@ test "marks outlast a reload and a visit to another herd, and so does an Undo" w
 
 test "a solved herd stays solved, and the next visit begins after it" with test_tabs {
   tab = open_ramble()
-  link_all(tab)
+  for (from, to) in pages.thaw_answer[1..] + pages.frost_answer { link(tab, from, to) }
   expect not tab.is_visible("Solved")
-  set_compasses(tab)
+  link(tab, 12, 14)
   tab.press("ctrl+z")
   expect tab.is_visible("Solved")
   tab.visit("/")

@@ -64,6 +64,11 @@ pub fn link_all(tab: BrowserTab) {
   for (from, to) in frost_answer { link(tab, from, to) }
 }
 
+pub const blank = "Which way? Pick a wedge."
+
+// What the thaw's compass and the frost's are said to show.
+pub fn headings(tab: BrowserTab) -> List<Text> { tab.texts(css(".heading")) }
+
 pub fn track_count(tab: BrowserTab) -> Int { tab.count(css(".track")) }
 
 pub fn guidance(tab: BrowserTab) -> Text { tab.texts(css(".guide")).join("") }

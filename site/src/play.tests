@@ -24,6 +24,13 @@ fn Visitor.forget_moves(edit self) {
   @later.clear()
 }
 
+// The one wedge that the thaw's tracks fit, if they go in two directions.
+fn held_wedge(board: Board) -> Drift? {
+  ways = Set.of(board.marks.tracks.map(track => track.direction))
+  if ways.size < 2 { return none }
+  Drift.all.first_where(drift => board.marks.tracks.all(track => drift.has(track.direction)))
+}
+
 // Only the thaw is played, so that no herd is solved and the map stays.
 fn make_move(tab: BrowserTab, step: Step, edit board: Board, edit rng: Rng) {
   match step {
@@ -111,7 +118,8 @@ fn expect_shown(tab: BrowserTab, visitor: Visitor, board: Board) {
   expect tab.count(css(".dot, .track")) == labels.size
   expect tab.count(css(labels.map(label => "[aria-label='{label}']").join(","))) == labels.size
   expect tab.texts(css(".heading"))[0].lower_ascii()
-    == (board.marks.thaw.map(drift => drift.label()) else "which way? pick a wedge.")
+    == ((board.marks.thaw else held_wedge(board)).map(drift => drift.label())
+      else "which way? pick a wedge.")
   expect tab.is_disabled("Undo") == visitor.earlier.is_empty()
   expect tab.is_disabled("Redo") == visitor.later.is_empty()
 }

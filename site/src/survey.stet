@@ -93,7 +93,7 @@ pub fn Track.crosses(self, other: Track, spacing: Spacing) -> Bool {
   @overlaps(other)
 }
 
-// A whole answer, or a part of one.
+// A whole answer, or a part of one. Its drifts are the wedges that were picked.
 pub data Marks { tracks: List<Track> = [], thaw: Drift? = none, frost: Drift? = none }
 
 pub fn Marks.drift(self, season: Season) -> Drift? {
@@ -101,6 +101,20 @@ pub fn Marks.drift(self, season: Season) -> Drift? {
     :thaw => @thaw
     :frost => @frost
   }
+}
+
+// The wedge between the season's tracks, if they go in two directions.
+pub fn Marks.drift_of_tracks(self, season: Season) -> Drift? {
+  Drift.all.first_where(drift => @goes(season, drift.first) and @goes(season, drift.second))
+}
+
+fn Marks.goes(self, season: Season, direction: Direction) -> Bool {
+  @tracks.any(track => track.season == season and track.direction == direction)
+}
+
+// What the season's compass shows.
+pub fn Marks.compass(self, season: Season) -> Drift? {
+  @drift(season) else @drift_of_tracks(season)
 }
 
 pub fn Marks.is_linked(self, dot: Dot, season: Season) -> Bool {
