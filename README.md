@@ -66,7 +66,7 @@ And the setter owes the player two things:
 - While the tracks go in two directions, picking the lit wedge changes nothing, and the guidance
   says that they hold it there. Picking another rubs out the tracks that go against it.
 - When a new track sets or turns a compass, the guidance ends "That sets the compass." It does so
-  for a hint's track too, and for a season's last, of which it otherwise says nothing.
+  even for a season's last track, after which it would otherwise say what's left to do.
 - No hint asks for a compass that's set, or offers to clear one that the tracks hold. If that one is
   wrong then so is a track, and the hint is about a wrong track.
 - Only picked wedges are saved, so all of this holds after Undo, Redo or a reload, in another tab and

@@ -92,10 +92,13 @@ test "tracks in two directions set the compass, which looks like a picked one" {
   link(tab, 12, 14)
   expect headings(tab) == [blank, blank] and tab.count(css(".whisker")) == 0
   link(tab, 32, 22)
+  expect guidance(tab) == "Linked: 1 cell north-east in the thaw. That sets the compass."
   expect headings(tab) == ["East and north-east", blank]
   expect tab.name_of(css(".wedge[aria-pressed=true]")) == "In the thaw, east and north-east"
   expect tab.count(css(".thaw .lit")) == 2 and tab.count(css(".frost .lit")) == 0
   expect tab.count(css(".whisker.thaw")) == 10 and tab.count(css(".whisker.frost")) == 0
+  link(tab, 35, 15)
+  expect guidance(tab) == "Linked: 2 cells north-east in the thaw."
   tab.press("escape")
   expect guidance(tab).starts_with("Link each April dot to its July dot.")
   tab.click(dot(63))
@@ -140,6 +143,16 @@ test "a track that replaces another may turn a compass that wasn't picked" {
   link(tab, 66, 68)
   expect track_count(tab) == 2 and tab.count(track_of(66, 68)) == 1
   expect headings(tab) == [blank, "South-east and east"]
+  expect guidance(tab) == "Linked: 2 cells east in the frost. That sets the compass."
+}
+
+test "a track that blanks the compass doesn't say that it sets it" {
+  tab = open_ramble()
+  link(tab, 15, 48)
+  link(tab, 66, 84)
+  link(tab, 66, 86)
+  expect headings(tab) == [blank, blank]
+  expect guidance(tab) == "Linked: 2 cells south-east in the frost."
 }
 
 test "the tracks of an older game set its compass, in every tab" {
@@ -151,4 +164,12 @@ test "the tracks of an older game set its compass, in every tab" {
   for tab in [first, second] {
     expect track_count(tab) == 1 and headings(tab) == [blank, blank]
   }
+}
+
+test "a season's last track says so if it sets the compass" {
+  tab = open_ramble()
+  for (from, to) in pages.thaw_answer[1..] { link(tab, from, to) }
+  expect headings(tab) == [blank, blank]
+  link(tab, 12, 14)
+  expect guidance(tab) == "Linked: 2 cells east in the thaw. That sets the compass."
 }

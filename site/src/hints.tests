@@ -32,7 +32,11 @@ test "hints lead from any position to the answer" (
   // At worst, every mark has to be taken back and then made again.
   for _ in 0..2 * (puzzle.answer.tracks.size + 2) {
     hint = hint_for(puzzle, board, season) else break
+    before = board.marks.compass(hint.season())
     hint.apply(puzzle, edit board)
+
+    // The guidance counts on a hint's track never setting a compass.
+    if hint is :step(:link(_, _)) { expect board.marks.compass(hint.season()) == before }
   }
 
   expect board.is_solved()

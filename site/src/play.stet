@@ -113,15 +113,20 @@ pub fn connect(one: Dot, other: Dot) {
     return
   }
 
+  before = copy @board.marks
   change(it => it.link(from, to)) catch objection {
     @notice = words.refusal(objection, @board.spacing, from, to)
     return
   }
 
   track = @board.marks.track_joining(from, to) else panic("the new track is missing")
+  compass = @board.marks.compass(track.season)
+  sets_compass = compass is not none and compass != before.compass(track.season)
 
-  // After a season's last track, it's more useful to hear what's left to do.
-  if not @board.is_all_linked(track.season) { @notice = words.linked(track) }
+  // After a season's last track, it's otherwise more useful to hear what's left to do.
+  if sets_compass or not @board.is_all_linked(track.season) {
+    @notice = words.linked(track, sets_compass: sets_compass)
+  }
 }
 
 pub fn erase(track: Track) {

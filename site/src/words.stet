@@ -41,10 +41,10 @@ pub const lost_marks = Notice { text: "Some of your saved marks couldn't be read
 
 fn cells(count: Int) -> Text { count.with_noun("cell", "cells") }
 
-pub fn linked(track: Track) -> Notice {
-  Notice {
-    text: "Linked: {cells(track.distance)} {track.direction.label} in the {track.season.label}.",
-  }
+pub fn linked(track: Track, sets_compass: Bool = false) -> Notice {
+  var text = "Linked: {cells(track.distance)} {track.direction.label} in the {track.season.label}."
+  if sets_compass { text.add(" That sets the compass.") }
+  Notice { text }
 }
 
 pub fn steered(season: Season, drift: Drift, tracks_lost: Int) -> Notice {
@@ -99,6 +99,7 @@ pub fn outcome(hint: Hint) -> Notice {
     :wrong_compass(season) => Notice { text: "The compass for the {season.label} is clear again." }
     :wrong_track(_) => rubbed_out
     :step(:steer(season, drift)) => steered(season, drift, 0)
+    // A hint's track never sets a compass, since the wedge would have been forced and hinted first.
     :step(:link(track, _)) => Notice { ..linked(track), tracks: [track] }
   }
 }
