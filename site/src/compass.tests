@@ -45,6 +45,7 @@ test "the compass refuses a track that goes against it, and rubs out those that 
   tab.click("In the thaw, north-east and north-west")
   expect guidance(tab).ends_with("That rubbed out 1 track going another way.")
   expect track_count(tab) == 1 and tab.count(track_of(32, 22)) == 1
+  expect headings(tab) == ["North-east and north-west", blank]
   link(tab, 12, 14)
   expect guidance(tab)
     == "Your compass has the herd going north-east and north-west in that season."
@@ -172,4 +173,22 @@ test "a season's last track says so if it sets the compass" {
   expect headings(tab) == [blank, blank]
   link(tab, 12, 14)
   expect guidance(tab) == "Linked: 2 cells east in the thaw. That sets the compass."
+}
+
+test "picking the wedge that the tracks hold changes nothing, whether or not it was picked" {
+  was_picked = each(true, false)
+  tab = open_ramble()
+  if was_picked { tab.click("In the thaw, east and north-east") }
+  link(tab, 12, 14)
+  link(tab, 32, 22)
+  saved = tab.stored(:local, "moss-ball-herd")
+  tab.click("In the thaw, east and north-east")
+  expect guidance(tab) == "The thaw's compass stays as it is, since the tracks hold it there."
+  expect track_count(tab) == 2 and headings(tab) == ["East and north-east", blank]
+  expect tab.stored(:local, "moss-ball-herd") == saved
+
+  // It was no move, so Undo takes back the track.
+  tab.click("Undo")
+  expect track_count(tab) == 1
+  expect headings(tab)[0] == if was_picked { "East and north-east" } else { blank }
 }

@@ -134,8 +134,14 @@ pub fn erase(track: Track) {
   @notice = words.rubbed_out
 }
 
-// Sets a season's compass, or clears it if it already points that way.
+// Sets a season's compass, or clears it if it already points that way and the tracks don't hold it.
 pub fn steer(season: Season, drift: Drift) {
+  if @board.marks.drift_of_tracks(season) == drift {
+    let_go()
+    @notice = words.held(season)
+    return
+  }
+
   if @board.marks.drift(season) == drift {
     change(it => it.set_drift(season, none))
     return

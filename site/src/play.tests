@@ -51,6 +51,7 @@ fn make_move(tab: BrowserTab, step: Step, edit board: Board, edit rng: Rng) {
     :steer => {
       drift = Drift.all[rng.below(6)]
       tab.press_in("In the thaw, {drift.label()}", "enter")
+      if held_wedge(board) == drift { return }
       board.set_drift(:thaw, if board.marks.thaw == drift { none } else { drift })
     }
     else => {

@@ -56,6 +56,10 @@ pub fn steered(season: Season, drift: Drift, tracks_lost: Int) -> Notice {
   Notice { text }
 }
 
+pub fn held(season: Season) -> Notice {
+  Notice { text: "The {season.label}'s compass stays as it is, since the tracks hold it there." }
+}
+
 // Says where to look, without giving the move away.
 pub fn nudge(hint: Hint, board: Board) -> Notice {
   var notice = Notice { text: nudge_text(hint), tone: :hint }
