@@ -143,7 +143,7 @@ pub fn Game.redo(edit self) -> Bool {
 
 pub fn Game.offer_hint(edit self, preferred: Season) -> Hint? {
   claim @offered == result and @board == old @board
-  claim (result is none) == laws.solves(@board.spacing, @board.dots, @board.marks)
+  claim (result is none) == @board.is_solved()
 
   @offered = hint_for(@puzzle, @board, preferred)
   @offered

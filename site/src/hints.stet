@@ -10,12 +10,14 @@ pub type Hint = wrong_compass(Season) | wrong_track(Track) | step(Step)
 // The hint is true, and has something to do on this board.
 pub spec fn is_true(hint: Hint, puzzle: Puzzle, board: Board) -> Bool {
   match hint {
-    :wrong_compass(season) =>
-      board.marks.drift(season) is some(drift) and puzzle.answer.drift(season) != drift
+    :wrong_compass(season) => board.marks.drift(season) is some(drift)
+      and puzzle.answer.drift(season) != drift
+      and board.marks.drift_of_tracks(season) is none
     :wrong_track(track) => board.marks.tracks.has(track) and not puzzle.answer.tracks.has(track)
     :step(step) => laws.is_within(board.marks, puzzle.answer)
       and deduce.includes(puzzle.answer, step)
       and deduce.is_forced(board.spacing, board.dots, board.marks, step)
+      and if step is :steer(season, _) { board.marks.compass(season) is none }
   }
 }
 
@@ -27,7 +29,7 @@ pub fn hint_for(puzzle: Puzzle, board: Board, preferred: Season) -> Hint? {
   claim if result is some(hint) { is_true(hint, puzzle, board) }
 
   // There's always a hint, until the herd is solved.
-  claim (result is none) == laws.solves(board.spacing, board.dots, board.marks)
+  claim (result is none) == board.is_solved()
 
   // A mistake is never passed over.
   claim if not laws.is_within(board.marks, puzzle.answer) {
@@ -35,6 +37,8 @@ pub fn hint_for(puzzle: Puzzle, board: Board, preferred: Season) -> Hint? {
   }
 
   for season in Season.all {
+    // A compass that the tracks hold can't be cleared. If it's wrong, then so is one of them.
+    if board.marks.drift_of_tracks(season) is not none { continue }
     if board.marks.drift(season) is some(drift) and puzzle.answer.drift(season) != drift {
       return Hint.wrong_compass(season)
     }
@@ -45,7 +49,8 @@ pub fn hint_for(puzzle: Puzzle, board: Board, preferred: Season) -> Hint? {
   }
 
   other = if preferred == :thaw { Season.frost } else { Season.thaw }
-  Hint.step(try (deduce.next_step(board, preferred) else deduce.next_step(board, other)))
+  shown = board.as_shown()
+  Hint.step(try (deduce.next_step(shown, preferred) else deduce.next_step(shown, other)))
 }
 
 pub fn Hint.season(self) -> Season {
@@ -85,7 +90,8 @@ pub proof fn moves_tell_hints_apart(puzzle: Puzzle, a: Hint, then: Board, b: Hin
   }
 }
 
-// How many hints it takes to finish: one for each mark to take back, and one for each to make.
+// The most hints that it can take to finish: one for each mark to take back, and one for each to
+// make.
 pub spec fn hints_needed(marks: Marks, answer: Marks) -> Int {
   marks.tracks.count(track => not answer.tracks.has(track))
     + answer.tracks.count(track => not marks.tracks.has(track))
@@ -222,7 +228,7 @@ pub fn witnesses(board: Board, season: Season) -> List<Dot> {
 pub fn follow_hints(puzzle: Puzzle, edit board: Board, preferred: Season) {
   proved require puzzle.is_on(board)
   claim terminates
-  claim laws.solves(board.spacing, board.dots, board.marks)
+  claim board.is_solved()
 
   while hint_for(puzzle, board, preferred) is some(hint) {
     decreases hints_needed(board.marks, puzzle.answer)

@@ -36,7 +36,10 @@ test "hints lead from any position to the answer" (
     hint.apply(puzzle, edit board)
 
     // The guidance counts on a hint's track never setting a compass.
-    if hint is :step(:link(_, _)) { expect board.marks.compass(hint.season()) == before }
+    after = board.marks.compass(hint.season())
+    if hint is :step(:link(_, _)) { expect after == before }
+    if hint is :step(:steer(_, _)) { expect before is none }
+    if hint is :wrong_compass(_) { expect after is none }
   }
 
   expect board.is_solved()
@@ -100,6 +103,35 @@ test "a hint finds a wrong compass" with test_tabs {
   tab.click("Hint")
   expect guidance(tab) == "Your compass for the frost is wrong. The herd didn't go that way."
   tab.click("Show me")
+  expect tab.count(css(".lit")) == 0
+}
+
+test "a hint doesn't ask for a compass that the tracks have set" with test_tabs {
+  tab = open_ramble()
+  link(tab, 12, 14)
+  link(tab, 32, 22)
+  tab.click("Hint")
+  expect guidance(tab) == "The ringed July dot has only one April dot that it could have been."
+  tab.click("Show me")
+  expect track_count(tab) == 3 and tab.count(track_of(35, 15)) == 1
+}
+
+test "a wrong compass that the tracks hold is traced to a wrong track first" with test_tabs {
+  was_picked = each(true, false)
+  tab = open_ramble()
+  if was_picked { tab.click("In the frost, south-east and east") }
+  link(tab, 15, 48)
+  link(tab, 66, 68)
+  tab.click("Hint")
+  expect guidance(tab) == "The glowing track keeps the rules, but it isn't where that ball went."
+  tab.click("Show me")
+  expect track_count(tab) == 1 and tab.count(track_of(15, 48)) == 1
+  if was_picked {
+    tab.click("Hint")
+    tab.click("Show me")
+    expect guidance(tab) == "The compass for the frost is clear again."
+  }
+
   expect tab.count(css(".lit")) == 0
 }
 
