@@ -26,6 +26,31 @@ pub data Notebook { entries: Map<Text, Entry> = Map(), last_played: Text = "" }
 Entry is Json
 Notebook is Json
 
+// Earlier releases didn't count a herd as solved until both wedges were picked, so they may have
+// left one that's finished unmarked.
+pub fn read_saved(text: Str) -> Notebook? {
+  var notebook = try from_text(text)
+  for title, edit entry in notebook.entries {
+    if not entry.was_solved and entry.is_finished(title) { entry.was_solved = true }
+  }
+
+  notebook
+}
+
+fn Entry.is_finished(self, title: Str) -> Bool {
+  herd = herd_titled(title) else return false
+
+  // Setting a puzzle takes time, so it's only done for an entry that has enough links.
+  if @links.size < 2 * herd.level.balls { return false }
+  puzzle = set_puzzle(herd.level, herd.number)
+  @restore(puzzle.spacing, puzzle.dots).is_solved()
+}
+
+fn herd_titled(title: Str) -> HerdId? {
+  (label, number) = title.cut(' ')
+  address.parse(label.lower_ascii(), number)
+}
+
 // Leaves out each entry that can't be read. Returns none if the text isn't a notebook at all.
 pub fn from_text(text: Str) -> Notebook? {
   json.try_decode<Notebook>(text) else LooseLeaves.split(text)?.salvage()
@@ -202,8 +227,7 @@ pub fn Notebook.bookmark(self) -> HerdId {
     }
   }
 
-  (label, number) = @last_played.cut(' ')
-  herd = address.parse(label.lower_ascii(), number) else return address.first_herd
+  herd = herd_titled(@last_played) else return address.first_herd
   if @entry(herd).was_solved { @first_unsolved(herd.level) } else { herd }
 }
 

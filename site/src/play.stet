@@ -5,14 +5,14 @@ import storage
 import ./address { HerdId }
 import ./game { Game }
 import ./hex { Drift }
-import ./notebook { Notebook, from_text, loses_marks }
+import ./notebook { Notebook, loses_marks, read_saved }
 import ./survey { Dot, Season, Track }
 import ./words { Notice }
 
 const storage_key = "moss-ball-herd"
 
 live saved =
-  storage.slot(storage_key, Notebook {}, from_text: from_text, on.outside_change: catch_up())
+  storage.slot(storage_key, Notebook {}, from_text: read_saved, on.outside_change: catch_up())
 
 pub live notebook = @saved.value
 
