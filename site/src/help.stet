@@ -99,8 +99,9 @@ pub view Help(on.close) {
     </p>
     <Lessons shown={lessons}/>
     <p>
-      "Pick a wedge on each compass, and link every dot. Drag from one dot to another, or tap one "
-      "and then the other. To rub a track out, tap or click both of its ends, or the track itself. "
+      "Link every dot. Drag from one dot to another, or tap one and then the other. "
+      "To rub a track out, tap or click both of its ends, or the track itself. "
+      "Pick a wedge on each compass, or let the tracks set it: they do once they go in two directions. "
       "Every herd has one answer, and you never need to guess, but don't trust the nearest dot."
     </p>
     <section aria-label="Tangle">

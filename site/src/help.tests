@@ -29,6 +29,12 @@ test "the help says that both ends rub a track out, outside its part on keys" wi
   expect tab.has_text(css("dialog > p"), "To rub a track out, tap or click both of its ends")
 }
 
+test "the help says that the tracks can set a compass" with test_tabs {
+  tab = open_ramble()
+  tab.click("How to play")
+  expect tab.has_text(css("dialog > p"), "on each compass, or let the tracks set it")
+}
+
 test "Tangle's pictures show a track over a dot, and one that an April size rules out" {
   [over, ahead] = tangle_lessons.map(
     lesson => lesson.pairs.map(((from, to)) => helpers.track(from, to))
