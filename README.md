@@ -141,10 +141,14 @@ These hold for every call that returns.
 
 - Its marks keep rules 2 to 6, and no ball splits or merges, whatever moves are made or restored
   from storage. So it never holds two tracks that cross by its own rule, which no move changes.
-- It counts as solved exactly when it keeps rules 1 to 6 and has both compasses set.
-- A track is accepted exactly when it keeps rules 2 to 6 beside the marks that stay, follows the
-  compass and, outside Tangle, has no dot in its way, whether or not it's in the answer. While your
-  marks are right, a track of the answer is never refused.
+- It counts as solved exactly when it keeps rules 1 to 6 and has both compasses set, by picks or by
+  tracks. In a puzzle, that's exactly when every dot is linked.
+- A compass is never blank while its season's tracks go in two directions, and no track goes against
+  it. A picked wedge always shows, and without two directions nothing else does. Drawing the compass,
+  the words about it, and what a press on the lit wedge does are only tested.
+- A track is accepted exactly when it keeps rules 2 to 6 beside the marks that stay, follows any
+  picked wedge and, outside Tangle, has no dot in its way, whether or not it's in the answer. While
+  your marks are right, a track of the answer is never refused.
 - A refused track changes nothing, and the reason for refusing it is true, down to the two dots
   between which a ball would shrink. Putting that reason into words and rings is only tested.
 
@@ -158,14 +162,14 @@ These hold for every call that returns.
 **Hints**
 
 - There's a hint until the herd is solved. It never calls a right mark wrong, and never passes over
-  a mistake.
+  a mistake. It never asks for a compass that's set, or offers to clear one that the tracks hold.
 - Its reason is true: the dot that it names has just one partner, or the dots chosen for a compass
   hint leave just one wedge. The wording and the rings on the map are only tested.
 - In a Tangle, the clues that are found for a dot are exactly those that rule out a partner that it
   would otherwise have, and none is found just if there's no such partner. That a hint asks about
   its own dot, and shows what was found, is only tested.
-- Its move changes just the mark that it names, and is never refused. It never takes away a right
-  mark or adds a wrong one, so hints lead from any position to the answer, at every level.
+- Its move changes just the track or the pick that it names, and is never refused. It never takes
+  away a right one or adds a wrong one, so hints lead from any position to the answer, at every level.
 - A hint that's on offer is true of the board as it is now.
 
 **The open game**
@@ -174,9 +178,9 @@ These hold for every call that returns.
   crossing, after any mix of moves, Undo, Redo, Back and other tabs' moves. Opening a herd, or taking
   in another tab's moves, leaves nothing to undo. That Undo brings back the right marks, and that the
   open herd is the one in the address, are only tested.
-- A move leaves your other marks alone. A new track only replaces one that left the same dot or
-  arrived at the same dot, and a compass only rubs out the tracks that go against it. Which move a
-  tap, a drag or a key makes is only tested.
+- A move leaves your other tracks and picks alone. A new track only replaces one that left the same
+  dot or arrived at the same dot, and a pick only rubs out the tracks that go against it. Which move
+  a tap, a drag or a key makes is only tested.
 - The level and number of a herd are read back as that herd. Building the link and getting those
   two words out of it are only tested.
 
@@ -185,6 +189,8 @@ These hold for every call that returns.
 - A board that's written in the notebook comes back the same, and so does a notebook that's turned
   into JSON. A board is only written under its own herd's name, and other herds' entries are left
   alone. A herd that was solved stays solved. That the page saves after each move is only tested.
+- Marking older, finished games as solved, which the page does as it reads the notebook, changes
+  nothing else in it. Finding which games those are is only tested.
 - Counting a new hint adds one, unless the count can go no higher. Counting one again changes
   nothing, and writing a board forgets none. Two hints count as one exactly when they'd make the
   same move. That the page counts each hint that it points out is only tested.
@@ -218,6 +224,7 @@ to accept both. For rule 12, that's two ways to link one season with every clue 
   bears out rules 7 to 13. Two tracks share a cell exactly when their drawn lines touch.
 - A Tangle opens within a second. That was measured by hand, and no test times it. All 999,999 were
   set once, and the five slowest then opened in Chromium in 0.4 s or less, though not on a phone.
+- A hint's track never sets a compass, so its words needn't say so.
 - A Tangle's hint speaks of clues just when really hiding them would give its dot another partner.
 - Undo and Redo match a plain list of boards, and two tabs that take random steps, with Back and
   reloads, match a plain model. So does each herd's count of hints.

@@ -62,15 +62,45 @@ pub fn Board.redrawn(spacing: Spacing, dots: [Dot], marks: Marks) -> Board {
   board
 }
 
+// What a compass shows, on any board at all.
+pub proof fn tracks_set_the_compass(board: Board, season: Season) {
+  spec marks = board.marks
+  spec is_held = laws.goes_two_ways(marks, season)
+
+  // It's never blank while the tracks go in two directions, and no track ever goes against it.
+  claim if is_held { marks.compass(season) is not none }
+  claim if marks.compass(season) is some(drift) { laws.keeps_to(marks, season, drift) }
+
+  // A picked wedge always shows, and nothing else does unless the tracks hold it.
+  claim if marks.drift(season) is not none or not is_held {
+    marks.compass(season) == marks.drift(season)
+  }
+
+  claim marks.drift_of_tracks(season) == if is_held { marks.compass(season) } else { none }
+}
+
 // The board as the player sees it, where a compass that the tracks set counts as a picked one.
 pub fn Board.as_shown(self) -> Board {
+  claim result.is_of(@spacing, @dots) and result.marks.tracks == @marks.tracks
+  claim every season: Season { result.marks.drift(season) == @marks.compass(season) }
+
+  // Such a compass rules out no track that the tracks themselves don't.
+  claim every track: Track {
+    laws.may_join(@spacing, @dots, result.marks, track)
+      == laws.may_join(@spacing, @dots, @marks, track)
+  }
+
   Board {
     ..self,
     marks: Marks { ..@marks, thaw: @marks.compass(:thaw), frost: @marks.compass(:frost) },
   }
 }
 
-pub fn Board.is_solved(self) -> Bool { @as_shown().is_an_answer() }
+pub fn Board.is_solved(self) -> Bool {
+  claim result == laws.solves(@spacing, @dots, @as_shown().marks)
+
+  @as_shown().is_an_answer()
+}
 
 // Whether the marks are a whole answer as they stand, with both wedges picked.
 pub fn Board.is_an_answer(self) -> Bool {

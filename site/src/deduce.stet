@@ -1,5 +1,5 @@
 // Solves a board as a person would: one forced step at a time, and never by guessing.
-import ./board { Board }
+import ./board { Board, tracks_set_the_compass }
 import ./hex { Drift }
 import ./laws
 import ./rules
@@ -265,6 +265,34 @@ pub fn Puzzle.deduce(spacing: Spacing, dots: [Dot]) -> Puzzle? {
 
 // Whether the board has this puzzle's dots, and goes by its rule for crossing.
 pub fn Puzzle.is_on(self, board: Board) -> Bool { board.is_of(@spacing, @dots) }
+
+// No wedge ever has to be picked. Tracks that all went one way would fit two wedges, and so give
+// the puzzle two answers.
+pub proof fn last_track_solves(puzzle: Puzzle, board: Board) {
+  require puzzle.is_on(board)
+  claim board.is_solved() == every season: Season { board.is_all_linked(season) }
+
+  if not board.is_all_linked(:thaw) or not board.is_all_linked(:frost) { return }
+  marks = board.marks
+  laws.herd_keeps_one_drift(board.spacing, board.dots, marks, :thaw)
+  laws.herd_keeps_one_drift(board.spacing, board.dots, marks, :frost)
+  prove every thaw: Drift {
+    every frost: Drift {
+      if laws.keeps_to(marks, :thaw, thaw) and laws.keeps_to(marks, :frost, frost) {
+        puzzle.answer.thaw == thaw and puzzle.answer.frost == frost
+      }
+    }
+  } by {
+    if laws.keeps_to(marks, :thaw, thaw) and laws.keeps_to(marks, :frost, frost) {
+      prove laws.solves(board.spacing, board.dots, Marks { ..marks, thaw, frost })
+    }
+  }
+
+  prove every season: Season { marks.compass(season) is not none } by {
+    tracks_set_the_compass(board, season)
+    laws.one_way_fits_two_drifts(marks, season)
+  }
+}
 
 // Anyone whose marks are right, but who lacks one of those that were `reached`, has a forced step.
 spec fn is_deducible(spacing: Spacing, dots: [Dot], reached: Marks) -> Bool {

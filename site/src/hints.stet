@@ -50,7 +50,17 @@ pub fn hint_for(puzzle: Puzzle, board: Board, preferred: Season) -> Hint? {
 
   other = if preferred == :thaw { Season.frost } else { Season.thaw }
   shown = board.as_shown()
+  proof right_tracks_set_right_compasses(puzzle, board)
   Hint.step(try (deduce.next_step(shown, preferred) else deduce.next_step(shown, other)))
+}
+
+proof fn right_tracks_set_right_compasses(puzzle: Puzzle, board: Board) {
+  require every track in board.marks.tracks { puzzle.answer.tracks.has(track) }
+  claim every season: Season {
+    if board.marks.drift_of_tracks(season) is some(drift) {
+      board.marks.compass(season) == drift and puzzle.answer.drift(season) == drift
+    }
+  }
 }
 
 pub fn Hint.season(self) -> Season {

@@ -71,6 +71,20 @@ pub spec fn follows_compass(track: Track, marks: Marks) -> Bool {
   if marks.drift(track.season) is some(drift) { drift.has(track.direction) } else { true }
 }
 
+pub spec fn goes_two_ways(marks: Marks, season: Season) -> Bool {
+  any a in marks.tracks {
+    any b in marks.tracks {
+      a.season == season and b.season == season and a.direction != b.direction
+    }
+  }
+}
+
+pub spec fn keeps_to(marks: Marks, season: Season, drift: Drift) -> Bool {
+  every track in marks.tracks {
+    if track.season == season { drift.has(track.direction) }
+  }
+}
+
 // Another ball's dot, from either end of the season, lies on the track. That ball needs a track of
 // its own, which would touch this one.
 pub spec fn is_in_the_way(dot: Dot, track: Track) -> Bool {
@@ -311,6 +325,14 @@ pub proof fn herd_keeps_one_drift(spacing: Spacing, dots: [Dot], marks: Marks, s
   claim any drift: Drift {
     every track in marks.tracks {
       if track.season == season { drift.has(track.direction) }
+    }
+  }
+}
+
+pub proof fn one_way_fits_two_drifts(marks: Marks, season: Season) {
+  claim goes_two_ways(marks, season) or any one: Drift {
+    any other: Drift {
+      one != other and keeps_to(marks, season, one) and keeps_to(marks, season, other)
     }
   }
 }

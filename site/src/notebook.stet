@@ -26,15 +26,24 @@ pub data Notebook { entries: Map<Text, Entry> = Map(), last_played: Text = "" }
 Entry is Json
 Notebook is Json
 
-// Earlier releases didn't count a herd as solved until both wedges were picked, so they may have
-// left one that's finished unmarked.
 pub fn read_saved(text: Str) -> Notebook? {
   var notebook = try from_text(text)
-  for title, edit entry in notebook.entries {
-    if not entry.was_solved and entry.is_finished(title) { entry.was_solved = true }
+  notebook.mark_solved()
+  notebook
+}
+
+// Earlier releases didn't count a herd as solved until both wedges were picked, so they may have
+// left one that's finished unmarked.
+fn Notebook.mark_solved(edit self) {
+  claim @last_played == old @last_played
+  claim every title: Text {
+    @entries.get(title) == (old @entries).get(title)
+      .map(entry => Entry { ..entry, was_solved: entry.was_solved or entry.is_finished(title) })
   }
 
-  notebook
+  for title, edit entry in @entries {
+    if not entry.was_solved and entry.is_finished(title) { entry.was_solved = true }
+  }
 }
 
 fn Entry.is_finished(self, title: Str) -> Bool {
