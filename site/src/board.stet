@@ -99,13 +99,6 @@ pub fn Board.as_shown(self) -> Board {
 pub fn Board.is_solved(self) -> Bool {
   claim result == laws.solves(@spacing, @dots, @as_shown().marks)
 
-  @as_shown().is_an_answer()
-}
-
-// Whether the marks are a whole answer as they stand, with both wedges picked.
-pub fn Board.is_an_answer(self) -> Bool {
-  claim result == laws.solves(@spacing, @dots, @marks)
-
   // In a solved herd, no ball vanishes and none comes from nowhere.
   claim if result {
     every dot in @dots {
@@ -113,6 +106,13 @@ pub fn Board.is_an_answer(self) -> Bool {
         and (dot.survey == :april or any track in @marks.tracks { track.to == dot })
     }
   }
+
+  @as_shown().is_an_answer()
+}
+
+// Whether the marks are a whole answer as they stand, with both wedges picked.
+pub fn Board.is_an_answer(self) -> Bool {
+  claim result == laws.solves(@spacing, @dots, @marks)
 
   Season.all.all(season => @marks.drift(season) is not none and @is_all_linked(season))
 }

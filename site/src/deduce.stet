@@ -290,7 +290,6 @@ pub proof fn last_track_solves(puzzle: Puzzle, board: Board) {
 
   prove every season: Season { marks.compass(season) is not none } by {
     tracks_set_the_compass(board, season)
-    laws.one_way_fits_two_drifts(marks, season)
   }
 }
 

@@ -329,14 +329,6 @@ pub proof fn herd_keeps_one_drift(spacing: Spacing, dots: [Dot], marks: Marks, s
   }
 }
 
-pub proof fn one_way_fits_two_drifts(marks: Marks, season: Season) {
-  claim goes_two_ways(marks, season) or any one: Drift {
-    any other: Drift {
-      one != other and keeps_to(marks, season, one) and keeps_to(marks, season, other)
-    }
-  }
-}
-
 // A track of an answer may join any part of it. If a dot were in its way, it would cross that dot's
 // own track.
 pub proof fn answers_may_join(
