@@ -32,6 +32,8 @@ The first is about the first four levels, and the rest are about all five.
   be lost, even if they're on different herds.
 - Clear and Start over don't ask first. Undo brings the marks back, but not after a reload or a
   visit to another herd.
+- An older game that only lacked its compasses is checked against its puzzle each time that the page
+  opens, until the next save. That takes about 40 ms for a Tangle.
 
 ## The rules
 
