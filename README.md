@@ -137,54 +137,58 @@ Tangles are numbered 1 to 999,999, and each opens within a second. Only in a Tan
 
 ## What's proved
 
-These hold for every call that returns.
+The proofs are about the game behind the page. What the page draws and says, and which move a tap, a
+drag or a key makes, are only tested.
+
+Here your *marks* are your tracks and the wedges that you've picked, and the *board* is a herd's dots
+with those marks. The *notebook* is what the browser keeps, with an entry for each herd.
 
 **The board**
 
-- Its marks keep rules 2 to 6, and no ball splits or merges, whatever moves are made or restored
-  from storage. So it never holds two tracks that cross by its own rule, which no move changes.
-- It counts as solved exactly when it keeps rules 1 to 6 and has both compasses set, by picks or by
-  tracks. In a puzzle, that's exactly when every dot is linked.
+- Your marks keep rules 2 to 6, and no ball splits or merges, whatever moves are made or restored
+  from storage. So no two tracks ever cross, by their level's rule.
+- A herd counts as solved exactly when every dot is linked. It then keeps rules 1 to 6, and both
+  compasses are set.
 - A compass is never blank while its season's tracks go in two directions, and no track goes against
-  it. A picked wedge always shows, and without two directions nothing else does. Drawing the compass,
-  the words about it, and what a press on the lit wedge does are only tested.
-- A track is accepted exactly when it keeps rules 2 to 6 beside the marks that stay, follows any
-  picked wedge and, outside Tangle, has no dot in its way, whether or not it's in the answer. While
-  your marks are right, a track of the answer is never refused.
-- A refused track changes nothing, and the reason for refusing it is true, down to the two dots
-  between which a ball would shrink. Putting that reason into words and rings is only tested.
+  it. A picked wedge always shows, and an unpicked one shows only while the tracks go in two
+  directions. That pressing the lit wedge then changes nothing is only tested.
+- A track is accepted exactly when it keeps rules 2 to 6 beside the tracks that it doesn't replace,
+  follows any picked wedge and, outside Tangle, has no dot in its way. It needn't be in the answer.
+  While your marks are right, a track of the answer is never refused.
+- A refused track changes no mark, and the reason for refusing it is true, down to the two dots
+  between which a ball would shrink.
 
 **Puzzles**
 
 - Every puzzle has exactly one answer, compasses included. From any right marks, made in any order,
-  some step is forced, so nobody has to guess. The setter only proposes dots, and they become a
-  puzzle if a solver finishes them by forced steps.
+  some step is forced, so nobody has to guess. A solver checks this each time that a puzzle is set,
+  and the setter tries layouts until one passes. That it always finds one is only tested.
 - A puzzle has three dots for each of its level's balls, all on the grid, and no two on one cell.
 
 **Hints**
 
-- There's a hint until the herd is solved. It never calls a right mark wrong, and never passes over
-  a mistake. It never asks for a compass that's set, or offers to clear one that the tracks hold.
-- Its reason is true: the dot that it names has just one partner, or the dots chosen for a compass
-  hint leave just one wedge. The wording and the rings on the map are only tested.
-- In a Tangle, the clues that are found for a dot are exactly those that rule out a partner that it
-  would otherwise have, and none is found just if there's no such partner. That a hint asks about
-  its own dot, and shows what was found, is only tested.
-- Its move changes just the track or the pick that it names, and is never refused. It never takes
-  away a right one or adds a wrong one, so hints lead from any position to the answer, at every level.
-- A hint that's on offer is true of the board as it is now.
+- There's a hint until the herd is solved. It never calls a right mark wrong, and while any mark is
+  wrong, it's about a wrong one. It never asks for a compass that's set, or offers to clear one that
+  the tracks hold.
+- Its reason is true, given your marks: the dot that it names has just one partner, or the dots
+  chosen for a compass hint leave just one wedge.
+- In a Tangle, the search for the clues that rule out a dot's other partners finds all of those and
+  no others. It finds none exactly when hiding the clues would give the dot no new partner. That a
+  hint runs this search on its own dot is only tested.
+- Its move changes just the track or the wedge that it names, and is never refused. It never takes
+  away a right mark or adds a wrong one, so hints lead from any position to the answer, at every level.
+- A hint that's waiting for "Show me" is true of the board as it is now.
 
 **The open game**
 
-- The puzzle is the open herd's, and the board has that puzzle's dots and its level's rule for
-  crossing, after any mix of moves, Undo, Redo, Back and other tabs' moves. Opening a herd, or taking
-  in another tab's moves, leaves nothing to undo. That Undo brings back the right marks, and that the
-  open herd is the one in the address, are only tested.
-- A move leaves your other tracks and picks alone. A new track only replaces one that left the same
-  dot or arrived at the same dot, and a pick only rubs out the tracks that go against it. Which move
-  a tap, a drag or a key makes is only tested.
-- The level and number of a herd are read back as that herd. Building the link and getting those
-  two words out of it are only tested.
+- The board always has the open herd's dots and its level's rule for crossing, after any mix of
+  moves, Undo, Redo, Back and other tabs' moves. Opening a herd, or taking in another tab's moves,
+  leaves nothing to undo. That Undo brings back the right marks, that the page hears of another tab's
+  moves, and that the open herd is the one in the address, are only tested.
+- A new track only replaces one that left the same dot or arrived at the same dot. Rubbing out a
+  track takes just that one, and picking a wedge only rubs out the tracks that go against it.
+- A herd's level and number are read back as that herd. Putting them into a link, and getting them
+  out of it, are only tested.
 
 **Saving**
 
@@ -194,17 +198,18 @@ These hold for every call that returns.
 - Marking older, finished games as solved, which the page does as it reads the notebook, changes
   nothing else in it. Finding which games those are is only tested.
 - Counting a new hint adds one, unless the count can go no higher. Counting one again changes
-  nothing, and writing a board forgets none. Two hints count as one exactly when they'd make the
-  same move. That the page counts each hint that it points out is only tested.
+  nothing, and saving a move leaves the count alone. Two hints count as one exactly when they'd make
+  the same move. That the page counts each hint that it points out is only tested.
 - Once a damaged notebook has been split into entries, each herd gets what its own entry says,
-  whatever is in the others. Splitting it, and telling the player of a loss, are only tested.
-- Nothing in a notebook can make restoring a board, counting a hint or finding the bookmark panic.
-  That leaves out overflow in sums on the dots' cells, which never come from storage.
+  whatever is in the others. Splitting it, and noticing a loss, are only tested.
+- Once a notebook has been read, nothing in it can crash the page as it restores a board, counts a
+  hint or chooses the herd to open. That reading it never crashes is only tested.
 
-The proofs take the laws on trust, along with the tables of directions, seasons and levels, Stet's
-own libraries, and its model of pages. They also share a few short helpers with the code, such as
-`Drift.has` and `Marks.is_linked`, so a slip in one of those is left to the tests. Those about the
-open game assume that the setter returned, as it did to open that game.
+Unless a rule says so, its proof doesn't rule out a crash or a hang, and none rules out overflow in
+sums on the dots' cells, which never come from storage. The proofs take on trust the rules as
+laws.stet states them, the tables of directions, seasons and levels, Stet's own libraries, and its
+model of pages. They also share a few short helpers with the code, such as `Drift.has` and
+`Marks.is_linked`, so a slip in one of those is left to the tests.
 
 ## What's checked at run time
 
