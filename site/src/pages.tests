@@ -44,6 +44,12 @@ pub fn dot(place: Int) -> Text {
   css(".dot[aria-label*='row {place / 10}, cell {place % 10}']")
 }
 
+// This takes a row and a cell, either of which may have two digits.
+pub fn dot_in(place: (Int, Int)) -> Text {
+  name = "row {place.0}, cell {place.1}"
+  css(".dot[aria-label$='{name}'], .dot[aria-label*='{name},']")
+}
+
 pub fn track_of(from: Int, to: Int) -> Text {
   start = "row {from / 10}, cell {from % 10} to"
   css(".track[aria-label*='{start}'][aria-label$='row {to / 10}, cell {to % 10}']")
