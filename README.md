@@ -74,6 +74,16 @@ And the setter owes the player two things:
 - Only picked wedges are saved, so all of this holds after Undo, Redo or a reload, in another tab and
   for older games. One that was saved with every track drawn and a blank compass counts as solved.
 
+### The guidance
+
+- A dot has *one way to go* if the page would accept just one track from it without replacing another.
+- Once there's a mark, the guidance turns to a season that starts with such a dot, unlinked, or else
+  to one whose compass is blank, even if that season is put aside. If both would do, it's the one
+  that's showing, or the thaw. It asks for that season's compass if it's blank, and otherwise for
+  such a dot.
+- If neither season will do, it says that some tracks are missing, whether the marks are right or wrong.
+- Advice names no dot, and isn't counted as a hint.
+
 ### Tangle
 
 A Tangle has 10 balls on Trek's grid, with no two dots on a cell. The setter also owes these:
@@ -179,6 +189,12 @@ with those marks. The *notebook* is what the browser keeps, with an entry for ea
   away a right mark or adds a wrong one, so hints lead from any position to the answer, at every level.
 - A hint that's waiting for "Show me" is true of the board as it is now.
 
+**The guidance**
+
+- It only asks for a dot with one way to go when the season that it names starts with an unlinked
+  one, and only asks for a compass that's blank. It chooses the season as "The guidance" says above,
+  and is never shown the answer. Putting that choice into words is only tested.
+
 **The open game**
 
 - The board always has the open herd's dots and its level's rule for crossing, after any mix of
@@ -248,7 +264,7 @@ It's all in site/src, where a file's styles and tests sit beside it.
 | Part | Files |
 |-|-|
 | Rules | hex, survey, laws, rules, board |
-| Solving and setting | deduce, ambiguity, hints, clues, herd, knots, tangles, setter |
+| Solving and setting | deduce, ambiguity, hints, advice, clues, herd, knots, tangles, setter |
 | State | game, play, gestures, address, notebook |
 | Drawing | plane, glacier, pieces, map, parade |
 | Panels | app, guide, words, compass, tools, picker, legend, ending, help |

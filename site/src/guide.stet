@@ -22,6 +22,7 @@ fn words_for(job: Job) -> Text {
       "Set the compass for the {season.label}. Dots at the edge of the herd say the most."
     :link(season) => "Link each {season.start.label} dot to its {season.end.label} dot. "
       + "Start with one that has only one way to go."
+    :look_again => "Some tracks are still missing. Try working back from where the balls stopped, or ask for a hint."
     :nothing => "Every ball is accounted for."
   }
 }

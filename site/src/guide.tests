@@ -1,11 +1,18 @@
 import test_tabs { BrowserTab, open_tab }
 
-import ./pages { dot_in, guidance, open_ramble, track_count }
+import ./board { Board }
+import ./helpers
+import ./pages { dot_in, guidance, open_ramble, tangle_dot, track_count }
+import ./setter { set_puzzle }
+import ./survey { Marks, Season, Track }
 
 with test_tabs
 
 const link_april =
   "Link each April dot to its July dot. Start with one that has only one way to go."
+
+const link_july =
+  "Link each July dot to its October dot. Start with one that has only one way to go."
 
 const steer_frost = "Set the compass for the frost. Dots at the edge of the herd say the most."
 
@@ -54,4 +61,69 @@ test "a compass alone can leave an April dot one way to go" {
   tab.click("In the thaw, east and north-east")
   tab.press("escape")
   expect guidance(tab) == link_april
+}
+
+test "the guide starts with the season that's showing, unless only the other has a settled dot" {
+  tab = open_ramble()
+  pages.set_compasses(tab)
+  tab.click("Just frost")
+  expect guidance(tab) == link_july
+
+  knotted = open_knotted_thaw()
+  knotted.click("In the frost, south-west and south-east")
+  knotted.click("Just thaw")
+  expect guidance(knotted) == link_july
+}
+
+// Finds a dot with one way to go as a player could, by trying every track from it.
+fn settled_track(board: Board, season: Season) -> Track? {
+  for from in board.dots.filter(dot => dot.survey == season.start) {
+    ways = board.dots.filter_map(to => {
+      var tried = copy board
+      tried.link(from, to) catch _ { return none }
+      if tried.marks.tracks.size > board.marks.tracks.size {
+        tried.marks.tracks.last()
+      } else {
+        none
+      }
+    })
+
+    if ways is [way] { return way }
+  }
+
+  none
+}
+
+// In Tangle 85 every mark is right, and the next step is from the end of a track. In Tangle 1 the
+// first track is wrong.
+test "when neither season has such a dot, the guide says the same of right marks as of wrong ones" {
+  set_time_limit(120s)
+  (number, is_right) = each((85, true), (1, false))
+  puzzle = set_puzzle(:tangle, number)
+  var board = Board.redrawn(:tangled, puzzle.dots, Marks { ..puzzle.answer, tracks: [] })
+  tab = open_tab("/?level=tangle&herd={number}")
+  for season in Season.all {
+    tab.press_in("In the {season.label}, {board.marks.drift(season)?.label() else ""}", "enter")
+  }
+
+  var next = if is_right {
+    settled_track(board, :thaw)
+  } else {
+    some(helpers.tracks_at(puzzle.dots, [(62, 64)])[0])
+  }
+
+  while next is some(track) {
+    board.link(track.from, track.to)
+    for end in [track.from, track.to] { tab.press_in(tangle_dot(end), "enter") }
+    tab.press("escape")
+    next = settled_track(board, :thaw) else settled_track(board, :frost)
+    expect guidance(tab) == match next?.season {
+      some(:thaw) => link_april
+      some(:frost) => link_july
+      none => "Some tracks are still missing. "
+        + "Try working back from where the balls stopped, or ask for a hint."
+    }
+  }
+
+  expect board.marks.tracks.all(track => puzzle.answer.tracks.has(track)) == is_right
 }
