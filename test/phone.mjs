@@ -107,14 +107,17 @@ class Phone {
     })
   }
 
-  // The picked dot and the tracks, as in { picked: "5/9", tracks: ["3/7 6/10"] }.
-  marks() {
-    return this.run(() => {
-      const places = element =>
-        [...element.ariaLabel.matchAll(/row (\d+), cell (\d+)/g)].map(it => `${it[1]}/${it[2]}`)
-      const all = selector => [...document.querySelectorAll(selector)].map(it => places(it).join(" "))
-      return { picked: all(".dot[aria-pressed=true]").join(), tracks: all(".track").sort() }
-    })
+  // The place of each dot that matches, or the two places of each track.
+  places(selector = ".dot") {
+    return this.run(selector => [...document.querySelectorAll(selector)].map(element =>
+      [...element.ariaLabel.matchAll(/row (\d+), cell (\d+)/g)].map(it => `${it[1]}/${it[2]}`).join(" ")
+    ), selector)
+  }
+
+  // As in { picked: "5/9", tracks: ["3/7 6/10"] }.
+  async marks() {
+    const picked = await this.places(".dot[aria-pressed=true]")
+    return { picked: picked.join(), tracks: (await this.places(".track")).sort() }
   }
 
   // Where a dot's middle is, and how many pixels it is from there to the next cell's.
@@ -137,6 +140,12 @@ class Phone {
   async link(...places) {
     for (const place of places) await this.press("Enter", selectorOf(place))
     await this.settle()
+  }
+
+  // Takes hints until there are this many tracks.
+  async takeHints(count) {
+    while ((await this.places(".track")).length < count) await this.press("h")
+    await this.press("Escape")
   }
 
   // The points are those of all the fingers that are down.
