@@ -142,6 +142,8 @@ Tangles are numbered 1 to 999,999, and each opens within a second. Only in a Tan
 - A track that rolls over a dot plainly goes on: it's drawn over the moss and under any pips, or
   round the rim of a ball that has a size. That dot's own tracks stay plain, and a tap on it picks
   the dot. In the first four levels, only a wrong track can do that, over a dot of the third survey.
+- A finger counts where its middle lands, however wide it is. On a ball that's in play, out to its
+  rim, it's on that dot. Elsewhere on a track, it's on that track, even one that's a cell long.
 - A dot that's pointed out shows in full, even if its survey has been put aside.
 - The rules beside the map are those of the open level.
 

@@ -163,6 +163,22 @@ class Phone {
     await this.touch("touchStart", [point], width)
     await this.lift()
   }
+
+  // Moves the fingers that are down. They rest at the end, so that the page doesn't fly on.
+  async move(starts, ends) {
+    for (let step = 1; step <= 8; step++) {
+      await this.touch("touchMove", starts.map((start, id) => between(start, ends[id], step / 8)))
+    }
+
+    await new Promise(resolve => setTimeout(resolve, 120))
+  }
+
+  // Puts the fingers down one after another, moves them together, and lifts them.
+  async slide(starts, ends) {
+    for (const id of starts.keys()) await this.touch("touchStart", starts.slice(0, id + 1))
+    await this.move(starts, ends)
+    await this.lift()
+  }
 }
 
 function selectorOf(place) {

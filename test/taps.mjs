@@ -59,6 +59,13 @@ await withPhone(async phone => {
   await phone.tap(moved(await phone.dot("12/4"), 4, -7), 20)
   assert.deepEqual(await phone.marks(), { picked: "12/4", tracks: ["10/5 12/5"] })
 
+  // A screen reader's click has no press, and counts as it's sent, even after a finger's drag.
+  await phone.open("ramble", 1)
+  await phone.slide([await phone.dot("1/2")], [await phone.dot("1/4")])
+  assert.deepEqual(await phone.marks(), { picked: "", tracks: ["1/2 1/4"] })
+  await phone.run(() => document.querySelector(".track").dispatchEvent(new PointerEvent("click", { bubbles: true })))
+  assert.deepEqual(await phone.marks(), { picked: "", tracks: [] })
+
   // Every ball and every track, on the two most crowded maps.
   for (const level of ["tangle", "stampede"]) {
     await phone.open(level, 1)

@@ -1,7 +1,11 @@
-// Turns drags and keys on the map into moves.
+// Turns taps, drags and keys on the map into moves.
+import page
+
 import ./plane { Point, middle_of }
 import ./play
-import ./survey { Dot }
+import ./survey { Dot, Track }
+
+pub type Target = dot(Dot) | track(Track) | ice
 
 // A press becomes a drag once the pointer has moved, and is off its dot. It takes both, since a tap
 // on a dot's edge can slip into the next cell.
@@ -10,10 +14,16 @@ data Press { dot: Dot, pointer: Int, start_on_screen: Point, at: Point, is_drag:
 // How many pixels a finger or a mouse may slip during a tap.
 const slip = 8.0
 
+// These are in the drawing's units. The radius takes in the tufts of a ball that has been picked.
+const ball_radius = 40.0
+const track_width = 30.0
+
 var press: Press? = none
 
-// The browser follows a drag with a click on the dot where it began.
-var is_click_spent = false
+// What to make of the click that ends a press. The browser even follows a drag with one.
+type Click = as_sent | meant_for(Target) | spent
+
+var next_click = Click.as_sent
 
 // The line from the held dot to the pointer. Anything that lets go of the dot ends the drag too.
 pub live tether = if @press is some(press) and press.is_drag and play.held == press.dot {
@@ -27,10 +37,13 @@ task forget_press {
   restart on play.herd, play.seasons, play.is_solved
 
   @press = none
+  @next_click = :as_sent
 }
 
-pub fn begin(dot: Dot, event: PointerEvent) {
-  @is_click_spent = false
+pub fn begin(target: Target, event: PointerEvent) {
+  aim = if event.touch or event.pen { touched_at(on_map(event)) } else { none }
+  @next_click = if aim is some(touched) { :meant_for(touched) } else { :as_sent }
+  :dot(dot) = (aim else target) else return
   if event.button != 0 or not play.is_in_play(dot) { return }
   @press = Press {
     dot,
@@ -42,16 +55,29 @@ pub fn begin(dot: Dot, event: PointerEvent) {
 
 fn on_screen(event: PointerEvent) -> Point { Point { x: event.client_x, y: event.client_y } }
 
-// The event has to come from the whole map's handler, here and in `finish`.
+fn on_map(event: PointerEvent) -> Point {
+  map = page.rect(".map") else panic("the map is missing")
+  corner = plane.corner_of(play.herd.level.radius)
+  Point {
+    x: (2.0 * (event.client_x - map.x) / map.width - 1.0) * corner.x,
+    y: (2.0 * (event.client_y - map.y) / map.height - 1.0) * corner.y,
+  }
+}
+
+// A browser hands a touch to whatever it likes best under the whole finger, which may be a track
+// beside the ball or a ball beside the track. So it only gets to choose where there's neither.
+fn touched_at(point: Point) -> Target? {
+  if dot_at(point, within: ball_radius) is some(dot) { return Target.dot(dot) }
+  Target.track(try play.board.marks.tracks.last_where(track => {
+    distance = point.distance_to_line(middle_of(track.from.cell), middle_of(track.to.cell))
+    play.seasons.has(track.season) and distance <= track_width / 2.0
+  }))
+}
+
 pub fn follow(event: PointerEvent) {
   var moved = @press else return
   if event.id != moved.pointer { return }
-  corner = plane.corner_of(play.herd.level.radius)
-  moved.at = Point {
-    x: (2.0 * event.x / event.width - 1.0) * corner.x,
-    y: (2.0 * event.y / event.height - 1.0) * corner.y,
-  }
-
+  moved.at = on_map(event)
   has_moved = on_screen(event).distance_to(moved.start_on_screen) > slip
   if not moved.is_drag and has_moved and dot_at(moved.at) != moved.dot {
     moved.is_drag = true
@@ -65,8 +91,9 @@ pub fn finish(event: PointerEvent) {
   if @press?.pointer != event.id { return }
   follow(event)
   ended = @press.take() else return
-  @is_click_spent = ended.is_drag
-  if not ended.is_drag or play.held != ended.dot { return }
+  if not ended.is_drag { return }
+  @next_click = :spent
+  if play.held != ended.dot { return }
   match dot_at(ended.at) {
     some(target) if target != ended.dot => play.connect(ended.dot, target)
     else => play.let_go()
@@ -77,14 +104,30 @@ pub fn cancel() {
   if @press.take() is some(ended) and ended.is_drag { play.let_go() }
 }
 
-pub fn click(dot: Dot) {
-  if not @is_click_spent { play.tap(dot) }
-  @is_click_spent = false
+pub fn click(target: Target, event: PointerEvent) {
+  // A screen reader's click may come with no press, and the last press may have had no click.
+  if event.click_count == 0 { @next_click = :as_sent }
+  match replace(edit @next_click, :as_sent) {
+    :as_sent => tap(target)
+    :meant_for(touched) => {
+      tap(touched)
+      if touched is :dot(dot) { Window.focus(id_of(dot)) }
+    }
+    :spent => {}
+  }
 }
 
-fn dot_at(point: Point) -> Dot? {
+fn tap(target: Target) {
+  match target {
+    :dot(dot) => play.tap(dot)
+    :track(track) => play.erase(track)
+    :ice => play.let_go()
+  }
+}
+
+fn dot_at(point: Point, within: F64 = plane.pitch / 2.0) -> Dot? {
   play.board.dots.first_where(dot => {
-    play.is_in_play(dot) and middle_of(dot.cell).distance_to(point) < plane.pitch / 2.0
+    play.is_in_play(dot) and middle_of(dot.cell).distance_to(point) < within
   })
 }
 

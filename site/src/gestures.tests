@@ -1,6 +1,6 @@
 import test_tabs { BrowserTab, css, open_blank_tab, wait }
 
-import ./pages { dot, guidance, open_ramble, track_count, track_of }
+import ./pages { dot, dot_in, guidance, open_ramble, track_count, track_of }
 
 with test_tabs
 
@@ -72,6 +72,23 @@ test "a finger can drag or tap, and a canceled touch draws nothing" {
   tab.tap(dot(32))
   tab.tap(dot(22))
   expect track_count(tab) == 2
+}
+
+test "a finger on the edge of a ball that's under a track picks or drags that ball" {
+  tab = open_blank_tab()
+  tab.resize(390, 664)
+  tab.add_touch_screen()
+  tab.visit(pages.tangle)
+  for end in [(3, 7), (6, 10)] { tab.tap(dot_in(end)) }
+  coat = css(".dot[aria-label='July, row 5, cell 9'] .coat")
+  tab.finger_down(coat, 10.5, 3.0)
+  tab.finger_up()
+  expect tab.name_of(css(".dot[aria-pressed=true]:focus")) == "July, row 5, cell 9"
+  tab.press("escape")
+  tab.finger_down(coat, 10.5, 3.0)
+  tab.finger_move(dot(87), 10.0, 10.0)
+  tab.finger_up()
+  expect tab.count(track_of(59, 87)) == 1 and track_count(tab) == 2
 }
 
 // In Stroll 9, dot 42 is at (-200, 0). Its three pips reach out toward dot 51, which it can be

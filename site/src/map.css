@@ -2,7 +2,8 @@
 .refusing { --spotlight: var(--alarm) }
 
 .track { cursor: pointer; outline: none; animation: appear 0.25s }
-.track:hover { opacity: 0.6 }
+/* After a tap on a ball, a touch screen may leave the hover on a track beside it. */
+@media (hover: hover) { .track:hover { opacity: 0.6 } }
 .glow { stroke: var(--spotlight); stroke-width: 80; stroke-linecap: round; opacity: 0.5 }
 
 .dot { cursor: pointer; outline: none; -webkit-tap-highlight-color: transparent }

@@ -21,7 +21,13 @@ pub view SurveyMap() {
     on.pointerup={gestures.finish(event)}
     on.pointercancel={gestures.cancel()}
   >
-    <g role="presentation" on.click={play.let_go()}><Grid radius={play.herd.level.radius}/></g>
+    <g
+      role="presentation"
+      on.pointerdown={gestures.begin(:ice, event)}
+      on.click={gestures.click(:ice, event)}
+    >
+      <Grid radius={play.herd.level.radius}/>
+    </g>
     for track in play.board.marks.tracks key (track.from.cell, track.to.cell) {
       <MapTrack track={track}/>
     }
@@ -50,7 +56,8 @@ view MapTrack(track: Track) {
     role="button"
     tabindex="-1"
     aria-label={words.track_name(track, play.herd.level.radius)}
-    on.click={play.erase(track)}
+    on.pointerdown={gestures.begin(:track(track), event)}
+    on.click={gestures.click(:track(track), event)}
     on.keydown.enter={play.erase(track)}
   >
     if play.notice is some(notice) and notice.tracks.has(track) {
@@ -114,9 +121,9 @@ view MapDot(dot: Dot) {
     aria-disabled={not play.is_in_play(dot)}
     aria-label={words.name_of(dot, play.herd.level.radius)}
     aria-pressed={play.held == dot}
-    on.click={gestures.click(dot)}
+    on.click={gestures.click(:dot(dot), event)}
     on.keydown={gestures.press_key(dot, event)}
-    on.pointerdown={gestures.begin(dot, event)}
+    on.pointerdown={gestures.begin(:dot(dot), event)}
     // This makes the dot keep the pointer, even off the map.
     on.pointermove={}
   >

@@ -12,6 +12,14 @@ pub fn Point.text(self) -> Text { "{@x.to_fixed(1)} {@y.to_fixed(1)}" }
 
 pub fn Point.distance_to(self, other: Point) -> F64 { (other.x - @x).hypot(other.y - @y) }
 
+// How far it is to the nearest point of the line between two different points.
+pub fn Point.distance_to_line(self, start: Point, end: Point) -> F64 {
+  (across, down) = (end.x - start.x, end.y - start.y)
+  along = ((@x - start.x) * across + (@y - start.y) * down) / (across * across + down * down)
+  part = along.clamp(0.0, 1.0)
+  @distance_to(Point { x: start.x + part * across, y: start.y + part * down })
+}
+
 pub fn middle_of(cell: Cell) -> Point {
   Point { x: pitch * (F64(cell.q) + F64(cell.r) / 2.0), y: row_height * F64(cell.r) }
 }
