@@ -129,6 +129,11 @@ class Phone {
     }, selectorOf(place))
   }
 
+  // How far the page is zoomed in, and which part of it shows.
+  view() {
+    return this.run(() => ({ scale: visualViewport.scale, x: visualViewport.pageLeft, y: visualViewport.pageTop }))
+  }
+
   // Sends a key to an element, so that setting up doesn't rest on the touches being tested.
   press(key, selector = ".page") {
     return this.run((key, selector) => {
@@ -148,10 +153,13 @@ class Phone {
     await this.press("Escape")
   }
 
-  // The points are those of all the fingers that are down.
-  touch(type, points, width = 20) {
-    const touchPoints = points.map(({ x, y }, id) => ({ id, x, y, radiusX: width / 2, radiusY: width / 2 }))
-    return this.send("Input.dispatchTouchEvent", { type, touchPoints })
+  // The points are those of all the fingers that are down. Chromium takes them in the page's pixels,
+  // which grow as it zooms.
+  async touch(type, points, width = 20) {
+    const { scale } = await this.view()
+    const size = { radiusX: width / 2, radiusY: width / 2 }
+    const touchPoints = points.map(({ x, y }, id) => ({ id, x: x / scale, y: y / scale, ...size }))
+    await this.send("Input.dispatchTouchEvent", { type, touchPoints })
   }
 
   async lift() {
@@ -168,6 +176,7 @@ class Phone {
   async move(starts, ends) {
     for (let step = 1; step <= 8; step++) {
       await this.touch("touchMove", starts.map((start, id) => between(start, ends[id], step / 8)))
+      await this.settle()
     }
 
     await new Promise(resolve => setTimeout(resolve, 120))
