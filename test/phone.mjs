@@ -129,9 +129,23 @@ class Phone {
     }, selectorOf(place))
   }
 
+  // The middle of any other element, while the page isn't zoomed.
+  middleOf(selector) {
+    return this.run(selector => {
+      const { x, y, width, height } = document.querySelector(selector).getBoundingClientRect()
+      return { x: x + width / 2, y: y + height / 2 }
+    }, selector)
+  }
+
   // How far the page is zoomed in, and which part of it shows.
   view() {
     return this.run(() => ({ scale: visualViewport.scale, x: visualViewport.pageLeft, y: visualViewport.pageTop }))
+  }
+
+  async resetView() {
+    await this.send("Emulation.setPageScaleFactor", { pageScaleFactor: 1 })
+    await this.run(() => scrollTo(0, 0))
+    await this.settle()
   }
 
   // Sends a key to an element, so that setting up doesn't rest on the touches being tested.
@@ -153,12 +167,12 @@ class Phone {
     await this.press("Escape")
   }
 
-  // The points are those of all the fingers that are down. Chromium takes them in the page's pixels,
-  // which grow as it zooms.
+  // The points are those of all the fingers that are down, or for "touchEnd", of those that lift.
+  // Chromium takes them in the page's pixels, which grow as it zooms.
   async touch(type, points, width = 20) {
     const { scale } = await this.view()
     const size = { radiusX: width / 2, radiusY: width / 2 }
-    const touchPoints = points.map(({ x, y }, id) => ({ id, x: x / scale, y: y / scale, ...size }))
+    const touchPoints = points.map(({ x, y, id }, at) => ({ id: id ?? at, x: x / scale, y: y / scale, ...size }))
     await this.send("Input.dispatchTouchEvent", { type, touchPoints })
   }
 

@@ -4,6 +4,56 @@ import assert from "node:assert/strict"
 
 import { between, moved, withPhone } from "./phone.mjs"
 
+// Once a second finger is down, each of these may follow any other, until no finger is left.
+const steps = ["down", "down", "move", "move", "up", "up", "up"]
+
+let seed = 1
+
+function oneOf(choices) {
+  seed = seed * 48271 % 2147483647
+  return choices[seed % choices.length]
+}
+
+// Everything that a move or a refusal would change.
+async function stateOf(phone) {
+  const rest = await phone.run(() => ({
+    guidance: document.querySelector(".guide").textContent,
+    saved: { ...localStorage },
+  }))
+  return { ...await phone.marks(), ...rest }
+}
+
+// The first finger may begin a drag before the second comes down.
+async function playFingers(phone, spots) {
+  const before = await stateOf(phone), story = []
+  let fingers = [], nextId = 0
+  const take = async step => {
+    const finger = oneOf(fingers), { x, y } = oneOf(oneOf(spots))
+    story.push({ step, finger: step == "down" ? nextId : finger.id, x, y })
+    if (step == "down") {
+      fingers.push({ x, y, id: nextId++ })
+      await phone.touch("touchStart", fingers)
+    } else if (step == "move") {
+      for (const part of [0.5, 1]) {
+        Object.assign(finger, between(finger, { x, y }, part))
+        await phone.touch("touchMove", fingers)
+      }
+    } else {
+      await phone.touch("touchEnd", [finger])
+      fingers = fingers.filter(other => other != finger)
+    }
+  }
+
+  for (const step of oneOf([["down", "down"], ["down", "move", "down"]])) await take(step)
+  while (fingers.length > 0) {
+    assert.deepEqual({ story, ...await stateOf(phone) }, { story, ...before })
+    await take(fingers.length == 3 ? "up" : oneOf(steps))
+  }
+
+  await phone.settle()
+  assert.deepEqual({ story, ...await stateOf(phone) }, { story, ...before })
+}
+
 await withPhone(async phone => {
   await phone.open("ramble", 1)
   await phone.link("6/5", "3/6")
@@ -26,4 +76,15 @@ await withPhone(async phone => {
   assert.deepEqual(await phone.marks(), { picked: "", tracks: [] })
   await phone.slide([from], [to])
   assert.deepEqual(await phone.marks(), { picked: "", tracks: ["1/2 1/4"] })
+
+  // Fingers come, go and move at random among dots, tracks, ice, and the page round the map.
+  await phone.open("ramble", 1)
+  await phone.takeHints(10)
+  const dots = await Promise.all((await phone.places()).map(place => phone.dot(place)))
+  const gaps = dots.map(dot => moved(dot, dot.pitch / 2, 0))
+  const around = await Promise.all(["h1", ".guide", "[aria-label=Undo]"].map(it => phone.middleOf(it)))
+  for (let round = 0; round < 60; round++) {
+    await playFingers(phone, [dots, dots, dots, gaps, [...around, { x: 2, y: 300 }]])
+    await phone.resetView()
+  }
 })
