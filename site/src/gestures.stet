@@ -1,4 +1,5 @@
 // Turns taps, drags and keys on the map into moves.
+import browser
 import page
 
 import ./plane { Point, middle_of }
@@ -40,7 +41,15 @@ task forget_press {
   @next_click = :as_sent
 }
 
+// A second finger makes a pinch, even if it's off the map. The browser tells of a finger's touch
+// after its press, so this also calls off any press that the new finger has just begun.
+task heed_pinches {
+  document.on_touchstart(event => if event.touches.size > 1 { cancel() })
+  await until false
+}
+
 pub fn begin(target: Target, event: PointerEvent) {
+  cancel()
   aim = if event.touch or event.pen { touched_at(on_map(event)) } else { none }
   @next_click = if aim is some(touched) { :meant_for(touched) } else { :as_sent }
   :dot(dot) = (aim else target) else return
@@ -101,6 +110,7 @@ pub fn finish(event: PointerEvent) {
 }
 
 pub fn cancel() {
+  @next_click = :spent
   if @press.take() is some(ended) and ended.is_drag { play.let_go() }
 }
 
