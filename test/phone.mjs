@@ -142,9 +142,11 @@ class Phone {
     return this.run(() => ({ scale: visualViewport.scale, x: visualViewport.pageLeft, y: visualViewport.pageTop }))
   }
 
-  async resetView() {
-    await this.send("Emulation.setPageScaleFactor", { pageScaleFactor: 1 })
-    await this.run(() => scrollTo(0, 0))
+  // Zooms with no touch, and brings an element as near to the middle as it can come.
+  async look(scale, selector) {
+    await this.send("Emulation.setPageScaleFactor", { pageScaleFactor: scale })
+    await this.settle()
+    await this.run(it => document.querySelector(it).scrollIntoView({ block: "center", inline: "center" }), selector)
     await this.settle()
   }
 

@@ -85,6 +85,6 @@ await withPhone(async phone => {
   const around = await Promise.all(["h1", ".guide", "[aria-label=Undo]"].map(it => phone.middleOf(it)))
   for (let round = 0; round < 60; round++) {
     await playFingers(phone, [dots, dots, dots, gaps, [...around, { x: 2, y: 300 }]])
-    await phone.resetView()
+    await phone.look(1, "h1")
   }
 })
