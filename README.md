@@ -144,6 +144,8 @@ Tangles are numbered 1 to 999,999, and each opens within a second. Only in a Tan
   the dot. In the first four levels, only a wrong track can do that, over a dot of the third survey.
 - A finger counts where its middle lands, however wide it is. On a ball that's in play, out to its
   rim, it's on that dot. Elsewhere on a track, it's on that track, even one that's a cell long.
+- Two fingers zoom and move the page, as they do off the map. One finger taps and drags dots at any
+  zoom, and doesn't scroll.
 - Once a second finger is down, on the map or off it, nothing is picked, drawn, refused or rubbed
   out until all have lifted. A drag that had begun is called off, and a dot that was tapped stays picked.
 - A dot that's pointed out shows in full, even if its survey has been put aside.

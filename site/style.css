@@ -84,7 +84,7 @@ main { display: grid; grid-template: minmax(0, 1fr) / minmax(0, 1fr) 21.5rem; ga
 
 .field { display: flex; flex-direction: column; gap: 0.6rem; min-height: 0 }
 
-/* A finger on the map can't scroll the page, so the map must never fill the window. */
+/* One finger on the map can't scroll the page, so unzoomed, the map must never fill the window. */
 .stage {
   position: relative;
   flex: 1;

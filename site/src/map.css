@@ -1,4 +1,5 @@
-.map { user-select: none; touch-action: none }
+/* One finger plays, and two zoom and move the page. */
+.map { user-select: none; touch-action: pinch-zoom }
 .refusing { --spotlight: var(--alarm) }
 
 .track { cursor: pointer; outline: none; animation: appear 0.25s }
