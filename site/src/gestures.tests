@@ -1,6 +1,8 @@
-import test_tabs { BrowserTab, css, open_blank_tab, wait }
+import test_tabs { BrowserTab, css, open_blank_tab, open_tab, wait }
 
 import ./pages { dot, dot_in, guidance, open_ramble, track_count, track_of }
+import ./setter { Level, set_puzzle }
+import ./words
 
 with test_tabs
 
@@ -166,6 +168,35 @@ test "the left and down arrows lead their own ways" {
   // 24 is nearer, but 35 is straight below.
   tab.press("down")
   expect tab.is_focused(dot(35))
+}
+
+test "with both seasons showing, the arrows lead from every dot to every other" {
+  set_time_limit(120s)
+  (level, number) = each(
+    (Level.ramble, 15),
+    (Level.stroll, 140),
+    (Level.trek, 20),
+    (Level.stampede, 34),
+    (Level.tangle, 32),
+  )
+  tab = open_tab("/?level={level.name}&herd={number}")
+  names = set_puzzle(level, number).dots.map(it => words.name_of(it, level.radius))
+  var leads_to = Map<Text, List<Text>>()
+  for name in names {
+    for key in ["left", "right", "up", "down"] {
+      tab.press_in(name, key)
+      leads_to.get_or_insert(name, []).push(tab.name_of(css(".dot:focus")))
+    }
+  }
+
+  for start in names {
+    var reached = Set.of([start])
+    for _ in names {
+      for next in reached.keys().flat_map(name => leads_to[name]) { reached.add(next) }
+    }
+
+    expect names.filter(name => not reached.has(name)) == []
+  }
 }
 
 test "a dot that's put aside can't be picked" {
