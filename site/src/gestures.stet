@@ -2,6 +2,8 @@
 import browser
 import page
 
+import ./arrows { Arrow, next_cell }
+import ./hex { Cell }
 import ./plane { Point, middle_of }
 import ./play
 import ./survey { Dot, Track }
@@ -121,7 +123,7 @@ pub fn click(target: Target, event: PointerEvent) {
     :as_sent => tap(target)
     :meant_for(touched) => {
       tap(touched)
-      if touched is :dot(dot) { Window.focus(id_of(dot)) }
+      if touched is :dot(dot) { Window.focus(id_of(dot.cell)) }
     }
     :spent => {}
   }
@@ -141,35 +143,23 @@ fn dot_at(point: Point, within: F64 = plane.pitch / 2.0) -> Dot? {
   })
 }
 
-pub fn id_of(dot: Dot) -> HtmlName { "dot_{dot.cell.q}_{dot.cell.r}" }
+pub fn id_of(cell: Cell) -> HtmlName { "dot_{cell.q}_{cell.r}" }
 
 pub fn press_key(dot: Dot, event: KeyEvent) {
   if event.alt or event.ctrl or event.meta { return }
   match event.key {
     "Enter" | " " => if not event.repeat { play.tap(dot) }
-    "ArrowLeft" => move_focus(dot, -1.0, 0.0)
-    "ArrowRight" => move_focus(dot, 1.0, 0.0)
-    "ArrowUp" => move_focus(dot, 0.0, -1.0)
-    "ArrowDown" => move_focus(dot, 0.0, 1.0)
+    "ArrowLeft" => move_focus(dot, :left)
+    "ArrowRight" => move_focus(dot, :right)
+    "ArrowUp" => move_focus(dot, :up)
+    "ArrowDown" => move_focus(dot, :down)
     else => return
   }
 
   event.prevent_default()
 }
 
-// Goes to the nearest dot that lies that way, and favors those that are straight ahead.
-fn move_focus(dot: Dot, right: F64, down: F64) {
-  start = middle_of(dot.cell)
-  var best: Dot? = none, least = 0.0
-  for other in play.board.dots {
-    end = middle_of(other.cell)
-    ahead = (end.x - start.x) * right + (end.y - start.y) * down
-    cost = ahead + 2.0 * ((end.x - start.x) * down + (end.y - start.y) * right).abs()
-    if ahead > 1.0 and play.is_in_play(other) and (best is none or cost < least) {
-      best = other
-      least = cost
-    }
-  }
-
-  if best is some(next) { Window.focus(id_of(next)) }
+fn move_focus(dot: Dot, arrow: Arrow) {
+  cells = play.board.dots.filter(other => play.is_in_play(other)).map(other => other.cell)
+  if next_cell(cells, dot.cell, arrow) is some(next) { Window.focus(id_of(next)) }
 }

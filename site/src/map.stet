@@ -111,7 +111,7 @@ view MapDot(dot: Dot) {
   live is_cited = play.notice is some(notice) and notice.clues.has(dot)
 
   <g
-    id={gestures.id_of(dot)}
+    id={gestures.id_of(dot.cell)}
     class="dot"
     class.aside={not play.is_in_play(dot)}
     class.pointed-out={@is_ringed or @is_cited}
