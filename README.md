@@ -148,6 +148,9 @@ Tangles are numbered 1 to 999,999, and each opens within a second. Only in a Tan
   zoom, and doesn't scroll.
 - Once a second finger is down, on the map or off it, nothing is picked, drawn, refused or rubbed
   out until all have lifted. A drag that had begun is called off, and a dot that was tapped stays picked.
+- An arrow key goes to the nearest dot in play that lies its way, and favors one that's straight
+  ahead. Where that would leave a dot out of reach, an arrow goes along its row or to the next row
+  instead. So the arrows lead from any dot in play to every other, whichever seasons show.
 - A dot that's pointed out shows in full, even if its survey has been put aside.
 - The rules beside the map are those of the open level.
 
@@ -212,6 +215,13 @@ with those marks. The *notebook* is what the browser keeps, with an entry for ea
 - A herd's level and number are read back as that herd. Putting them into a link, and getting them
   out of it, are only tested.
 
+**The arrow keys**
+
+- Among any dots at all, the arrows lead from each to every other. An arrow only moves in its own
+  direction, and moves whenever a dot lies that way. The page checks its routes at each press, and
+  mends them until they lead everywhere. That this comes to an end, and that the page hands it the
+  dots in play and moves the focus, are only tested.
+
 **Saving**
 
 - A board that's written in the notebook comes back the same, and so does a notebook that's turned
@@ -271,7 +281,7 @@ It's all in site/src, where a file's styles and tests sit beside it.
 |-|-|
 | Rules | hex, survey, laws, rules, board |
 | Solving and setting | deduce, ambiguity, hints, advice, clues, herd, knots, tangles, setter |
-| State | game, play, gestures, address, notebook |
+| State | game, play, gestures, arrows, address, notebook |
 | Drawing | plane, glacier, pieces, map, parade |
 | Panels | app, guide, words, compass, tools, picker, legend, ending, help |
 
