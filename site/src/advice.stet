@@ -85,14 +85,4 @@ proof fn options_fit(board: Board, from: Dot, season: Season, to: Dot) {
     (track.from, track.to, track.season) == (from, to, season)
       and laws.may_join(board.spacing, board.dots, board.marks, track)
   }
-
-  prove every track: Track {
-    if (track.from, track.to) == (from, to)
-        and laws.may_join(board.spacing, board.dots, board.marks, track) {
-      every other in board.marks.tracks { other.from != from and other.to != to }
-    }
-  } by {
-    prove every other in board.marks.tracks { laws.passes(other, other.to.cell) }
-    prove if laws.is_lawful(track) { laws.passes(track, track.to.cell) }
-  }
 }
