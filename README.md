@@ -23,10 +23,12 @@ It's written in Stet, whose pages are experimental. It has only been tried in Ch
 
 ## Limits
 
-The first is about the first four levels, and the rest are about all five.
+These are about all five levels, except where they name some.
 
 - Outside Tangle, a puzzle seldom needs its clues: 9,997 of 10,000 herds that were tried can be
   deduced without any. Those levels keep their puzzles, since links and saved games depend on them.
+- A Stroll may repeat another's dots, as Stroll 132 does those of Stroll 33.
+- A phone on its side may need scrolling between Hint and its words.
 - A browser that's killed may lose its last minute's moves.
 - A browser has no lock on its storage, so if two tabs save within a few milliseconds, one move may
   be lost, even if they're on different herds.
@@ -272,10 +274,12 @@ to accept both. For rule 12, that's two ways to link one season with every clue 
 - Everything that the page shows and does: the drawing, the wording, taps, drags, touch, keys,
   addresses, storage that's full or damaged, the replay, and the fit on a phone held either way.
   Tests measure where arrowheads and clues lie, but how plain they look was judged from pictures.
+- Wide fingers, pinches and zoom. A page test can't give a finger a width or keep a zoom, so the
+  scripts in test/ drive the built site on Chromium's emulated phone. No real phone has been tried.
 
 ## The code
 
-It's all in site/src, where a file's styles and tests sit beside it.
+Apart from those scripts, it's all in site/src, where a file's styles and tests sit beside it.
 
 | Part | Files |
 |-|-|
@@ -293,7 +297,7 @@ Links and saved games name a puzzle by its level and number, so a change to the 
 draws changes everyone's puzzles. A test pins them.
 
 The page uses Stet's look, icons, dialog, toasts, tooltips, shortcuts and extra/undo. It leaves out
-extra/zoomable, whose drags and arrow keys the map needs for itself, and widgets/list_keys, which
-moves along one axis where the dots are scattered over two. It also leaves out widgets/tabs, since
-the levels are links and the season switch filters one map. Lost marks are told in the guidance and
-not a toast, so that the words stay until the player acts.
+extra/zoomable, whose drags and arrow keys the map needs for itself, so a pinch zooms the whole page.
+It also leaves out widgets/list_keys, which moves along one axis where the dots are scattered over
+two, and widgets/tabs, since the levels are links and the season switch filters one map. Lost marks
+are told in the guidance and not a toast, so that the words stay until the player acts.

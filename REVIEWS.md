@@ -119,3 +119,7 @@ and 5 were seen with Chromium's emulated touch screen at 390 by 664, and not on 
 - **May Strolls repeat?** Stroll 132 has the same dots as Stroll 33, with other clues. Of the first
   1,000 Strolls, 15 repeat an earlier one's dots, and of the first 50,000, a third do. Changing that
   would change numbered puzzles.
+
+## 2027-01-09, since those reviews
+
+Bugs 1 to 5 are fixed. The owner answered both questions by making them limits, which README.md gives.
