@@ -8,12 +8,14 @@ test "a knot has one answer, though its thaw alone can be linked in two ways" {
 }
 
 test "with either of a knot's sizes hidden, there's a second answer" {
-  hidden = placed(:april, each(63, 92)).cell
+  hidden = placed(:april, each("6/3", "9/2")).cell
   dots = knot.map(dot => if dot.cell == hidden { Dot { ..dot, size: none } } else { dot })
   expect has_two_answers(dots)
   found = answers(dots).map(marks => Set.of(marks.tracks))
   expect found.size == 2 and found.has(Set.of(tracks_at(dots, knot_thaw + knot_frost)))
-  expect found.has(Set.of(tracks_at(dots, knot_frost + [(63, 83), (64, 65), (73, 74)])))
+  expect found.has(
+    Set.of(tracks_at(dots, knot_frost + [("6/3", "8/3"), ("6/4", "6/5"), ("7/3", "7/4")]))
+  )
 }
 
 test "the same tracks under another compass don't count as a second way" {

@@ -11,37 +11,38 @@ test "the map shows three surveys of the herd, and its clues" {
   expect tab.count(css(".dot .july")) == 7
   expect tab.count(css(".dot .october")) == 7
   expect tab.texts(css(".dot .size-tag")) == ["11", "9", "9", "8"]
-  expect tab.count(css(".dot[aria-label='April, row 6, cell 3, rolls 3'] .roll-tag circle")) == 3
-  expect tab.attribute(dot(35), "transform") == "translate(100.0 -173.2)"
+  expect tab.name_of(dot("6/3")) == "April, row 6, cell 3, rolls 3"
+  expect tab.count(dot("6/3", part: ".roll-tag circle")) == 3
+  expect tab.attribute(dot("3/5"), "transform") == "translate(100.0 -173.2)"
 }
 
 test "two taps draw a track from the earlier dot, whichever is tapped first" {
   tab = open_ramble()
-  tab.click(dot(15))
-  expect tab.attribute(dot(15), "aria-pressed") == "true"
-  tab.click(dot(35))
+  tab.click(dot("1/5"))
+  expect tab.attribute(dot("1/5"), "aria-pressed") == "true"
+  tab.click(dot("3/5"))
   expect guidance(tab) == "Linked: 2 cells north-east in the thaw."
-  expect tab.attribute(track_of(35, 15), "transform") == "translate(100.0 -173.2) rotate(-60)"
+  expect tab.attribute(track_of("3/5", "1/5"), "transform") == "translate(100.0 -173.2) rotate(-60)"
   expect tab.attribute(css(".track .thaw .bed"), "d") == "M0 0H200"
-  expect tab.attribute(dot(15), "aria-pressed") == "false"
+  expect tab.attribute(dot("1/5"), "aria-pressed") == "false"
 }
 
 test "a track is rubbed out by linking its ends again, or by a click on it" {
   tab = open_ramble()
-  link(tab, 12, 14)
-  link(tab, 14, 12)
+  link(tab, "1/2", "1/4")
+  link(tab, "1/4", "1/2")
   expect track_count(tab) == 0
-  link(tab, 12, 14)
-  tab.click(track_of(12, 14))
+  link(tab, "1/2", "1/4")
+  tab.click(track_of("1/2", "1/4"))
   expect track_count(tab) == 0 and guidance(tab) == "Track rubbed out."
 }
 
 test "a dot is let go by a second tap, by Escape, or for another of its survey" {
   tab = open_ramble()
   held = css(".dot[aria-pressed=true]")
-  link(tab, 12, 12)
+  link(tab, "1/2", "1/2")
   expect tab.count(held) == 0
-  link(tab, 12, 32)
+  link(tab, "1/2", "3/2")
   expect tab.name_of(held) == "April, row 3, cell 2, rolls 1"
   tab.press("escape")
   expect tab.count(held) == 0 and track_count(tab) == 0
@@ -49,12 +50,12 @@ test "a dot is let go by a second tap, by Escape, or for another of its survey" 
 
 test "a track that breaks a rule is refused, with the reason" {
   (from, to, reason) = each(
-    (12, 24, "A track joins one survey to the next: April to July, or July to October."),
-    (12, 36, "A ball rolls in a straight line, and those two dots aren't on one."),
-    (34, 86, "That's 5 cells, and a ball rolls 3 at most."),
-    (32, 34, "That ball rolled exactly 1 cell, and not 2."),
-    (35, 36, "A ball never shrinks, so 11 cm can't become 9 cm."),
-    (12, 15, "Another ball's dot is in the way, so their tracks would cross."),
+    ("1/2", "2/4", "A track joins one survey to the next: April to July, or July to October."),
+    ("1/2", "3/6", "A ball rolls in a straight line, and those two dots aren't on one."),
+    ("3/4", "8/6", "That's 5 cells, and a ball rolls 3 at most."),
+    ("3/2", "3/4", "That ball rolled exactly 1 cell, and not 2."),
+    ("3/5", "3/6", "A ball never shrinks, so 11 cm can't become 9 cm."),
+    ("1/2", "1/5", "Another ball's dot is in the way, so their tracks would cross."),
   )
   tab = open_ramble()
   link(tab, from, to)
@@ -63,23 +64,23 @@ test "a track that breaks a rule is refused, with the reason" {
 
 test "a dot that's in the way is ringed" {
   tab = open_ramble()
-  link(tab, 12, 15)
+  link(tab, "1/2", "1/5")
   expect tab.name_of(css(".dot:has(.ring)")) == "July, row 1, cell 4"
 }
 
 test "a track that strays from the herd is refused, and the other is pointed out" {
   tab = open_ramble()
-  link(tab, 12, 14)
-  link(tab, 35, 34)
+  link(tab, "1/2", "1/4")
+  link(tab, "3/5", "3/4")
   expect guidance(tab).starts_with("Another track goes east,")
   expect tab.count(css(".track .glow")) == 1 and track_count(tab) == 1
 }
 
 test "a Tangle rings both sizes when a ball would shrink, even one that's put aside" {
   tab = open_tab(pages.tangle)
-  link(tab, 64, 91)
+  link(tab, "6/4", "9/1")
   tab.click("Just thaw")
-  link(tab, 62, 64)
+  link(tab, "6/2", "6/4")
   expect guidance(tab) == "A ball never shrinks, so 11 cm can't become 5 cm."
   expect tab.texts(css(".pointed-out:has(.ring) .size-tag")) == ["11", "5"]
   expect tab.count(css(".ring")) == 2 and track_count(tab) == 1
@@ -87,9 +88,9 @@ test "a Tangle rings both sizes when a ball would shrink, even one that's put as
 
 test "a dot's new track replaces its old one" {
   tab = open_ramble()
-  link(tab, 35, 34)
-  link(tab, 35, 15)
-  expect track_count(tab) == 1 and tab.count(track_of(35, 15)) == 1
+  link(tab, "3/5", "3/4")
+  link(tab, "3/5", "1/5")
+  expect track_count(tab) == 1 and tab.count(track_of("3/5", "1/5")) == 1
 }
 
 test "the largest herd fits a phone, a tablet and a small laptop" {

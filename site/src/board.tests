@@ -61,33 +61,33 @@ test "only the board's own dots can be linked" {
   expect board.link(april(0, 0), july(1, 0)) fails Objection.unknown_dot
 }
 
-fn link_at(edit board: Board, from: Int, to: Int) {
+fn link_at(edit board: Board, from: Str, to: Str) {
   (start, end) = (copy dot_at(board.dots, from), copy dot_at(board.dots, to))
   board.link(start, end)
 }
 
 test "a dot is only in the way where tracks are kept apart" {
   var apart = Board(:apart, knot), tangled = Board(:tangled, knot)
-  expect link_at(edit apart, 63, 65) fails Objection.runs_over(dot_at(knot, 64))
-  link_at(edit tangled, 63, 65)
-  link_at(edit tangled, 64, 74)
-  expect tangled.marks.tracks == tracks_at(knot, [(63, 65), (64, 74)])
+  expect link_at(edit apart, "6/3", "6/5") fails Objection.runs_over(dot_at(knot, "6/4"))
+  link_at(edit tangled, "6/3", "6/5")
+  link_at(edit tangled, "6/4", "7/4")
+  expect tangled.marks.tracks == tracks_at(knot, [("6/3", "6/5"), ("6/4", "7/4")])
 }
 
 test "in a tangle, no ball shrinks, and a new track replaces one with the same end" {
   var board = Board(:tangled, knot)
-  link_at(edit board, 83, 92)
-  expect link_at(edit board, 63, 83) fails Objection.shrinks(
+  link_at(edit board, "8/3", "9/2")
+  expect link_at(edit board, "6/3", "8/3") fails Objection.shrinks(
     Dot { size: some(9), .. },
     Dot { size: some(7), .. },
   )
-  link_at(edit board, 63, 65)
-  link_at(edit board, 64, 65)
-  expect board.marks.tracks == tracks_at(knot, [(83, 92), (64, 65)])
+  link_at(edit board, "6/3", "6/5")
+  link_at(edit board, "6/4", "6/5")
+  expect board.marks.tracks == tracks_at(knot, [("8/3", "9/2"), ("6/4", "6/5")])
 }
 
 test "in a tangle, tracks cross if they share two cells, or both roll through one" {
-  ((a, b), (c, d)) = each(((63, 65), (64, 66)), ((73, 75), (64, 84)))
+  ((a, b), (c, d)) = each((("6/3", "6/5"), ("6/4", "6/6")), (("7/3", "7/5"), ("6/4", "8/4")))
   dots = [placed(:april, a), placed(:july, b), placed(:april, c), placed(:july, d)]
   var board = Board(:tangled, dots)
   link_at(edit board, a, b)

@@ -5,12 +5,12 @@ import ./hints { hint_for }
 import ./setter { set_puzzle }
 
 test "sizes rule out a partner by way of the third survey, once the track to it is drawn" {
-  start = dot_at(knot, each(63, 83))
+  start = dot_at(knot, each("6/3", "8/3"))
   marks = Marks { thaw: :east_south_east, frost: :south }
   expect ruling_out_partners(Board.redrawn(:tangled, knot, marks), start, :thaw).is_empty()
   board = Board.redrawn(:tangled, knot, Marks { ..marks, tracks: tracks_at(knot, knot_frost) })
-  expect ruling_out_partners(board, start, :thaw) == [dot_at(knot, 63), dot_at(knot, 92)]
-  expect ruling_out_partners(board, dot_at(knot, 64), :thaw).is_empty()
+  expect ruling_out_partners(board, start, :thaw) == [dot_at(knot, "6/3"), dot_at(knot, "9/2")]
+  expect ruling_out_partners(board, dot_at(knot, "6/4"), :thaw).is_empty()
 }
 
 test "an April size rules out a track of the frost" {

@@ -1,6 +1,7 @@
 import test_tabs { BrowserTab, css, open_blank_tab, open_tab, wait }
 
-import ./pages { guidance, link_all, open_ramble, set_compasses, track_count }
+import ./helpers { place_of }
+import ./pages { dot, guidance, link_all, open_ramble, set_compasses, track_count }
 import ./setter
 
 with test_tabs
@@ -34,7 +35,7 @@ test "a Tangle is solved on a phone's first screen, and stays solved" {
   for track in setter.set_puzzle(:tangle, 1).answer.tracks {
     expect tab.bounding_box(css(".map")) == map
     pages.expect_in_view(tab, [css(".map"), css(".guide"), "Undo"])
-    for dot in [track.from, track.to] { tab.tap(pages.tangle_dot(dot)) }
+    for end in [track.from, track.to] { tab.tap(dot(place_of(end, :tangle))) }
   }
 
   expect tab.is_visible(cheer)
@@ -42,7 +43,8 @@ test "a Tangle is solved on a phone's first screen, and stays solved" {
   expect track_count(tab) == 0 and tab.is_visible("Solved")
 }
 
-// A wrong dot is nearer for 12, 35, 63 and 65 in the thaw, and for 15, 22, 36 and 64 in the frost.
+// A wrong dot is nearer for 1/2, 3/5, 6/3 and 6/5 in the thaw, and for 1/5, 2/2, 3/6 and 6/4 in
+// the frost.
 test "the result counts the hints, and the tracks that the nearest dot gets wrong" {
   tab = open_ramble()
   tab.click("Hint")
@@ -80,7 +82,7 @@ test "a hint isn't counted again after Undo or Start over, which keep the count"
   }
 
   tab.click("In the frost, south-west and south-east")
-  for (from, to) in pages.thaw_answer[1..] + pages.frost_answer { pages.link(tab, from, to) }
+  pages.link_each(tab, pages.thaw_answer[1..] + pages.frost_answer)
   expect verdict(tab) == "All 7 balls are tracked, with 2 hints"
   tab.click("Start over")
   glance_at_hint(tab)
@@ -104,7 +106,7 @@ test "the herd rolls to its October dots, and the slider takes it back" {
   solve(tab)
   wait(6s)
 
-  // This follows the ball that goes from 35 to 15 to 48.
+  // This follows the ball that goes from 3/5 to 1/5 to 4/8.
   expect tab.count(css(".mouse")) == 7 and has_mouse_at(tab, "350.0 -86.6")
   expect tab.count(css(".past .trail")) == 14 and tab.count(css(".past .arrowhead")) == 14
   expect tab.count(css(".past [transform='translate(100.0 -173.2) rotate(-60)'] [d='M0 0H200']"))

@@ -1,12 +1,12 @@
 import test_tabs { BrowserTab, css, open_blank_tab, open_tab, wait }
 
-import ./pages { dot, dot_in, guidance, open_ramble, track_count, track_of }
+import ./pages { dot, guidance, open_ramble, track_count, track_of }
 import ./setter { Level, set_puzzle }
 import ./words
 
 with test_tabs
 
-fn start_drag(tab: BrowserTab, from: Int, to: Int) {
+fn start_drag(tab: BrowserTab, from: Str, to: Str) {
   tab.hover(dot(from))
   tab.pointer_down()
   tab.hover(dot(to))
@@ -16,26 +16,26 @@ fn held_count(tab: BrowserTab) -> Int { tab.count(css(".dot[aria-pressed=true]")
 
 test "a drag draws a track, and leaves nothing held" {
   tab = open_ramble()
-  start_drag(tab, 63, 34)
+  start_drag(tab, "6/3", "3/4")
   expect tab.count(css(".tether")) == 1 and held_count(tab) == 1
   tab.pointer_up()
-  expect tab.count(track_of(63, 34)) == 1
+  expect tab.count(track_of("6/3", "3/4")) == 1
   expect tab.count(css(".tether")) == 0 and held_count(tab) == 0
-  tab.click(dot(12))
+  tab.click(dot("1/2"))
   expect held_count(tab) == 1
 }
 
 test "a drag that ends off the map, or back on its own dot, does nothing" {
   tab = open_ramble()
-  start_drag(tab, 63, 34)
-  tab.hover(each(css("h1"), dot(63)))
+  start_drag(tab, "6/3", "3/4")
+  tab.hover(each(css("h1"), dot("6/3")))
   tab.pointer_up()
   expect track_count(tab) == 0 and held_count(tab) == 0
 }
 
 test "Escape calls off a drag" {
   tab = open_ramble()
-  start_drag(tab, 63, 34)
+  start_drag(tab, "6/3", "3/4")
   tab.press("escape")
   expect tab.count(css(".tether")) == 0
   tab.pointer_up()
@@ -46,7 +46,7 @@ test "a press doesn't become a drag once its dot has gone, or has been put aside
   tab = open_ramble()
   tab.click("Following herd")
   tab.click("Previous herd")
-  tab.hover(dot(63))
+  tab.hover(dot("6/3"))
   tab.pointer_down()
   if each(true, false) { tab.press("2") } else { tab.back() }
   tab.point_at(css(".map"), 300.0, 60.0)
@@ -55,7 +55,7 @@ test "a press doesn't become a drag once its dot has gone, or has been put aside
 
 test "a drag between dots of one survey is refused" {
   tab = open_ramble()
-  start_drag(tab, 14, 15)
+  start_drag(tab, "1/4", "1/5")
   tab.pointer_up()
   expect guidance(tab).starts_with("A track joins one survey to the next")
 }
@@ -64,15 +64,15 @@ test "a finger can drag or tap, and a canceled touch draws nothing" {
   tab = open_blank_tab()
   tab.add_touch_screen()
   tab.visit(pages.ramble)
-  tab.finger_down(dot(12), 30.0, 30.0)
-  tab.finger_move(dot(14), 30.0, 30.0)
+  tab.finger_down(dot("1/2"), 30.0, 30.0)
+  tab.finger_move(dot("1/4"), 30.0, 30.0)
   tab.cancel_touch()
   expect track_count(tab) == 0 and held_count(tab) == 0
-  tab.finger_down(dot(12), 30.0, 30.0)
-  tab.finger_move(dot(14), 30.0, 30.0)
+  tab.finger_down(dot("1/2"), 30.0, 30.0)
+  tab.finger_move(dot("1/4"), 30.0, 30.0)
   tab.finger_up()
-  tab.tap(dot(32))
-  tab.tap(dot(22))
+  tab.tap(dot("3/2"))
+  tab.tap(dot("2/2"))
   expect track_count(tab) == 2
 }
 
@@ -81,19 +81,19 @@ test "a finger on the edge of a ball that's under a track picks or drags that ba
   tab.resize(390, 664)
   tab.add_touch_screen()
   tab.visit(pages.tangle)
-  for end in [(3, 7), (6, 10)] { tab.tap(dot_in(end)) }
-  coat = css(".dot[aria-label='July, row 5, cell 9'] .coat")
+  for end in ["3/7", "6/10"] { tab.tap(dot(end)) }
+  coat = dot("5/9", part: ".coat")
   tab.finger_down(coat, 10.5, 3.0)
   tab.finger_up()
   expect tab.name_of(css(".dot[aria-pressed=true]:focus")) == "July, row 5, cell 9"
   tab.press("escape")
   tab.finger_down(coat, 10.5, 3.0)
-  tab.finger_move(dot(87), 10.0, 10.0)
+  tab.finger_move(dot("8/7"), 10.0, 10.0)
   tab.finger_up()
-  expect tab.count(track_of(59, 87)) == 1 and track_count(tab) == 2
+  expect tab.count(track_of("5/9", "8/7")) == 1 and track_count(tab) == 2
 }
 
-// In Stroll 9, dot 42 is at (-200, 0). Its three pips reach out toward dot 51, which it can be
+// In Stroll 9, dot 4/2 is at (-200, 0). Its three pips reach out toward dot 5/1, which it can be
 // linked to.
 fn open_pips_on_phone() -> BrowserTab {
   tab = open_blank_tab()
@@ -108,7 +108,7 @@ test "a tap on the end of a dot's pips picks that dot, and draws nothing" {
   tab.finger_down(css(".map"), -226.0, 18.0)
   tab.finger_up()
   expect track_count(tab) == 0
-  expect tab.attribute(dot(42), "aria-pressed") == "true"
+  expect tab.attribute(dot("4/2"), "aria-pressed") == "true"
 }
 
 test "a tap that slips from a dot's edge into the next cell draws nothing" {
@@ -117,7 +117,7 @@ test "a tap that slips from a dot's edge into the next cell draws nothing" {
   tab.finger_move(css(".map"), -226.0, 45.0)
   tab.finger_up()
   expect track_count(tab) == 0
-  expect tab.attribute(dot(42), "aria-pressed") == "true"
+  expect tab.attribute(dot("4/2"), "aria-pressed") == "true"
 }
 
 test "a press that hardly moves picks just the dot that it lands on, wherever that is" {
@@ -133,7 +133,7 @@ test "a press that hardly moves picks just the dot that it lands on, wherever th
       tab.point_at(css(".map"), up.x - 200.0, up.y)
       tab.pointer_up()
       expect track_count(tab) == 0 and held_count(tab) == landed
-      if length == 42.0 { expect tab.attribute(dot(42), "aria-pressed") == "true" }
+      if length == 42.0 { expect tab.attribute(dot("4/2"), "aria-pressed") == "true" }
       tab.press("escape")
     }
   }
@@ -144,30 +144,30 @@ test "the shortest drag, from the edge of one dot to the edge of the next, draws
   tab.finger_down(css(".map"), -216.0, 28.0)
   tab.finger_move(css(".map"), -234.0, 59.0)
   tab.finger_up()
-  expect tab.count(track_of(51, 42)) == 1 and held_count(tab) == 0
+  expect tab.count(track_of("5/1", "4/2")) == 1 and held_count(tab) == 0
 }
 
 test "the arrow keys go from dot to dot, and Enter or Space picks one" {
   tab = open_ramble()
-  tab.focus(dot(12))
+  tab.focus(dot("1/2"))
   tab.press("enter")
   tab.press("right")
-  expect tab.is_focused(dot(14))
+  expect tab.is_focused(dot("1/4"))
   tab.press("space")
-  expect tab.count(track_of(12, 14)) == 1
+  expect tab.count(track_of("1/2", "1/4")) == 1
   tab.press("up")
-  expect tab.is_focused(dot(14))
+  expect tab.is_focused(dot("1/4"))
 }
 
 test "the left and down arrows lead their own ways" {
   tab = open_ramble()
-  tab.focus(dot(15))
+  tab.focus(dot("1/5"))
   tab.press("left")
-  expect tab.is_focused(dot(14))
+  expect tab.is_focused(dot("1/4"))
 
-  // 24 is nearer, but 35 is straight below.
+  // 2/4 is nearer, but 3/5 is straight below.
   tab.press("down")
-  expect tab.is_focused(dot(35))
+  expect tab.is_focused(dot("3/5"))
 }
 
 test "with both seasons showing, the arrows lead from every dot to every other" {
@@ -201,13 +201,13 @@ test "with both seasons showing, the arrows lead from every dot to every other" 
 
 test "a dot that's put aside can't be picked" {
   tab = open_ramble()
-  tab.focus(dot(55))
+  tab.focus(dot("5/5"))
   tab.press("2")
   tab.press("enter")
   expect held_count(tab) == 1
   tab.press("1")
   tab.press("enter")
-  expect tab.is_focused(dot(55)) and held_count(tab) == 0
+  expect tab.is_focused(dot("5/5")) and held_count(tab) == 0
 }
 
 // Whether the focused dot's outline is uppermost at this angle, which the pointer can tell.
@@ -219,11 +219,11 @@ fn shows_focus(tab: BrowserTab, middle: Point, degrees: Int) -> Bool {
 
 test "a hint's ring doesn't hide which dot has the focus" {
   tab = open_ramble()
-  tab.focus(dot(12))
+  tab.focus(dot("1/2"))
   tab.press("h")
   tab.press("right")
   wait(1s)
-  expect tab.is_focused(dot(14)) and tab.count(css(".dot:focus .ring")) == 1
+  expect tab.is_focused(dot("1/4")) and tab.count(css(".dot:focus .ring")) == 1
   expect shows_focus(tab, Point { x: 100.0, y: -346.4 }, 90)
 }
 
@@ -235,13 +235,13 @@ test "the focus shows all round a dot, whatever else the map says about it" {
   for decoration in Decoration.all {
     match decoration {
       :plain => {}
-      :picked => tab.press_in(dot(14), "enter")
-      :linked => for end in [12, 14] { tab.press_in(dot(end), "enter") }
+      :picked => tab.press_in(dot("1/4"), "enter")
+      :linked => for end in ["1/2", "1/4"] { tab.press_in(dot(end), "enter") }
       :hinted => tab.press("h")
-      :refused => for end in [55, 14] { tab.press_in(dot(end), "enter") }
+      :refused => for end in ["5/5", "1/4"] { tab.press_in(dot(end), "enter") }
     }
 
-    tab.press_in(dot(14), "up")
+    tab.press_in(dot("1/4"), "up")
     wait(1s)
     expect tab.count(css(".dot:focus .ring"))
       == if decoration is :hinted | :refused { 1 } else { 0 }

@@ -1,8 +1,8 @@
 import test_tabs { BrowserTab, open_tab }
 
 import ./board { Board }
-import ./helpers
-import ./pages { dot_in, guidance, open_ramble, tangle_dot, track_count }
+import ./helpers { place_of, tracks_at }
+import ./pages { dot, guidance, link_each, open_ramble, track_count }
 import ./setter { set_puzzle }
 import ./survey { Marks, Season, Track }
 
@@ -16,23 +16,14 @@ const link_july =
 
 const steer_frost = "Set the compass for the frost. Dots at the edge of the herd say the most."
 
-// Each is a row and a cell to start from, and a row and a cell to end on.
-fn draw(tab: BrowserTab, tracks: [(Int, Int, Int, Int)]) {
-  for (row, cell, end_row, end_cell) in tracks {
-    tab.click(dot_in((row, cell)))
-    tab.click(dot_in((end_row, end_cell)))
-  }
-
-  tab.press("escape")
-}
-
 // The three April dots that are left each have two ways to go, and only the frost can settle them.
 fn open_knotted_thaw() -> BrowserTab {
   tab = open_tab(pages.tangle)
-  draw(tab, [
-    (2, 3, 5, 6), (5, 2, 5, 5), (5, 4, 8, 5), (6, 7, 6, 8), (3, 7, 6, 10), (10, 1, 10, 2),
-    (5, 7, 5, 9),
+  link_each(tab, [
+    ("2/3", "5/6"), ("5/2", "5/5"), ("5/4", "8/5"), ("6/7", "6/8"), ("3/7", "6/10"),
+    ("10/1", "10/2"), ("5/7", "5/9"),
   ])
+  tab.press("escape")
   expect track_count(tab) == 7
   tab
 }
@@ -49,10 +40,11 @@ test "when no April dot has one way to go, the guide turns to the frost, and tha
 
 test "once the frost has settled an April dot, the guide turns back to the thaw" {
   tab = open_knotted_thaw()
-  draw(tab, [
-    (5, 5, 6, 6), (5, 6, 8, 4), (5, 9, 8, 7), (6, 4, 9, 1), (6, 8, 9, 5), (6, 10, 9, 7),
-    (7, 4, 8, 3), (8, 5, 11, 5), (9, 2, 11, 2), (10, 2, 11, 1),
+  link_each(tab, [
+    ("5/5", "6/6"), ("5/6", "8/4"), ("5/9", "8/7"), ("6/4", "9/1"), ("6/8", "9/5"), ("6/10", "9/7"),
+    ("7/4", "8/3"), ("8/5", "11/5"), ("9/2", "11/2"), ("10/2", "11/1"),
   ])
+  tab.press("escape")
   expect track_count(tab) == 17 and guidance(tab) == link_april
 }
 
@@ -77,7 +69,7 @@ test "the guide starts with the season that's showing, unless only the other has
 
 // Finds a dot with one way to go as a player could, by trying every track from it.
 fn settled_track(board: Board, season: Season) -> Track? {
-  for from in board.dots.filter(dot => dot.survey == season.start) {
+  for from in board.dots.filter(it => it.survey == season.start) {
     ways = board.dots.filter_map(to => {
       var tried = copy board
       tried.link(from, to) catch _ { return none }
@@ -109,12 +101,12 @@ test "when neither season has such a dot, the guide says the same of right marks
   var next = if is_right {
     settled_track(board, :thaw)
   } else {
-    some(helpers.tracks_at(puzzle.dots, [(62, 64)])[0])
+    some(tracks_at(puzzle.dots, [("6/2", "6/4")])[0])
   }
 
   while next is some(track) {
     board.link(track.from, track.to)
-    for end in [track.from, track.to] { tab.press_in(tangle_dot(end), "enter") }
+    for end in [track.from, track.to] { tab.press_in(dot(place_of(end, :tangle)), "enter") }
     tab.press("escape")
     next = settled_track(board, :thaw) else settled_track(board, :frost)
     expect guidance(tab) == match next?.season {

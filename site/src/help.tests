@@ -14,7 +14,7 @@ test "the pictures keep the rules, apart from the one that's marked as wrong" {
 
 test "the help opens and closes, and the game's keys wait meanwhile" with test_tabs {
   tab = open_ramble()
-  link(tab, 12, 14)
+  link(tab, "1/2", "1/4")
   tab.click("How to play")
   expect tab.count(css("dialog > .lessons figure .trail")) == 9
   expect tab.count(css("dialog > .lessons figure .arrowhead")) == 9
@@ -60,9 +60,9 @@ test "the help explains Tangle with two pictures" with test_tabs {
 test "the rules beside the map are the open level's, and a herd opens as it was left"
     with test_tabs {
   tab = open_ramble()
-  link(tab, 12, 14)
+  link(tab, "1/2", "1/4")
   tab.click("Tangle 10 balls")
-  link(tab, 52, 55)
+  link(tab, "5/2", "5/5")
   expect tab.texts(css(".brief li"))[2..] == [
     "A ball may roll over a dot, but a season's tracks never cross or run together.",
     "A ball never shrinks, from April to October.",
@@ -71,7 +71,7 @@ test "the rules beside the map are the open level's, and a herd opens as it was 
   tab.click("Ramble 7 balls")
   expect tab.texts(css(".brief li"))[2..]
     == ["A season's tracks never cross or touch.", "A ball never shrinks."]
-  expect track_count(tab) == 1 and tab.count(pages.track_of(12, 14)) == 1
-  link(tab, 12, 15)
+  expect track_count(tab) == 1 and tab.count(pages.track_of("1/2", "1/4")) == 1
+  link(tab, "1/2", "1/5")
   expect pages.guidance(tab) == "Another ball's dot is in the way, so their tracks would cross."
 }

@@ -1,6 +1,7 @@
 // Short ways to write dots and tracks in tests.
 import ./hex { Cell }
 import ./rules
+import ./setter { Level }
 import ./survey { Distance, Dot, Survey, Track }
 
 pub fn april(q: Int, r: Int, size: Int? = none, roll: Distance? = none) -> Dot {
@@ -19,26 +20,38 @@ pub fn track(from: Dot, to: Dot) -> Track {
   rules.track_between(from, to) catch _ { panic("the test's track breaks a rule") }
 }
 
-// A dot on Trek's grid, written as its row and its cell, so 63 is row 6, cell 3.
-pub fn placed(survey: Survey, place: Int, size: Int? = none, roll: Distance? = none) -> Dot {
-  r = place / 10 - 6
-  Dot { cell: Cell { q: place % 10 - 6 - min(r, 0), r }, survey, size, roll }
+// Where a dot is on its level's grid. "6/3" is row 6, cell 3, as the page's labels count them.
+pub fn place_of(dot: Dot, level: Level) -> Text {
+  "{dot.cell.r + level.radius + 1}/{dot.cell.q + level.radius + min(dot.cell.r, 0) + 1}"
+}
+
+pub fn row_and_cell(place: Str) -> (Int, Int) {
+  [row, cell] = place.split('/').list().filter_map(part => part.to_int())
+    else panic("that isn't a row and a cell")
+  (row, cell)
+}
+
+// The dot at a place on Tangle's grid.
+pub fn placed(survey: Survey, place: Str, size: Int? = none, roll: Distance? = none) -> Dot {
+  (row, cell) = row_and_cell(place)
+  r = row - 6
+  Dot { cell: Cell { q: cell - 6 - min(r, 0), r }, survey, size, roll }
 }
 
 // Three balls, whose thaw can be linked in two ways. It takes both sizes to choose between them.
 pub const knot: List<Dot> = [
-  placed(:april, 63, size: 9), placed(:april, 64), placed(:april, 73),
-  placed(:july, 65), placed(:july, 74), placed(:july, 83),
-  placed(:october, 75), placed(:october, 92, size: 7), placed(:october, 94),
+  placed(:april, "6/3", size: 9), placed(:april, "6/4"), placed(:april, "7/3"),
+  placed(:july, "6/5"), placed(:july, "7/4"), placed(:july, "8/3"),
+  placed(:october, "7/5"), placed(:october, "9/2", size: 7), placed(:october, "9/4"),
 ]
 
-pub const knot_thaw: List<(Int, Int)> = [(63, 65), (64, 74), (73, 83)]
-pub const knot_frost: List<(Int, Int)> = [(65, 75), (74, 94), (83, 92)]
+pub const knot_thaw: List<(Text, Text)> = [("6/3", "6/5"), ("6/4", "7/4"), ("7/3", "8/3")]
+pub const knot_frost: List<(Text, Text)> = [("6/5", "7/5"), ("7/4", "9/4"), ("8/3", "9/2")]
 
-pub fn dot_at(dots: [Dot], place: Int) -> Dot {
+pub fn dot_at(dots: [Dot], place: Str) -> Dot {
   dots.first_where(dot => dot.cell == placed(:april, place).cell) else panic("no dot is there")
 }
 
-pub fn tracks_at(dots: [Dot], pairs: [(Int, Int)]) -> List<Track> {
+pub fn tracks_at(dots: [Dot], pairs: [(Text, Text)]) -> List<Track> {
   pairs.map(((from, to)) => track(dot_at(dots, from), dot_at(dots, to)))
 }

@@ -1,6 +1,6 @@
 import test_tabs { css, open_tab }
 
-import ./pages { guidance, link, open_ramble, set_compasses, track_count, track_of }
+import ./pages { dot, guidance, link, open_ramble, set_compasses, track_count, track_of }
 import ./setter { Level, set_puzzle }
 
 type Attempt = link(from: u8, choice: u8) | steer(Season, Drift)
@@ -10,8 +10,8 @@ fn scribble(edit board: Board, attempt: Attempt) {
   match attempt {
     :steer(season, drift) => board.set_drift(season, drift)
     :link(from, choice) => {
-      dot = copy board.dots[Int(from) % board.dots.size]
-      tracks = deduce.options(board, dot, if dot.survey == :april { :thaw } else { :frost })
+      end = copy board.dots[Int(from) % board.dots.size]
+      tracks = deduce.options(board, end, if end.survey == :april { :thaw } else { :frost })
       if tracks.is_empty() { return }
       track = tracks[Int(choice) % tracks.size]
       board.link(track.from, track.to) catch _ { panic("an option was refused") }
@@ -52,7 +52,7 @@ test "the dots that a compass hint rings leave only the true drift" {
   while hint_for(puzzle, board, :thaw) is some(hint) {
     if hint is :step(:steer(season, drift)) {
       dots = witnesses(board, season)
-      left = Drift.all.filter(it => dots.all(dot => deduce.drifts_for(board, dot, season).has(it)))
+      left = Drift.all.filter(it => dots.all(end => deduce.drifts_for(board, end, season).has(it)))
       expect left == [drift] and dots.size <= 3
       checked += 1
     }
@@ -72,21 +72,21 @@ test "a hint first points, and only makes the move when it's asked again" with t
   expect tab.texts(css(".heading"))[0] == "East and north-east"
   tab.press("h")
   expect guidance(tab) == "The ringed April dot has only one July dot that it could have become."
-  expect tab.count(css(".dot[aria-label='April, row 1, cell 2'] .ring")) == 1
+  expect tab.name_of(css(".dot:has(.ring)")) == "April, row 1, cell 2"
   tab.press("h")
-  expect track_count(tab) == 1 and tab.count(track_of(12, 14)) == 1
+  expect track_count(tab) == 1 and tab.count(track_of("1/2", "1/4")) == 1
 }
 
 test "a hint finds a wrong track, even in the season that's put aside" with test_tabs {
   tab = open_ramble()
-  link(tab, 12, 14)
-  link(tab, 64, 55)
+  link(tab, "1/2", "1/4")
+  link(tab, "6/4", "5/5")
   tab.click("Just thaw")
   tab.click("Hint")
   expect guidance(tab) == "The glowing track keeps the rules, but it isn't where that ball went."
   expect tab.count(css(".track:not(.aside) .glow")) == 1
   tab.click("Show me")
-  expect track_count(tab) == 1 and tab.count(track_of(12, 14)) == 1
+  expect track_count(tab) == 1 and tab.count(track_of("1/2", "1/4")) == 1
 }
 
 test "a hint is about the season that's showing" with test_tabs {
@@ -108,24 +108,24 @@ test "a hint finds a wrong compass" with test_tabs {
 
 test "a hint doesn't ask for a compass that the tracks have set" with test_tabs {
   tab = open_ramble()
-  link(tab, 12, 14)
-  link(tab, 32, 22)
+  link(tab, "1/2", "1/4")
+  link(tab, "3/2", "2/2")
   tab.click("Hint")
   expect guidance(tab) == "The ringed July dot has only one April dot that it could have been."
   tab.click("Show me")
-  expect track_count(tab) == 3 and tab.count(track_of(35, 15)) == 1
+  expect track_count(tab) == 3 and tab.count(track_of("3/5", "1/5")) == 1
 }
 
 test "a wrong compass that the tracks hold is traced to a wrong track first" with test_tabs {
   was_picked = each(true, false)
   tab = open_ramble()
   if was_picked { tab.click("In the frost, south-east and east") }
-  link(tab, 15, 48)
-  link(tab, 66, 68)
+  link(tab, "1/5", "4/8")
+  link(tab, "6/6", "6/8")
   tab.click("Hint")
   expect guidance(tab) == "The glowing track keeps the rules, but it isn't where that ball went."
   tab.click("Show me")
-  expect track_count(tab) == 1 and tab.count(track_of(15, 48)) == 1
+  expect track_count(tab) == 1 and tab.count(track_of("1/5", "4/8")) == 1
   if was_picked {
     tab.click("Hint")
     tab.click("Show me")
@@ -137,7 +137,7 @@ test "a wrong compass that the tracks hold is traced to a wrong track first" wit
 
 test "a hint lets go of a picked dot" with test_tabs {
   tab = open_ramble()
-  tab.click(pages.dot(12))
+  tab.click(dot("1/2"))
   expect tab.count(css(".dot[aria-pressed=true]")) == 1
   tab.click("Hint")
   expect tab.count(css(".dot[aria-pressed=true]")) == 0
@@ -148,7 +148,7 @@ test "a hint is forgotten once the player has moved on" with test_tabs {
   set_compasses(tab)
   tab.click("Hint")
   expect tab.is_visible("Show me")
-  link(tab, 12, 14)
+  link(tab, "1/2", "1/4")
   expect tab.is_visible("Hint") and not tab.is_visible("Show me")
 }
 
@@ -174,9 +174,8 @@ test "a Tangle's hint puts corners round clues, even in the survey that's put as
       + "The clues in purple corners rule out the rest."
   expect tab.name_of(css(".dot:has(.ring)")) == "April, row 6, cell 2, 11 cm"
   expect tab.count(css(".corners")) == 2
-  expect tab.count(css(".dot[aria-label='April, row 6, cell 2, 11 cm'] .corners")) == 1
-  expect tab.count(css(".aside.pointed-out[aria-label='October, row 9, cell 1, 5 cm'] .corners"))
-    == 1
+  expect tab.count(dot("6/2", part: ".corners")) == 1
+  expect tab.name_of(css(".aside.pointed-out:has(.corners)")) == "October, row 9, cell 1, 5 cm"
 
   // The longer words move nothing.
   expect tab.bounding_box(css(".guide")).height == guide.height

@@ -59,22 +59,22 @@ test "an older game isn't solved if a link is missing or damaged, or is another 
 test "marks outlast a reload and a visit to another herd, and so does an Undo" with test_tabs {
   tab = open_ramble()
   set_compasses(tab)
-  link(tab, 12, 14)
-  link(tab, 32, 22)
+  link(tab, "1/2", "1/4")
+  link(tab, "3/2", "2/2")
   tab.click("Undo")
   tab.click("Following herd")
   tab.click("Previous herd")
   expect track_count(tab) == 1
   tab.visit("/")
-  expect track_count(tab) == 1 and tab.count(track_of(12, 14)) == 1
+  expect track_count(tab) == 1 and tab.count(track_of("1/2", "1/4")) == 1
   expect tab.texts(css(".heading")) == ["East and north-east", "South-west and south-east"]
 }
 
 test "a solved herd stays solved, and the next visit begins after it" with test_tabs {
   tab = open_ramble()
-  for (from, to) in pages.thaw_answer[1..] + pages.frost_answer { link(tab, from, to) }
+  pages.link_each(tab, pages.thaw_answer[1..] + pages.frost_answer)
   expect not tab.is_visible("Solved")
-  link(tab, 12, 14)
+  link(tab, "1/2", "1/4")
   tab.press("ctrl+z")
   expect tab.is_visible("Solved")
   tab.visit("/")
@@ -86,8 +86,8 @@ test "a solved herd stays solved, and the next visit begins after it" with test_
 
 test "two tabs share a herd's marks, and neither can undo the other's" with test_tabs {
   (first, second) = (open_ramble(), open_ramble())
-  link(first, 12, 14)
-  link(second, 32, 22)
+  link(first, "1/2", "1/4")
+  link(second, "3/2", "2/2")
   expect track_count(first) == 2 and track_count(second) == 2
   expect first.is_disabled("Undo")
 }
@@ -95,20 +95,20 @@ test "two tabs share a herd's marks, and neither can undo the other's" with test
 test "a Tangle's tracks over dots outlast Undo and a reload, and reach another tab" with test_tabs {
   set_time_limit(120s)
   (first, second) = (open_tab(pages.tangle), open_tab(pages.tangle))
-  link(first, 52, 55)
-  link(second, 62, 92)
-  link(second, 53, 64)
+  link(first, "5/2", "5/5")
+  link(second, "6/2", "9/2")
+  link(second, "5/3", "6/4")
   second.click("Undo")
   expect track_count(first) == 2 and track_count(second) == 2 and first.is_disabled("Undo")
   second.click("Redo")
   first.visit("/")
   expect first.address() == pages.tangle and track_count(first) == 3
-  expect first.count(track_of(52, 55)) == 1 and first.count(track_of(62, 92)) == 1
+  expect first.count(track_of("5/2", "5/5")) == 1 and first.count(track_of("6/2", "9/2")) == 1
 }
 
 test "a tab on another herd leaves this one's marks and Undo alone" with test_tabs {
   (first, second) = (open_ramble(), open_tab("/?level=trek&herd=3"))
-  link(first, 12, 14)
+  link(first, "1/2", "1/4")
   second.click("In the thaw, east and north-east")
   expect track_count(first) == 1 and first.is_enabled("Undo")
   first.reload()
@@ -132,8 +132,8 @@ test "the game goes on if the storage is unreadable or full" with test_tabs {
     tab.set_storage_full(true)
   }
 
-  link(tab, 12, 14)
-  link(tab, 32, 22)
+  link(tab, "1/2", "1/4")
+  link(tab, "3/2", "2/2")
   expect track_count(tab) == 2
   tab.click("Hint")
   tab.click("Following herd")
@@ -155,7 +155,7 @@ test "an unreadable entry costs just its herd, and the page says so until a move
   expect tab.is_visible(loss)
   tab.reload()
   expect tab.is_visible(loss)
-  link(tab, 35, 15)
+  link(tab, "3/5", "1/5")
   expect not tab.is_visible(loss)
   tab.reload()
   expect track_count(tab) == 3 and not tab.is_visible(loss)
@@ -241,7 +241,7 @@ test "the page tells of a loss just when there is one, whatever it opens on" wit
 test "unreadable text starts a new notebook, and the page says so until a move" with test_tabs {
   tab = open_with("[oops")
   expect track_count(tab) == 0 and tab.is_visible(loss)
-  link(tab, 12, 14)
+  link(tab, "1/2", "1/4")
   tab.reload()
   expect track_count(tab) == 1 and not tab.is_visible(loss)
 }
@@ -249,7 +249,7 @@ test "unreadable text starts a new notebook, and the page says so until a move" 
 test "a fresh browser tells of no loss, until marks are lost while it's open" with test_tabs {
   tab = open_ramble()
   expect not tab.is_visible(loss)
-  link(tab, 12, 14)
+  link(tab, "1/2", "1/4")
 
   // An open page keeps its own notebook, rather than take text that isn't one.
   tab.store(:local, "moss-ball-herd", "[oops")

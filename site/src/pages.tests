@@ -11,20 +11,24 @@
 //     row 8        .   A   .   O   .   O
 //     row 9          .   .   .   .   .
 //
-// A dot is written as its row and its cell, so 35 is row 3, cell 5.
+// A dot is written as its row and its cell, so "3/5" is row 3, cell 5.
 import test_tabs { BrowserTab, css, open_blank_tab, open_tab }
 
-import ./survey { Dot }
-import ./words
+import ./helpers { row_and_cell }
 
-pub const thaw_answer = [(12, 14), (32, 22), (35, 15), (63, 34), (65, 36), (75, 66), (82, 64)]
-pub const frost_answer = [(14, 24), (15, 48), (22, 55), (34, 45), (36, 68), (64, 84), (66, 86)]
+pub const thaw_answer: List<(Text, Text)> = [
+  ("1/2", "1/4"), ("3/2", "2/2"), ("3/5", "1/5"), ("6/3", "3/4"), ("6/5", "3/6"), ("7/5", "6/6"),
+  ("8/2", "6/4"),
+]
+
+pub const frost_answer: List<(Text, Text)> = [
+  ("1/4", "2/4"), ("1/5", "4/8"), ("2/2", "5/5"), ("3/4", "4/5"), ("3/6", "6/8"), ("6/4", "8/4"),
+  ("6/6", "8/6"),
+]
 
 pub const ramble = "/?level=ramble&herd=1"
 
 pub const tangle = "/?level=tangle&herd=1"
-
-pub fn tangle_dot(wanted: Dot) -> Text { css(".dot[aria-label='{words.name_of(wanted, 5)}']") }
 
 pub fn open_ramble() -> BrowserTab { open_tab(ramble) }
 
@@ -40,24 +44,28 @@ pub const saved_ramble = `{"entries":{"Ramble 1":{"links":[[0,1],[5,3],[7,2],[12
   + `[18,13],[1,4],[2,10],[3,11],[6,9],[8,16],[13,19],[15,20]],"thaw":"east_north_east",`
   + `"frost":"south","hints_taken":1,"was_solved":true}},"last_played":"Ramble 1"}`
 
-pub fn dot(place: Int) -> Text {
-  css(".dot[aria-label*='row {place / 10}, cell {place % 10}']")
+fn label_of(place: Str) -> Text {
+  (row, cell) = row_and_cell(place)
+  "row {row}, cell {cell}"
 }
 
-// This takes a row and a cell, either of which may have two digits.
-pub fn dot_in(place: (Int, Int)) -> Text {
-  name = "row {place.0}, cell {place.1}"
-  css(".dot[aria-label$='{name}'], .dot[aria-label*='{name},']")
+// A dot, or those of its parts that match a selector. Any clues follow the place in its label.
+pub fn dot(place: Str, part: Str = "") -> Text {
+  label = label_of(place)
+  css(".dot[aria-label$='{label}'] {part}, .dot[aria-label*='{label},'] {part}")
 }
 
-pub fn track_of(from: Int, to: Int) -> Text {
-  start = "row {from / 10}, cell {from % 10} to"
-  css(".track[aria-label*='{start}'][aria-label$='row {to / 10}, cell {to % 10}']")
+pub fn track_of(from: Str, to: Str) -> Text {
+  css(".track[aria-label*='{label_of(from)} to'][aria-label$='{label_of(to)}']")
 }
 
-pub fn link(tab: BrowserTab, from: Int, to: Int) {
+pub fn link(tab: BrowserTab, from: Str, to: Str) {
   tab.click(dot(from))
   tab.click(dot(to))
+}
+
+pub fn link_each(tab: BrowserTab, tracks: [(Text, Text)]) {
+  for (from, to) in tracks { link(tab, from, to) }
 }
 
 pub fn set_compasses(tab: BrowserTab) {
@@ -65,10 +73,7 @@ pub fn set_compasses(tab: BrowserTab) {
   tab.click("In the frost, south-west and south-east")
 }
 
-pub fn link_all(tab: BrowserTab) {
-  for (from, to) in thaw_answer { link(tab, from, to) }
-  for (from, to) in frost_answer { link(tab, from, to) }
-}
+pub fn link_all(tab: BrowserTab) { link_each(tab, thaw_answer + frost_answer) }
 
 pub const blank = "Which way? Pick a wedge."
 

@@ -24,9 +24,9 @@ test "the links lead to other herds, and Back returns" {
 
 test "nothing of one herd is carried into the next" {
   tab = open_ramble()
-  link(tab, 12, 14)
+  link(tab, "1/2", "1/4")
   tab.click("Just thaw")
-  tab.click(each(dot(32), "Hint"))
+  tab.click(each(dot("3/2"), "Hint"))
   tab.click("Following herd")
   expect track_count(tab) == 0 and tab.is_disabled("Undo") and tab.is_visible("Hint")
   expect tab.count(css(".aside, .dot[aria-pressed=true]")) == 0

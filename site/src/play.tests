@@ -5,7 +5,9 @@ import test_tabs { BrowserTab, css, open_tab }
 
 import ./board { Board }
 import ./deduce
+import ./helpers { place_of }
 import ./hints { hint_for }
+import ./pages
 import ./setter { set_puzzle }
 
 type Step = link | steer | clear | undo | redo | next_herd | back | reload
@@ -38,10 +40,7 @@ fn make_move(tab: BrowserTab, step: Step, edit board: Board, edit rng: Rng) {
       tracks =
         board.dots.flat_map(dot => deduce.options(Board(board.spacing, board.dots), dot, :thaw))
       track = tracks[rng.below(tracks.size)]
-      for dot in [track.from, track.to] {
-        tab.press_in(css(".dot[aria-label='{words.name_of(dot, 3)}']"), "enter")
-      }
-
+      for end in [track.from, track.to] { tab.press_in(pages.dot(place_of(end, :stroll)), "enter") }
       if board.marks.tracks.has(track) {
         board.unlink(track)
       } else {

@@ -7,11 +7,11 @@ with test_tabs
 test "Undo and Redo go a move at a time, and a refused track is no move" {
   tab = open_ramble()
   expect tab.is_disabled("Undo") and tab.is_disabled("Redo") and tab.is_disabled("Clear")
-  link(tab, 12, 14)
-  link(tab, 32, 22)
-  link(tab, 35, 36)
+  link(tab, "1/2", "1/4")
+  link(tab, "3/2", "2/2")
+  link(tab, "3/5", "3/6")
   tab.click("Undo")
-  expect track_count(tab) == 1 and tab.count(track_of(12, 14)) == 1
+  expect track_count(tab) == 1 and tab.count(track_of("1/2", "1/4")) == 1
   tab.click("Redo")
   expect track_count(tab) == 2 and tab.is_disabled("Redo")
   tab.reload()
@@ -21,7 +21,7 @@ test "Undo and Redo go a move at a time, and a refused track is no move" {
 test "Undo brings back what a compass or Clear rubbed out" {
   tab = open_ramble()
   set_compasses(tab)
-  link(tab, 12, 14)
+  link(tab, "1/2", "1/4")
   tab.click(each("In the thaw, west and south-west", "Clear"))
   expect track_count(tab) == 0
   tab.click("Undo")
@@ -31,8 +31,8 @@ test "Undo brings back what a compass or Clear rubbed out" {
 
 test "the keys undo, redo and choose a season" {
   tab = open_ramble()
-  link(tab, 12, 14)
-  tab.click(dot(32))
+  link(tab, "1/2", "1/4")
+  tab.click(dot("3/2"))
   tab.press("ctrl+z")
   expect track_count(tab) == 0 and tab.count(css(".dot[aria-pressed=true]")) == 0
   tab.press("ctrl+shift+z")
@@ -73,11 +73,11 @@ test "a shortcut that's held down acts once, unless it's Undo or Redo" {
 test "Enter or Space that's held down on any kind of control acts once" {
   key = each("enter", "space")
   tab = open_ramble()
-  link(tab, 32, 22)
+  link(tab, "3/2", "2/2")
   wedge = "In the thaw, east and north-east"
   for control in [
-    dot(12),
-    track_of(32, 22),
+    dot("1/2"),
+    track_of("3/2", "2/2"),
     wedge,
     "Hint",
     "Just thaw",
@@ -91,7 +91,7 @@ test "Enter or Space that's held down on any kind of control acts once" {
 
 test "Undo and Redo go on for as long as their keys are held" {
   tab = open_ramble()
-  for (from, to) in pages.thaw_answer { link(tab, from, to) }
+  pages.link_each(tab, pages.thaw_answer)
   tab.key_down("ctrl")
   tab.key_down("z")
   for _ in 0..4 { tab.key_repeat("z") }

@@ -33,7 +33,7 @@ test "where a ball would shrink, only a tangle points out the measured dot of th
 }
 
 test "a knot's two sizes are pointed out, whichever track would have joined them" {
-  dots = [63, 83, 92].map(place => dot_at(knot, place))
+  dots = ["6/3", "8/3", "9/2"].map(place => dot_at(knot, place))
   (first, second) = each((0, 1), (1, 0))
   var board = Board(:tangled, knot)
   board.link(dots[first], dots[first + 1])
@@ -51,8 +51,8 @@ test "a hint says when clues rule out the other partners, and points them out" {
     text: "The ringed April dot has only one July dot that it could have become. "
       + "The clues in purple corners rule out the rest.",
     tone: :hint,
-    dots: [dot_at(knot, 63)],
-    clues: [dot_at(knot, 63), dot_at(knot, 92)],
+    dots: [dot_at(knot, "6/3")],
+    clues: [dot_at(knot, "6/3"), dot_at(knot, "9/2")],
   }
 
   hint.apply(puzzle, edit board)
