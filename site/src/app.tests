@@ -1,6 +1,9 @@
-import test_tabs { css, open_blank_tab, open_tab }
+import test_tabs { css, open_tab }
 
-import ./pages { dot, expect_in_view, guidance, link, open_ramble, track_count, track_of }
+import ./pages {
+  dot, expect_in_view, guidance, link, open_ramble, open_touch_screen, picked_count, picked_dot,
+  track_count, track_of,
+}
 
 with test_tabs
 
@@ -39,13 +42,12 @@ test "a track is rubbed out by linking its ends again, or by a click on it" {
 
 test "a dot is let go by a second tap, by Escape, or for another of its survey" {
   tab = open_ramble()
-  held = css(".dot[aria-pressed=true]")
   link(tab, "1/2", "1/2")
-  expect tab.count(held) == 0
+  expect picked_count(tab) == 0
   link(tab, "1/2", "3/2")
-  expect tab.name_of(held) == "April, row 3, cell 2, rolls 1"
+  expect tab.name_of(picked_dot) == "April, row 3, cell 2, rolls 1"
   tab.press("escape")
-  expect tab.count(held) == 0 and track_count(tab) == 0
+  expect picked_count(tab) == 0 and track_count(tab) == 0
 }
 
 test "a track that breaks a rule is refused, with the reason" {
@@ -106,10 +108,7 @@ test "the largest herd fits a phone, a tablet and a small laptop" {
 
 test "a phone shows the levels, the whole map, the guidance, Hint and Undo, with no scrolling" {
   set_time_limit(120s)
-  tab = open_blank_tab()
-  tab.resize(390, 664)
-  tab.add_touch_screen()
-  tab.visit("/?level={each("stroll", "ramble", "trek", "stampede", "tangle")}&herd=1")
+  tab = open_touch_screen("/?level={each("stroll", "ramble", "trek", "stampede", "tangle")}&herd=1")
   expect tab.bounding_box(css(".map")).width > 370.8
   for button in ["Hint", "Show me", "Hint"] {
     expect_in_view(tab, [
@@ -126,10 +125,7 @@ test "a phone shows the levels, the whole map, the guidance, Hint and Undo, with
 }
 
 test "a phone on its side shows the whole map, and a finger beside it scrolls the page" {
-  tab = open_blank_tab()
-  tab.resize(640, 360)
-  tab.add_touch_screen()
-  tab.visit("/?level=stampede&herd=1")
+  tab = open_touch_screen("/?level=stampede&herd=1", window: (640, 360))
   tab.finger_down(css(".stage"), 60.0, 150.0)
   before = tab.bounding_box(css(".map"))
   tab.finger_move(css(".stage"), 60.0, 20.0)

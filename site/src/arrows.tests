@@ -1,3 +1,4 @@
+import ./helpers { out_of_reach }
 import ./setter { Level, set_puzzle }
 import ./survey { Season }
 
@@ -6,14 +7,7 @@ type Near = Int where -3 <= it <= 3
 // Whether steps of this kind lead from every cell to every other.
 fn joins_all(cells: [Cell], step: fn(Cell, Arrow) -> Cell?) -> Bool {
   leads_to = Map.of(cells, from => (from, Arrow.all.filter_map(arrow => step(from, arrow))))
-  cells.all(start => {
-    var reached = Set.of([start])
-    for _ in cells {
-      for next in reached.keys().flat_map(cell => leads_to[cell]) { reached.add(next) }
-    }
-
-    cells.all(cell => reached.has(cell))
-  })
+  out_of_reach(leads_to).is_empty()
 }
 
 fn expect_good_routes(cells: [Cell]) {

@@ -1,7 +1,8 @@
 import test_tabs { css }
 
 import ./pages {
-  blank, dot, guidance, headings, link, open_ramble, set_compasses, track_count, track_of,
+  blank, dot, guidance, headings, link, link_each, open_ramble, picked_count, saved_text,
+  set_compasses, track_count, track_of,
 }
 
 with test_tabs
@@ -9,7 +10,7 @@ with test_tabs
 test "a wedge lights its two needles, and a second press clears it" {
   tab = open_ramble()
   tab.click("In the frost, south-west and south-east")
-  expect tab.texts(css(".heading")) == ["Which way? Pick a wedge.", "South-west and south-east"]
+  expect headings(tab) == [blank, "South-west and south-east"]
   expect tab.count(css(".lit")) == 2
   expect tab.count(css(".frost .lit[transform='rotate(-240)']")) == 1
   expect tab.count(css(".frost .lit[transform='rotate(-300)']")) == 1
@@ -21,7 +22,7 @@ test "a wedge lights its two needles, and a second press clears it" {
 test "the guide leads on from the thaw to the frost" {
   tab = open_ramble()
   if each(true, false) { tab.click("In the thaw, east and north-east") }
-  pages.link_each(tab, pages.thaw_answer)
+  link_each(tab, pages.thaw_answer)
   expect guidance(tab).starts_with("Set the compass for the frost.")
   tab.click("In the frost, south-west and south-east")
   tab.press("escape")
@@ -83,7 +84,7 @@ test "showing one season puts the other's dots and tracks aside, and lets go of 
   tab.click("Just thaw")
   expect tab.count(css(".dot.aside")) == 7 and tab.count(css(".dot.aside .october")) == 7
   expect tab.count(css(".track.aside")) == 1
-  expect tab.count(css(".dot[aria-pressed=true]")) == 0
+  expect picked_count(tab) == 0
   tab.click("Both seasons")
   expect tab.count(css(".aside")) == 0
 }
@@ -169,7 +170,7 @@ test "the tracks of an older game set its compass, in every tab" {
 
 test "a season's last track says so if it sets the compass" {
   tab = open_ramble()
-  pages.link_each(tab, pages.thaw_answer[1..])
+  link_each(tab, pages.thaw_answer[1..])
   expect headings(tab) == [blank, blank]
   link(tab, "1/2", "1/4")
   expect guidance(tab) == "Linked: 2 cells east in the thaw. That sets the compass."
@@ -181,11 +182,11 @@ test "picking the wedge that the tracks hold changes nothing, whether or not it 
   if was_picked { tab.click("In the thaw, east and north-east") }
   link(tab, "1/2", "1/4")
   link(tab, "3/2", "2/2")
-  saved = tab.stored(:local, "moss-ball-herd")
+  saved = saved_text(tab)
   tab.click("In the thaw, east and north-east")
   expect guidance(tab) == "The thaw's compass stays as it is, since the tracks hold it there."
   expect track_count(tab) == 2 and headings(tab) == ["East and north-east", blank]
-  expect tab.stored(:local, "moss-ball-herd") == saved
+  expect saved_text(tab) == saved
 
   // It was no move, so Undo takes back the track.
   tab.click("Undo")

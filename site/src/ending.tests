@@ -1,7 +1,9 @@
 import test_tabs { BrowserTab, css, open_blank_tab, open_tab, wait }
 
 import ./helpers { place_of }
-import ./pages { dot, guidance, link_all, open_ramble, set_compasses, track_count }
+import ./pages {
+  dot, guidance, link_all, link_each, open_ramble, open_touch_screen, set_compasses, track_count,
+}
 import ./setter
 
 with test_tabs
@@ -27,10 +29,7 @@ test "linking every dot is enough, with no wedge picked" {
 
 test "a Tangle is solved on a phone's first screen, and stays solved" {
   set_time_limit(120s)
-  tab = open_blank_tab()
-  tab.resize(390, 664)
-  tab.add_touch_screen()
-  tab.visit(pages.tangle)
+  tab = open_touch_screen(pages.tangle)
   map = tab.bounding_box(css(".map"))
   for track in setter.set_puzzle(:tangle, 1).answer.tracks {
     expect tab.bounding_box(css(".map")) == map
@@ -82,7 +81,7 @@ test "a hint isn't counted again after Undo or Start over, which keep the count"
   }
 
   tab.click("In the frost, south-west and south-east")
-  pages.link_each(tab, pages.thaw_answer[1..] + pages.frost_answer)
+  link_each(tab, pages.thaw_answer[1..] + pages.frost_answer)
   expect verdict(tab) == "All 7 balls are tracked, with 2 hints"
   tab.click("Start over")
   glance_at_hint(tab)

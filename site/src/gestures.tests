@@ -1,6 +1,9 @@
-import test_tabs { BrowserTab, css, open_blank_tab, open_tab, wait }
+import test_tabs { BrowserTab, css, open_tab, wait }
 
-import ./pages { dot, guidance, open_ramble, track_count, track_of }
+import ./helpers { out_of_reach }
+import ./pages {
+  dot, guidance, open_ramble, open_touch_screen, picked_count, picked_dot, track_count, track_of,
+}
 import ./setter { Level, set_puzzle }
 import ./words
 
@@ -12,17 +15,15 @@ fn start_drag(tab: BrowserTab, from: Str, to: Str) {
   tab.hover(dot(to))
 }
 
-fn held_count(tab: BrowserTab) -> Int { tab.count(css(".dot[aria-pressed=true]")) }
-
 test "a drag draws a track, and leaves nothing held" {
   tab = open_ramble()
   start_drag(tab, "6/3", "3/4")
-  expect tab.count(css(".tether")) == 1 and held_count(tab) == 1
+  expect tab.count(css(".tether")) == 1 and picked_count(tab) == 1
   tab.pointer_up()
   expect tab.count(track_of("6/3", "3/4")) == 1
-  expect tab.count(css(".tether")) == 0 and held_count(tab) == 0
+  expect tab.count(css(".tether")) == 0 and picked_count(tab) == 0
   tab.click(dot("1/2"))
-  expect held_count(tab) == 1
+  expect picked_count(tab) == 1
 }
 
 test "a drag that ends off the map, or back on its own dot, does nothing" {
@@ -30,7 +31,7 @@ test "a drag that ends off the map, or back on its own dot, does nothing" {
   start_drag(tab, "6/3", "3/4")
   tab.hover(each(css("h1"), dot("6/3")))
   tab.pointer_up()
-  expect track_count(tab) == 0 and held_count(tab) == 0
+  expect track_count(tab) == 0 and picked_count(tab) == 0
 }
 
 test "Escape calls off a drag" {
@@ -39,7 +40,7 @@ test "Escape calls off a drag" {
   tab.press("escape")
   expect tab.count(css(".tether")) == 0
   tab.pointer_up()
-  expect track_count(tab) == 0 and held_count(tab) == 0
+  expect track_count(tab) == 0 and picked_count(tab) == 0
 }
 
 test "a press doesn't become a drag once its dot has gone, or has been put aside" {
@@ -50,7 +51,7 @@ test "a press doesn't become a drag once its dot has gone, or has been put aside
   tab.pointer_down()
   if each(true, false) { tab.press("2") } else { tab.back() }
   tab.point_at(css(".map"), 300.0, 60.0)
-  expect tab.count(css(".tether")) == 0 and held_count(tab) == 0
+  expect tab.count(css(".tether")) == 0 and picked_count(tab) == 0
 }
 
 test "a drag between dots of one survey is refused" {
@@ -61,13 +62,11 @@ test "a drag between dots of one survey is refused" {
 }
 
 test "a finger can drag or tap, and a canceled touch draws nothing" {
-  tab = open_blank_tab()
-  tab.add_touch_screen()
-  tab.visit(pages.ramble)
+  tab = open_touch_screen(pages.ramble, window: (1280, 800))
   tab.finger_down(dot("1/2"), 30.0, 30.0)
   tab.finger_move(dot("1/4"), 30.0, 30.0)
   tab.cancel_touch()
-  expect track_count(tab) == 0 and held_count(tab) == 0
+  expect track_count(tab) == 0 and picked_count(tab) == 0
   tab.finger_down(dot("1/2"), 30.0, 30.0)
   tab.finger_move(dot("1/4"), 30.0, 30.0)
   tab.finger_up()
@@ -77,15 +76,12 @@ test "a finger can drag or tap, and a canceled touch draws nothing" {
 }
 
 test "a finger on the edge of a ball that's under a track picks or drags that ball" {
-  tab = open_blank_tab()
-  tab.resize(390, 664)
-  tab.add_touch_screen()
-  tab.visit(pages.tangle)
+  tab = open_touch_screen(pages.tangle)
   for end in ["3/7", "6/10"] { tab.tap(dot(end)) }
   coat = dot("5/9", part: ".coat")
   tab.finger_down(coat, 10.5, 3.0)
   tab.finger_up()
-  expect tab.name_of(css(".dot[aria-pressed=true]:focus")) == "July, row 5, cell 9"
+  expect tab.name_of(picked_dot) == "July, row 5, cell 9" and tab.is_focused(picked_dot)
   tab.press("escape")
   tab.finger_down(coat, 10.5, 3.0)
   tab.finger_move(dot("8/7"), 10.0, 10.0)
@@ -96,11 +92,7 @@ test "a finger on the edge of a ball that's under a track picks or drags that ba
 // In Stroll 9, dot 4/2 is at (-200, 0). Its three pips reach out toward dot 5/1, which it can be
 // linked to.
 fn open_pips_on_phone() -> BrowserTab {
-  tab = open_blank_tab()
-  tab.resize(390, 800)
-  tab.add_touch_screen()
-  tab.visit("/?level=stroll&herd=9")
-  tab
+  open_touch_screen("/?level=stroll&herd=9", window: (390, 800))
 }
 
 test "a tap on the end of a dot's pips picks that dot, and draws nothing" {
@@ -132,7 +124,7 @@ test "a press that hardly moves picks just the dot that it lands on, wherever th
       landed = tab.count(css(".dot:hover"))
       tab.point_at(css(".map"), up.x - 200.0, up.y)
       tab.pointer_up()
-      expect track_count(tab) == 0 and held_count(tab) == landed
+      expect track_count(tab) == 0 and picked_count(tab) == landed
       if length == 42.0 { expect tab.attribute(dot("4/2"), "aria-pressed") == "true" }
       tab.press("escape")
     }
@@ -144,7 +136,7 @@ test "the shortest drag, from the edge of one dot to the edge of the next, draws
   tab.finger_down(css(".map"), -216.0, 28.0)
   tab.finger_move(css(".map"), -234.0, 59.0)
   tab.finger_up()
-  expect tab.count(track_of("5/1", "4/2")) == 1 and held_count(tab) == 0
+  expect tab.count(track_of("5/1", "4/2")) == 1 and picked_count(tab) == 0
 }
 
 test "the arrow keys go from dot to dot, and Enter or Space picks one" {
@@ -189,14 +181,7 @@ test "with both seasons showing, the arrows lead from every dot to every other" 
     }
   }
 
-  for start in names {
-    var reached = Set.of([start])
-    for _ in names {
-      for next in reached.keys().flat_map(name => leads_to[name]) { reached.add(next) }
-    }
-
-    expect names.filter(name => not reached.has(name)) == []
-  }
+  expect out_of_reach(leads_to) == []
 }
 
 test "a dot that's put aside can't be picked" {
@@ -204,10 +189,10 @@ test "a dot that's put aside can't be picked" {
   tab.focus(dot("5/5"))
   tab.press("2")
   tab.press("enter")
-  expect held_count(tab) == 1
+  expect picked_count(tab) == 1
   tab.press("1")
   tab.press("enter")
-  expect tab.is_focused(dot("5/5")) and held_count(tab) == 0
+  expect tab.is_focused(dot("5/5")) and picked_count(tab) == 0
 }
 
 // Whether the focused dot's outline is uppermost at this angle, which the pointer can tell.

@@ -2,7 +2,7 @@ import test_tabs { BrowserTab, open_tab }
 
 import ./board { Board }
 import ./helpers { place_of, tracks_at }
-import ./pages { dot, guidance, link_each, open_ramble, track_count }
+import ./pages { dot, guidance, link_each, open_ramble, saved_text, track_count }
 import ./setter { set_puzzle }
 import ./survey { Marks, Season, Track }
 
@@ -35,7 +35,7 @@ test "when no April dot has one way to go, the guide turns to the frost, and tha
   expect guidance(tab) == steer_frost
   tab.click("Just thaw")
   expect guidance(tab) == steer_frost
-  expect (tab.stored(:local, "moss-ball-herd") else "").contains(`"hints_taken":0`)
+  expect (saved_text(tab) else "").contains(`"hints_taken":0`)
 }
 
 test "once the frost has settled an April dot, the guide turns back to the thaw" {

@@ -55,3 +55,16 @@ pub fn dot_at(dots: [Dot], place: Str) -> Dot {
 pub fn tracks_at(dots: [Dot], pairs: [(Text, Text)]) -> List<Track> {
   pairs.map(((from, to)) => track(dot_at(dots, from), dot_at(dots, to)))
 }
+
+// Each start and end that no run of steps joins, given where one step leads from each start.
+pub fn out_of_reach<T: Key + Copy + Owned>(leads_to: Map<T, List<T>>) -> List<(T, T)> {
+  all = leads_to.keys()
+  all.flat_map(start => {
+    var reached = Set.of([start])
+    for _ in all {
+      for next in reached.keys().flat_map(from => leads_to[from]) { reached.add(next) }
+    }
+
+    all.filter(end => not reached.has(end)).map(end => (start, end))
+  })
+}

@@ -1,6 +1,9 @@
 import test_tabs { css, open_tab }
 
-import ./pages { dot, guidance, link, open_ramble, set_compasses, track_count, track_of }
+import ./pages {
+  blank, dot, guidance, headings, link, open_ramble, picked_count, set_compasses, track_count,
+  track_of,
+}
 import ./setter { Level, set_puzzle }
 
 type Attempt = link(from: u8, choice: u8) | steer(Season, Drift)
@@ -69,7 +72,7 @@ test "a hint first points, and only makes the move when it's asked again" with t
   expect guidance(tab) == "Only one wedge of the thaw's compass gives every ringed dot a partner."
   expect tab.count(css(".ring")) == 2 and tab.count(css(".lit")) == 0
   tab.click("Show me")
-  expect tab.texts(css(".heading"))[0] == "East and north-east"
+  expect headings(tab)[0] == "East and north-east"
   tab.press("h")
   expect guidance(tab) == "The ringed April dot has only one July dot that it could have become."
   expect tab.name_of(css(".dot:has(.ring)")) == "April, row 1, cell 2"
@@ -94,7 +97,7 @@ test "a hint is about the season that's showing" with test_tabs {
   tab.click("Just frost")
   tab.click("Hint")
   tab.click("Show me")
-  expect tab.texts(css(".heading")) == ["Which way? Pick a wedge.", "South-west and south-east"]
+  expect headings(tab) == [blank, "South-west and south-east"]
 }
 
 test "a hint finds a wrong compass" with test_tabs {
@@ -138,9 +141,9 @@ test "a wrong compass that the tracks hold is traced to a wrong track first" wit
 test "a hint lets go of a picked dot" with test_tabs {
   tab = open_ramble()
   tab.click(dot("1/2"))
-  expect tab.count(css(".dot[aria-pressed=true]")) == 1
+  expect picked_count(tab) == 1
   tab.click("Hint")
-  expect tab.count(css(".dot[aria-pressed=true]")) == 0
+  expect picked_count(tab) == 0
 }
 
 test "a hint is forgotten once the player has moved on" with test_tabs {

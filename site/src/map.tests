@@ -1,21 +1,14 @@
-import test_tabs { BoundingBox, BrowserTab, css, open_blank_tab, open_tab }
+import test_tabs { BoundingBox, BrowserTab, css, open_tab }
 
 import ./helpers { place_of }
-import ./pages { dot, expect_in_view, link, set_compasses, track_count }
+import ./pages {
+  dot, expect_in_view, laptop, link, open_sized, open_touch_screen, phone, set_compasses,
+  track_count,
+}
 import ./setter { set_puzzle }
 import ./words
 
 with test_tabs
-
-fn open_sized(address: Str, window: (Int, Int)) -> BrowserTab {
-  tab = open_blank_tab()
-  tab.resize(window.0, window.1)
-  tab.visit(address)
-  tab
-}
-
-const phone = (390, 664)
-const laptop = (1280, 720)
 
 fn is_inside(inner: BoundingBox, outer: BoundingBox) -> Bool {
   outer.x <= inner.x <= outer.x + outer.width - inner.width
@@ -61,10 +54,7 @@ test "a one-cell track has a large arrowhead, which nothing covers" {
 }
 
 test "a tap on an arrowhead's tip picks the dot under it, and both ends rub the track out" {
-  tab = open_blank_tab()
-  tab.resize(phone.0, phone.1)
-  tab.add_touch_screen()
-  tab.visit(pages.ramble)
+  tab = open_touch_screen(pages.ramble)
   for end in ["3/2", "2/2", "7/5", "6/6"] { tab.tap(dot(end)) }
   expect track_count(tab) == 2
   tab.finger_down(css(".map"), -166.0, -232.0)
@@ -92,10 +82,7 @@ test "on a phone, a nearly finished Tangle is all in view, and a tap picks a dot
   set_time_limit(120s)
   puzzle = set_puzzle(:tangle, 1)
   drawn = puzzle.answer.tracks[..19]
-  tab = open_blank_tab()
-  tab.resize(phone.0, phone.1)
-  tab.add_touch_screen()
-  tab.visit(pages.tangle)
+  tab = open_touch_screen(pages.tangle)
   for end in drawn.flat_map(track => [track.from, track.to]) {
     tab.tap(dot(place_of(end, :tangle)))
   }

@@ -1,7 +1,8 @@
 import test_tabs { css, open_blank_tab, open_tab }
 
 import ./pages {
-  link, link_all, open_ramble, open_with, saved_ramble, set_compasses, track_count, track_of,
+  headings, link, link_each, open_ramble, open_with, saved_ramble, saved_text, set_compasses,
+  set_saved_text, track_count, track_of,
 }
 
 test "an entry of any kind gives a board, which is saved and restored unchanged" (entry: Entry) {
@@ -21,7 +22,7 @@ test "a saved link that's damaged or breaks a rule is left out" {
 
 test "a game that the first release saved still opens as it was left" with test_tabs {
   tab = open_ramble()
-  tab.store(:local, "moss-ball-herd", saved_ramble)
+  set_saved_text(tab, saved_ramble)
   tab.reload()
   expect tab.texts(css(".ending p"))[0].starts_with("All 7 balls are tracked, with 1 hint.")
   tab.visit("/")
@@ -67,12 +68,12 @@ test "marks outlast a reload and a visit to another herd, and so does an Undo" w
   expect track_count(tab) == 1
   tab.visit("/")
   expect track_count(tab) == 1 and tab.count(track_of("1/2", "1/4")) == 1
-  expect tab.texts(css(".heading")) == ["East and north-east", "South-west and south-east"]
+  expect headings(tab) == ["East and north-east", "South-west and south-east"]
 }
 
 test "a solved herd stays solved, and the next visit begins after it" with test_tabs {
   tab = open_ramble()
-  pages.link_each(tab, pages.thaw_answer[1..] + pages.frost_answer)
+  link_each(tab, pages.thaw_answer[1..] + pages.frost_answer)
   expect not tab.is_visible("Solved")
   link(tab, "1/2", "1/4")
   tab.press("ctrl+z")
@@ -126,11 +127,7 @@ test "another tab's move withdraws a hint that it has made out of date" with tes
 
 test "the game goes on if the storage is unreadable or full" with test_tabs {
   tab = open_ramble()
-  if each(true, false) {
-    tab.store(:local, "moss-ball-herd", "[oops")
-  } else {
-    tab.set_storage_full(true)
-  }
+  if each(true, false) { set_saved_text(tab, "[oops") } else { tab.set_storage_full(true) }
 
   link(tab, "1/2", "1/4")
   link(tab, "3/2", "2/2")
@@ -151,7 +148,7 @@ const partly_damaged = `{"entries":{"Ramble 1":{"links":[[0,1],[5,3]],"thaw":"ea
 
 test "an unreadable entry costs just its herd, and the page says so until a move" with test_tabs {
   tab = open_with(partly_damaged)
-  expect track_count(tab) == 2 and tab.texts(css(".heading"))[0] == "East and north-east"
+  expect track_count(tab) == 2 and headings(tab)[0] == "East and north-east"
   expect tab.is_visible(loss)
   tab.reload()
   expect tab.is_visible(loss)
@@ -209,12 +206,12 @@ test "whichever entry is damaged, and however, the others are saved as they were
       if at != damaged { expected.entries[title] = entry }
     }
 
-    tab.store(:local, "moss-ball-herd", `{"entries":{` + members.join(",") + "}}")
+    set_saved_text(tab, `{"entries":{` + members.join(",") + "}}")
     tab.visit("/?level=stroll&herd=9")
     was_told = tab.is_visible(loss)
     tab.press_in("In the thaw, east and north-east", "enter")
     expected.entries["Stroll 9"] = Entry { thaw: "east_north_east" }
-    expect json.try_decode<Notebook>(tab.stored(:local, "moss-ball-herd") else "") == expected
+    expect json.try_decode<Notebook>(saved_text(tab) else "") == expected
     expect was_told
   }
 }
@@ -252,9 +249,9 @@ test "a fresh browser tells of no loss, until marks are lost while it's open" wi
   link(tab, "1/2", "1/4")
 
   // An open page keeps its own notebook, rather than take text that isn't one.
-  tab.store(:local, "moss-ball-herd", "[oops")
+  set_saved_text(tab, "[oops")
   expect track_count(tab) == 1 and not tab.is_visible(loss)
-  tab.store(:local, "moss-ball-herd", `{"entries":{"Ramble 1":7}}`)
+  set_saved_text(tab, `{"entries":{"Ramble 1":7}}`)
   expect track_count(tab) == 0 and tab.is_visible(loss)
 }
 
@@ -278,7 +275,7 @@ test "a damaged count of hints neither stops a hint nor goes below zero" with te
     ("-9223372036854775808", "1 hint"),
   )
   tab = open_ramble()
-  tab.store(:local, "moss-ball-herd", saved_ramble.replace(`taken":1`, `taken":` + saved))
+  set_saved_text(tab, saved_ramble.replace(`taken":1`, `taken":` + saved))
   tab.click("Start over")
   tab.click("Hint")
   expect tab.is_visible("Show me")
@@ -294,7 +291,7 @@ test "a herd can be finished, however its entry was damaged" with test_tabs {
     `{"links":[[1]],"hints_taken":1e400}`,
   )
   tab = open_tab("/?level=stroll&herd=1")
-  tab.store(:local, "moss-ball-herd", `{"entries":{"Stroll 1":` + entry + "}}")
+  set_saved_text(tab, `{"entries":{"Stroll 1":` + entry + "}}")
   tab.reload()
 
   // There are ten marks to make, at two presses a hint.

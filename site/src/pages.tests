@@ -32,9 +32,33 @@ pub const tangle = "/?level=tangle&herd=1"
 
 pub fn open_ramble() -> BrowserTab { open_tab(ramble) }
 
+// Windows, as their widths and heights.
+pub const phone = (390, 664)
+pub const laptop = (1280, 720)
+
+pub fn open_sized(address: Str, window: (Int, Int), has_touch_screen: Bool = false) -> BrowserTab {
+  tab = open_blank_tab()
+  tab.resize(window.0, window.1)
+  if has_touch_screen { tab.add_touch_screen() }
+  tab.visit(address)
+  tab
+}
+
+pub fn open_touch_screen(address: Str, window: (Int, Int) = phone) -> BrowserTab {
+  open_sized(address, window, has_touch_screen: true)
+}
+
+// This isn't taken from play.stet, since a new key there would lose everyone's games.
+const storage_key = "moss-ball-herd"
+
+pub fn saved_text(tab: BrowserTab) -> Text? { tab.stored(:local, storage_key) }
+
+// An open page hears this as another tab's save.
+pub fn set_saved_text(tab: BrowserTab, text: Str) { tab.store(:local, storage_key, text) }
+
 pub fn open_with(saved: Str, address: Str = ramble) -> BrowserTab {
   tab = open_blank_tab()
-  tab.store(:local, "moss-ball-herd", saved)
+  set_saved_text(tab, saved)
   tab.visit(address)
   tab
 }
@@ -58,6 +82,10 @@ pub fn dot(place: Str, part: Str = "") -> Text {
 pub fn track_of(from: Str, to: Str) -> Text {
   css(".track[aria-label*='{label_of(from)} to'][aria-label$='{label_of(to)}']")
 }
+
+pub const picked_dot = css(".dot[aria-pressed=true]")
+
+pub fn picked_count(tab: BrowserTab) -> Int { tab.count(picked_dot) }
 
 pub fn link(tab: BrowserTab, from: Str, to: Str) {
   tab.click(dot(from))
@@ -84,12 +112,12 @@ pub fn track_count(tab: BrowserTab) -> Int { tab.count(css(".track")) }
 
 pub fn guidance(tab: BrowserTab) -> Text { tab.texts(css(".guide")).join("") }
 
-// In a phone's window of 390 by 664.
+// The tab has to have a phone's window.
 pub fn expect_in_view(tab: BrowserTab, targets: [Text]) {
   for target in targets {
     for box in tab.bounding_boxes(target) {
-      expect box.x >= 0.0 and box.x + box.width <= 390.0
-      expect box.y >= 0.0 and box.y + box.height <= 664.0
+      expect box.x >= 0.0 and box.x + box.width <= F64(phone.0)
+      expect box.y >= 0.0 and box.y + box.height <= F64(phone.1)
     }
   }
 }

@@ -1,6 +1,6 @@
 import test_tabs { css, open_tab }
 
-import ./pages { dot, link, open_ramble, track_count }
+import ./pages { dot, link, open_ramble, picked_count, track_count }
 
 with test_tabs
 
@@ -29,7 +29,7 @@ test "nothing of one herd is carried into the next" {
   tab.click(each(dot("3/2"), "Hint"))
   tab.click("Following herd")
   expect track_count(tab) == 0 and tab.is_disabled("Undo") and tab.is_visible("Hint")
-  expect tab.count(css(".aside, .dot[aria-pressed=true]")) == 0
+  expect tab.count(css(".aside")) == 0 and picked_count(tab) == 0
 }
 
 test "the last herd has none after it" {

@@ -7,7 +7,7 @@ import ./board { Board }
 import ./deduce
 import ./helpers { place_of }
 import ./hints { hint_for }
-import ./pages
+import ./pages { headings, saved_text }
 import ./setter { set_puzzle }
 
 type Step = link | steer | clear | undo | redo | next_herd | back | reload
@@ -117,7 +117,7 @@ fn expect_shown(tab: BrowserTab, visitor: Visitor, board: Board) {
     + board.marks.tracks.map(track => words.track_name(track, 3))
   expect tab.count(css(".dot, .track")) == labels.size
   expect tab.count(css(labels.map(label => "[aria-label='{label}']").join(","))) == labels.size
-  expect tab.texts(css(".heading"))[0].lower_ascii()
+  expect headings(tab)[0].lower_ascii()
     == ((board.marks.thaw else held_wedge(board)).map(drift => drift.label())
       else "which way? pick a wedge.")
   expect tab.is_disabled("Undo") == visitor.earlier.is_empty()
@@ -166,7 +166,7 @@ test "a herd's count is the number of different moves that any tab has hinted at
     for press in [key, "h", "3"] { tabs[turn].press(press) }
     seen[number - 1].add(hinted_move(number, boards[number - 1], season))
 
-    stored = json.decode<Notebook>(tabs[turn].stored(:local, "moss-ball-herd") else "")
+    stored = json.decode<Notebook>(saved_text(tabs[turn]) else "")
     for at, moves in seen {
       expect stored.hints_taken(HerdId { level: :stroll, number: at + 1 }) == moves.size
     }

@@ -1,6 +1,9 @@
 import test_tabs { BrowserTab, css }
 
-import ./pages { dot, link, open_ramble, set_compasses, track_count, track_of }
+import ./pages {
+  dot, headings, link, link_each, open_ramble, picked_count, saved_text, set_compasses, track_count,
+  track_of,
+}
 
 with test_tabs
 
@@ -26,7 +29,7 @@ test "Undo brings back what a compass or Clear rubbed out" {
   expect track_count(tab) == 0
   tab.click("Undo")
   expect track_count(tab) == 1
-  expect tab.texts(css(".heading")) == ["East and north-east", "South-west and south-east"]
+  expect headings(tab) == ["East and north-east", "South-west and south-east"]
 }
 
 test "the keys undo, redo and choose a season" {
@@ -34,7 +37,7 @@ test "the keys undo, redo and choose a season" {
   link(tab, "1/2", "1/4")
   tab.click(dot("3/2"))
   tab.press("ctrl+z")
-  expect track_count(tab) == 0 and tab.count(css(".dot[aria-pressed=true]")) == 0
+  expect track_count(tab) == 0 and picked_count(tab) == 0
   tab.press("ctrl+shift+z")
   expect track_count(tab) == 1
   tab.press("2")
@@ -54,10 +57,10 @@ test "holding H down points out one hint, and doesn't play the herd" {
 // Whatever the key does when it goes down, holding it there does nothing more.
 fn expect_no_repeat(tab: BrowserTab, key: Str) {
   tab.key_down(key)
-  pressed = (tab.screen(), tab.stored(:local, "moss-ball-herd"))
+  pressed = (tab.screen(), saved_text(tab))
   for _ in 0..2 {
     tab.key_repeat(key)
-    expect (tab.screen(), tab.stored(:local, "moss-ball-herd")) == pressed
+    expect (tab.screen(), saved_text(tab)) == pressed
   }
 
   tab.key_up(key)
@@ -91,7 +94,7 @@ test "Enter or Space that's held down on any kind of control acts once" {
 
 test "Undo and Redo go on for as long as their keys are held" {
   tab = open_ramble()
-  pages.link_each(tab, pages.thaw_answer)
+  link_each(tab, pages.thaw_answer)
   tab.key_down("ctrl")
   tab.key_down("z")
   for _ in 0..4 { tab.key_repeat("z") }
