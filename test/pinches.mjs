@@ -77,6 +77,16 @@ await withPhone(async phone => {
   await phone.slide([from], [to])
   assert.deepEqual(await phone.marks(), { picked: "", tracks: ["1/2 1/4"] })
 
+  // A dot that was tapped stays picked through a pinch.
+  await phone.open("ramble", 1)
+  await phone.tap(await phone.dot("1/2"))
+  const middle = await phone.dot("2/4")
+  await phone.slide(...[60, 110].map(gap => [moved(middle, -gap, 0), moved(middle, gap, 0)]))
+  assert.ok((await phone.view()).scale > 1, "the pinch didn't zoom in")
+  assert.deepEqual(await phone.marks(), { picked: "1/2", tracks: [] })
+  await phone.tap(await phone.dot("1/4"))
+  assert.deepEqual(await phone.marks(), { picked: "", tracks: ["1/2 1/4"] })
+
   // Fingers come, go and move at random among dots, tracks, ice, and the page round the map.
   await phone.open("ramble", 1)
   await phone.takeHints(10)

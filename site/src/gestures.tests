@@ -2,7 +2,8 @@ import test_tabs { BrowserTab, css, open_tab, wait }
 
 import ./helpers { out_of_reach }
 import ./pages {
-  dot, guidance, open_ramble, open_touch_screen, picked_count, picked_dot, track_count, track_of,
+  dot, guidance, link, open_ramble, open_touch_screen, picked_count, picked_dot, track_count,
+  track_of,
 }
 import ./setter { Level, set_puzzle }
 import ./words
@@ -89,6 +90,41 @@ test "a finger on the edge of a ball that's under a track picks or drags that ba
   expect tab.count(track_of("5/9", "8/7")) == 1 and track_count(tab) == 2
 }
 
+// The point is in the drawing's units.
+fn tap_map(tab: BrowserTab, point: Point, is_finger: Bool) {
+  if is_finger {
+    tab.finger_down(css(".map"), point.x, point.y)
+    tab.finger_up()
+  } else {
+    tab.point_at(css(".map"), point.x, point.y)
+    tab.pointer_down()
+    tab.pointer_up()
+  }
+}
+
+test "a click or a tap on bare ice lets go of a dot" {
+  tab = open_touch_screen(pages.ramble)
+  tab.click(dot("2/4"))
+  expect picked_count(tab) == 1
+
+  // This is the middle of 5/2.
+  tap_map(tab, Point { x: -300.0, y: 0.0 }, each(false, true))
+  expect picked_count(tab) == 0 and guidance(tab) == pages.opening_words
+}
+
+test "a click or a tap only rubs out a track while its season is showing" {
+  is_finger = each(false, true)
+  halfway = Point { x: 75.0, y: -303.1 }
+  tab = open_touch_screen(pages.ramble)
+  link(tab, "1/4", "2/4")
+  tab.click("Just thaw")
+  tap_map(tab, halfway, is_finger)
+  expect track_count(tab) == 1
+  tab.click("Both seasons")
+  tap_map(tab, halfway, is_finger)
+  expect track_count(tab) == 0 and guidance(tab) == "Track rubbed out."
+}
+
 // In Stroll 9, dot 4/2 is at (-200, 0). Its three pips reach out toward dot 5/1, which it can be
 // linked to.
 fn open_pips_on_phone() -> BrowserTab {
@@ -160,6 +196,20 @@ test "the left and down arrows lead their own ways" {
   // 2/4 is nearer, but 3/5 is straight below.
   tab.press("down")
   expect tab.is_focused(dot("3/5"))
+}
+
+test "an arrow passes over a dot that's put aside" {
+  (seasons, below) = each(("Both seasons", "4/5"), ("Just thaw", "7/5"))
+  tab = open_ramble()
+  tab.click(seasons)
+  tab.press_in(dot("3/5"), "down")
+  expect tab.is_focused(dot(below))
+}
+
+test "an arrow with Ctrl leaves the focus where it is" {
+  tab = open_ramble()
+  tab.press_in(dot("1/2"), "ctrl+right")
+  expect tab.is_focused(dot("1/2"))
 }
 
 test "with both seasons showing, the arrows lead from every dot to every other" {

@@ -2,7 +2,9 @@ import test_tabs { BrowserTab, open_tab }
 
 import ./board { Board }
 import ./helpers { place_of, tracks_at }
-import ./pages { dot, guidance, link_each, open_ramble, saved_text, track_count }
+import ./pages {
+  blank, dot, guidance, headings, link, link_each, open_ramble, saved_text, track_count,
+}
 import ./setter { set_puzzle }
 import ./survey { Marks, Season, Track }
 
@@ -15,6 +17,18 @@ const link_july =
   "Link each July dot to its October dot. Start with one that has only one way to go."
 
 const steer_frost = "Set the compass for the frost. Dots at the edge of the herd say the most."
+
+test "the guide opens with the aim, and says which partner a picked dot needs" {
+  (place, wanted) = each(
+    ("1/2", "Now pick the July dot that this ball became."),
+    ("1/4", "Now pick the April dot that it was, or the October dot that it became."),
+    ("2/4", "Now pick the July dot that this ball was."),
+  )
+  tab = open_ramble()
+  expect guidance(tab) == pages.opening_words
+  tab.click(dot(place))
+  expect guidance(tab) == wanted
+}
 
 // The three April dots that are left each have two ways to go, and only the frost can settle them.
 fn open_knotted_thaw() -> BrowserTab {
@@ -46,6 +60,16 @@ test "once the frost has settled an April dot, the guide turns back to the thaw"
   ])
   tab.press("escape")
   expect track_count(tab) == 17 and guidance(tab) == link_april
+}
+
+test "a season with a dot that has one way to go comes before one that only has a blank compass" {
+  tab = open_tab("/?level=tangle&herd=11")
+  link(tab, "6/2", "6/5")
+  tab.press("escape")
+  expect track_count(tab) == 1 and headings(tab) == [blank, blank]
+  expect guidance(tab) == steer_frost
+  tab.click("Just thaw")
+  expect guidance(tab) == steer_frost
 }
 
 test "a compass alone can leave an April dot one way to go" {

@@ -138,6 +138,15 @@ test "the game goes on if the storage is unreadable or full" with test_tabs {
   expect track_count(tab) == 2
 }
 
+test "a move that there's no room to save is drawn, and a toast says so" with test_tabs {
+  unsaved = "Your changes couldn't be saved on this device."
+  tab = open_ramble()
+  tab.set_storage_full(true)
+  expect not tab.is_visible(unsaved)
+  link(tab, "1/2", "1/4")
+  expect tab.count(track_of("1/2", "1/4")) == 1 and tab.is_visible(unsaved)
+}
+
 const loss = "Some of your saved marks couldn't be read."
 
 const damaged_stroll = `"Stroll 1":{"links":[[1]]},`

@@ -110,6 +110,9 @@ pub fn headings(tab: BrowserTab) -> List<Text> { tab.texts(css(".heading")) }
 
 pub fn track_count(tab: BrowserTab) -> Int { tab.count(css(".track")) }
 
+pub const opening_words = "Which dot became which? Set each compass the way the herd went, and "
+  + "drag each dot to its partner in the next survey."
+
 pub fn guidance(tab: BrowserTab) -> Text { tab.texts(css(".guide")).join("") }
 
 // The tab has to have a phone's window.

@@ -1,8 +1,8 @@
 import test_tabs { BrowserTab, css }
 
 import ./pages {
-  dot, headings, link, link_each, open_ramble, picked_count, saved_text, set_compasses, track_count,
-  track_of,
+  blank, dot, guidance, headings, link, link_each, open_ramble, picked_count, saved_text,
+  set_compasses, track_count, track_of,
 }
 
 with test_tabs
@@ -30,6 +30,21 @@ test "Undo brings back what a compass or Clear rubbed out" {
   tab.click("Undo")
   expect track_count(tab) == 1
   expect headings(tab) == ["East and north-east", "South-west and south-east"]
+}
+
+test "a wedge and Clear each say what they did, and two presses of Undo take both back" {
+  tab = open_ramble()
+  tracks: List<(Text, Text)> = [("3/2", "2/2"), ("3/5", "1/5"), ("1/4", "2/4")]
+  link_each(tab, tracks)
+  tab.click("In the thaw, west and south-west")
+  expect guidance(tab)
+    == "In the thaw, you have the herd going west and south-west. "
+      + "That rubbed out 2 tracks going another way."
+  tab.click("Clear")
+  expect guidance(tab) == "The map is clear. Undo brings your marks back."
+  for _ in 0..2 { tab.click("Undo") }
+  expect track_count(tab) == 3 and tracks.all(((from, to)) => tab.count(track_of(from, to)) == 1)
+  expect headings(tab) == [blank, blank]
 }
 
 test "the keys undo, redo and choose a season" {
