@@ -32,7 +32,7 @@ pub fn next_job(board: Board, preferred: Season) -> Job {
   }
 
   claim if named is some(season) {
-    (result is :link(_)) == (board.marks.compass(season) is not none)
+    (result is :link(_)) == (board.marks.shown_wedge(season) is not none)
   }
 
   claim (result is :begin) == (board.marks == Marks {})
@@ -44,19 +44,23 @@ pub fn next_job(board: Board, preferred: Season) -> Job {
     order = [preferred, :thaw, :frost]
     named
       == (order.first_where(season => board.dots.any(dot => has_one_way(board, dot, season)))
-        else order.first_where(season => board.marks.compass(season) is none))
+        else order.first_where(season => board.marks.shown_wedge(season) is none))
   }
 
   if board.marks == Marks {} { return :begin }
   seasons = [preferred, :thaw, :frost]
   for season in seasons {
     if board.dots.any(dot => is_settled(board, dot, season)) {
-      return if board.marks.compass(season) is none { :set_compass(season) } else { :link(season) }
+      return if board.marks.shown_wedge(season) is none {
+        :set_compass(season)
+      } else {
+        :link(season)
+      }
     }
   }
 
   for season in seasons {
-    if board.marks.compass(season) is none { return :set_compass(season) }
+    if board.marks.shown_wedge(season) is none { return :set_compass(season) }
   }
 
   if board.is_solved() { :nothing } else { :look_again }

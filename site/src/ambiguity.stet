@@ -65,8 +65,8 @@ pub fn has_two_answers(dots: [Dot]) -> Bool {
   claim if result { laws.has_two_answers(:tangled, dots) }
 
   (one, other) = two_boards(dots, answers(dots)) else return false
-  one.is_an_answer()
-    and other.is_an_answer()
+  one.is_solved_by_picks()
+    and other.is_solved_by_picks()
     and one.marks.tracks.any(track => not other.marks.tracks.has(track))
 }
 

@@ -49,8 +49,8 @@ pub fn Board.redrawn(spacing: Spacing, dots: [Dot], marks: Marks) -> Board {
 
   spec is_sound = any original: Board { original.is_of(spacing, dots) and original.marks == marks }
   var board = Board(spacing, dots)
-  board.set_drift(:thaw, marks.thaw)
-  board.set_drift(:frost, marks.frost)
+  board.pick_wedge(:thaw, marks.thaw)
+  board.pick_wedge(:frost, marks.frost)
   for at, track in marks.tracks {
     invariant board.is_of(spacing, dots)
     invariant if is_sound { board.marks == Marks { ..marks, tracks: marks.tracks[..at] } }
@@ -68,21 +68,24 @@ pub proof fn tracks_set_the_compass(board: Board, season: Season) {
   spec is_held = laws.goes_two_ways(marks, season)
 
   // It's never blank while the tracks go in two directions, and no track ever goes against it.
-  claim if is_held { marks.compass(season) is not none }
-  claim if marks.compass(season) is some(drift) { laws.keeps_to(marks, season, drift) }
+  claim if is_held { marks.shown_wedge(season) is not none }
+  claim if marks.shown_wedge(season) is some(drift) { laws.keeps_to(marks, season, drift) }
 
   // A picked wedge always shows, and nothing else does unless the tracks hold it.
-  claim if marks.drift(season) is not none or not is_held {
-    marks.compass(season) == marks.drift(season)
+  claim if marks.picked_wedge(season) is not none or not is_held {
+    marks.shown_wedge(season) == marks.picked_wedge(season)
   }
 
-  claim marks.drift_of_tracks(season) == if is_held { marks.compass(season) } else { none }
+  claim marks.held_wedge(season) == if is_held { marks.shown_wedge(season) } else { none }
 }
 
-// The board as the player sees it, where a compass that the tracks set counts as a picked one.
-pub fn Board.as_shown(self) -> Board {
+// The board as if the player had picked whatever each compass shows. The laws and the solver only
+// know of picked wedges, so this is how they're told of one that the tracks hold.
+pub fn Board.with_shown_wedges_picked(self) -> Board {
   claim result.is_of(@spacing, @dots) and result.marks.tracks == @marks.tracks
-  claim every season: Season { result.marks.drift(season) == @marks.compass(season) }
+  claim every season: Season {
+    result.marks.picked_wedge(season) == @marks.shown_wedge(season)
+  }
 
   // Such a compass rules out no track that the tracks themselves don't.
   claim every track: Track {
@@ -92,12 +95,13 @@ pub fn Board.as_shown(self) -> Board {
 
   Board {
     ..self,
-    marks: Marks { ..@marks, thaw: @marks.compass(:thaw), frost: @marks.compass(:frost) },
+    marks: Marks { ..@marks, thaw: @marks.shown_wedge(:thaw), frost: @marks.shown_wedge(:frost) },
   }
 }
 
+// Every dot is linked and both compasses are set, by picks or by tracks.
 pub fn Board.is_solved(self) -> Bool {
-  claim result == laws.solves(@spacing, @dots, @as_shown().marks)
+  claim result == laws.solves(@spacing, @dots, @with_shown_wedges_picked().marks)
 
   // In a solved herd, no ball vanishes and none comes from nowhere.
   claim if result {
@@ -107,14 +111,14 @@ pub fn Board.is_solved(self) -> Bool {
     }
   }
 
-  @as_shown().is_an_answer()
+  @with_shown_wedges_picked().is_solved_by_picks()
 }
 
-// Whether the marks are a whole answer as they stand, with both wedges picked.
-pub fn Board.is_an_answer(self) -> Bool {
+// Every dot is linked and both wedges are picked, so the marks are a whole answer as they stand.
+pub fn Board.is_solved_by_picks(self) -> Bool {
   claim result == laws.solves(@spacing, @dots, @marks)
 
-  Season.all.all(season => @marks.drift(season) is not none and @is_all_linked(season))
+  Season.all.all(season => @marks.picked_wedge(season) is not none and @is_all_linked(season))
 }
 
 pub fn Board.is_all_linked(self, season: Season) -> Bool {
@@ -130,7 +134,8 @@ spec fn stands(
   track: Track,
 ) -> Bool {
   match objection {
-    :off_compass(drift) => marks.drift(track.season) == drift and not drift.has(track.direction)
+    :off_picked_wedge(drift) =>
+      marks.picked_wedge(track.season) == drift and not drift.has(track.direction)
     :runs_over(dot) => spacing == :apart and dots.has(dot) and laws.is_in_the_way(dot, track)
     else => any other in marks.tracks {
       other != track and objection.is_true_of_tracks(spacing, track, other)
@@ -140,7 +145,7 @@ spec fn stands(
 
 // Says why a lawful track can't join the marks that are there.
 pub fn Board.objection_to(self, track: Track) -> Objection? {
-  claim if result is none { laws.follows_compass(track, @marks) }
+  claim if result is none { laws.follows_picked_wedge(track, @marks) }
   claim if result is none {
     every other in @marks.tracks { other == track or laws.agree(@spacing, track, other) }
   }
@@ -170,8 +175,8 @@ pub fn Board.objection_to(self, track: Track) -> Objection? {
     laws.answers_may_join(@spacing, @dots, answer, @marks, track)
   }
 
-  if @marks.drift(track.season) is some(drift) and not drift.has(track.direction) {
-    return Objection.off_compass(drift)
+  if @marks.picked_wedge(track.season) is some(drift) and not drift.has(track.direction) {
+    return Objection.off_picked_wedge(drift)
   }
 
   for dot in @dots {
@@ -257,21 +262,23 @@ pub fn Board.unlink(edit self, track: Track) {
   @marks.tracks.retain(other => other != track)
 }
 
-// Sets or clears a season's compass, and rubs out the tracks that go against it.
-pub fn Board.set_drift(edit self, season: Season, drift: Drift?) {
+// Picks a season's wedge, and rubs out the tracks that go against it. None takes a pick back.
+pub fn Board.pick_wedge(edit self, season: Season, drift: Drift?) {
   claim every other: Season {
-    @marks.drift(other) == if other == season { drift } else { (old @marks).drift(other) }
+    @marks.picked_wedge(other)
+      == if other == season { drift } else { (old @marks).picked_wedge(other) }
   }
 
   claim every track: Track {
     @marks.tracks.has(track)
-      == ((old @marks.tracks).has(track) and laws.follows_compass(track, @marks))
+      == ((old @marks.tracks).has(track) and laws.follows_picked_wedge(track, @marks))
   }
 
-  claim @marks.tracks == (old @marks.tracks).filter(track => laws.follows_compass(track, @marks))
+  claim @marks.tracks
+    == (old @marks.tracks).filter(track => laws.follows_picked_wedge(track, @marks))
 
-  if drift is some(chosen) {
-    @marks.tracks.retain(track => track.season != season or chosen.has(track.direction))
+  if drift is some(picked) {
+    @marks.tracks.retain(track => track.season != season or picked.has(track.direction))
   }
 
   match season {

@@ -35,7 +35,11 @@ test "a clue isn't named for a partner that the marks rule out anyway" {
   dots = [april(-1, 0, roll: 1), july(1, 0), april(0, -1), july(0, 1)]
   var board = Board(:tangled, dots)
   expect ruling_out_partners(board, dots[1], :thaw) == [dots[0]]
-  if each(true, false) { board.link(dots[2], dots[3]) } else { board.set_drift(:thaw, Drift.north) }
+  if each(true, false) {
+    board.link(dots[2], dots[3])
+  } else {
+    board.pick_wedge(:thaw, Drift.north)
+  }
 
   expect ruling_out_partners(board, dots[1], :thaw).is_empty()
 }

@@ -6,11 +6,11 @@ import ./play
 import ./survey { Season }
 
 pub view SeasonCard(season: Season) {
-  live drift = play.board.marks.compass(season)
+  live drift = play.board.marks.shown_wedge(season)
   live drawn = play.board.marks.tracks.count(track => track.season == season)
 
   <section class="season {season.name}" aria-label="The {season.label}">
-    <Compass season={season} chosen={@drift}/>
+    <Compass season={season} shown={@drift}/>
     <div class="facts">
       <h2>"The {season.label}"</h2>
       <p class="span">
@@ -36,7 +36,7 @@ fn capitalized(text: Str) -> Text { text[..1].upper_ascii() + text[1..] }
 
 fn tip_of(direction: Direction, length: F64) -> Point { polar(F64(degrees_of(direction)), length) }
 
-view Compass(season: Season, chosen: Drift?) {
+view Compass(season: Season, shown: Drift?) {
   <svg
     class="compass"
     viewBox="-100 -92 200 184"
@@ -54,16 +54,16 @@ view Compass(season: Season, chosen: Drift?) {
         role="button"
         tabindex="0"
         aria-label="In the {season.label}, {drift.label()}"
-        aria-pressed={chosen == drift}
-        on.click={play.steer(season, drift)}
-        on.keydown.enter.prevent={if not event.repeat { play.steer(season, drift) }}
-        on.keydown.space.prevent={if not event.repeat { play.steer(season, drift) }}
+        aria-pressed={shown == drift}
+        on.click={play.press_wedge(season, drift)}
+        on.keydown.enter.prevent={if not event.repeat { play.press_wedge(season, drift) }}
+        on.keydown.space.prevent={if not event.repeat { play.press_wedge(season, drift) }}
       />
     }
     for direction in Direction.all {
       <path
         class="needle"
-        class.lit={chosen is some(drift) and drift.has(direction)}
+        class.lit={shown is some(drift) and drift.has(direction)}
         d="M0 0H88m-12 -10l13 10l-13 10"
         transform="rotate({degrees_of(direction)})"
       />

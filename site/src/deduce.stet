@@ -7,7 +7,7 @@ import ./survey { Dot, Marks, Season, Spacing, Track }
 
 pub type Step =
   // Any other drift leaves some dot without a partner.
-  | steer(season: Season, drift: Drift)
+  | pick_wedge(season: Season, drift: Drift)
   // `dot` has no other partner.
   | link(track: Track, dot: Dot)
 
@@ -18,7 +18,7 @@ spec fn finishes(board: Board, answer: Marks) -> Bool {
 
 pub spec fn includes(answer: Marks, step: Step) -> Bool {
   match step {
-    :steer(season, drift) => answer.drift(season) == drift
+    :pick_wedge(season, drift) => answer.picked_wedge(season) == drift
     :link(track, _) => answer.tracks.has(track)
   }
 }
@@ -26,8 +26,8 @@ pub spec fn includes(answer: Marks, step: Step) -> Bool {
 // The step adds a mark that's missing, and the reason that goes with it is true.
 pub spec fn is_forced(spacing: Spacing, dots: [Dot], marks: Marks, step: Step) -> Bool {
   match step {
-    :steer(season, drift) =>
-      marks.drift(season) is none and laws.is_only_drift(spacing, dots, marks, dots, season, drift)
+    :pick_wedge(season, drift) => marks.picked_wedge(season) is none
+      and laws.is_only_drift(spacing, dots, marks, dots, season, drift)
     :link(track, dot) => dots.has(dot)
       and track.has_end(dot)
       and not marks.is_linked(dot, track.season)
@@ -42,7 +42,7 @@ pub spec fn has_forced_step(spacing: Spacing, dots: [Dot], marks: Marks) -> Bool
 
 pub fn Step.season(self) -> Season {
   match self {
-    :steer(season, _) => season
+    :pick_wedge(season, _) => season
     :link(track, _) => track.season
   }
 }
@@ -103,7 +103,7 @@ pub fn drifts_for(board: Board, dot: Dot, season: Season) -> List<Drift> {
 
   claim every answer: Marks {
     if finishes(board, answer) and board.dots.has(dot) and season.has(dot) {
-      answer.drift(season) is some(drift) and result.has(drift)
+      answer.picked_wedge(season) is some(drift) and result.has(drift)
     }
   }
 
@@ -119,7 +119,7 @@ fn forced_drift(board: Board, season: Season) -> Drift? {
 
   claim if result is some(drift) {
     every answer: Marks {
-      if finishes(board, answer) { answer.drift(season) == drift }
+      if finishes(board, answer) { answer.picked_wedge(season) == drift }
     }
   }
 
@@ -131,7 +131,9 @@ fn forced_drift(board: Board, season: Season) -> Drift? {
     }
 
     invariant every answer: Marks {
-      if finishes(board, answer) { answer.drift(season) is some(drift) and drifts.has(drift) }
+      if finishes(board, answer) {
+        answer.picked_wedge(season) is some(drift) and drifts.has(drift)
+      }
     }
 
     if not season.has(dot) { continue }
@@ -190,8 +192,8 @@ pub fn next_step(board: Board, season: Season) -> Step? {
     }
   }
 
-  if board.marks.drift(season) is none and forced_drift(board, season) is some(drift) {
-    return Step.steer(season, drift)
+  if board.marks.picked_wedge(season) is none and forced_drift(board, season) is some(drift) {
+    return Step.pick_wedge(season, drift)
   }
 
   for at, dot in board.dots {
@@ -235,7 +237,7 @@ pub fn Puzzle.deduce(spacing: Spacing, dots: [Dot]) -> Puzzle? {
   claim if result is some(puzzle) { puzzle.spacing == spacing and puzzle.dots == dots }
 
   var board = Board(spacing, dots)
-  while not board.is_an_answer() {
+  while not board.is_solved_by_picks() {
     invariant board.is_of(spacing, dots)
     invariant every answer: Marks {
       if laws.solves(spacing, dots, answer) { finishes(board, answer) }
@@ -247,7 +249,7 @@ pub fn Puzzle.deduce(spacing: Spacing, dots: [Dot]) -> Puzzle? {
     step = try (next_step(board, :thaw) else next_step(board, :frost))
     spec before = board.marks
     match step {
-      :steer(season, drift) => board.set_drift(season, drift)
+      :pick_wedge(season, drift) => board.pick_wedge(season, drift)
       :link(track, _) => board.link(track.from, track.to) catch _ { return none }
     }
 
@@ -288,7 +290,7 @@ pub proof fn last_track_solves(puzzle: Puzzle, board: Board) {
     }
   }
 
-  prove every season: Season { marks.compass(season) is not none } by {
+  prove every season: Season { marks.shown_wedge(season) is not none } by {
     tracks_set_the_compass(board, season)
   }
 }
@@ -352,7 +354,7 @@ proof fn stays_forced(
     laws.answers_may_join(spacing, dots, answer, more, track)
   }
 
-  if step is :steer(season, drift) {
+  if step is :pick_wedge(season, drift) {
     prove laws.suits(spacing, dots, more, dots, season, drift)
     prove every tried: Drift {
       if laws.suits(spacing, dots, more, dots, season, tried) {
@@ -379,7 +381,7 @@ proof fn forced_steps_are_right(
     laws.answers_may_join(spacing, dots, answer, marks, track)
   }
 
-  if step is :steer(season, _) and answer.drift(season) is some(right) {
+  if step is :pick_wedge(season, _) and answer.picked_wedge(season) is some(right) {
     prove laws.suits(spacing, dots, marks, dots, season, right)
   }
 }
@@ -391,7 +393,7 @@ proof fn nothing_can_be_added(spacing: Spacing, dots: [Dot], answer: Marks, larg
     and laws.is_within(answer, larger)
   claim laws.is_within(larger, answer)
 
-  prove answer.drift(:thaw) is not none and answer.drift(:frost) is not none
+  prove answer.picked_wedge(:thaw) is not none and answer.picked_wedge(:frost) is not none
   prove every track in larger.tracks { answer.tracks.has(track) } by {
     prove answer.is_linked(track.from, track.season)
     prove laws.passes(track, track.from.cell)

@@ -16,8 +16,8 @@ test "a herd is solved by forced steps" {
 
 test "a dot with two partners is passed over for a dot with one" {
   var board = Board(:apart, trio())
-  expect next_step(board, :thaw) == Step.steer(:thaw, :east_north_east)
-  board.set_drift(:thaw, Drift.east_north_east)
+  expect next_step(board, :thaw) == Step.pick_wedge(:thaw, :east_north_east)
+  board.pick_wedge(:thaw, Drift.east_north_east)
   expect options(board, april(1, 1), :thaw).size == 2
   expect next_step(board, :thaw) == Step.link(track(april(0, 0), july(2, 0)), april(0, 0))
 }

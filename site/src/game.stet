@@ -93,18 +93,18 @@ pub fn Game.unlink(edit self, track: Track) {
   @move_to(next)
 }
 
-pub fn Game.set_drift(edit self, season: Season, drift: Drift?) {
+pub fn Game.pick_wedge(edit self, season: Season, drift: Drift?) {
   claim every other: Season {
-    @board.marks.drift(other)
-      == if other == season { drift } else { (old @board.marks).drift(other) }
+    @board.marks.picked_wedge(other)
+      == if other == season { drift } else { (old @board.marks).picked_wedge(other) }
   }
 
   // It only rubs out the tracks that go against the compass.
   claim @board.marks.tracks
-    == (old @board.marks.tracks).filter(track => laws.follows_compass(track, @board.marks))
+    == (old @board.marks.tracks).filter(track => laws.follows_picked_wedge(track, @board.marks))
 
   var next = @board
-  next.set_drift(season, drift)
+  next.pick_wedge(season, drift)
   @move_to(next)
 }
 

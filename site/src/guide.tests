@@ -16,7 +16,8 @@ const link_april =
 const link_july =
   "Link each July dot to its October dot. Start with one that has only one way to go."
 
-const steer_frost = "Set the compass for the frost. Dots at the edge of the herd say the most."
+const set_frost_compass =
+  "Set the compass for the frost. Dots at the edge of the herd say the most."
 
 test "the guide opens with the aim, and says which partner a picked dot needs" {
   (place, wanted) = each(
@@ -44,11 +45,11 @@ fn open_knotted_thaw() -> BrowserTab {
 
 test "when no April dot has one way to go, the guide turns to the frost, and that's no hint" {
   tab = open_knotted_thaw()
-  expect guidance(tab) == steer_frost
+  expect guidance(tab) == set_frost_compass
   tab.reload()
-  expect guidance(tab) == steer_frost
+  expect guidance(tab) == set_frost_compass
   tab.click("Just thaw")
-  expect guidance(tab) == steer_frost
+  expect guidance(tab) == set_frost_compass
   expect (saved_text(tab) else "").contains(`"hints_taken":0`)
 }
 
@@ -67,9 +68,9 @@ test "a season with a dot that has one way to go comes before one that only has 
   link(tab, "6/2", "6/5")
   tab.press("escape")
   expect track_count(tab) == 1 and headings(tab) == [blank, blank]
-  expect guidance(tab) == steer_frost
+  expect guidance(tab) == set_frost_compass
   tab.click("Just thaw")
-  expect guidance(tab) == steer_frost
+  expect guidance(tab) == set_frost_compass
 }
 
 test "a compass alone can leave an April dot one way to go" {
@@ -119,7 +120,10 @@ test "when neither season has such a dot, the guide says the same of right marks
   var board = Board.redrawn(:tangled, puzzle.dots, Marks { ..puzzle.answer, tracks: [] })
   tab = open_tab("/?level=tangle&herd={number}")
   for season in Season.all {
-    tab.press_in("In the {season.label}, {board.marks.drift(season)?.label() else ""}", "enter")
+    tab.press_in(
+      "In the {season.label}, {board.marks.picked_wedge(season)?.label() else ""}",
+      "enter",
+    )
   }
 
   var next = if is_right {

@@ -10,14 +10,14 @@ pub type Hint = wrong_compass(Season) | wrong_track(Track) | step(Step)
 // The hint is true, and has something to do on this board.
 pub spec fn is_true(hint: Hint, puzzle: Puzzle, board: Board) -> Bool {
   match hint {
-    :wrong_compass(season) => board.marks.drift(season) is some(drift)
-      and puzzle.answer.drift(season) != drift
-      and board.marks.drift_of_tracks(season) is none
+    :wrong_compass(season) => board.marks.picked_wedge(season) is some(drift)
+      and puzzle.answer.picked_wedge(season) != drift
+      and board.marks.held_wedge(season) is none
     :wrong_track(track) => board.marks.tracks.has(track) and not puzzle.answer.tracks.has(track)
     :step(step) => laws.is_within(board.marks, puzzle.answer)
       and deduce.includes(puzzle.answer, step)
       and deduce.is_forced(board.spacing, board.dots, board.marks, step)
-      and if step is :steer(season, _) { board.marks.compass(season) is none }
+      and if step is :pick_wedge(season, _) { board.marks.shown_wedge(season) is none }
   }
 }
 
@@ -38,8 +38,9 @@ pub fn hint_for(puzzle: Puzzle, board: Board, preferred: Season) -> Hint? {
 
   for season in Season.all {
     // A compass that the tracks hold can't be cleared. If it's wrong, then so is one of them.
-    if board.marks.drift_of_tracks(season) is not none { continue }
-    if board.marks.drift(season) is some(drift) and puzzle.answer.drift(season) != drift {
+    if board.marks.held_wedge(season) is not none { continue }
+    if board.marks.picked_wedge(season) is some(drift)
+        and puzzle.answer.picked_wedge(season) != drift {
       return Hint.wrong_compass(season)
     }
   }
@@ -49,23 +50,23 @@ pub fn hint_for(puzzle: Puzzle, board: Board, preferred: Season) -> Hint? {
   }
 
   other = if preferred == :thaw { Season.frost } else { Season.thaw }
-  shown = board.as_shown()
+  picked = board.with_shown_wedges_picked()
   proof right_tracks_set_right_compasses(puzzle, board)
-  Hint.step(try (deduce.next_step(shown, preferred) else deduce.next_step(shown, other)))
+  Hint.step(try (deduce.next_step(picked, preferred) else deduce.next_step(picked, other)))
 }
 
 proof fn right_tracks_set_right_compasses(puzzle: Puzzle, board: Board) {
   require every track in board.marks.tracks { puzzle.answer.tracks.has(track) }
   claim every season: Season {
-    if board.marks.drift_of_tracks(season) is some(drift) {
-      board.marks.compass(season) == drift and puzzle.answer.drift(season) == drift
+    if board.marks.held_wedge(season) is some(drift) {
+      board.marks.shown_wedge(season) == drift and puzzle.answer.picked_wedge(season) == drift
     }
   }
 }
 
 pub fn Hint.season(self) -> Season {
   match self {
-    :wrong_compass(season) | :step(:steer(season, _)) => season
+    :wrong_compass(season) | :step(:pick_wedge(season, _)) => season
     :wrong_track(track) | :step(:link(track, _)) => track.season
   }
 }
@@ -81,7 +82,7 @@ pub fn Hint.move(self) -> HintedMove {
   match self {
     :wrong_compass(season) => :clear_compass(season)
     :wrong_track(track) => :rub_out(track.from.cell, track.to.cell)
-    :step(:steer(season, _)) => :set_compass(season)
+    :step(:pick_wedge(season, _)) => :set_compass(season)
     :step(:link(track, _)) => :draw(track.from.cell, track.to.cell)
   }
 }
@@ -94,7 +95,7 @@ pub proof fn moves_tell_hints_apart(puzzle: Puzzle, a: Hint, then: Board, b: Hin
   claim (a.move() == b.move()) == match (a, b) {
     (:step(:link(one, _)), :step(:link(other, _))) => one == other
     (:wrong_track(one), :wrong_track(other)) => one == other
-    (:step(:steer(one, _)), :step(:steer(other, _))) => one == other
+    (:step(:pick_wedge(one, _)), :step(:pick_wedge(other, _))) => one == other
     (:wrong_compass(one), :wrong_compass(other)) => one == other
     else => false
   }
@@ -116,10 +117,10 @@ spec fn compass_hints(marked: Drift?, right: Drift?) -> Int {
 // The marks after a hint: the one that it names has changed, and no other.
 pub spec fn is_carried_out(hint: Hint, before: Marks, after: Marks) -> Bool {
   (every season: Season {
-    after.drift(season) == match hint {
+    after.picked_wedge(season) == match hint {
       :wrong_compass(named) if named == season => none
-      :step(:steer(named, drift)) if named == season => some(drift)
-      else => before.drift(season)
+      :step(:pick_wedge(named, drift)) if named == season => some(drift)
+      else => before.picked_wedge(season)
     }
   })
     and after.tracks == match hint {
@@ -153,9 +154,9 @@ pub fn Hint.apply(self, puzzle: Puzzle, edit board: Board) {
 
   spec before = board
   match self {
-    :wrong_compass(season) => board.set_drift(season, none)
+    :wrong_compass(season) => board.pick_wedge(season, none)
     :wrong_track(track) => board.unlink(track)
-    :step(:steer(season, drift)) => board.set_drift(season, drift)
+    :step(:pick_wedge(season, drift)) => board.pick_wedge(season, drift)
     :step(:link(track, dot)) => {
       proof replaces_nothing(puzzle, board, track, dot)
       board.link(track.from, track.to) catch _ { panic("a hint's track was refused") }

@@ -6,12 +6,12 @@ import ./pages {
 }
 import ./setter { Level, set_puzzle }
 
-type Attempt = link(from: u8, choice: u8) | steer(Season, Drift)
+type Attempt = link(from: u8, choice: u8) | pick_wedge(Season, Drift)
 
 // Makes marks that keep the rules, though many of them are wrong.
 fn scribble(edit board: Board, attempt: Attempt) {
   match attempt {
-    :steer(season, drift) => board.set_drift(season, drift)
+    :pick_wedge(season, drift) => board.pick_wedge(season, drift)
     :link(from, choice) => {
       end = copy board.dots[Int(from) % board.dots.size]
       tracks = deduce.options(board, end, if end.survey == :april { :thaw } else { :frost })
@@ -35,13 +35,13 @@ test "hints lead from any position to the answer" (
   // At worst, every mark has to be taken back and then made again.
   for _ in 0..2 * (puzzle.answer.tracks.size + 2) {
     hint = hint_for(puzzle, board, season) else break
-    before = board.marks.compass(hint.season())
+    before = board.marks.shown_wedge(hint.season())
     hint.apply(puzzle, edit board)
 
     // The guidance counts on a hint's track never setting a compass.
-    after = board.marks.compass(hint.season())
+    after = board.marks.shown_wedge(hint.season())
     if hint is :step(:link(_, _)) { expect after == before }
-    if hint is :step(:steer(_, _)) { expect before is none }
+    if hint is :step(:pick_wedge(_, _)) { expect before is none }
     if hint is :wrong_compass(_) { expect after is none }
   }
 
@@ -53,7 +53,7 @@ test "the dots that a compass hint rings leave only the true drift" {
   puzzle = set_puzzle(each(Level.all), each(1..4))
   var board = Board(puzzle.spacing, puzzle.dots), checked = 0
   while hint_for(puzzle, board, :thaw) is some(hint) {
-    if hint is :step(:steer(season, drift)) {
+    if hint is :step(:pick_wedge(season, drift)) {
       dots = witnesses(board, season)
       left = Drift.all.filter(it => dots.all(end => deduce.drifts_for(board, end, season).has(it)))
       expect left == [drift] and dots.size <= 3

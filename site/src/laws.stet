@@ -67,8 +67,8 @@ pub spec fn agree(spacing: Spacing, a: Track, b: Track) -> Bool {
   not (a.to == b.from and shrinks(a.from, b.to)) and not (b.to == a.from and shrinks(b.from, a.to))
 }
 
-pub spec fn follows_compass(track: Track, marks: Marks) -> Bool {
-  if marks.drift(track.season) is some(drift) { drift.has(track.direction) } else { true }
+pub spec fn follows_picked_wedge(track: Track, marks: Marks) -> Bool {
+  if marks.picked_wedge(track.season) is some(drift) { drift.has(track.direction) } else { true }
 }
 
 pub spec fn goes_two_ways(marks: Marks, season: Season) -> Bool {
@@ -104,7 +104,7 @@ pub spec fn may_join(spacing: Spacing, dots: [Dot], marks: Marks, track: Track) 
   dots.has(track.from)
     and dots.has(track.to)
     and is_lawful(track)
-    and follows_compass(track, marks)
+    and follows_picked_wedge(track, marks)
     and is_clear(spacing, dots, track)
     and every other in marks.tracks { other == track or agree(spacing, track, other) }
 }
@@ -119,7 +119,7 @@ pub spec fn may_join_but_for_clues(
   dots.has(track.from)
     and dots.has(track.to)
     and is_a_roll(track)
-    and follows_compass(track, marks)
+    and follows_picked_wedge(track, marks)
     and is_clear(spacing, dots, track)
     and every other in marks.tracks {
       other == track or other.season != track.season or agree(spacing, track, other)
@@ -146,7 +146,7 @@ pub spec fn keeps_rules(spacing: Spacing, dots: [Dot], marks: Marks) -> Bool {
     dots.has(a.from)
       and dots.has(a.to)
       and is_lawful(a)
-      and follows_compass(a, marks)
+      and follows_picked_wedge(a, marks)
       and every b in marks.tracks { a == b or agree(spacing, a, b) }
   }
 }
@@ -154,7 +154,7 @@ pub spec fn keeps_rules(spacing: Spacing, dots: [Dot], marks: Marks) -> Bool {
 // Each season has its drift, and each dot has a track in each season that it starts or ends.
 pub spec fn is_finished(dots: [Dot], marks: Marks) -> Bool {
   every season: Season {
-    marks.drift(season) is not none and every dot in dots {
+    marks.picked_wedge(season) is not none and every dot in dots {
       if season.has(dot) { marks.is_linked(dot, season) }
     }
   }

@@ -30,13 +30,13 @@ test "a game that the first release saved still opens as it was left" with test_
 }
 
 // An earlier release wrote this when every track was drawn, but no wedge was picked.
-const unsteered_ramble = saved_ramble
+const wedgeless_ramble = saved_ramble
   .replace(`"east_north_east"`, "null")
   .replace(`"south"`, "null")
   .replace("true", "false")
 
 test "an older game that only lacked its compasses is solved, and stays so" with test_tabs {
-  tab = open_with(unsteered_ramble)
+  tab = open_with(wedgeless_ramble)
   expect tab.is_visible("You found the herd!") and tab.is_visible("Solved")
   tab.click("Start over")
   tab.reload()
@@ -44,7 +44,7 @@ test "an older game that only lacked its compasses is solved, and stays so" with
 }
 
 test "such a game is passed over as solved, without being opened" with test_tabs {
-  tab = open_with(unsteered_ramble, address: "/")
+  tab = open_with(wedgeless_ramble, address: "/")
   expect tab.texts(css(".picker h2")) == ["Ramble 2"]
   tab.click("Trek 10 balls")
   tab.click("Ramble 7 balls")
@@ -53,7 +53,7 @@ test "such a game is passed over as solved, without being opened" with test_tabs
 
 test "an older game isn't solved if a link is missing or damaged, or is another herd's" {
   (part, damage) = each(("[0,1],", ""), ("[0,1]", "[0,2]"), ("[0,1]", "[5,3]"), ("e 1", "e 2"))
-  text = unsteered_ramble.replace(part, damage)
+  text = wedgeless_ramble.replace(part, damage)
   expect read_saved(text) == from_text(text) and read_saved(text) is not none
 }
 

@@ -120,8 +120,8 @@ pub fn connect(one: Dot, other: Dot) {
   }
 
   track = @board.marks.track_joining(from, to) else panic("the new track is missing")
-  compass = @board.marks.compass(track.season)
-  sets_compass = compass is not none and compass != before.compass(track.season)
+  shown = @board.marks.shown_wedge(track.season)
+  sets_compass = shown is not none and shown != before.shown_wedge(track.season)
 
   // After a season's last track, it's otherwise more useful to hear what's left to do.
   if sets_compass or not @board.is_all_linked(track.season) {
@@ -134,22 +134,22 @@ pub fn erase(track: Track) {
   @notice = words.rubbed_out
 }
 
-// Sets a season's compass, or clears it if it already points that way and the tracks don't hold it.
-pub fn steer(season: Season, drift: Drift) {
-  if @board.marks.drift_of_tracks(season) == drift {
+// Picks the wedge, or takes the pick back if it was already made. One that the tracks hold stays.
+pub fn press_wedge(season: Season, drift: Drift) {
+  if @board.marks.held_wedge(season) == drift {
     let_go()
-    @notice = words.held(season)
+    @notice = words.held_by_tracks(season)
     return
   }
 
-  if @board.marks.drift(season) == drift {
-    change(it => it.set_drift(season, none))
+  if @board.marks.picked_wedge(season) == drift {
+    change(it => it.pick_wedge(season, none))
     return
   }
 
   count_before = @board.marks.tracks.size
-  change(it => it.set_drift(season, drift))
-  @notice = words.steered(season, drift, count_before - @board.marks.tracks.size)
+  change(it => it.pick_wedge(season, drift))
+  @notice = words.wedge_picked(season, drift, count_before - @board.marks.tracks.size)
 }
 
 pub fn ask_for_hint() {

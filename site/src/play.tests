@@ -10,10 +10,10 @@ import ./hints { hint_for }
 import ./pages { headings, saved_text }
 import ./setter { set_puzzle }
 
-type Step = link | steer | clear | undo | redo | next_herd | back | reload
+type Step = link | pick_wedge | clear | undo | redo | next_herd | back | reload
 
 const steps: List<Step> = [
-  :link, :link, :link, :steer, :clear, :undo, :undo, :redo, :next_herd, :back, :reload,
+  :link, :link, :link, :pick_wedge, :clear, :undo, :undo, :redo, :next_herd, :back, :reload,
 ]
 
 // What one tab remembers. It's on the last of the herds that it has visited.
@@ -47,11 +47,11 @@ fn make_move(tab: BrowserTab, step: Step, edit board: Board, edit rng: Rng) {
         board.link(track.from, track.to) catch _ { return }
       }
     }
-    :steer => {
+    :pick_wedge => {
       drift = Drift.all[rng.below(6)]
       tab.press_in("In the thaw, {drift.label()}", "enter")
       if held_wedge(board) == drift { return }
-      board.set_drift(:thaw, if board.marks.thaw == drift { none } else { drift })
+      board.pick_wedge(:thaw, if board.marks.thaw == drift { none } else { drift })
     }
     else => {
       if tab.is_enabled("Clear") { tab.click("Clear") }
@@ -63,7 +63,7 @@ fn make_move(tab: BrowserTab, step: Step, edit board: Board, edit rng: Rng) {
 fn take_step(tab: BrowserTab, edit visitor: Visitor, edit board: Board, edit rng: Rng) {
   step = steps[rng.below(steps.size)]
   match step {
-    :link | :steer | :clear => {
+    :link | :pick_wedge | :clear => {
       before = copy board
       make_move(tab, step, edit board, edit rng)
       if board == before { return }
@@ -149,7 +149,7 @@ fn hinted_move(number: Int, before: Board, preferred: Season) -> Text {
   }
 
   season = if before.marks.thaw != after.marks.thaw { Season.thaw } else { Season.frost }
-  if after.marks.drift(season) is none { "clear {season.name}" } else { "set {season.name}" }
+  if after.marks.picked_wedge(season) is none { "clear {season.name}" } else { "set {season.name}" }
 }
 
 test "a herd's count is the number of different moves that any tab has hinted at" with test_tabs {

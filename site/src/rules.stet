@@ -10,7 +10,7 @@ pub type Objection =
   | too_far(distance: Int)
   | wrong_distance(clue: Distance, distance: Distance)
   | shrinks(earlier: Dot, later: Dot)
-  | off_compass(drift: Drift)
+  | off_picked_wedge(drift: Drift)
   | runs_over(dot: Dot)
   | crosses(other: Track)
   | strays_from(other: Track)

@@ -18,7 +18,7 @@ test "a puzzle has its level's dots and clues, each on a cell of its own" {
 test "each clue rules out a track that would be allowed without it" {
   puzzle = set_puzzle(:ramble, each(1..6))
   var bare = Board(:apart, puzzle.dots.map(without_clues))
-  for season in Season.all { bare.set_drift(season, puzzle.answer.drift(season)) }
+  for season in Season.all { bare.pick_wedge(season, puzzle.answer.picked_wedge(season)) }
   for dot in puzzle.dots {
     if dot == without_clues(dot) { continue }
     tempting = Season.all.flat_map(season => deduce.options(bare, without_clues(dot), season))

@@ -93,18 +93,19 @@ pub fn Track.crosses(self, other: Track, spacing: Spacing) -> Bool {
   @overlaps(other)
 }
 
-// A whole answer, or a part of one. Its drifts are the wedges that were picked.
+// A whole answer, or a part of one. `thaw` and `frost` are the wedges that were picked.
 pub data Marks { tracks: List<Track> = [], thaw: Drift? = none, frost: Drift? = none }
 
-pub fn Marks.drift(self, season: Season) -> Drift? {
+// The wedge that the player or a hint picked. It stays, whatever happens to the tracks.
+pub fn Marks.picked_wedge(self, season: Season) -> Drift? {
   match season {
     :thaw => @thaw
     :frost => @frost
   }
 }
 
-// The wedge between the season's tracks, if they go in two directions.
-pub fn Marks.drift_of_tracks(self, season: Season) -> Drift? {
+// The wedge that the season's tracks hold between them, if they go in two directions.
+pub fn Marks.held_wedge(self, season: Season) -> Drift? {
   Drift.all.first_where(drift => @goes(season, drift.first) and @goes(season, drift.second))
 }
 
@@ -112,9 +113,9 @@ fn Marks.goes(self, season: Season, direction: Direction) -> Bool {
   @tracks.any(track => track.season == season and track.direction == direction)
 }
 
-// What the season's compass shows.
-pub fn Marks.compass(self, season: Season) -> Drift? {
-  @drift(season) else @drift_of_tracks(season)
+// What the season's compass shows, whether it's picked or held.
+pub fn Marks.shown_wedge(self, season: Season) -> Drift? {
+  @picked_wedge(season) else @held_wedge(season)
 }
 
 pub fn Marks.is_linked(self, dot: Dot, season: Season) -> Bool {

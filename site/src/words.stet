@@ -47,7 +47,7 @@ pub fn linked(track: Track, sets_compass: Bool = false) -> Notice {
   Notice { text }
 }
 
-pub fn steered(season: Season, drift: Drift, tracks_lost: Int) -> Notice {
+pub fn wedge_picked(season: Season, drift: Drift, tracks_lost: Int) -> Notice {
   var text = "In the {season.label}, you have the herd going {drift.label()}."
   if tracks_lost > 0 {
     text.add(" That rubbed out {tracks_lost.with_noun("track", "tracks")} going another way.")
@@ -56,7 +56,7 @@ pub fn steered(season: Season, drift: Drift, tracks_lost: Int) -> Notice {
   Notice { text }
 }
 
-pub fn held(season: Season) -> Notice {
+pub fn held_by_tracks(season: Season) -> Notice {
   Notice { text: "The {season.label}'s compass stays as it is, since the tracks hold it there." }
 }
 
@@ -66,7 +66,7 @@ pub fn nudge(hint: Hint, board: Board) -> Notice {
   match hint {
     :wrong_compass(_) => {}
     :wrong_track(track) => notice.tracks = [track]
-    :step(:steer(season, _)) => notice.dots = hints.witnesses(board, season)
+    :step(:pick_wedge(season, _)) => notice.dots = hints.witnesses(board, season)
     :step(:link(track, dot)) => {
       notice.dots = [dot]
       if board.spacing == :tangled {
@@ -89,7 +89,7 @@ fn nudge_text(hint: Hint) -> Text {
     :wrong_compass(_) =>
       "Your compass for the {season.label} is wrong. The herd didn't go that way."
     :wrong_track(_) => "The glowing track keeps the rules, but it isn't where that ball went."
-    :step(:steer(_, _)) =>
+    :step(:pick_wedge(_, _)) =>
       "Only one wedge of the {season.label}'s compass gives every ringed dot a partner."
     :step(:link(track, dot)) if dot == track.from =>
       "The ringed {start} dot has only one {end} dot that it could have become."
@@ -102,7 +102,7 @@ pub fn outcome(hint: Hint) -> Notice {
   match hint {
     :wrong_compass(season) => Notice { text: "The compass for the {season.label} is clear again." }
     :wrong_track(_) => rubbed_out
-    :step(:steer(season, drift)) => steered(season, drift, 0)
+    :step(:pick_wedge(season, drift)) => wedge_picked(season, drift, 0)
     // A hint's track never sets a compass, since the wedge would have been forced and hinted first.
     :step(:link(track, _)) => Notice { ..linked(track), tracks: [track] }
   }
@@ -129,7 +129,7 @@ fn reason(objection: Objection) -> Text {
     :wrong_distance(clue, distance) => "That ball rolled exactly {cells(clue)}, and not {distance}."
     :shrinks(earlier, later) =>
       "A ball never shrinks, so {size_of(earlier)} cm can't become {size_of(later)} cm."
-    :off_compass(drift) => "Your compass has the herd going {drift.label()} in that season."
+    :off_picked_wedge(drift) => "Your compass has the herd going {drift.label()} in that season."
     :runs_over(_) => "Another ball's dot is in the way, so their tracks would cross."
     :crosses(_) => "That would cross another track of the same season."
     :strays_from(other) =>
