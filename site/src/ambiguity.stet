@@ -2,22 +2,22 @@
 // proposes the ways, and a board has to accept them.
 import ./board { Board }
 import ./deduce
-import ./hex { Drift }
+import ./hex { Wedge }
 import ./laws
 import ./rules
 import ./survey { Dot, Marks, Season, Track }
 
 // One way to link a season's dots.
-pub data Linking { drift: Drift, tracks: List<Track> }
+pub data Linking { wedge: Wedge, tracks: List<Track> }
 
 // Every way to link the season, whatever happens in the other.
 pub fn linkings(dots: [Dot], season: Season) -> List<Linking> {
   board = Board(:tangled, dots)
   choices =
     dots.filter(dot => dot.survey == season.start).map(dot => deduce.options(board, dot, season))
-  Drift.all.flat_map(drift => {
-    one_of_each(choices.map(tracks => tracks.filter(track => drift.has(track.direction))))
-      .map(tracks => Linking { drift, tracks })
+  Wedge.all.flat_map(wedge => {
+    one_of_each(choices.map(tracks => tracks.filter(track => wedge.has(track.direction))))
+      .map(tracks => Linking { wedge, tracks })
   })
 }
 
@@ -46,7 +46,7 @@ pub fn answers(dots: [Dot]) -> List<Marks> {
         thaw.tracks.all(a => frost.tracks.all(b => rules.conflict(:tangled, a, b) is none))
       })
       .map(frost => {
-        Marks { tracks: thaw.tracks + frost.tracks, thaw: thaw.drift, frost: frost.drift }
+        Marks { tracks: thaw.tracks + frost.tracks, thaw: thaw.wedge, frost: frost.wedge }
       })
   })
 }

@@ -1,5 +1,5 @@
 // A puzzle's dots, with the marks that have been made so far. It refuses a mark that breaks a rule.
-import ./hex { Drift }
+import ./hex { Wedge }
 import ./laws
 import ./rules { Objection }
 import ./survey { Dot, Marks, Season, Spacing, Track }
@@ -69,7 +69,7 @@ pub proof fn tracks_set_the_compass(board: Board, season: Season) {
 
   // It's never blank while the tracks go in two directions, and no track ever goes against it.
   claim if is_held { marks.shown_wedge(season) is not none }
-  claim if marks.shown_wedge(season) is some(drift) { laws.keeps_to(marks, season, drift) }
+  claim if marks.shown_wedge(season) is some(wedge) { laws.keeps_to(marks, season, wedge) }
 
   // A picked wedge always shows, and nothing else does unless the tracks hold it.
   claim if marks.picked_wedge(season) is not none or not is_held {
@@ -134,8 +134,8 @@ spec fn stands(
   track: Track,
 ) -> Bool {
   match objection {
-    :off_picked_wedge(drift) =>
-      marks.picked_wedge(track.season) == drift and not drift.has(track.direction)
+    :off_picked_wedge(wedge) =>
+      marks.picked_wedge(track.season) == wedge and not wedge.has(track.direction)
     :runs_over(dot) => spacing == :apart and dots.has(dot) and laws.is_in_the_way(dot, track)
     else => any other in marks.tracks {
       other != track and objection.is_true_of_tracks(spacing, track, other)
@@ -175,8 +175,8 @@ pub fn Board.objection_to(self, track: Track) -> Objection? {
     laws.answers_may_join(@spacing, @dots, answer, @marks, track)
   }
 
-  if @marks.picked_wedge(track.season) is some(drift) and not drift.has(track.direction) {
-    return Objection.off_picked_wedge(drift)
+  if @marks.picked_wedge(track.season) is some(wedge) and not wedge.has(track.direction) {
+    return Objection.off_picked_wedge(wedge)
   }
 
   for dot in @dots {
@@ -263,10 +263,10 @@ pub fn Board.unlink(edit self, track: Track) {
 }
 
 // Picks a season's wedge, and rubs out the tracks that go against it. None takes a pick back.
-pub fn Board.pick_wedge(edit self, season: Season, drift: Drift?) {
+pub fn Board.pick_wedge(edit self, season: Season, wedge: Wedge?) {
   claim every other: Season {
     @marks.picked_wedge(other)
-      == if other == season { drift } else { (old @marks).picked_wedge(other) }
+      == if other == season { wedge } else { (old @marks).picked_wedge(other) }
   }
 
   claim every track: Track {
@@ -277,12 +277,12 @@ pub fn Board.pick_wedge(edit self, season: Season, drift: Drift?) {
   claim @marks.tracks
     == (old @marks.tracks).filter(track => laws.follows_picked_wedge(track, @marks))
 
-  if drift is some(picked) {
+  if wedge is some(picked) {
     @marks.tracks.retain(track => track.season != season or picked.has(track.direction))
   }
 
   match season {
-    :thaw => @marks.thaw = drift
-    :frost => @marks.frost = drift
+    :thaw => @marks.thaw = wedge
+    :frost => @marks.frost = wedge
   }
 }

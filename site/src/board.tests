@@ -10,8 +10,8 @@ test "a board is solved once every dot is linked and both compasses are set" {
   board.link(april(0, 0), july(2, 0))
   board.link(april(1, 1), july(4, 1))
   board.link(july(2, 0), october(2, 1))
-  board.pick_wedge(:thaw, Drift.east_north_east)
-  board.pick_wedge(:frost, Drift.south)
+  board.pick_wedge(:thaw, Wedge.east_north_east)
+  board.pick_wedge(:frost, Wedge.south)
   expect not board.is_solved()
   board.link(july(4, 1), october(4, 2))
   expect board.is_solved()
@@ -28,7 +28,7 @@ test "a new track takes the place of one that shares its end" {
 
 test "a refused track leaves the one that it would have replaced" {
   var board = pair()
-  board.pick_wedge(:thaw, Drift.east_south_east)
+  board.pick_wedge(:thaw, Wedge.east_south_east)
   board.link(april(0, 0), july(2, 0))
   expect board.link(april(1, 1), july(2, 0)) fails Objection.off_picked_wedge(:east_south_east)
   expect board.marks.tracks == [track(april(0, 0), july(2, 0))]
@@ -38,7 +38,7 @@ test "a compass rubs out only its own season's tracks that go against it" {
   var board = pair()
   board.link(april(1, 1), july(2, 0))
   board.link(july(2, 0), october(2, 1))
-  board.pick_wedge(:thaw, Drift.west_north_west)
+  board.pick_wedge(:thaw, Wedge.west_north_west)
   expect board.marks.tracks == [track(july(2, 0), october(2, 1))]
 }
 

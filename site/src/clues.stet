@@ -74,7 +74,7 @@ fn roll_joining(dot: Dot, other: Dot, season: Season) -> Track? {
 }
 
 fn has_room(board: Board, track: Track) -> Bool {
-  if board.marks.picked_wedge(track.season) is some(drift) and not drift.has(track.direction) {
+  if board.marks.picked_wedge(track.season) is some(wedge) and not wedge.has(track.direction) {
     return false
   }
 

@@ -1,6 +1,6 @@
 import ./helpers { april, dot_at, july, knot, knot_frost, october, tracks_at }
 import ./deduce
-import ./hex { Drift }
+import ./hex { Wedge }
 import ./hints { hint_for }
 import ./setter { set_puzzle }
 
@@ -38,7 +38,7 @@ test "a clue isn't named for a partner that the marks rule out anyway" {
   if each(true, false) {
     board.link(dots[2], dots[3])
   } else {
-    board.pick_wedge(:thaw, Drift.north)
+    board.pick_wedge(:thaw, Wedge.north)
   }
 
   expect ruling_out_partners(board, dots[1], :thaw).is_empty()

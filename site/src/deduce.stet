@@ -1,13 +1,13 @@
 // Solves a board as a person would: one forced step at a time, and never by guessing.
 import ./board { Board, tracks_set_the_compass }
-import ./hex { Drift }
+import ./hex { Wedge }
 import ./laws
 import ./rules
 import ./survey { Dot, Marks, Season, Spacing, Track }
 
 pub type Step =
-  // Any other drift leaves some dot without a partner.
-  | pick_wedge(season: Season, drift: Drift)
+  // Any other wedge leaves some dot without a partner.
+  | pick_wedge(season: Season, wedge: Wedge)
   // `dot` has no other partner.
   | link(track: Track, dot: Dot)
 
@@ -18,7 +18,7 @@ spec fn finishes(board: Board, answer: Marks) -> Bool {
 
 pub spec fn includes(answer: Marks, step: Step) -> Bool {
   match step {
-    :pick_wedge(season, drift) => answer.picked_wedge(season) == drift
+    :pick_wedge(season, wedge) => answer.picked_wedge(season) == wedge
     :link(track, _) => answer.tracks.has(track)
   }
 }
@@ -26,8 +26,8 @@ pub spec fn includes(answer: Marks, step: Step) -> Bool {
 // The step adds a mark that's missing, and the reason that goes with it is true.
 pub spec fn is_forced(spacing: Spacing, dots: [Dot], marks: Marks, step: Step) -> Bool {
   match step {
-    :pick_wedge(season, drift) => marks.picked_wedge(season) is none
-      and laws.is_only_drift(spacing, dots, marks, dots, season, drift)
+    :pick_wedge(season, wedge) => marks.picked_wedge(season) is none
+      and laws.is_only_wedge(spacing, dots, marks, dots, season, wedge)
     :link(track, dot) => dots.has(dot)
       and track.has_end(dot)
       and not marks.is_linked(dot, track.season)
@@ -92,56 +92,56 @@ fn join(dot: Dot, other: Dot, season: Season) -> Track? {
   rules.track_between(from, to) catch _ { return none }
 }
 
-// The drifts under which a dot has some partner.
-pub fn drifts_for(board: Board, dot: Dot, season: Season) -> List<Drift> {
+// The wedges under which a dot has some partner.
+pub fn wedges_for(board: Board, dot: Dot, season: Season) -> List<Wedge> {
   claim if board.dots.has(dot) {
-    every drift: Drift {
-      result.has(drift)
-        == laws.has_partner(board.spacing, board.dots, board.marks, dot, season, drift)
+    every wedge: Wedge {
+      result.has(wedge)
+        == laws.has_partner(board.spacing, board.dots, board.marks, dot, season, wedge)
     }
   }
 
   claim every answer: Marks {
     if finishes(board, answer) and board.dots.has(dot) and season.has(dot) {
-      answer.picked_wedge(season) is some(drift) and result.has(drift)
+      answer.picked_wedge(season) is some(wedge) and result.has(wedge)
     }
   }
 
   tracks = options(board, dot, season)
-  Drift.all.filter(drift => tracks.any(track => drift.has(track.direction)))
+  Wedge.all.filter(wedge => tracks.any(track => wedge.has(track.direction)))
 }
 
-fn forced_drift(board: Board, season: Season) -> Drift? {
-  claim every drift: Drift {
-    (result == drift)
-      == laws.is_only_drift(board.spacing, board.dots, board.marks, board.dots, season, drift)
+fn forced_wedge(board: Board, season: Season) -> Wedge? {
+  claim every wedge: Wedge {
+    (result == wedge)
+      == laws.is_only_wedge(board.spacing, board.dots, board.marks, board.dots, season, wedge)
   }
 
-  claim if result is some(drift) {
+  claim if result is some(wedge) {
     every answer: Marks {
-      if finishes(board, answer) { answer.picked_wedge(season) == drift }
+      if finishes(board, answer) { answer.picked_wedge(season) == wedge }
     }
   }
 
-  var drifts: List<Drift> = Drift.all
+  var wedges: List<Wedge> = Wedge.all
   for at, dot in board.dots {
-    invariant every drift: Drift {
-      drifts.has(drift)
-        == laws.suits(board.spacing, board.dots, board.marks, board.dots[..at], season, drift)
+    invariant every wedge: Wedge {
+      wedges.has(wedge)
+        == laws.suits(board.spacing, board.dots, board.marks, board.dots[..at], season, wedge)
     }
 
     invariant every answer: Marks {
       if finishes(board, answer) {
-        answer.picked_wedge(season) is some(drift) and drifts.has(drift)
+        answer.picked_wedge(season) is some(wedge) and wedges.has(wedge)
       }
     }
 
     if not season.has(dot) { continue }
-    allowed = drifts_for(board, dot, season)
-    drifts.retain(drift => allowed.has(drift))
+    allowed = wedges_for(board, dot, season)
+    wedges.retain(wedge => allowed.has(wedge))
   }
 
-  sole(drifts)
+  sole(wedges)
 }
 
 fn forced_track(board: Board, dot: Dot, season: Season) -> Track? {
@@ -192,8 +192,8 @@ pub fn next_step(board: Board, season: Season) -> Step? {
     }
   }
 
-  if board.marks.picked_wedge(season) is none and forced_drift(board, season) is some(drift) {
-    return Step.pick_wedge(season, drift)
+  if board.marks.picked_wedge(season) is none and forced_wedge(board, season) is some(wedge) {
+    return Step.pick_wedge(season, wedge)
   }
 
   for at, dot in board.dots {
@@ -249,7 +249,7 @@ pub fn Puzzle.deduce(spacing: Spacing, dots: [Dot]) -> Puzzle? {
     step = try (next_step(board, :thaw) else next_step(board, :frost))
     spec before = board.marks
     match step {
-      :pick_wedge(season, drift) => board.pick_wedge(season, drift)
+      :pick_wedge(season, wedge) => board.pick_wedge(season, wedge)
       :link(track, _) => board.link(track.from, track.to) catch _ { return none }
     }
 
@@ -276,10 +276,10 @@ pub proof fn last_track_solves(puzzle: Puzzle, board: Board) {
 
   if not board.is_all_linked(:thaw) or not board.is_all_linked(:frost) { return }
   marks = board.marks
-  laws.herd_keeps_one_drift(board.spacing, board.dots, marks, :thaw)
-  laws.herd_keeps_one_drift(board.spacing, board.dots, marks, :frost)
-  prove every thaw: Drift {
-    every frost: Drift {
+  laws.herd_keeps_to_one_wedge(board.spacing, board.dots, marks, :thaw)
+  laws.herd_keeps_to_one_wedge(board.spacing, board.dots, marks, :frost)
+  prove every thaw: Wedge {
+    every frost: Wedge {
       if laws.keeps_to(marks, :thaw, thaw) and laws.keeps_to(marks, :frost, frost) {
         puzzle.answer.thaw == thaw and puzzle.answer.frost == frost
       }
@@ -354,9 +354,9 @@ proof fn stays_forced(
     laws.answers_may_join(spacing, dots, answer, more, track)
   }
 
-  if step is :pick_wedge(season, drift) {
-    prove laws.suits(spacing, dots, more, dots, season, drift)
-    prove every tried: Drift {
+  if step is :pick_wedge(season, wedge) {
+    prove laws.suits(spacing, dots, more, dots, season, wedge)
+    prove every tried: Wedge {
       if laws.suits(spacing, dots, more, dots, season, tried) {
         laws.suits(spacing, dots, fewer, dots, season, tried)
       }

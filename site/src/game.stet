@@ -5,7 +5,7 @@ import extra/undo { History }
 import ./address { HerdId }
 import ./board { Board, making_way }
 import ./deduce { Puzzle }
-import ./hex { Drift }
+import ./hex { Wedge }
 import ./hints { Hint, hint_for }
 import ./laws
 import ./notebook { Notebook }
@@ -93,10 +93,10 @@ pub fn Game.unlink(edit self, track: Track) {
   @move_to(next)
 }
 
-pub fn Game.pick_wedge(edit self, season: Season, drift: Drift?) {
+pub fn Game.pick_wedge(edit self, season: Season, wedge: Wedge?) {
   claim every other: Season {
     @board.marks.picked_wedge(other)
-      == if other == season { drift } else { (old @board.marks).picked_wedge(other) }
+      == if other == season { wedge } else { (old @board.marks).picked_wedge(other) }
   }
 
   // It only rubs out the tracks that go against the compass.
@@ -104,7 +104,7 @@ pub fn Game.pick_wedge(edit self, season: Season, drift: Drift?) {
     == (old @board.marks.tracks).filter(track => laws.follows_picked_wedge(track, @board.marks))
 
   var next = @board
-  next.pick_wedge(season, drift)
+  next.pick_wedge(season, wedge)
   @move_to(next)
 }
 

@@ -3,7 +3,7 @@ import ./notebook { Entry }
 type Move =
   | link(dot: u8, choice: u8)
   | unlink(choice: u8)
-  | pick_wedge(Season, Drift?)
+  | pick_wedge(Season, Wedge?)
   | clear
   | hint
   | undo
@@ -23,7 +23,7 @@ fn make(edit game: Game, move: Move) {
     :unlink(choice) => if game.board.marks.tracks.get(Int(choice) % 3) is some(track) {
       game.unlink(copy track)
     }
-    :pick_wedge(season, drift) => game.pick_wedge(season, drift)
+    :pick_wedge(season, wedge) => game.pick_wedge(season, wedge)
     :clear => game.clear()
     :hint => _ = game.take_hint() else game.offer_hint(:thaw)
     :undo => _ = game.undo()

@@ -1,7 +1,7 @@
 // A herd as the setter sees it, with every ball's true path, and a search for a misleading one.
 import random { Rng }
 
-import ./hex { Cell, Drift }
+import ./hex { Cell, Wedge }
 import ./rules
 import ./survey { Distance, Dot, Season, Survey, Track }
 
@@ -21,8 +21,8 @@ fn Ball.is_clear_of(self, other: Ball) -> Bool {
 }
 
 pub type Herd {
-  thaw: Drift,
-  frost: Drift,
+  thaw: Wedge,
+  frost: Wedge,
   pub readonly radius: Int,
   pub readonly balls: List<Ball> = [],
 }
@@ -62,7 +62,7 @@ pub fn Herd.dots(self) -> List<Dot> {
 }
 
 // Returns none unless every dot is on the grid, and on a cell of its own.
-pub fn Herd.of(balls: [Ball], thaw: Drift, frost: Drift, radius: Int) -> Herd? {
+pub fn Herd.of(balls: [Ball], thaw: Wedge, frost: Wedge, radius: Int) -> Herd? {
   claim if result is some(herd) { herd.balls.size == balls.size and herd.radius == radius }
 
   var herd = Herd { thaw, frost, radius }
@@ -85,10 +85,10 @@ fn Herd.has_cells_for(self, ball: Ball) -> Bool {
 }
 
 // The herd turns between the thaw and the frost, but never right round.
-pub fn choose_drifts(edit rng: Rng) -> (Drift, Drift) {
+pub fn choose_wedges(edit rng: Rng) -> (Wedge, Wedge) {
   thaw = rng.below(6)
   turn = [1, 2, 4, 5][rng.below(4)]
-  (Drift.all[thaw], Drift.all[(thaw + turn) % 6])
+  (Wedge.all[thaw], Wedge.all[(thaw + turn) % 6])
 }
 
 // Scatters a herd, and then moves one ball at a time, keeping each move that makes it no easier.
@@ -96,7 +96,7 @@ pub fn choose_drifts(edit rng: Rng) -> (Drift, Drift) {
 pub fn Herd.grow(edit rng: Rng, size: Int, radius: Int) -> Herd? {
   claim if result is some(herd) { herd.balls.size == max(size, 0) and herd.radius == radius }
 
-  (thaw, frost) = choose_drifts(edit rng)
+  (thaw, frost) = choose_wedges(edit rng)
   var herd = Herd { thaw, frost, radius }
   for _ in 0..size { herd.balls.push(try herd.find_room(edit rng)) }
 
@@ -137,8 +137,8 @@ fn Herd.has_room_for(self, ball: Ball) -> Bool {
     and @balls.all(other => ball.is_clear_of(other))
 }
 
-fn roll(edit rng: Rng, from: Dot, season: Season, drift: Drift) -> Track {
-  direction = if rng.chance(0.5) { drift.first } else { drift.second }
+fn roll(edit rng: Rng, from: Dot, season: Season, wedge: Wedge) -> Track {
+  direction = if rng.chance(0.5) { wedge.first } else { wedge.second }
   distance = Distance(rng.between(1, 3))
   to = Dot { cell: from.cell.moved(direction, distance), survey: season.end }
   Track { from, to, season, direction, distance }
@@ -161,13 +161,13 @@ pub spec fn has_nearer_end(tracks: [Track], track: Track) -> Bool {
   }
 }
 
-// The false tracks that still look right to someone who knows the drift.
+// The false tracks that still look right to someone who knows the wedge.
 pub fn Herd.decoys(self) -> List<Track> {
   tracks = @tracks()
   var found = List<Track>()
   for track in tracks {
-    drift = if track.season == :thaw { @thaw } else { @frost }
-    direction = if track.direction == drift.first { drift.second } else { drift.first }
+    wedge = if track.season == :thaw { @thaw } else { @frost }
+    direction = if track.direction == wedge.first { wedge.second } else { wedge.first }
     for distance in 1..=3 {
       cell = track.from.cell.moved(direction, distance)
       owner = tracks.first_where(it => {

@@ -7,7 +7,7 @@ test "a track misleads only if a wrong dot of the next survey is strictly nearer
   expect misleading([far, tied, other_season]) == [far]
 }
 
-test "a decoy goes the drift's other way, to another ball's dot" {
+test "a decoy goes the wedge's other way, to another ball's dot" {
   near = Ball { thaw: track(april(0, 0), july(2, 0)), frost: track(july(2, 0), october(2, 1)) }
   far = Ball { thaw: track(april(1, 1), july(4, 1)), frost: track(july(4, 1), october(4, 2)) }
   herd = Herd { thaw: :east_north_east, frost: :south, radius: 6, balls: [near, far] }

@@ -11,8 +11,9 @@ pub table Direction | q: Int | r: Int | label: Str {
   south_east        | 0      | 1      | "south-east"
 }
 
-// The two directions that a herd shares for a season. Each is named for the bearing between them.
-pub table Drift   | first: Direction | second: Direction {
+// The two directions that a herd shares for a season, which have one wedge of the compass between
+// them. Each wedge is named for its bearing, and saved games use those names.
+pub table Wedge   | first: Direction | second: Direction {
   east_north_east | :east            | :north_east
   north           | :north_east      | :north_west
   west_north_west | :north_west      | :west
@@ -21,29 +22,29 @@ pub table Drift   | first: Direction | second: Direction {
   east_south_east | :south_east      | :east
 }
 
-// A drift's directions are adjacent, and each adjacent pair is a drift.
-claim every drift: Drift { Int(drift.second) == (Int(drift.first) + 1) % 6 }
+// A wedge's directions are adjacent, and each adjacent pair is a wedge.
+claim every wedge: Wedge { Int(wedge.second) == (Int(wedge.first) + 1) % 6 }
 
 claim every direction: Direction {
-  any drift: Drift { drift.first == direction }
+  any wedge: Wedge { wedge.first == direction }
 }
 
-pub fn Drift.has(self, direction: Direction) -> Bool { direction == @first or direction == @second }
+pub fn Wedge.has(self, direction: Direction) -> Bool { direction == @first or direction == @second }
 
 // A herd's directions are never more than one step apart on the grid.
-claim every drift: Drift {
+claim every wedge: Wedge {
   every a: Direction {
     every b: Direction {
-      if drift.has(a) and drift.has(b) { fewest_steps(a.q - b.q, a.r - b.r) <= 1 }
+      if wedge.has(a) and wedge.has(b) { fewest_steps(a.q - b.q, a.r - b.r) <= 1 }
     }
   }
 }
 
-pub fn Drift.label(self) -> Text { "{@first.label} and {@second.label}" }
+pub fn Wedge.label(self) -> Text { "{@first.label} and {@second.label}" }
 
 // Whether one herd could go both ways in the same season.
 pub fn Direction.goes_with(self, other: Direction) -> Bool {
-  claim result == any drift: Drift { drift.has(self) and drift.has(other) }
+  claim result == any wedge: Wedge { wedge.has(self) and wedge.has(other) }
 
   (Int(self) - Int(other)).abs() is 0 | 1 | 5
 }

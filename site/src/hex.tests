@@ -1,4 +1,4 @@
-expect Drift.north.label() == "north-east and north-west"
+expect Wedge.north.label() == "north-east and north-west"
 expect center.distance_to(Cell { q: 2, r: 1 }) == 3
 expect center.distance_to(Cell { q: 2, r: -1 }) == 2
 expect center.direction_to(Cell { q: 2, r: -1 }) is none

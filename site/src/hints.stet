@@ -1,7 +1,7 @@
 // Chooses a hint: a mistake to take back if there is one, and otherwise the next forced step.
 import ./board { Board, making_way }
 import ./deduce { Puzzle, Step }
-import ./hex { Cell, Drift }
+import ./hex { Cell, Wedge }
 import ./laws
 import ./survey { Dot, Marks, Season, Track }
 
@@ -10,8 +10,8 @@ pub type Hint = wrong_compass(Season) | wrong_track(Track) | step(Step)
 // The hint is true, and has something to do on this board.
 pub spec fn is_true(hint: Hint, puzzle: Puzzle, board: Board) -> Bool {
   match hint {
-    :wrong_compass(season) => board.marks.picked_wedge(season) is some(drift)
-      and puzzle.answer.picked_wedge(season) != drift
+    :wrong_compass(season) => board.marks.picked_wedge(season) is some(wedge)
+      and puzzle.answer.picked_wedge(season) != wedge
       and board.marks.held_wedge(season) is none
     :wrong_track(track) => board.marks.tracks.has(track) and not puzzle.answer.tracks.has(track)
     :step(step) => laws.is_within(board.marks, puzzle.answer)
@@ -39,8 +39,8 @@ pub fn hint_for(puzzle: Puzzle, board: Board, preferred: Season) -> Hint? {
   for season in Season.all {
     // A compass that the tracks hold can't be cleared. If it's wrong, then so is one of them.
     if board.marks.held_wedge(season) is not none { continue }
-    if board.marks.picked_wedge(season) is some(drift)
-        and puzzle.answer.picked_wedge(season) != drift {
+    if board.marks.picked_wedge(season) is some(wedge)
+        and puzzle.answer.picked_wedge(season) != wedge {
       return Hint.wrong_compass(season)
     }
   }
@@ -58,8 +58,8 @@ pub fn hint_for(puzzle: Puzzle, board: Board, preferred: Season) -> Hint? {
 proof fn right_tracks_set_right_compasses(puzzle: Puzzle, board: Board) {
   require every track in board.marks.tracks { puzzle.answer.tracks.has(track) }
   claim every season: Season {
-    if board.marks.held_wedge(season) is some(drift) {
-      board.marks.shown_wedge(season) == drift and puzzle.answer.picked_wedge(season) == drift
+    if board.marks.held_wedge(season) is some(wedge) {
+      board.marks.shown_wedge(season) == wedge and puzzle.answer.picked_wedge(season) == wedge
     }
   }
 }
@@ -110,7 +110,7 @@ pub spec fn hints_needed(marks: Marks, answer: Marks) -> Int {
     + compass_hints(marks.frost, answer.frost)
 }
 
-spec fn compass_hints(marked: Drift?, right: Drift?) -> Int {
+spec fn compass_hints(marked: Wedge?, right: Wedge?) -> Int {
   if marked == right { 0 } else if marked is none { 1 } else { 2 }
 }
 
@@ -119,7 +119,7 @@ pub spec fn is_carried_out(hint: Hint, before: Marks, after: Marks) -> Bool {
   (every season: Season {
     after.picked_wedge(season) == match hint {
       :wrong_compass(named) if named == season => none
-      :step(:pick_wedge(named, drift)) if named == season => some(drift)
+      :step(:pick_wedge(named, wedge)) if named == season => some(wedge)
       else => before.picked_wedge(season)
     }
   })
@@ -156,7 +156,7 @@ pub fn Hint.apply(self, puzzle: Puzzle, edit board: Board) {
   match self {
     :wrong_compass(season) => board.pick_wedge(season, none)
     :wrong_track(track) => board.unlink(track)
-    :step(:pick_wedge(season, drift)) => board.pick_wedge(season, drift)
+    :step(:pick_wedge(season, wedge)) => board.pick_wedge(season, wedge)
     :step(:link(track, dot)) => {
       proof replaces_nothing(puzzle, board, track, dot)
       board.link(track.from, track.to) catch _ { panic("a hint's track was refused") }
@@ -195,40 +195,40 @@ proof fn comes_one_nearer(hint: Hint, puzzle: Puzzle, board: Board, after: Marks
   }
 }
 
-// A few dots that between them rule out every drift but one, if the board's dots can.
+// A few dots that between them rule out every wedge but one, if the board's dots can.
 pub fn witnesses(board: Board, season: Season) -> List<Dot> {
   claim every dot in result { board.dots.has(dot) }
-  claim every drift: Drift {
-    if laws.is_only_drift(board.spacing, board.dots, board.marks, board.dots, season, drift) {
-      laws.is_only_drift(board.spacing, board.dots, board.marks, result, season, drift)
+  claim every wedge: Wedge {
+    if laws.is_only_wedge(board.spacing, board.dots, board.marks, board.dots, season, wedge) {
+      laws.is_only_wedge(board.spacing, board.dots, board.marks, result, season, wedge)
     }
   }
 
   evidence = board.dots
     .filter(dot => season.has(dot))
-    .map(dot => (dot, deduce.drifts_for(board, dot, season)))
-  var open: List<Drift> = Drift.all, chosen = List<Dot>()
+    .map(dot => (dot, deduce.wedges_for(board, dot, season)))
+  var open: List<Wedge> = Wedge.all, chosen = List<Dot>()
   loop {
-    invariant every drift: Drift {
-      open.has(drift) == laws.suits(board.spacing, board.dots, board.marks, chosen, season, drift)
+    invariant every wedge: Wedge {
+      open.has(wedge) == laws.suits(board.spacing, board.dots, board.marks, chosen, season, wedge)
     }
 
-    (dot, allowed) = evidence.min_by(((_, drifts)) => open.count(it => drifts.has(it))) else break
-    if open.all(drift => allowed.has(drift)) {
+    (dot, allowed) = evidence.min_by(((_, wedges)) => open.count(it => wedges.has(it))) else break
+    if open.all(wedge => allowed.has(wedge)) {
       prove open.count(it => allowed.has(it)) == open.size
-      prove every (_, drifts) in evidence { open.count(it => drifts.has(it)) == open.size }
-      prove every (_, drifts) in evidence {
-        every drift in open { drifts.has(drift) }
+      prove every (_, wedges) in evidence { open.count(it => wedges.has(it)) == open.size }
+      prove every (_, wedges) in evidence {
+        every wedge in open { wedges.has(wedge) }
       }
 
-      prove every drift in open {
-        laws.suits(board.spacing, board.dots, board.marks, board.dots, season, drift)
+      prove every wedge in open {
+        laws.suits(board.spacing, board.dots, board.marks, board.dots, season, wedge)
       }
 
       break
     }
 
-    open.retain(drift => allowed.has(drift))
+    open.retain(wedge => allowed.has(wedge))
     chosen.push(dot)
   }
 

@@ -6,12 +6,12 @@ import ./pages {
 }
 import ./setter { Level, set_puzzle }
 
-type Attempt = link(from: u8, choice: u8) | pick_wedge(Season, Drift)
+type Attempt = link(from: u8, choice: u8) | pick_wedge(Season, Wedge)
 
 // Makes marks that keep the rules, though many of them are wrong.
 fn scribble(edit board: Board, attempt: Attempt) {
   match attempt {
-    :pick_wedge(season, drift) => board.pick_wedge(season, drift)
+    :pick_wedge(season, wedge) => board.pick_wedge(season, wedge)
     :link(from, choice) => {
       end = copy board.dots[Int(from) % board.dots.size]
       tracks = deduce.options(board, end, if end.survey == :april { :thaw } else { :frost })
@@ -48,15 +48,15 @@ test "hints lead from any position to the answer" (
   expect board.is_solved()
 }
 
-// In some puzzles, such as Ramble 3, a few tracks are forced before the drift is.
-test "the dots that a compass hint rings leave only the true drift" {
+// In some puzzles, such as Ramble 3, a few tracks are forced before the wedge is.
+test "the dots that a compass hint rings leave only the true wedge" {
   puzzle = set_puzzle(each(Level.all), each(1..4))
   var board = Board(puzzle.spacing, puzzle.dots), checked = 0
   while hint_for(puzzle, board, :thaw) is some(hint) {
-    if hint is :step(:pick_wedge(season, drift)) {
+    if hint is :step(:pick_wedge(season, wedge)) {
       dots = witnesses(board, season)
-      left = Drift.all.filter(it => dots.all(end => deduce.drifts_for(board, end, season).has(it)))
-      expect left == [drift] and dots.size <= 3
+      left = Wedge.all.filter(it => dots.all(end => deduce.wedges_for(board, end, season).has(it)))
+      expect left == [wedge] and dots.size <= 3
       checked += 1
     }
 

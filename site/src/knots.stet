@@ -3,7 +3,7 @@
 import random { Rng }
 
 import ./herd { Ball, Herd, misleading }
-import ./hex { Cell, Direction, Drift }
+import ./hex { Cell, Direction, Wedge }
 import ./rules
 import ./survey { Distance, Dot, Season, Track }
 
@@ -11,8 +11,8 @@ import ./survey { Distance, Dot, Season, Track }
 type Sketch {
   size: Int,
   radius: Int,
-  thaw: Drift,
-  frost: Drift,
+  thaw: Wedge,
+  frost: Wedge,
   true_tracks: List<Track> = [],
   false_tracks: List<Track> = [],
 }
@@ -24,7 +24,7 @@ const most_knots = 4
 pub fn knotted_herd(edit rng: Rng, size: Int, radius: Int) -> Herd? {
   claim if result is some(herd) { herd.balls.size == size and herd.radius == radius }
 
-  (thaw, frost) = herd.choose_drifts(edit rng)
+  (thaw, frost) = herd.choose_wedges(edit rng)
   var sketch = Sketch { size, radius, thaw, frost }
   first = rng.below(2)
   for turn in 0..most_knots {
@@ -56,7 +56,7 @@ fn somewhere(edit rng: Rng, radius: Int) -> Cell {
   Cell { q: rng.between(max(-radius, -radius - r), min(radius, radius - r)), r }
 }
 
-fn Sketch.drift(self, season: Season) -> Drift {
+fn Sketch.wedge(self, season: Season) -> Wedge {
   if season == :thaw { @thaw } else { @frost }
 }
 
@@ -109,7 +109,7 @@ fn hides(one: Dot, other: Dot) -> Bool { one.cell == other.cell and one.survey !
 fn Sketch.tie_knot(edit self, edit rng: Rng, season: Season) -> Bool {
   taken = @july_cells()
   for _ in 0..30 {
-    knot = Knot.from(edit rng, somewhere(edit rng, @radius - 1), season, @drift(season))
+    knot = Knot.from(edit rng, somewhere(edit rng, @radius - 1), season, @wedge(season))
     if taken.size + knot.right.count(track => not taken.has(july_cell(track))) <= @size
         and knot.right.all(track => @has_room_for(track))
         and knot.wrong.all(track => @has_room_for(track)) {
@@ -127,10 +127,10 @@ data Knot { right: List<Track>, wrong: List<Track> }
 
 // A knot is a parallelogram, with a start at one corner and an end at the opposite one. There are
 // two ways round it, and only one can have those two dots.
-fn Knot.from(edit rng: Rng, start: Cell, season: Season, drift: Drift) -> Knot {
+fn Knot.from(edit rng: Rng, start: Cell, season: Season, wedge: Wedge) -> Knot {
   var sides = [
-    Side { direction: drift.first, length: rng.between(1, 2) },
-    Side { direction: drift.second, length: rng.between(1, 2) },
+    Side { direction: wedge.first, length: rng.between(1, 2) },
+    Side { direction: wedge.second, length: rng.between(1, 2) },
   ]
   rng.shuffle(edit sides)
   one = way_round(edit rng, start, season, sides[0], sides[1])
@@ -187,7 +187,7 @@ fn Sketch.track_at(self, edit rng: Rng, july: Cell, season: Season) -> Track? {
   }
 
   var tracks = List<Track>()
-  for direction in [@drift(season).first, @drift(season).second] {
+  for direction in [@wedge(season).first, @wedge(season).second] {
     for distance in 1..=3 {
       tracks.push(match season {
         :thaw => roll(july.moved(direction, -distance), july, season)

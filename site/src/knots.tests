@@ -6,12 +6,12 @@ fn ends_of(tracks: [Track]) -> List<Dot> { tracks.flat_map(it => [it.from, it.to
 
 test "a knot's six dots can be linked in its two ways" {
   var rng = random.new(each(0..40))
-  drift = each(Drift.all)
-  knot = Knot.from(edit rng, hex.center, :thaw, drift)
+  wedge = each(Wedge.all)
+  knot = Knot.from(edit rng, hex.center, :thaw, wedge)
   dots = ends_of(knot.right)
   expect Set.of(dots.map(dot => dot.cell)).size == 6
   ways =
-    ambiguity.linkings(dots, :thaw).filter(way => way.drift == drift).map(way => Set.of(way.tracks))
+    ambiguity.linkings(dots, :thaw).filter(way => way.wedge == wedge).map(way => Set.of(way.tracks))
   expect ways.size == 2 and ways.has(Set.of(knot.right)) and ways.has(Set.of(knot.wrong))
 }
 

@@ -1,6 +1,6 @@
 // The puzzle's rules, as plainly as they can be put. None of this runs: it's what the claims in the
 // other files hold their code to.
-import ./hex { Cell, Drift }
+import ./hex { Cell, Wedge }
 import ./survey { Dot, Marks, Season, Spacing, Track }
 
 // A ball rolls one to three cells in a straight line, to a dot of the next survey.
@@ -55,20 +55,20 @@ pub spec fn cross(spacing: Spacing, a: Track, b: Track) -> Bool {
   }
 }
 
-pub spec fn share_a_drift(a: Track, b: Track) -> Bool {
-  any drift: Drift { drift.has(a.direction) and drift.has(b.direction) }
+pub spec fn share_a_wedge(a: Track, b: Track) -> Bool {
+  any wedge: Wedge { wedge.has(a.direction) and wedge.has(b.direction) }
 }
 
 // Whether two different tracks can both be true. A ball can't shrink from April to October, even if
 // nobody measured it in July.
 pub spec fn agree(spacing: Spacing, a: Track, b: Track) -> Bool {
-  if a.season == b.season { return not cross(spacing, a, b) and share_a_drift(a, b) }
+  if a.season == b.season { return not cross(spacing, a, b) and share_a_wedge(a, b) }
 
   not (a.to == b.from and shrinks(a.from, b.to)) and not (b.to == a.from and shrinks(b.from, a.to))
 }
 
 pub spec fn follows_picked_wedge(track: Track, marks: Marks) -> Bool {
-  if marks.picked_wedge(track.season) is some(drift) { drift.has(track.direction) } else { true }
+  if marks.picked_wedge(track.season) is some(wedge) { wedge.has(track.direction) } else { true }
 }
 
 pub spec fn goes_two_ways(marks: Marks, season: Season) -> Bool {
@@ -79,9 +79,9 @@ pub spec fn goes_two_ways(marks: Marks, season: Season) -> Bool {
   }
 }
 
-pub spec fn keeps_to(marks: Marks, season: Season, drift: Drift) -> Bool {
+pub spec fn keeps_to(marks: Marks, season: Season, wedge: Wedge) -> Bool {
   every track in marks.tracks {
-    if track.season == season { drift.has(track.direction) }
+    if track.season == season { wedge.has(track.direction) }
   }
 }
 
@@ -151,7 +151,7 @@ pub spec fn keeps_rules(spacing: Spacing, dots: [Dot], marks: Marks) -> Bool {
   }
 }
 
-// Each season has its drift, and each dot has a track in each season that it starts or ends.
+// Each season has its wedge, and each dot has a track in each season that it starts or ends.
 pub spec fn is_finished(dots: [Dot], marks: Marks) -> Bool {
   every season: Season {
     marks.picked_wedge(season) is not none and every dot in dots {
@@ -209,47 +209,47 @@ pub spec fn is_only_track(
   }
 }
 
-// Under this drift, the dot has some partner in the season.
+// Under this wedge, the dot has some partner in the season.
 pub spec fn has_partner(
   spacing: Spacing,
   dots: [Dot],
   marks: Marks,
   dot: Dot,
   season: Season,
-  drift: Drift,
+  wedge: Wedge,
 ) -> Bool {
   any track: Track {
     track.season == season
       and track.has_end(dot)
-      and drift.has(track.direction)
+      and wedge.has(track.direction)
       and may_join(spacing, dots, marks, track)
   }
 }
 
-// Under this drift, each of the season's dots in `evidence` has a partner.
+// Under this wedge, each of the season's dots in `evidence` has a partner.
 pub spec fn suits(
   spacing: Spacing,
   dots: [Dot],
   marks: Marks,
   evidence: [Dot],
   season: Season,
-  drift: Drift,
+  wedge: Wedge,
 ) -> Bool {
   every dot in evidence {
-    if season.has(dot) { has_partner(spacing, dots, marks, dot, season, drift) }
+    if season.has(dot) { has_partner(spacing, dots, marks, dot, season, wedge) }
   }
 }
 
-pub spec fn is_only_drift(
+pub spec fn is_only_wedge(
   spacing: Spacing,
   dots: [Dot],
   marks: Marks,
   evidence: [Dot],
   season: Season,
-  drift: Drift,
+  wedge: Wedge,
 ) -> Bool {
-  every tried: Drift {
-    suits(spacing, dots, marks, evidence, season, tried) == (tried == drift)
+  every tried: Wedge {
+    suits(spacing, dots, marks, evidence, season, tried) == (tried == wedge)
   }
 }
 
@@ -319,12 +319,12 @@ pub spec fn is_within(part: Marks, whole: Marks) -> Bool {
     and (part.frost is none or part.frost == whole.frost)
 }
 
-// `agree` compares tracks two at a time, and that's enough to keep a whole herd to one drift.
-pub proof fn herd_keeps_one_drift(spacing: Spacing, dots: [Dot], marks: Marks, season: Season) {
+// `agree` compares tracks two at a time, and that's enough to keep a whole herd to one wedge.
+pub proof fn herd_keeps_to_one_wedge(spacing: Spacing, dots: [Dot], marks: Marks, season: Season) {
   require keeps_rules(spacing, dots, marks)
-  claim any drift: Drift {
+  claim any wedge: Wedge {
     every track in marks.tracks {
-      if track.season == season { drift.has(track.direction) }
+      if track.season == season { wedge.has(track.direction) }
     }
   }
 }

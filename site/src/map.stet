@@ -69,13 +69,13 @@ view MapTrack(track: Track) {
 
 // Once the compass is set, a dot that still has to roll shows the two ways that it could go.
 view Whiskers(season: Season) {
-  drift = play.board.marks.shown_wedge(season) else return
+  wedge = play.board.marks.shown_wedge(season) else return
 
   for dot in play.board.dots key dot.cell {
     if dot.survey != season.start or play.board.marks.is_linked(dot, season) { continue }
-    for direction in [drift.first, drift.second] {
+    for direction in [wedge.first, wedge.second] {
       // It steps aside for a track, away from the other whisker.
-      side = if direction == drift.first { 1 } else { -1 }
+      side = if direction == wedge.first { 1 } else { -1 }
       shift = if has_track_beside(dot, direction) { 34 * side } else { 0 }
       <path
         class="whisker {season.name}"
@@ -93,11 +93,11 @@ fn has_track_beside(dot: Dot, direction: Direction) -> Bool {
 
 // Marks the cells that the held ball could have rolled to or from, going by the compass alone.
 view Reach(dot: Dot, season: Season) {
-  drift = play.board.marks.shown_wedge(season)
+  wedge = play.board.marks.shown_wedge(season)
   sign = if dot.survey == season.start { 1 } else { -1 }
 
   for direction in Direction.all {
-    if drift is some(shown) and not shown.has(direction) { continue }
+    if wedge is some(shown) and not shown.has(direction) { continue }
     for steps in 1..=3 {
       cell = dot.cell.moved(direction, sign * steps)
       if hex.center.distance_to(cell) > play.herd.level.radius { continue }

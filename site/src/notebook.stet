@@ -3,7 +3,7 @@ import json { Json }
 
 import ./address { HerdId }
 import ./board { Board }
-import ./hex { Cell, Drift }
+import ./hex { Cell, Wedge }
 import ./hints { HintedMove }
 import ./rules
 import ./setter { Level, set_puzzle }
@@ -126,8 +126,8 @@ pub fn Notebook.write(edit self, herd: HerdId, board: Board) {
     links: board.marks.tracks.map(
       track => (position(board.dots, track.from), position(board.dots, track.to))
     ),
-    thaw: board.marks.thaw.map(drift => Text(drift.name)),
-    frost: board.marks.frost.map(drift => Text(drift.name)),
+    thaw: board.marks.thaw.map(wedge => Text(wedge.name)),
+    frost: board.marks.frost.map(wedge => Text(wedge.name)),
     was_solved: board.is_solved() or @entry(herd).was_solved,
   }
 
@@ -194,8 +194,8 @@ pub fn Entry.restore(self, spacing: Spacing, dots: [Dot]) -> Board {
 
   Board.redrawn(spacing, dots, Marks {
     tracks: @links.filter_map(link => track_at(dots, link)),
-    thaw: Drift.from_name(@thaw else ""),
-    frost: Drift.from_name(@frost else ""),
+    thaw: Wedge.from_name(@thaw else ""),
+    frost: Wedge.from_name(@frost else ""),
   })
 }
 
@@ -205,8 +205,8 @@ fn track_at(dots: [Dot], link: (Int, Int)) -> Track? {
 
 // Whether the entry holds just this board's marks.
 pub spec fn Entry.records(self, board: Board) -> Bool {
-  Drift.from_name(@thaw else "") == board.marks.thaw
-    and Drift.from_name(@frost else "") == board.marks.frost
+  Wedge.from_name(@thaw else "") == board.marks.thaw
+    and Wedge.from_name(@frost else "") == board.marks.frost
     and @links.size == board.marks.tracks.size
     and every at, track in board.marks.tracks {
       board.dots.get(@links[at].0) == track.from and board.dots.get(@links[at].1) == track.to

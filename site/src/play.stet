@@ -4,7 +4,7 @@ import storage
 
 import ./address { HerdId }
 import ./game { Game }
-import ./hex { Drift }
+import ./hex { Wedge }
 import ./notebook { Notebook, loses_marks, read_saved }
 import ./survey { Dot, Season, Track }
 import ./words { Notice }
@@ -135,21 +135,21 @@ pub fn erase(track: Track) {
 }
 
 // Picks the wedge, or takes the pick back if it was already made. One that the tracks hold stays.
-pub fn press_wedge(season: Season, drift: Drift) {
-  if @board.marks.held_wedge(season) == drift {
+pub fn press_wedge(season: Season, wedge: Wedge) {
+  if @board.marks.held_wedge(season) == wedge {
     let_go()
     @notice = words.held_by_tracks(season)
     return
   }
 
-  if @board.marks.picked_wedge(season) == drift {
+  if @board.marks.picked_wedge(season) == wedge {
     change(it => it.pick_wedge(season, none))
     return
   }
 
   count_before = @board.marks.tracks.size
-  change(it => it.pick_wedge(season, drift))
-  @notice = words.wedge_picked(season, drift, count_before - @board.marks.tracks.size)
+  change(it => it.pick_wedge(season, wedge))
+  @notice = words.wedge_picked(season, wedge, count_before - @board.marks.tracks.size)
 }
 
 pub fn ask_for_hint() {

@@ -27,10 +27,10 @@ fn Visitor.forget_moves(edit self) {
 }
 
 // The one wedge that the thaw's tracks fit, if they go in two directions.
-fn held_wedge(board: Board) -> Drift? {
+fn held_wedge(board: Board) -> Wedge? {
   ways = Set.of(board.marks.tracks.map(track => track.direction))
   if ways.size < 2 { return none }
-  Drift.all.first_where(drift => board.marks.tracks.all(track => drift.has(track.direction)))
+  Wedge.all.first_where(wedge => board.marks.tracks.all(track => wedge.has(track.direction)))
 }
 
 // Only the thaw is played, so that no herd is solved and the map stays.
@@ -48,10 +48,10 @@ fn make_move(tab: BrowserTab, step: Step, edit board: Board, edit rng: Rng) {
       }
     }
     :pick_wedge => {
-      drift = Drift.all[rng.below(6)]
-      tab.press_in("In the thaw, {drift.label()}", "enter")
-      if held_wedge(board) == drift { return }
-      board.pick_wedge(:thaw, if board.marks.thaw == drift { none } else { drift })
+      wedge = Wedge.all[rng.below(6)]
+      tab.press_in("In the thaw, {wedge.label()}", "enter")
+      if held_wedge(board) == wedge { return }
+      board.pick_wedge(:thaw, if board.marks.thaw == wedge { none } else { wedge })
     }
     else => {
       if tab.is_enabled("Clear") { tab.click("Clear") }
@@ -118,7 +118,7 @@ fn expect_shown(tab: BrowserTab, visitor: Visitor, board: Board) {
   expect tab.count(css(".dot, .track")) == labels.size
   expect tab.count(css(labels.map(label => "[aria-label='{label}']").join(","))) == labels.size
   expect headings(tab)[0].lower_ascii()
-    == ((board.marks.thaw else held_wedge(board)).map(drift => drift.label())
+    == ((board.marks.thaw else held_wedge(board)).map(wedge => wedge.label())
       else "which way? pick a wedge.")
   expect tab.is_disabled("Undo") == visitor.earlier.is_empty()
   expect tab.is_disabled("Redo") == visitor.later.is_empty()

@@ -1,5 +1,5 @@
 // Judges one track, or a pair of them, and says which rule is broken.
-import ./hex { Direction, Drift }
+import ./hex { Direction, Wedge }
 import ./laws
 import ./survey { Distance, Dot, Season, Spacing, Track }
 
@@ -10,7 +10,7 @@ pub type Objection =
   | too_far(distance: Int)
   | wrong_distance(clue: Distance, distance: Distance)
   | shrinks(earlier: Dot, later: Dot)
-  | off_picked_wedge(drift: Drift)
+  | off_picked_wedge(wedge: Wedge)
   | runs_over(dot: Dot)
   | crosses(other: Track)
   | strays_from(other: Track)
@@ -41,7 +41,7 @@ pub spec fn Objection.is_true_of_tracks(
     :crosses(named) =>
       named == other and track.season == other.season and laws.cross(spacing, track, other)
     :strays_from(named) =>
-      named == other and track.season == other.season and not laws.share_a_drift(track, other)
+      named == other and track.season == other.season and not laws.share_a_wedge(track, other)
     :shrinks(_, _) => (track.to == other.from and @is_true_of_sizes(track.from, other.to))
       or (other.to == track.from and @is_true_of_sizes(other.from, track.to))
     else => false

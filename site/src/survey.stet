@@ -1,5 +1,5 @@
 // What the surveys recorded, and the marks that a player makes on them.
-import ./hex { Cell, Direction, Drift }
+import ./hex { Cell, Direction, Wedge }
 import ./laws
 
 pub table Survey | label: Str {
@@ -94,10 +94,10 @@ pub fn Track.crosses(self, other: Track, spacing: Spacing) -> Bool {
 }
 
 // A whole answer, or a part of one. `thaw` and `frost` are the wedges that were picked.
-pub data Marks { tracks: List<Track> = [], thaw: Drift? = none, frost: Drift? = none }
+pub data Marks { tracks: List<Track> = [], thaw: Wedge? = none, frost: Wedge? = none }
 
 // The wedge that the player or a hint picked. It stays, whatever happens to the tracks.
-pub fn Marks.picked_wedge(self, season: Season) -> Drift? {
+pub fn Marks.picked_wedge(self, season: Season) -> Wedge? {
   match season {
     :thaw => @thaw
     :frost => @frost
@@ -105,8 +105,8 @@ pub fn Marks.picked_wedge(self, season: Season) -> Drift? {
 }
 
 // The wedge that the season's tracks hold between them, if they go in two directions.
-pub fn Marks.held_wedge(self, season: Season) -> Drift? {
-  Drift.all.first_where(drift => @goes(season, drift.first) and @goes(season, drift.second))
+pub fn Marks.held_wedge(self, season: Season) -> Wedge? {
+  Wedge.all.first_where(wedge => @goes(season, wedge.first) and @goes(season, wedge.second))
 }
 
 fn Marks.goes(self, season: Season, direction: Direction) -> Bool {
@@ -114,7 +114,7 @@ fn Marks.goes(self, season: Season, direction: Direction) -> Bool {
 }
 
 // What the season's compass shows, whether it's picked or held.
-pub fn Marks.shown_wedge(self, season: Season) -> Drift? {
+pub fn Marks.shown_wedge(self, season: Season) -> Wedge? {
   @picked_wedge(season) else @held_wedge(season)
 }
 

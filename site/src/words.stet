@@ -1,7 +1,7 @@
 // What the page says about dots and moves.
 import ./board { Board }
 import ./clues
-import ./hex { Drift }
+import ./hex { Wedge }
 import ./hints { Hint }
 import ./rules { Objection }
 import ./survey { Dot, Season, Spacing, Track, Width }
@@ -47,8 +47,8 @@ pub fn linked(track: Track, sets_compass: Bool = false) -> Notice {
   Notice { text }
 }
 
-pub fn wedge_picked(season: Season, drift: Drift, tracks_lost: Int) -> Notice {
-  var text = "In the {season.label}, you have the herd going {drift.label()}."
+pub fn wedge_picked(season: Season, wedge: Wedge, tracks_lost: Int) -> Notice {
+  var text = "In the {season.label}, you have the herd going {wedge.label()}."
   if tracks_lost > 0 {
     text.add(" That rubbed out {tracks_lost.with_noun("track", "tracks")} going another way.")
   }
@@ -102,7 +102,7 @@ pub fn outcome(hint: Hint) -> Notice {
   match hint {
     :wrong_compass(season) => Notice { text: "The compass for the {season.label} is clear again." }
     :wrong_track(_) => rubbed_out
-    :step(:pick_wedge(season, drift)) => wedge_picked(season, drift, 0)
+    :step(:pick_wedge(season, wedge)) => wedge_picked(season, wedge, 0)
     // A hint's track never sets a compass, since the wedge would have been forced and hinted first.
     :step(:link(track, _)) => Notice { ..linked(track), tracks: [track] }
   }
@@ -129,7 +129,7 @@ fn reason(objection: Objection) -> Text {
     :wrong_distance(clue, distance) => "That ball rolled exactly {cells(clue)}, and not {distance}."
     :shrinks(earlier, later) =>
       "A ball never shrinks, so {size_of(earlier)} cm can't become {size_of(later)} cm."
-    :off_picked_wedge(drift) => "Your compass has the herd going {drift.label()} in that season."
+    :off_picked_wedge(wedge) => "Your compass has the herd going {wedge.label()} in that season."
     :runs_over(_) => "Another ball's dot is in the way, so their tracks would cross."
     :crosses(_) => "That would cross another track of the same season."
     :strays_from(other) =>
