@@ -50,7 +50,7 @@ pub fn next_job(board: Board, preferred: Season) -> Job {
   if board.marks == Marks {} { return :begin }
   seasons = [preferred, :thaw, :frost]
   for season in seasons {
-    if board.dots.any(dot => is_settled(board, dot, season)) {
+    if board.dots.any(dot => has_one_way_to_go(board, dot, season)) {
       return if board.marks.shown_wedge(season) is none {
         :set_compass(season)
       } else {
@@ -66,7 +66,7 @@ pub fn next_job(board: Board, preferred: Season) -> Job {
   if board.is_solved() { :nothing } else { :look_again }
 }
 
-fn is_settled(board: Board, dot: Dot, season: Season) -> Bool {
+fn has_one_way_to_go(board: Board, dot: Dot, season: Season) -> Bool {
   proved require board.dots.has(dot)
   claim result == has_one_way(board, dot, season)
 

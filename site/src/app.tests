@@ -15,7 +15,7 @@ test "the map shows three surveys of the herd, and its clues" {
   expect tab.count(css(".dot .october")) == 7
   expect tab.texts(css(".dot .size-tag")) == ["11", "9", "9", "8"]
   expect tab.name_of(dot("6/3")) == "April, row 6, cell 3, rolls 3"
-  expect tab.count(dot("6/3", part: ".roll-tag circle")) == 3
+  expect tab.count(dot("6/3", part: ".pips-tag circle")) == 3
   expect tab.attribute(dot("3/5"), "transform") == "translate(100.0 -173.2)"
 }
 

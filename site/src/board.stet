@@ -256,7 +256,7 @@ pub fn Board.link(edit self, from: Dot, to: Dot) {
   self = next
 }
 
-pub fn Board.unlink(edit self, track: Track) {
+pub fn Board.rub_out(edit self, track: Track) {
   claim @marks == Marks { ..old @marks, tracks: (old @marks.tracks).filter(it => it != track) }
 
   @marks.tracks.retain(other => other != track)

@@ -87,7 +87,7 @@ fn clues_against(track: Track, marks: Marks) -> List<Dot> {
   claim every clue: Dot { result.has(clue) == laws.rules_out(clue, marks, track) }
 
   var found = if_shrinking(track.from, track.to)
-  if track.from.roll is some(roll) and roll != track.distance { found.push(track.from) }
+  if track.from.pips is some(pips) and pips != track.distance { found.push(track.from) }
   for other in marks.tracks {
     if other.to == track.from { found.extend(if_shrinking(other.from, track.to)) }
     if other.from == track.to { found.extend(if_shrinking(track.from, other.to)) }

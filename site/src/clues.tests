@@ -24,15 +24,15 @@ test "every clue that rules out a partner is found, and no other" {
   dots: List<Dot> = [
     april(0, 0, size: 9),
     july(1, 0, size: 8),
-    april(1, 2, roll: 1),
-    april(1, -1, roll: 1),
-  ] + [april(-1, 0, size: 8), april(3, 0, size: 10, roll: 3)]
+    april(1, 2, pips: 1),
+    april(1, -1, pips: 1),
+  ] + [april(-1, 0, size: 8), april(3, 0, size: 10, pips: 3)]
   found = ruling_out_partners(Board(:tangled, dots), dots[1], :thaw)
   expect Set.of(found) == Set.of([dots[0], dots[1], dots[2], dots[5]])
 }
 
 test "a clue isn't named for a partner that the marks rule out anyway" {
-  dots = [april(-1, 0, roll: 1), july(1, 0), april(0, -1), july(0, 1)]
+  dots = [april(-1, 0, pips: 1), july(1, 0), april(0, -1), july(0, 1)]
   var board = Board(:tangled, dots)
   expect ruling_out_partners(board, dots[1], :thaw) == [dots[0]]
   if each(true, false) {
@@ -68,7 +68,7 @@ test "a hint names clues just if hiding them all gives its dot more partners, an
       found = ruling_out_partners(board, dot, track.season)
       expect found.is_empty() == (partners(board, dot, track.season, []) == 1)
       expect partners(board, dot, track.season, found) == 1
-      expect found.all(clue => clue.size is not none or clue.roll is not none)
+      expect found.all(clue => clue.size is not none or clue.pips is not none)
       if not found.is_empty() { spoke_of_clues = true }
     }
 

@@ -64,7 +64,7 @@ test "a dot has whiskers until it has rolled" {
   expect tab.count(css(".whisker.thaw")) == 12 and tab.count(css(".whisker.frost")) == 14
 }
 
-test "a held dot shows where it could have come from, and where it could go" {
+test "a picked dot shows where it could have come from, and where it could go" {
   tab = open_ramble()
   tab.click(dot("5/5"))
   expect tab.count(css(".reach.frost")) == 18 and tab.count(css(".reach.thaw")) == 0
@@ -77,7 +77,7 @@ test "a held dot shows where it could have come from, and where it could go" {
   expect tab.count(css(".reach.frost[transform='translate(0.0 0.0)']")) == 1
 }
 
-test "showing one season puts the other's dots and tracks aside, and lets go of a held dot" {
+test "showing one season puts the other's dots and tracks aside, and lets go of a picked dot" {
   tab = open_ramble()
   link(tab, "1/4", "2/4")
   tab.click(dot("5/5"))

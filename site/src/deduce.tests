@@ -23,7 +23,7 @@ test "a dot with two partners is passed over for a dot with one" {
 }
 
 test "a clue takes a partner away" {
-  fork = april(1, 1, roll: 3)
+  fork = april(1, 1, pips: 3)
   board = Board(:apart, [fork, july(2, 0), july(4, 1)])
   expect options(board, fork, :thaw) == [track(fork, july(4, 1))]
 }

@@ -84,12 +84,12 @@ pub fn Game.link(edit self, from: Dot, to: Dot) {
   @move_to(next)
 }
 
-pub fn Game.unlink(edit self, track: Track) {
+pub fn Game.rub_out(edit self, track: Track) {
   claim @board.marks
     == Marks { ..old @board.marks, tracks: (old @board.marks.tracks).filter(it => it != track) }
 
   var next = @board
-  next.unlink(track)
+  next.rub_out(track)
   @move_to(next)
 }
 

@@ -2,7 +2,7 @@ import ./notebook { Entry }
 
 type Move =
   | link(dot: u8, choice: u8)
-  | unlink(choice: u8)
+  | rub_out(choice: u8)
   | pick_wedge(Season, Wedge?)
   | clear
   | hint
@@ -20,8 +20,8 @@ fn make(edit game: Game, move: Move) {
       track = tracks[Int(choice) % tracks.size]
       game.link(track.from, track.to) catch _ { return }
     }
-    :unlink(choice) => if game.board.marks.tracks.get(Int(choice) % 3) is some(track) {
-      game.unlink(copy track)
+    :rub_out(choice) => if game.board.marks.tracks.get(Int(choice) % 3) is some(track) {
+      game.rub_out(copy track)
     }
     :pick_wedge(season, wedge) => game.pick_wedge(season, wedge)
     :clear => game.clear()

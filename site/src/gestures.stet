@@ -28,8 +28,8 @@ type Click = as_sent | meant_for(Target) | spent
 
 var next_click = Click.as_sent
 
-// The line from the held dot to the pointer. Anything that lets go of the dot ends the drag too.
-pub live tether = if @press is some(press) and press.is_drag and play.held == press.dot {
+// The line from the picked dot to the pointer. Anything that lets go of the dot ends the drag too.
+pub live tether = if @press is some(press) and press.is_drag and play.picked_dot == press.dot {
   some((middle_of(press.dot.cell), press.at))
 } else {
   none
@@ -92,7 +92,7 @@ pub fn follow(event: PointerEvent) {
   has_moved = on_screen(event).distance_to(moved.start_on_screen) > slip
   if not moved.is_drag and has_moved and dot_at(moved.at) != moved.dot {
     moved.is_drag = true
-    play.hold(moved.dot)
+    play.pick(moved.dot)
   }
 
   @press = moved
@@ -104,7 +104,7 @@ pub fn finish(event: PointerEvent) {
   ended = @press.take() else return
   if not ended.is_drag { return }
   @next_click = :spent
-  if play.held != ended.dot { return }
+  if play.picked_dot != ended.dot { return }
   match dot_at(ended.at) {
     some(target) if target != ended.dot => play.connect(ended.dot, target)
     else => play.let_go()
@@ -132,7 +132,7 @@ pub fn click(target: Target, event: PointerEvent) {
 fn tap(target: Target) {
   match target {
     :dot(dot) => play.tap(dot)
-    :track(track) => play.erase(track)
+    :track(track) => play.rub_out(track)
     :ice => play.let_go()
   }
 }

@@ -16,7 +16,7 @@ fn start_drag(tab: BrowserTab, from: Str, to: Str) {
   tab.hover(dot(to))
 }
 
-test "a drag draws a track, and leaves nothing held" {
+test "a drag draws a track, and leaves nothing picked" {
   tab = open_ramble()
   start_drag(tab, "6/3", "3/4")
   expect tab.count(css(".tether")) == 1 and picked_count(tab) == 1

@@ -6,7 +6,7 @@ import ./words { Notice }
 live shown = play.notice else Notice { text: what_next() }
 
 fn what_next() -> Text {
-  match play.held?.survey {
+  match play.picked_dot?.survey {
     some(:april) => "Now pick the July dot that this ball became."
     some(:july) => "Now pick the April dot that it was, or the October dot that it became."
     some(:october) => "Now pick the July dot that this ball was."

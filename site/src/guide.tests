@@ -31,7 +31,7 @@ test "the guide opens with the aim, and says which partner a picked dot needs" {
   expect guidance(tab) == wanted
 }
 
-// The three April dots that are left each have two ways to go, and only the frost can settle them.
+// The three April dots that are left each have two ways to go, and only the frost can decide them.
 fn open_knotted_thaw() -> BrowserTab {
   tab = open_tab(pages.tangle)
   link_each(tab, [
@@ -53,7 +53,7 @@ test "when no April dot has one way to go, the guide turns to the frost, and tha
   expect (saved_text(tab) else "").contains(`"hints_taken":0`)
 }
 
-test "once the frost has settled an April dot, the guide turns back to the thaw" {
+test "once the frost has left an April dot one way to go, the guide turns back to the thaw" {
   tab = open_knotted_thaw()
   link_each(tab, [
     ("5/5", "6/6"), ("5/6", "8/4"), ("5/9", "8/7"), ("6/4", "9/1"), ("6/8", "9/5"), ("6/10", "9/7"),
@@ -80,7 +80,7 @@ test "a compass alone can leave an April dot one way to go" {
   expect guidance(tab) == link_april
 }
 
-test "the guide starts with the season that's showing, unless only the other has a settled dot" {
+test "the guide starts with the season that's showing, unless only the other has such a dot" {
   tab = open_ramble()
   pages.set_compasses(tab)
   tab.click("Just frost")
@@ -93,7 +93,7 @@ test "the guide starts with the season that's showing, unless only the other has
 }
 
 // Finds a dot with one way to go as a player could, by trying every track from it.
-fn settled_track(board: Board, season: Season) -> Track? {
+fn only_way_to_go(board: Board, season: Season) -> Track? {
   for from in board.dots.filter(it => it.survey == season.start) {
     ways = board.dots.filter_map(to => {
       var tried = copy board
@@ -127,7 +127,7 @@ test "when neither season has such a dot, the guide says the same of right marks
   }
 
   var next = if is_right {
-    settled_track(board, :thaw)
+    only_way_to_go(board, :thaw)
   } else {
     some(tracks_at(puzzle.dots, [("6/2", "6/4")])[0])
   }
@@ -136,7 +136,7 @@ test "when neither season has such a dot, the guide says the same of right marks
     board.link(track.from, track.to)
     for end in [track.from, track.to] { tab.press_in(dot(place_of(end, :tangle)), "enter") }
     tab.press("escape")
-    next = settled_track(board, :thaw) else settled_track(board, :frost)
+    next = only_way_to_go(board, :thaw) else only_way_to_go(board, :frost)
     expect guidance(tab) == match next?.season {
       some(:thaw) => link_april
       some(:frost) => link_july

@@ -30,8 +30,8 @@ pub view RulesInBrief(spacing: Spacing) {
 
 data Lesson { title: Text, text: Text, pairs: List<(Dot, Dot)>, is_wrong: Bool = false }
 
-fn at(survey: Survey, q: Int, r: Int, size: Int? = none, roll: Distance? = none) -> Dot {
-  Dot { cell: Cell { q, r }, survey, size, roll }
+fn at(survey: Survey, q: Int, r: Int, size: Int? = none, pips: Distance? = none) -> Dot {
+  Dot { cell: Cell { q, r }, survey, size, pips }
 }
 
 const lessons: List<Lesson> = [
@@ -61,7 +61,7 @@ const lessons: List<Lesson> = [
     text: "A number is a size, and a ball never shrinks. Pips count the cells that a ball rolls next.",
     pairs: [
       (at(:april, -1, -1, size: 7), at(:july, 1, -1, size: 8)),
-      (at(:april, -2, 1, roll: 3), at(:july, 1, 1)),
+      (at(:april, -2, 1, pips: 3), at(:july, 1, 1)),
     ],
   },
 ]

@@ -4,12 +4,12 @@ import ./rules
 import ./setter { Level }
 import ./survey { Distance, Dot, Survey, Track }
 
-pub fn april(q: Int, r: Int, size: Int? = none, roll: Distance? = none) -> Dot {
-  Dot { cell: Cell { q, r }, survey: :april, size, roll }
+pub fn april(q: Int, r: Int, size: Int? = none, pips: Distance? = none) -> Dot {
+  Dot { cell: Cell { q, r }, survey: :april, size, pips }
 }
 
-pub fn july(q: Int, r: Int, size: Int? = none, roll: Distance? = none) -> Dot {
-  Dot { cell: Cell { q, r }, survey: :july, size, roll }
+pub fn july(q: Int, r: Int, size: Int? = none, pips: Distance? = none) -> Dot {
+  Dot { cell: Cell { q, r }, survey: :july, size, pips }
 }
 
 pub fn october(q: Int, r: Int, size: Int? = none) -> Dot {
@@ -32,10 +32,10 @@ pub fn row_and_cell(place: Str) -> (Int, Int) {
 }
 
 // The dot at a place on Tangle's grid.
-pub fn placed(survey: Survey, place: Str, size: Int? = none, roll: Distance? = none) -> Dot {
+pub fn placed(survey: Survey, place: Str, size: Int? = none, pips: Distance? = none) -> Dot {
   (row, cell) = row_and_cell(place)
   r = row - 6
-  Dot { cell: Cell { q: cell - 6 - min(r, 0), r }, survey, size, roll }
+  Dot { cell: Cell { q: cell - 6 - min(r, 0), r }, survey, size, pips }
 }
 
 // Three balls, whose thaw can be linked in two ways. It takes both sizes to choose between them.

@@ -122,8 +122,8 @@ fn Herd.find_room(self, edit rng: Rng) -> Ball? {
 
   for _ in 0..200 {
     cell = Cell { q: rng.between(-@radius, @radius), r: rng.between(-@radius, @radius) }
-    thaw = roll(edit rng, Dot { cell, survey: :april }, :thaw, @thaw)
-    ball = Ball { thaw, frost: roll(edit rng, thaw.to, :frost, @frost) }
+    thaw = random_track(edit rng, Dot { cell, survey: :april }, :thaw, @thaw)
+    ball = Ball { thaw, frost: random_track(edit rng, thaw.to, :frost, @frost) }
     if @has_room_for(ball) { return ball }
   }
 
@@ -137,7 +137,7 @@ fn Herd.has_room_for(self, ball: Ball) -> Bool {
     and @balls.all(other => ball.is_clear_of(other))
 }
 
-fn roll(edit rng: Rng, from: Dot, season: Season, wedge: Wedge) -> Track {
+fn random_track(edit rng: Rng, from: Dot, season: Season, wedge: Wedge) -> Track {
   direction = if rng.chance(0.5) { wedge.first } else { wedge.second }
   distance = Distance(rng.between(1, 3))
   to = Dot { cell: from.cell.moved(direction, distance), survey: season.end }

@@ -155,7 +155,7 @@ pub fn Hint.apply(self, puzzle: Puzzle, edit board: Board) {
   spec before = board
   match self {
     :wrong_compass(season) => board.pick_wedge(season, none)
-    :wrong_track(track) => board.unlink(track)
+    :wrong_track(track) => board.rub_out(track)
     :step(:pick_wedge(season, wedge)) => board.pick_wedge(season, wedge)
     :step(:link(track, dot)) => {
       proof replaces_nothing(puzzle, board, track, dot)

@@ -154,12 +154,12 @@ fn way_round(edit rng: Rng, start: Cell, season: Season, first: Side, second: Si
   }
 
   WayRound {
-    with_corners: [roll(start, to, season), roll(from, end, season)],
-    alone: roll(from, to, season),
+    with_corners: [track_between_cells(start, to, season), track_between_cells(from, end, season)],
+    alone: track_between_cells(from, to, season),
   }
 }
 
-fn roll(from: Cell, to: Cell, season: Season) -> Track {
+fn track_between_cells(from: Cell, to: Cell, season: Season) -> Track {
   (start, end) = (Dot { cell: from, survey: season.start }, Dot { cell: to, survey: season.end })
   rules.roll_between(start, end) catch _ { panic("no ball could roll between those cells") }
 }
@@ -190,8 +190,8 @@ fn Sketch.track_at(self, edit rng: Rng, july: Cell, season: Season) -> Track? {
   for direction in [@wedge(season).first, @wedge(season).second] {
     for distance in 1..=3 {
       tracks.push(match season {
-        :thaw => roll(july.moved(direction, -distance), july, season)
-        :frost => roll(july, july.moved(direction, distance), season)
+        :thaw => track_between_cells(july.moved(direction, -distance), july, season)
+        :frost => track_between_cells(july, july.moved(direction, distance), season)
       })
     }
   }

@@ -17,7 +17,7 @@ pub spec fn shrinks(earlier: Dot, later: Dot) -> Bool {
 
 pub spec fn fits_clues(track: Track) -> Bool {
   not shrinks(track.from, track.to)
-    and (track.from.roll is none or track.from.roll == track.distance)
+    and (track.from.pips is none or track.from.pips == track.distance)
 }
 
 pub spec fn is_lawful(track: Track) -> Bool { is_a_roll(track) and fits_clues(track) }
@@ -128,7 +128,7 @@ pub spec fn may_join_but_for_clues(
 
 // The track goes against the pips on `clue`, or makes a ball shrink from or to the size on it.
 pub spec fn rules_out(clue: Dot, marks: Marks, track: Track) -> Bool {
-  (clue == track.from and clue.roll is some(roll) and roll != track.distance)
+  (clue == track.from and clue.pips is some(pips) and pips != track.distance)
     or shrinks_at(clue, track.from, track.to)
     or any other in marks.tracks {
       (other.to == track.from and shrinks_at(clue, other.from, track.to))
@@ -272,7 +272,7 @@ pub spec fn defeats_nearest(dots: [Dot], answer: Marks) -> Bool {
 // One dot's size is a clue, and so is one dot's pips. A Tangle has three to eight, of both kinds.
 pub spec fn has_few_clues(dots: [Dot]) -> Bool {
   sizes = dots.count(dot => dot.size is not none)
-  pips = dots.count(dot => dot.roll is not none)
+  pips = dots.count(dot => dot.pips is not none)
   sizes >= 1 and pips >= 1 and 3 <= sizes + pips <= 8
 }
 
@@ -281,17 +281,17 @@ pub spec fn with_size_hidden(dots: [Dot], hidden: Dot) -> [Dot] {
 }
 
 pub spec fn with_pips_hidden(dots: [Dot], hidden: Dot) -> [Dot] {
-  dots.map(dot => if dot == hidden { Dot { ..dot, roll: none } } else { dot })
+  dots.map(dot => if dot == hidden { Dot { ..dot, pips: none } } else { dot })
 }
 
 pub spec fn with_clues_hidden(dots: [Dot]) -> [Dot] {
-  dots.map(dot => Dot { ..dot, size: none, roll: none })
+  dots.map(dot => Dot { ..dot, size: none, pips: none })
 }
 
 pub spec fn needs_every_clue(dots: [Dot]) -> Bool {
   every dot in dots {
     (dot.size is none or has_two_answers(:tangled, with_size_hidden(dots, dot)))
-      and (dot.roll is none or has_two_answers(:tangled, with_pips_hidden(dots, dot)))
+      and (dot.pips is none or has_two_answers(:tangled, with_pips_hidden(dots, dot)))
   }
 }
 

@@ -18,7 +18,7 @@ fn rolls_of(dots: [Dot], from: Dot, way: Int) -> List<Roll> {
       cell = Cell { q: from.cell.q + q * steps, r: from.cell.r + r * steps }
       cells.push(cell)
       to = dots.first_where(dot => dot.cell == cell) else continue
-      if Int(to.survey) == Int(from.survey) + 1 and (from.roll is none or from.roll == steps) {
+      if Int(to.survey) == Int(from.survey) + 1 and (from.pips is none or from.pips == steps) {
         rolls.push(Roll { from, to, cells })
       }
     }
@@ -107,7 +107,7 @@ test "trying every matching finds a knot's one answer, but none if tracks may no
 fn each_clue_hidden(dots: [Dot]) -> List<List<Dot>> {
   var copies = List<List<Dot>>()
   for at, dot in dots {
-    for hidden in [Dot { ..dot, size: none }, Dot { ..dot, roll: none }] {
+    for hidden in [Dot { ..dot, size: none }, Dot { ..dot, pips: none }] {
       if hidden != dot { copies.push(dots[..at] + [hidden] + dots[at + 1..]) }
     }
   }
@@ -138,7 +138,7 @@ test "trying every matching bears out all that a Tangle promises" {
 
   lacking_one = each_clue_hidden(dots)
   expect 3 <= lacking_one.size <= 8
-  expect dots.any(dot => dot.size is not none) and dots.any(dot => dot.roll is not none)
+  expect dots.any(dot => dot.size is not none) and dots.any(dot => dot.pips is not none)
   expect lacking_one.all(fewer => are_several(all_answers(fewer, true)))
 
   bare = dots.map(dot => Dot { cell: dot.cell, survey: dot.survey })

@@ -1,5 +1,5 @@
 import ./hex
-import ./pieces { Moss, RollTag, Sighting }
+import ./pieces { Moss, PipsTag, Sighting }
 import ./survey { Dot, Survey }
 
 const measured = Dot { cell: hex.center, survey: :april, size: 8 }
@@ -8,7 +8,7 @@ pub view Legend() {
   <ul class="legend" aria-label="Key to the map">
     for survey in Survey.all { <li><Swatch survey={survey}/>{survey.label}</li> }
     <li><Symbol><Sighting dot={measured} tracks={[]}/></Symbol>"Size in cm"</li>
-    <li><Symbol><g transform="scale(1.7)"><RollTag roll={2}/></g></Symbol>"Cells it rolls next"</li>
+    <li><Symbol><g transform="scale(1.7)"><PipsTag pips={2}/></g></Symbol>"Cells it rolls next"</li>
   </ul>
 }
 

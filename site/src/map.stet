@@ -33,7 +33,7 @@ pub view SurveyMap() {
     }
     for season in play.seasons {
       <Whiskers season={season}/>
-      if play.held is some(dot) and season.has(dot) { <Reach dot={dot} season={season}/> }
+      if play.picked_dot is some(dot) and season.has(dot) { <Reach dot={dot} season={season}/> }
     }
     if gestures.tether is some((start, end)) {
       <path class="tether" d="M{start.text()}L{end.text()}"/>
@@ -58,7 +58,7 @@ view MapTrack(track: Track) {
     aria-label={words.track_name(track, play.herd.level.radius)}
     on.pointerdown={gestures.begin(:track(track), event)}
     on.click={gestures.click(:track(track), event)}
-    on.keydown.enter={play.erase(track)}
+    on.keydown.enter={play.rub_out(track)}
   >
     if play.notice is some(notice) and notice.tracks.has(track) {
       <path class="glow" d="M0 0H{F64(track.distance) * plane.pitch}"/>
@@ -91,7 +91,7 @@ fn has_track_beside(dot: Dot, direction: Direction) -> Bool {
   @tracks_in_play.any(track => track.covers(dot.cell) and track.covers(next))
 }
 
-// Marks the cells that the held ball could have rolled to or from, going by the compass alone.
+// Marks the cells that the picked ball could have rolled to or from, going by the compass alone.
 view Reach(dot: Dot, season: Season) {
   wedge = play.board.marks.shown_wedge(season)
   sign = if dot.survey == season.start { 1 } else { -1 }
@@ -120,7 +120,7 @@ view MapDot(dot: Dot) {
     tabindex={if play.is_in_play(dot) { 0 } else { -1 }}
     aria-disabled={not play.is_in_play(dot)}
     aria-label={words.name_of(dot, play.herd.level.radius)}
-    aria-pressed={play.held == dot}
+    aria-pressed={play.picked_dot == dot}
     on.click={gestures.click(:dot(dot), event)}
     on.keydown={gestures.press_key(dot, event)}
     on.pointerdown={gestures.begin(:dot(dot), event)}

@@ -29,8 +29,8 @@ test "a size is large enough to read, and leaves most of its ball in its survey'
 // Stampede 51 has a dot with both two digits and three pips.
 test "pips stay on their ball" {
   tab = open_sized(each(pages.ramble, "/?level=stampede&herd=51"), each(phone, laptop))
-  balls = tab.bounding_boxes(css(".dot:has(.roll-tag) .coat"))
-  for at, pips in tab.bounding_boxes(css(".dot .roll-tag")) { expect is_inside(pips, balls[at]) }
+  balls = tab.bounding_boxes(css(".dot:has(.pips-tag) .coat"))
+  for at, pips in tab.bounding_boxes(css(".dot .pips-tag")) { expect is_inside(pips, balls[at]) }
 }
 
 test "a one-cell track has a large arrowhead, which nothing covers" {
@@ -110,7 +110,7 @@ test "a track goes on right across a ball, over its moss and under its pips" {
   link(tab, "6/8", "6/6")
   expect tab.name_of(dot("6/7")) == "April, row 6, cell 7, rolls 1"
   expect tab.count(css(".overpass")) == 1
-  expect tab.count(dot("6/7", part: ".april + .overpass.frost ~ g .roll-tag")) == 1
+  expect tab.count(dot("6/7", part: ".april + .overpass.frost ~ g .pips-tag")) == 1
   ball = tab.bounding_box(dot("6/7", part: ".coat"))
   lane = tab.bounding_box(dot("6/7", part: ".lane"))
   expect lane.x < ball.x and lane.x + lane.width > ball.x + ball.width

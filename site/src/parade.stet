@@ -25,7 +25,7 @@ task begin {
   }
 }
 
-task roll {
+task animate {
   run while @is_rolling
 
   var last_frame = await Window.next_frame()

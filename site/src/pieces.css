@@ -21,8 +21,8 @@
 .april ~ .size-tag { stroke: var(--april) }
 .july ~ .size-tag { fill: white; stroke: #1d6336 }
 .october ~ .size-tag { stroke: #f6a55c }
-.roll-tag rect { fill: var(--clue) }
-.roll-tag circle { fill: white }
+.pips-tag rect { fill: var(--clue) }
+.pips-tag circle { fill: white }
 
 .thaw { color: var(--thaw) }
 .frost { color: var(--frost) }

@@ -26,22 +26,22 @@ pub view Sighting(dot: Dot, tracks: [Track]) {
   if dot.size is some(size) {
     <text
       class="size-tag"
-      y={if dot.roll is none { 14 } else { 0 }}
-      font-size={if dot.roll is none { 40 } else { 33 }}
+      y={if dot.pips is none { 14 } else { 0 }}
+      font-size={if dot.pips is none { 40 } else { 33 }}
     >
       "{size}"
     </text>
   }
-  if dot.roll is some(roll) {
-    <g transform="translate(0 14)"><RollTag roll={roll}/></g>
+  if dot.pips is some(pips) {
+    <g transform="translate(0 14)"><PipsTag pips={pips}/></g>
   }
 }
 
 // One pip for each cell that the ball rolls.
-pub view RollTag(roll: Distance) {
-  <g class="roll-tag">
-    <rect x={-9 * roll - 2} y="-11" width={18 * roll + 4} height="22" rx="11"/>
-    for pip in 0..roll { <circle cx={18 * pip - 9 * (roll - 1)} r="6"/> }
+pub view PipsTag(pips: Distance) {
+  <g class="pips-tag">
+    <rect x={-9 * pips - 2} y="-11" width={18 * pips + 4} height="22" rx="11"/>
+    for pip in 0..pips { <circle cx={18 * pip - 9 * (pips - 1)} r="6"/> }
   </g>
 }
 
@@ -89,7 +89,7 @@ fn leftward(direction: Direction, ahead: Direction) -> Int {
 // How near to a dot's middle an arrow may come, so that it hides no clue, and doesn't run into a
 // track that rolls over the dot.
 fn berth(dot: Dot, tracks: [Track]) -> F64 {
-  is_bare = dot.size is none and dot.roll is none
+  is_bare = dot.size is none and dot.pips is none
   if is_bare and not tracks.any(track => track.rolls_through(dot.cell)) { 17.0 } else { 28.0 }
 }
 

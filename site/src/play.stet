@@ -26,7 +26,7 @@ pub live can_redo = @game.history.can_redo()
 pub live offered = @game.offered
 
 // The dot that has been picked as one end of a track.
-pub var held: Dot? = none
+pub var picked_dot: Dot? = none
 pub var notice: Notice? = if has_lost_marks() { words.lost_marks } else { none }
 
 pub live hints_taken = @notebook.hints_taken(@herd)
@@ -38,7 +38,7 @@ pub live seasons = Season.all.filter(season => @only_season is none or @only_sea
 // The address, the saved marks and the picked dot all go with the game.
 tested claim address.requested is none or address.requested == @herd
 tested claim @notebook.entry(@herd).restore(@board.spacing, @board.dots) == @board
-tested claim if @held is some(dot) { @board.dots.has(dot) and is_in_play(dot) }
+tested claim if @picked_dot is some(dot) { @board.dots.has(dot) and is_in_play(dot) }
 
 task follow_address {
   restart on address.requested
@@ -80,20 +80,20 @@ pub fn go_on(offset: Int) {
 
 pub fn tap(dot: Dot) {
   if not is_in_play(dot) { return }
-  match copy @held {
+  match copy @picked_dot {
     some(first) if first == dot => let_go()
     some(first) if first.survey != dot.survey => connect(first, dot)
-    else => hold(dot)
+    else => pick(dot)
   }
 }
 
-pub fn hold(dot: Dot) {
+pub fn pick(dot: Dot) {
   let_go()
-  @held = dot
+  @picked_dot = dot
 }
 
 pub fn let_go() {
-  @held = none
+  @picked_dot = none
   @notice = none
   @game.withdraw_hint()
 }
@@ -109,7 +109,7 @@ fn change<E>(move: fn(edit Game) fails E) fails E {
 pub fn connect(one: Dot, other: Dot) {
   (from, to) = if Int(one.survey) < Int(other.survey) { (one, other) } else { (other, one) }
   if @board.marks.track_joining(from, to) is some(track) {
-    erase(track)
+    rub_out(track)
     return
   }
 
@@ -129,8 +129,8 @@ pub fn connect(one: Dot, other: Dot) {
   }
 }
 
-pub fn erase(track: Track) {
-  change(it => it.unlink(track))
+pub fn rub_out(track: Track) {
+  change(it => it.rub_out(track))
   @notice = words.rubbed_out
 }
 
@@ -160,7 +160,7 @@ pub fn ask_for_hint() {
   }
 
   hint = @game.offer_hint(@only_season else :thaw) else return
-  @held = none
+  @picked_dot = none
   @only_season = @only_season.map(_ => hint.season())
   @notice = words.nudge(hint, @board)
   now_open = copy @herd

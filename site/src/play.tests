@@ -42,7 +42,7 @@ fn make_move(tab: BrowserTab, step: Step, edit board: Board, edit rng: Rng) {
       track = tracks[rng.below(tracks.size)]
       for end in [track.from, track.to] { tab.press_in(pages.dot(place_of(end, :stroll)), "enter") }
       if board.marks.tracks.has(track) {
-        board.unlink(track)
+        board.rub_out(track)
       } else {
         board.link(track.from, track.to) catch _ { return }
       }

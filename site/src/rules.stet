@@ -8,7 +8,7 @@ pub type Objection =
   | not_next_survey
   | not_straight
   | too_far(distance: Int)
-  | wrong_distance(clue: Distance, distance: Distance)
+  | wrong_distance(pips: Distance, distance: Distance)
   | shrinks(earlier: Dot, later: Dot)
   | off_picked_wedge(wedge: Wedge)
   | runs_over(dot: Dot)
@@ -24,7 +24,7 @@ pub spec fn Objection.is_true_of_dots(self, from: Dot, to: Dot) -> Bool {
       steps == 0 or not from.cell.reaches(to.cell, direction, steps)
     }
     :too_far(distance) => distance == steps and distance > 3
-    :wrong_distance(clue, distance) => from.roll == clue and distance == steps and distance != clue
+    :wrong_distance(pips, distance) => from.pips == pips and distance == steps and distance != pips
     :shrinks(_, _) => @is_true_of_sizes(from, to)
     else => false
   }
@@ -67,8 +67,8 @@ pub fn track_between(from: Dot, to: Dot) -> Track {
   claim if fails objection { objection.is_true_of_dots(from, to) }
 
   track = roll_between(from, to)
-  if from.roll is some(clue) and clue != track.distance {
-    fail Objection.wrong_distance(clue, track.distance)
+  if from.pips is some(pips) and pips != track.distance {
+    fail Objection.wrong_distance(pips, track.distance)
   }
 
   if shrinkage(from, to) is some(objection) { fail objection }

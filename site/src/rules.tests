@@ -7,7 +7,7 @@ expect track_between(april(0, 0), october(1, 0)) fails Objection.not_next_survey
 expect track_between(july(0, 0), april(1, 0)) fails Objection.not_next_survey
 expect track_between(april(0, 0), july(1, 1)) fails Objection.not_straight
 expect track_between(april(0, 0), july(4, 0)) fails Objection.too_far(4)
-expect track_between(april(0, 0, roll: 2), july(3, 0)) fails Objection.wrong_distance(2, 3)
+expect track_between(april(0, 0, pips: 2), july(3, 0)) fails Objection.wrong_distance(2, 3)
 
 expect track_between(april(0, 0, size: 7), july(1, 0, size: 6)) fails Objection.shrinks(
   Dot { size: some(7), .. },

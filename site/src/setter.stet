@@ -16,7 +16,7 @@ import ./tangles
 // A size clue is a pair of measured dots. A Tangle has at least these clues, and more if it needs
 // them.
 pub table Level | label: Str | balls: Int | radius: Int | spacing: Spacing | size_clues: Int
-    | distance_clues: Int {
+    | pips_clues: Int {
   stroll   | "Stroll"   | 4  | 3 | :apart   | 1 | 1
   ramble   | "Ramble"   | 7  | 4 | :apart   | 2 | 2
   trek     | "Trek"     | 10 | 5 | :apart   | 2 | 2
@@ -25,7 +25,7 @@ pub table Level | label: Str | balls: Int | radius: Int | spacing: Spacing | siz
 }
 
 // No two dots of a herd share a cell, so a cell is enough to name one.
-type Clues { sizes: Map<Cell, Width> = Map(), rolls: Map<Cell, Distance> = Map() }
+type Clues { sizes: Map<Cell, Width> = Map(), pips: Map<Cell, Distance> = Map() }
 
 pub fn set_puzzle(level: Level, number: Int) -> Puzzle {
   claim result.spacing == level.spacing
@@ -82,9 +82,7 @@ fn choose_clues(edit rng: Rng, herd: Herd, level: Level) -> Clues? {
     :tangled => clues_for_knots(edit rng, herd, sizes)
   }
 
-  if clues.sizes.size < 2 * level.size_clues or clues.rolls.size < level.distance_clues {
-    return none
-  }
+  if clues.sizes.size < 2 * level.size_clues or clues.pips.size < level.pips_clues { return none }
 
   clues
 }
@@ -101,8 +99,8 @@ fn clues_for_decoys(edit rng: Rng, herd: Herd, sizes: Map<Cell, Width>, level: L
     if clues.sizes.size < 2 * level.size_clues and is_unmeasured and after < before {
       clues.sizes[from] = before
       clues.sizes[to] = after
-    } else if clues.rolls.size < level.distance_clues and truth.distance != decoy.distance {
-      clues.rolls[from] = truth.distance
+    } else if clues.pips.size < level.pips_clues and truth.distance != decoy.distance {
+      clues.pips[from] = truth.distance
     }
   }
 
@@ -114,7 +112,7 @@ fn clues_for_knots(edit rng: Rng, herd: Herd, sizes: Map<Cell, Width>) -> Clues?
   for clue in try tangles.needed_clues(edit rng, herd, sizes) {
     match clue {
       :size(cell) => clues.sizes[cell] = sizes[cell]
-      :pips(track) => clues.rolls[track.from.cell] = track.distance
+      :pips(track) => clues.pips[track.from.cell] = track.distance
     }
   }
 
@@ -141,6 +139,6 @@ fn survey_dots(herd: Herd, clues: Clues) -> List<Dot> {
   claim result.all_distinct(dot => dot.cell)
 
   herd.dots()
-    .map(dot => Dot { ..dot, size: clues.sizes.get(dot.cell), roll: clues.rolls.get(dot.cell) })
+    .map(dot => Dot { ..dot, size: clues.sizes.get(dot.cell), pips: clues.pips.get(dot.cell) })
     .sorted_by(dot => (dot.cell.r, dot.cell.q))
 }

@@ -12,7 +12,7 @@ test "a puzzle has its level's dots and clues, each on a cell of its own" {
   expect Set.of(dots.map(dot => dot.cell)).size == 3 * level.balls
   expect dots.all(dot => hex.center.distance_to(dot.cell) <= level.radius)
   expect dots.count(dot => dot.size is not none) == 2 * level.size_clues
-  expect dots.count(dot => dot.roll is not none) == level.distance_clues
+  expect dots.count(dot => dot.pips is not none) == level.pips_clues
 }
 
 test "each clue rules out a track that would be allowed without it" {
@@ -57,12 +57,13 @@ test "a number always gives the same puzzle, and the next number another" {
   expect set_puzzle(:stroll, 7).dots != set_puzzle(:stroll, 8).dots
 }
 
-// All that there is to each dot, in the order by which a saved game names them.
+// All that there is to each dot, in the order by which a saved game names them. The digests below
+// were taken of these very words, in which "roll" is a dot's pips.
 fn listing(dots: [Dot]) -> List<Text> {
   dots.map(dot => {
     var line = "{dot.survey.name} {dot.cell.q},{dot.cell.r}"
     if dot.size is some(size) { line.add(" size {size}") }
-    if dot.roll is some(roll) { line.add(" roll {roll}") }
+    if dot.pips is some(pips) { line.add(" roll {pips}") }
     line
   })
 }

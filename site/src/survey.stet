@@ -25,8 +25,8 @@ pub type Distance = Int where 1 <= it <= 3
 // A ball's width, in centimeters.
 pub type Width = Int
 
-// One sighting of a ball. A few have clues: the ball's size, or how far it rolled next.
-pub data Dot { cell: Cell, survey: Survey, size: Width? = none, roll: Distance? = none }
+// One sighting of a ball. A few have clues: the ball's size, or pips for how far it rolled next.
+pub data Dot { cell: Cell, survey: Survey, size: Width? = none, pips: Distance? = none }
 
 // Says that the ball at one dot became the ball at another.
 pub data Track { from: Dot, to: Dot, season: Season, direction: Direction, distance: Distance }

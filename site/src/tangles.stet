@@ -66,19 +66,19 @@ pub fn is_a_tangle(puzzle: Puzzle) -> Bool {
   claim if result { laws.is_a_tangle(puzzle.dots, puzzle.answer) }
 
   (dots, tracks) = (puzzle.dots, puzzle.answer.tracks)
-  bare = dots.map(dot => Dot { ..dot, size: none, roll: none })
+  bare = dots.map(dot => Dot { ..dot, size: none, pips: none })
   has_few_clues(dots)
     and Season.all.any(season => has_two_linkings(dots, season))
     and Season.all.all(season => has_two_linkings(bare, season))
     and dots.all(dot => dot.size is none or needs_size(dots, dot))
-    and dots.all(dot => dot.roll is none or needs_pips(dots, dot))
+    and dots.all(dot => dot.pips is none or needs_pips(dots, dot))
     and tracks.all(a => tracks.all(b => a == b or not a.overlaps(b)))
 }
 
 fn has_few_clues(dots: [Dot]) -> Bool {
   claim result == laws.has_few_clues(dots)
 
-  (sizes, pips) = (dots.count(dot => dot.size is not none), dots.count(dot => dot.roll is not none))
+  (sizes, pips) = (dots.count(dot => dot.size is not none), dots.count(dot => dot.pips is not none))
   sizes > 0 and pips > 0 and 3 <= sizes + pips <= 8
 }
 
@@ -95,5 +95,5 @@ fn needs_pips(dots: [Dot], clue: Dot) -> Bool {
     laws.has_two_answers(:tangled, laws.with_pips_hidden(dots, clue))
   }
 
-  has_two_answers(dots.map(dot => if dot == clue { Dot { ..dot, roll: none } } else { dot }))
+  has_two_answers(dots.map(dot => if dot == clue { Dot { ..dot, pips: none } } else { dot }))
 }

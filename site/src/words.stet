@@ -20,7 +20,7 @@ pub fn track_name(track: Track, radius: Int) -> Text {
 pub fn name_of(dot: Dot, radius: Int) -> Text {
   var name = place_of(dot, radius)
   if dot.size is some(size) { name.add(", {size} cm") }
-  if dot.roll is some(roll) { name.add(", rolls {roll}") }
+  if dot.pips is some(pips) { name.add(", rolls {pips}") }
   name
 }
 
@@ -126,7 +126,7 @@ fn reason(objection: Objection) -> Text {
     :not_next_survey => "A track joins one survey to the next: April to July, or July to October."
     :not_straight => "A ball rolls in a straight line, and those two dots aren't on one."
     :too_far(distance) => "That's {cells(distance)}, and a ball rolls 3 at most."
-    :wrong_distance(clue, distance) => "That ball rolled exactly {cells(clue)}, and not {distance}."
+    :wrong_distance(pips, distance) => "That ball rolled exactly {cells(pips)}, and not {distance}."
     :shrinks(earlier, later) =>
       "A ball never shrinks, so {size_of(earlier)} cm can't become {size_of(later)} cm."
     :off_picked_wedge(wedge) => "Your compass has the herd going {wedge.label()} in that season."

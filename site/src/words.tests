@@ -62,7 +62,7 @@ test "a hint says when clues rule out the other partners, and points them out" {
 }
 
 test "where tracks are kept apart, a hint says nothing of clues" {
-  dots = [april(1, 1, roll: 3), july(2, 0), july(4, 1)]
+  dots = [april(1, 1, pips: 3), july(2, 0), july(4, 1)]
   hint = Hint.step(:link(track(dots[0], dots[2]), dots[0]))
   expect nudge(hint, Board(:tangled, dots)).clues == [dots[0]]
   notice = nudge(hint, Board(:apart, dots))
