@@ -1,9 +1,8 @@
-// Turns taps, drags and keys on the map into moves.
+// Turns taps and drags on the map into moves.
 import browser
 import page
 
-import ./arrows { Arrow, next_cell }
-import ./hex { Cell }
+import ./keys
 import ./plane { Point, middle_of }
 import ./play
 import ./survey { Dot, Track }
@@ -123,7 +122,7 @@ pub fn click(target: Target, event: PointerEvent) {
     :as_sent => tap(target)
     :meant_for(touched) => {
       tap(touched)
-      if touched is :dot(dot) { Window.focus(id_of(dot.cell)) }
+      if touched is :dot(dot) { keys.focus(dot.cell) }
     }
     :spent => {}
   }
@@ -141,25 +140,4 @@ fn dot_at(point: Point, within: F64 = plane.pitch / 2.0) -> Dot? {
   play.board.dots.first_where(dot => {
     play.is_in_play(dot) and middle_of(dot.cell).distance_to(point) < within
   })
-}
-
-pub fn id_of(cell: Cell) -> HtmlName { "dot_{cell.q}_{cell.r}" }
-
-pub fn press_key(dot: Dot, event: KeyEvent) {
-  if event.alt or event.ctrl or event.meta { return }
-  match event.key {
-    "Enter" | " " => if not event.repeat { play.tap(dot) }
-    "ArrowLeft" => move_focus(dot, :left)
-    "ArrowRight" => move_focus(dot, :right)
-    "ArrowUp" => move_focus(dot, :up)
-    "ArrowDown" => move_focus(dot, :down)
-    else => return
-  }
-
-  event.prevent_default()
-}
-
-fn move_focus(dot: Dot, arrow: Arrow) {
-  cells = play.board.dots.filter(other => play.is_in_play(other)).map(other => other.cell)
-  if next_cell(cells, dot.cell, arrow) is some(next) { Window.focus(id_of(next)) }
 }

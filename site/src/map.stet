@@ -2,6 +2,7 @@
 import ./gestures
 import ./glacier { Grid }
 import ./hex { Direction }
+import ./keys
 import ./pieces { Arrowhead, Sighting, Trail }
 import ./plane { middle_of }
 import ./play
@@ -111,7 +112,7 @@ view MapDot(dot: Dot) {
   live is_cited = play.notice is some(notice) and notice.clues.has(dot)
 
   <g
-    id={gestures.id_of(dot.cell)}
+    id={keys.id_of(dot.cell)}
     class="dot"
     class.aside={not play.is_in_play(dot)}
     class.pointed-out={@is_ringed or @is_cited}
@@ -122,7 +123,7 @@ view MapDot(dot: Dot) {
     aria-label={words.name_of(dot, play.herd.level.radius)}
     aria-pressed={play.picked_dot == dot}
     on.click={gestures.click(:dot(dot), event)}
-    on.keydown={gestures.press_key(dot, event)}
+    on.keydown={keys.press_key(dot, event)}
     on.pointerdown={gestures.begin(:dot(dot), event)}
     // This makes the dot keep the pointer, even off the map.
     on.pointermove={}
