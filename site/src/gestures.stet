@@ -1,13 +1,11 @@
 // Turns taps and drags on the map into moves.
 import browser
-import page
 
 import ./keys
 import ./plane { Point, middle_of }
 import ./play
-import ./survey { Dot, Track }
-
-pub type Target = dot(Dot) | track(Track) | ice
+import ./survey { Dot }
+import ./targets { Target, aim_of, dot_near, on_map }
 
 // A press becomes a drag once the pointer has moved, and is off its dot. It takes both, since a tap
 // on a dot's edge can slip into the next cell.
@@ -15,10 +13,6 @@ data Press { dot: Dot, pointer: Int, start_on_screen: Point, at: Point, is_drag:
 
 // How many pixels a finger or a mouse may slip during a tap.
 const slip = 8.0
-
-// These are in the drawing's units. The radius takes in the tufts of a ball that has been picked.
-const ball_radius = 40.0
-const track_width = 30.0
 
 var press: Press? = none
 
@@ -51,7 +45,7 @@ task heed_pinches {
 
 pub fn begin(target: Target, event: PointerEvent) {
   cancel()
-  aim = if event.touch or event.pen { touched_at(on_map(event)) } else { none }
+  aim = aim_of(event)
   @next_click = if aim is some(touched) { :meant_for(touched) } else { :as_sent }
   :dot(dot) = (aim else target) else return
   if event.button != 0 or not play.is_in_play(dot) { return }
@@ -65,31 +59,12 @@ pub fn begin(target: Target, event: PointerEvent) {
 
 fn on_screen(event: PointerEvent) -> Point { Point { x: event.client_x, y: event.client_y } }
 
-fn on_map(event: PointerEvent) -> Point {
-  map = page.rect(".map") else panic("the map is missing")
-  corner = plane.corner_of(play.herd.level.radius)
-  Point {
-    x: (2.0 * (event.client_x - map.x) / map.width - 1.0) * corner.x,
-    y: (2.0 * (event.client_y - map.y) / map.height - 1.0) * corner.y,
-  }
-}
-
-// A browser hands a touch to whatever it likes best under the whole finger, which may be a track
-// beside the ball or a ball beside the track. So it only gets to choose where there's neither.
-fn touched_at(point: Point) -> Target? {
-  if dot_at(point, within: ball_radius) is some(dot) { return Target.dot(dot) }
-  Target.track(try play.board.marks.tracks.last_where(track => {
-    distance = point.distance_to_line(middle_of(track.from.cell), middle_of(track.to.cell))
-    play.seasons.has(track.season) and distance <= track_width / 2.0
-  }))
-}
-
 pub fn follow(event: PointerEvent) {
   var moved = @press else return
   if event.id != moved.pointer { return }
   moved.at = on_map(event)
   has_moved = on_screen(event).distance_to(moved.start_on_screen) > slip
-  if not moved.is_drag and has_moved and dot_at(moved.at) != moved.dot {
+  if not moved.is_drag and has_moved and dot_near(moved.at) != moved.dot {
     moved.is_drag = true
     play.pick(moved.dot)
   }
@@ -104,7 +79,7 @@ pub fn finish(event: PointerEvent) {
   if not ended.is_drag { return }
   @next_click = :spent
   if play.picked_dot != ended.dot { return }
-  match dot_at(ended.at) {
+  match dot_near(ended.at) {
     some(target) if target != ended.dot => play.connect(ended.dot, target)
     else => play.let_go()
   }
@@ -134,10 +109,4 @@ fn tap(target: Target) {
     :track(track) => play.rub_out(track)
     :ice => play.let_go()
   }
-}
-
-fn dot_at(point: Point, within: F64 = plane.pitch / 2.0) -> Dot? {
-  play.board.dots.first_where(dot => {
-    play.is_in_play(dot) and middle_of(dot.cell).distance_to(point) < within
-  })
 }

@@ -122,6 +122,17 @@ test "a click or a tap only rubs out a track while its season is showing" {
   expect track_count(tab) == 0 and guidance(tab) == "Track rubbed out."
 }
 
+test "a mouse rubs out a track as far as the edge of its band, and no further" {
+  tab = open_ramble()
+  link(tab, "1/2", "1/4")
+
+  // The track runs level, through (0, -346.4).
+  for (below, tracks_left) in [(17.0, 1), (13.0, 0)] {
+    tap_map(tab, Point { x: 0.0, y: below - 346.4 }, false)
+    expect track_count(tab) == tracks_left
+  }
+}
+
 // In Stroll 9, dot 4/2 is at (-200, 0). Its three pips reach out toward dot 5/1, which it can be
 // linked to.
 fn open_pips_on_phone() -> BrowserTab {

@@ -26,7 +26,7 @@
 
 .thaw { color: var(--thaw) }
 .frost { color: var(--frost) }
-.bed { stroke: currentColor; stroke-width: 30; stroke-linecap: round; opacity: 0.16 }
+.bed { stroke: currentColor; stroke-linecap: round; opacity: 0.16 }
 .rut { fill: currentColor }
 .overpass { fill: none; pointer-events: none }
 .verge { stroke: var(--ice); stroke-width: 18 }

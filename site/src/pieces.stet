@@ -45,12 +45,15 @@ pub view PipsTag(pips: Distance) {
   </g>
 }
 
+// The pale band along a track is the part that can be clicked or tapped.
+pub const bed_width = 30.0
+
 // A track that runs east from (0, 0). It goes under the dots.
 pub view Trail(season: Season, distance: Distance) {
   length = F64(distance) * plane.pitch
 
   <g class="trail {season.name}">
-    <path class="bed" d="M0 0H{length}"/>
+    <path class="bed" d="M0 0H{length}" stroke-width={bed_width}/>
     <rect class="rut" y="-6" width={length - 50.0} height="12"/>
   </g>
 }
