@@ -7,23 +7,29 @@ import ./play
 import ./survey { Dot }
 import ./targets { Target, aim_of, dot_near, on_map }
 
-// A press becomes a drag once the pointer has moved, and is off its dot. It takes both, since a tap
-// on a dot's edge can slip into the next cell.
-data Press { dot: Dot, pointer: Int, start_on_screen: Point, at: Point, is_drag: Bool = false }
+// A press lasts from when a pointer comes down until the click that follows it. If it has an `aim`,
+// that counts in place of whatever the browser sends the click to.
+data Press { aim: Target? = none, stage: Stage = :tap }
+
+type Stage =
+  // The click will make a move. This is also the stage between presses.
+  | tap
+  // The pointer is down on a dot in play, so the tap may yet become a drag.
+  | on_dot(Grip)
+  | drag(grip: Grip, to: Point)
+  // The click will do nothing, since the press was a drag or was called off.
+  | spent
+
+data Grip { dot: Dot, pointer: Int, start_on_screen: Point }
 
 // How many pixels a finger or a mouse may slip during a tap.
 const slip = 8.0
 
-var press: Press? = none
-
-// What to make of the click that ends a press. The browser even follows a drag with one.
-type Click = as_sent | meant_for(Target) | spent
-
-var next_click = Click.as_sent
+var press = Press {}
 
 // The line from the picked dot to the pointer. Anything that lets go of the dot ends the drag too.
-pub live tether = if @press is some(press) and press.is_drag and play.picked_dot == press.dot {
-  some((middle_of(press.dot.cell), press.at))
+pub live tether = if @press.stage is :drag(grip, to) and play.picked_dot == grip.dot {
+  some((middle_of(grip.dot.cell), to))
 } else {
   none
 }
@@ -32,8 +38,7 @@ pub live tether = if @press is some(press) and press.is_drag and play.picked_dot
 task forget_press {
   restart on play.herd, play.seasons, play.is_solved
 
-  @press = none
-  @next_click = :as_sent
+  @press = Press {}
 }
 
 // A second finger makes a pinch, even if it's off the map. The browser tells of a finger's touch
@@ -43,70 +48,82 @@ task heed_pinches {
   await until false
 }
 
-pub fn begin(target: Target, event: PointerEvent) {
-  cancel()
+pub fn begin(sent_to: Target, event: PointerEvent) {
   aim = aim_of(event)
-  @next_click = if aim is some(touched) { :meant_for(touched) } else { :as_sent }
-  :dot(dot) = (aim else target) else return
-  if event.button != 0 or not play.is_in_play(dot) { return }
-  @press = Press {
-    dot,
-    pointer: event.id,
-    start_on_screen: on_screen(event),
-    at: middle_of(dot.cell),
+  stage: Stage = match aim else sent_to {
+    :dot(dot) if event.button == 0 and play.is_in_play(dot) =>
+      :on_dot(Grip { dot, pointer: event.id, start_on_screen: on_screen(event) })
+    else => :tap
   }
+
+  replace_press(Press { aim, stage })
 }
 
-fn on_screen(event: PointerEvent) -> Point { Point { x: event.client_x, y: event.client_y } }
+pub fn cancel() { replace_press(Press { stage: :spent }) }
+
+// A drag that's cut short lets go of its dot, but a dot that was tapped stays picked.
+fn replace_press(next: Press) {
+  if @press.stage is :drag(_, _) { play.let_go() }
+  @press = next
+}
 
 pub fn follow(event: PointerEvent) {
-  var moved = @press else return
-  if event.id != moved.pointer { return }
-  moved.at = on_map(event)
-  has_moved = on_screen(event).distance_to(moved.start_on_screen) > slip
-  if not moved.is_drag and has_moved and dot_near(moved.at) != moved.dot {
-    moved.is_drag = true
-    play.pick(moved.dot)
+  grip = grip_of(event) else return
+  to = on_map(event)
+
+  // A drag begins once the pointer has moved, and is off its dot. It takes both, since a tap on a
+  // dot's edge can slip into the next cell.
+  if @press.stage is :on_dot(_) {
+    has_moved = on_screen(event).distance_to(grip.start_on_screen) > slip
+    if not has_moved or dot_near(to) == grip.dot { return }
+    play.pick(grip.dot)
   }
 
-  @press = moved
+  @press.stage = :drag(grip, to)
 }
 
 pub fn finish(event: PointerEvent) {
-  if @press?.pointer != event.id { return }
+  if grip_of(event) is none { return }
   follow(event)
-  ended = @press.take() else return
-  if not ended.is_drag { return }
-  @next_click = :spent
-  if play.picked_dot != ended.dot { return }
-  match dot_near(ended.at) {
-    some(target) if target != ended.dot => play.connect(ended.dot, target)
+  :drag(grip, to) = copy @press.stage else {
+    @press.stage = :tap
+    return
+  }
+
+  // The browser even follows a drag with a click.
+  @press.stage = :spent
+  if play.picked_dot != grip.dot { return }
+  match dot_near(to) {
+    some(end) if end != grip.dot => play.connect(grip.dot, end)
     else => play.let_go()
   }
 }
 
-pub fn cancel() {
-  @next_click = :spent
-  if @press.take() is some(ended) and ended.is_drag { play.let_go() }
-}
+pub fn click(sent_to: Target, event: PointerEvent) {
+  // A screen reader's click comes with no press, and the last press may have had no click.
+  ended = if event.click_count == 0 { Press {} } else { copy @press }
 
-pub fn click(target: Target, event: PointerEvent) {
-  // A screen reader's click may come with no press, and the last press may have had no click.
-  if event.click_count == 0 { @next_click = :as_sent }
-  match replace(edit @next_click, :as_sent) {
-    :as_sent => tap(target)
-    :meant_for(touched) => {
-      tap(touched)
-      if touched is :dot(dot) { keys.focus(dot.cell) }
-    }
-    :spent => {}
-  }
-}
+  // A pointer that's still down on a dot carries on.
+  @press.aim = none
+  if @press.stage is :spent { @press.stage = :tap }
 
-fn tap(target: Target) {
-  match target {
+  if ended.stage is :spent { return }
+  match ended.aim else sent_to {
     :dot(dot) => play.tap(dot)
     :track(track) => play.rub_out(track)
     :ice => play.let_go()
   }
+
+  // The browser gave the focus to its own choice.
+  if ended.aim is some(:dot(dot)) { keys.focus(dot.cell) }
 }
+
+// Returns none unless the event is from the pointer that's down on a dot.
+fn grip_of(event: PointerEvent) -> Grip? {
+  match @press.stage {
+    :on_dot(grip) | :drag(grip, _) if grip.pointer == event.id => grip
+    else => none
+  }
+}
+
+fn on_screen(event: PointerEvent) -> Point { Point { x: event.client_x, y: event.client_y } }
