@@ -1,15 +1,17 @@
 // Sets the puzzles. The setter only proposes, and `Puzzle.deduce` decides what's fit to play.
 //
 // Shared links and saved games name a puzzle by its level and number alone. So a change to how
-// random numbers are drawn, here or in herd.stet, knots.stet or tangles.stet, gives everyone
-// different puzzles.
+// random numbers are drawn, here or in the files that it calls on, gives everyone different
+// puzzles.
 import random { Rng }
 
 import ./deduce { Puzzle }
+import ./decoys { decoys_in }
 import ./herd { Herd, misleading }
 import ./hex { Cell }
 import ./knots
 import ./laws
+import ./scatter
 import ./survey { Distance, Dot, Season, Spacing, Track, Width }
 import ./tangles
 
@@ -53,7 +55,7 @@ fn lay_out(edit rng: Rng, level: Level) -> Herd? {
   }
 
   match level.spacing {
-    :apart => Herd.grow(edit rng, level.balls, level.radius)
+    :apart => scatter.scattered_herd(edit rng, level.balls, level.radius)
     :tangled => knots.knotted_herd(edit rng, level.balls, level.radius)
   }
 }
@@ -89,7 +91,7 @@ fn choose_clues(edit rng: Rng, herd: Herd, level: Level) -> Clues? {
 
 // Spends each clue on ruling out a decoy.
 fn clues_for_decoys(edit rng: Rng, herd: Herd, sizes: Map<Cell, Width>, level: Level) -> Clues? {
-  var decoys = herd.decoys(), clues = Clues {}
+  var decoys = decoys_in(herd), clues = Clues {}
   rng.shuffle(edit decoys)
   for decoy in decoys {
     (from, to) = (decoy.from.cell, decoy.to.cell)
