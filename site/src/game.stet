@@ -24,7 +24,7 @@ pub type Game {
   claim @puzzle == set_puzzle(@herd.level, @herd.number)
   claim @puzzle.is_on(@board)
   // The board keeps its own level's rule for crossing.
-  claim @board.spacing == @herd.level.spacing
+  claim @board.spacing == @herd.level.spacing()
   // A hint that's on offer is never out of date.
   claim if @offered is some(hint) { hints.is_true(hint, @puzzle, @board) }
   // The only way to another herd is to open a new game.

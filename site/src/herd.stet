@@ -1,8 +1,8 @@
 // A herd as the setter sees it, with every ball's true path. Every level shares this.
 import random { Rng }
 
-import ./hex { Wedge }
-import ./survey { Dot, Track }
+import ./hex { Cell, Wedge }
+import ./survey { Distance, Dot, Track, Width }
 
 pub data Ball { thaw: Track, frost: Track }
 
@@ -93,6 +93,23 @@ pub fn choose_wedges(edit rng: Rng) -> (Wedge, Wedge) {
   thaw = rng.below(6)
   turn = [1, 2, 4, 5][rng.below(4)]
   (Wedge.all[thaw], Wedge.all[(thaw + turn) % 6])
+}
+
+// No two dots of a herd share a cell, so a cell is enough to name one.
+pub type Clue = size(Cell, Width) | pips(Cell, Distance)
+
+// Gives every dot a size, of which only a few will be shown.
+pub fn Herd.choose_sizes(self, edit rng: Rng) -> Map<Cell, Width> {
+  var sizes = Map<Cell, Width>()
+  for ball in @balls {
+    var size = rng.between(4, 13)
+    for dot in ball.dots() {
+      sizes[dot.cell] = size
+      size += rng.below(2)
+    }
+  }
+
+  sizes
 }
 
 // The tracks that someone who linked each dot to its nearest would get wrong, however ties fell.

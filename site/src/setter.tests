@@ -2,17 +2,20 @@ import codec
 import sha256
 
 import ./board { Board }
+import ./hex
 import ./plane { middle_of }
 import ./rules
+import ./survey { Track }
 
 test "a puzzle has its level's dots and clues, each on a cell of its own" {
   set_time_limit(120s)
   level = Level.all[each(0..4)]
+  :scattered(size_pairs, pips) = level.kind else panic("that level's herds aren't scattered")
   dots = set_puzzle(level, each(1..6)).dots
   expect Set.of(dots.map(dot => dot.cell)).size == 3 * level.balls
   expect dots.all(dot => hex.center.distance_to(dot.cell) <= level.radius)
-  expect dots.count(dot => dot.size is not none) == 2 * level.size_clues
-  expect dots.count(dot => dot.pips is not none) == level.pips_clues
+  expect dots.count(dot => dot.size is not none) == 2 * size_pairs
+  expect dots.count(dot => dot.pips is not none) == pips
 }
 
 test "each clue rules out a track that would be allowed without it" {

@@ -3,13 +3,10 @@ import random { Rng }
 
 import ./ambiguity { has_two_answers, has_two_linkings }
 import ./deduce { Puzzle }
-import ./herd { Herd }
+import ./herd { Clue, Herd }
 import ./hex { Cell }
 import ./laws
 import ./survey { Dot, Marks, Season, Track, Width }
-
-// The size of the dot on a cell, or the pips at the start of a true track.
-pub type Clue = size(Cell) | pips(Track)
 
 // A wrong answer, as the ways to rule it out. Each takes one dot's pips, or two dots' sizes.
 data Rival { refutations: List<List<Clue>> }
@@ -19,8 +16,9 @@ fn Rival.is_ruled_out(self, clues: [Clue]) -> Bool {
 }
 
 // Enough clues to rule out every wrong answer, and none to spare. Returns none if the balls' sizes
-// can't do that.
-pub fn needed_clues(edit rng: Rng, herd: Herd, sizes: Map<Cell, Width>) -> List<Clue>? {
+// can't do that, or the clues aren't of both kinds.
+pub fn choose_clues(edit rng: Rng, herd: Herd) -> List<Clue>? {
+  sizes = herd.choose_sizes(edit rng)
   truth = herd.tracks()
   rivals = ambiguity.answers(herd.dots())
     .filter(marks => not truth.all(track => marks.tracks.has(track)))
@@ -38,6 +36,11 @@ pub fn needed_clues(edit rng: Rng, herd: Herd, sizes: Map<Cell, Width>) -> List<
     if rivals.all(wrong => wrong.is_ruled_out(others)) { clues = others }
   }
 
+  // `is_a_tangle` would refuse these too, but only after the puzzle had been solved.
+  if clues.count(clue => clue is :size(_, _)) < 2 or not clues.any(clue => clue is :pips(_, _)) {
+    return none
+  }
+
   clues
 }
 
@@ -46,7 +49,7 @@ fn rival(marks: Marks, truth: [Track], sizes: Map<Cell, Width>) -> Rival {
   for track in marks.tracks {
     for right in truth {
       if right.from == track.from and right.distance != track.distance {
-        refutations.push([:pips(right)])
+        refutations.push([:pips(right.from.cell, right.distance)])
       }
     }
 
@@ -54,7 +57,9 @@ fn rival(marks: Marks, truth: [Track], sizes: Map<Cell, Width>) -> Rival {
     for later in marks.tracks {
       if later != track and later.from != track.to { continue }
       (from, to) = (track.from.cell, later.to.cell)
-      if sizes[to] < sizes[from] { refutations.push([:size(from), :size(to)]) }
+      if sizes[to] < sizes[from] {
+        refutations.push([:size(from, sizes[from]), :size(to, sizes[to])])
+      }
     }
   }
 
