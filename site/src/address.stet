@@ -32,4 +32,10 @@ pub fn parse(level: Str?, number: Str?) -> HerdId? {
   }
 }
 
+// The herd that has this title, if any does.
+pub fn titled(title: Str) -> HerdId? {
+  (label, number) = title.cut(' ')
+  parse(label.lower_ascii(), number)
+}
+
 pub live requested = parse(router.query("level"), router.query("herd"))

@@ -26,88 +26,6 @@ pub data Notebook { entries: Map<Text, Entry> = Map(), last_played: Text = "" }
 Entry is Json
 Notebook is Json
 
-pub fn read_saved(text: Str) -> Notebook? {
-  var notebook = try from_text(text)
-  notebook.mark_solved()
-  notebook
-}
-
-// Earlier releases didn't count a herd as solved until both wedges were picked, so they may have
-// left one that's finished unmarked.
-fn Notebook.mark_solved(edit self) {
-  claim @last_played == old @last_played
-  claim every title: Text {
-    @entries.get(title) == (old @entries).get(title)
-      .map(entry => Entry { ..entry, was_solved: entry.was_solved or entry.is_finished(title) })
-  }
-
-  for title, edit entry in @entries {
-    if not entry.was_solved and entry.is_finished(title) { entry.was_solved = true }
-  }
-}
-
-fn Entry.is_finished(self, title: Str) -> Bool {
-  herd = herd_titled(title) else return false
-
-  // Setting a puzzle takes time, so it's only done for an entry that has enough links.
-  if @links.size < 2 * herd.level.balls { return false }
-  puzzle = set_puzzle(herd.level, herd.number)
-  @restore(puzzle.spacing, puzzle.dots).is_solved()
-}
-
-fn herd_titled(title: Str) -> HerdId? {
-  (label, number) = title.cut(' ')
-  address.parse(label.lower_ascii(), number)
-}
-
-// Leaves out each entry that can't be read. Returns none if the text isn't a notebook at all.
-pub fn from_text(text: Str) -> Notebook? {
-  json.try_decode<Notebook>(text) else LooseLeaves.split(text)?.salvage()
-}
-
-// Whether `from_text` has to leave out any herd's marks.
-pub fn loses_marks(text: Str) -> Bool {
-  if json.try_decode<Notebook>(text) is not none { return false }
-  loose = LooseLeaves.split(text) else return true
-  loose.salvage().entries.size < loose.leaves.size
-}
-
-// A notebook that's been taken apart, with each entry still as JSON. Damage can repeat a title.
-data LooseLeaves { leaves: List<Leaf>, last_played: Text }
-data Leaf { title: Text, text: Text }
-
-fn LooseLeaves.split(text: Str) -> LooseLeaves? {
-  options = json.Options { allow_duplicates: true, keep_deeper_raw: true, max_depth: 2 }
-  document = json.parse_with(text, options) catch _ { return none }
-  var leaves = List<Leaf>()
-  for member in try document.at("entries").as_object() {
-    leaves.push(Leaf { title: member.name, text: member.value.json() })
-  }
-
-  LooseLeaves { leaves, last_played: document.at("last_played").as_text() else "" }
-}
-
-fn LooseLeaves.salvage(self) -> Notebook {
-  // A herd with a readable leaf is never lost, whatever has become of the others.
-  claim every leaf in @leaves {
-    json.try_decode<Entry>(leaf.text) is none or result.entries.has(leaf.title)
-  }
-
-  // And a herd only gets what a leaf of its own says.
-  claim every title, entry in result.entries {
-    any leaf in @leaves {
-      leaf.title == title and json.try_decode<Entry>(leaf.text) == entry
-    }
-  }
-
-  var notebook = Notebook { last_played: @last_played }
-  for leaf in @leaves {
-    notebook.entries[leaf.title] = json.try_decode<Entry>(leaf.text) else continue
-  }
-
-  notebook
-}
-
 pub fn Notebook.entry(self, herd: HerdId) -> Entry { @entries.get(herd.title()) else Entry {} }
 
 // A herd stays solved even if its marks are cleared afterward.
@@ -236,12 +154,6 @@ pub fn Notebook.bookmark(self) -> HerdId {
     }
   }
 
-  herd = herd_titled(@last_played) else return address.first_herd
+  herd = address.titled(@last_played) else return address.first_herd
   if @entry(herd).was_solved { @first_unsolved(herd.level) } else { herd }
-}
-
-// What goes into storage comes out the same, with no word of a loss.
-pub proof fn reads_back(notebook: Notebook) {
-  claim from_text(json.encode(notebook)) == notebook
-  claim not loses_marks(json.encode(notebook))
 }

@@ -1,8 +1,8 @@
-import test_tabs { css, open_blank_tab, open_tab }
+import test_tabs { css, open_tab }
 
 import ./pages {
-  headings, link, link_each, open_ramble, open_with, saved_ramble, saved_text, set_compasses,
-  set_saved_text, track_count, track_of,
+  headings, link, link_each, open_ramble, saved_ramble, set_compasses, set_saved_text, track_count,
+  track_of,
 }
 
 test "an entry of any kind gives a board, which is saved and restored unchanged" (entry: Entry) {
@@ -18,43 +18,6 @@ test "a saved link that's damaged or breaks a rule is left out" {
   board = Entry { links: [(0, 99), (-1, 1), (0, 2), (0, 1)], thaw: "up" }.restore(:apart, dots)
   expect board.marks.tracks.map(track => (track.from, track.to)) == [(dots[0], dots[1])]
   expect board.marks.thaw is none
-}
-
-test "a game that the first release saved still opens as it was left" with test_tabs {
-  tab = open_ramble()
-  set_saved_text(tab, saved_ramble)
-  tab.reload()
-  expect tab.texts(css(".ending p"))[0].starts_with("All 7 balls are tracked, with 1 hint.")
-  tab.visit("/")
-  expect tab.texts(css(".picker h2")) == ["Ramble 2"]
-}
-
-// An earlier release wrote this when every track was drawn, but no wedge was picked.
-const wedgeless_ramble = saved_ramble
-  .replace(`"east_north_east"`, "null")
-  .replace(`"south"`, "null")
-  .replace("true", "false")
-
-test "an older game that only lacked its compasses is solved, and stays so" with test_tabs {
-  tab = open_with(wedgeless_ramble)
-  expect tab.is_visible("You found the herd!") and tab.is_visible("Solved")
-  tab.click("Start over")
-  tab.reload()
-  expect track_count(tab) == 0 and tab.is_visible("Solved")
-}
-
-test "such a game is passed over as solved, without being opened" with test_tabs {
-  tab = open_with(wedgeless_ramble, address: "/")
-  expect tab.texts(css(".picker h2")) == ["Ramble 2"]
-  tab.click("Trek 10 balls")
-  tab.click("Ramble 7 balls")
-  expect tab.texts(css(".picker h2")) == ["Ramble 2"]
-}
-
-test "an older game isn't solved if a link is missing or damaged, or is another herd's" {
-  (part, damage) = each(("[0,1],", ""), ("[0,1]", "[0,2]"), ("[0,1]", "[5,3]"), ("e 1", "e 2"))
-  text = wedgeless_ramble.replace(part, damage)
-  expect read_saved(text) == from_text(text) and read_saved(text) is not none
 }
 
 test "marks outlast a reload and a visit to another herd, and so does an Undo" with test_tabs {
@@ -145,136 +108,6 @@ test "a move that there's no room to save is drawn, and a toast says so" with te
   expect not tab.is_visible(unsaved)
   link(tab, "1/2", "1/4")
   expect tab.count(track_of("1/2", "1/4")) == 1 and tab.is_visible(unsaved)
-}
-
-const loss = "Some of your saved marks couldn't be read."
-
-const damaged_stroll = `"Stroll 1":{"links":[[1]]},`
-
-const partly_damaged = `{"entries":{"Ramble 1":{"links":[[0,1],[5,3]],"thaw":"east_north_east"},`
-  + damaged_stroll
-  + `"Stroll 2":{"was_solved":true}},"last_played":"Ramble 1"}`
-
-test "an unreadable entry costs just its herd, and the page says so until a move" with test_tabs {
-  tab = open_with(partly_damaged)
-  expect track_count(tab) == 2 and headings(tab)[0] == "East and north-east"
-  expect tab.is_visible(loss)
-  tab.reload()
-  expect tab.is_visible(loss)
-  link(tab, "3/5", "1/5")
-  expect not tab.is_visible(loss)
-  tab.reload()
-  expect track_count(tab) == 3 and not tab.is_visible(loss)
-  tab.visit("/?level=stroll&herd=1")
-  expect track_count(tab) == 0 and not tab.is_visible("Solved") and not tab.is_visible(loss)
-  tab.click("Following herd")
-  expect tab.is_visible("Solved")
-}
-
-// Each of these is JSON, but isn't an entry.
-const unreadable_entries: List<Text> = [
-  "null",
-  "7",
-  `"oops"`,
-  `"\ud800"`,
-  "[[0,1]]",
-  `{"links":{}}`,
-  `{"links":[[0,1],[0,1,2]]}`,
-  `{"links":[[0.5,1]]}`,
-  `{"links":` + "[".repeat(300) + "]".repeat(300) + "}",
-  `{"thaw":3,"was_solved":true}`,
-  `{"frost":["\ud800"]}`,
-  `{"hints_taken":9223372036854775808}`,
-  `{"hints_taken":1e400}`,
-  `{"hints_seen":[{"set_compass":"spring"}]}`,
-  `{"was_solved":true,"was_solved":"yes"}`,
-]
-
-const three_strolls: List<Entry> = [
-  Entry {
-    links: [(0, 1), (5, 3)],
-    thaw: "north",
-    hints_taken: 2,
-    hints_seen: [:set_compass(:frost)],
-  },
-  Entry { frost: "south", hints_taken: 5, was_solved: true },
-  Entry { links: [(4, 2)], was_solved: true },
-]
-
-test "whichever entry is damaged, and however, the others are saved as they were" with test_tabs {
-  set_time_limit(120s)
-  damaged = each(0..3)
-  tab = open_blank_tab()
-  for damage in unreadable_entries {
-    var members = List<Text>(), expected = Notebook { last_played: "Stroll 9" }
-    for at, entry in three_strolls {
-      title = "Stroll {at + 1}"
-      members.push(
-        json.quote(title) + ":" + if at == damaged { damage } else { json.encode(entry) }
-      )
-      if at != damaged { expected.entries[title] = entry }
-    }
-
-    set_saved_text(tab, `{"entries":{` + members.join(",") + "}}")
-    tab.visit("/?level=stroll&herd=9")
-    was_told = tab.is_visible(loss)
-    tab.press_in("In the thaw, east and north-east", "enter")
-    expected.entries["Stroll 9"] = Entry { thaw: "east_north_east" }
-    expect json.try_decode<Notebook>(saved_text(tab) else "") == expected
-    expect was_told
-  }
-}
-
-test "the page tells of a loss just when there is one, whatever it opens on" with test_tabs {
-  set_time_limit(120s)
-  address = each(pages.ramble, "/")
-  for (saved, is_loss) in [
-    ("[oops", true),
-    (`{"entries":7}`, true),
-    (partly_damaged, true),
-    (saved_ramble.replace(`"entries":{`, `"entries":{` + damaged_stroll), true),
-    (partly_damaged.replace(damaged_stroll, ""), false),
-    (`{"entries":{"Ramble 1":{"links":[[0,99],[0,2]],"thaw":"up"}}}`, false),
-    (saved_ramble, false),
-    (`{}`, false),
-  ] {
-    tab = open_with(saved, address: address)
-    expect tab.is_visible(loss) == is_loss
-    tab.close()
-  }
-}
-
-test "unreadable text starts a new notebook, and the page says so until a move" with test_tabs {
-  tab = open_with("[oops")
-  expect track_count(tab) == 0 and tab.is_visible(loss)
-  link(tab, "1/2", "1/4")
-  tab.reload()
-  expect track_count(tab) == 1 and not tab.is_visible(loss)
-}
-
-test "a fresh browser tells of no loss, until marks are lost while it's open" with test_tabs {
-  tab = open_ramble()
-  expect not tab.is_visible(loss)
-  link(tab, "1/2", "1/4")
-
-  // An open page keeps its own notebook, rather than take text that isn't one.
-  set_saved_text(tab, "[oops")
-  expect track_count(tab) == 1 and not tab.is_visible(loss)
-  set_saved_text(tab, `{"entries":{"Ramble 1":7}}`)
-  expect track_count(tab) == 0 and tab.is_visible(loss)
-}
-
-test "a title that damage has repeated costs no other herd" with test_tabs {
-  tab = open_with(partly_damaged.replace(damaged_stroll, each(`"Stroll 2":7,`, `"Stroll 2":{},`)))
-  expect track_count(tab) == 2 and tab.is_visible(loss)
-  tab.visit("/?level=stroll&herd=2")
-  expect tab.is_visible("Solved")
-}
-
-test "an unreadable bookmark costs no marks, and an unreadable entry no bookmark" with test_tabs {
-  tab = open_with(saved_ramble.replace(`"last_played":"Ramble 1"`, `"last_played":7`))
-  expect tab.is_visible("You found the herd!") and not tab.is_visible(loss)
-  expect open_with(partly_damaged, address: "/").address() == pages.ramble
 }
 
 test "a damaged count of hints neither stops a hint nor goes below zero" with test_tabs {

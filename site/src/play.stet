@@ -5,14 +5,20 @@ import storage
 import ./address { HerdId }
 import ./game { Game }
 import ./hex { Wedge }
-import ./notebook { Notebook, loses_marks, read_saved }
+import ./notebook { Notebook }
+import ./salvage { salvage }
 import ./survey { Dot, Season, Track }
+import ./upgrade { salvage_and_upgrade }
 import ./words { Notice }
 
 const storage_key = "moss-ball-herd"
 
-live saved =
-  storage.slot(storage_key, Notebook {}, from_text: read_saved, on.outside_change: catch_up())
+live saved = storage.slot(
+  storage_key,
+  Notebook {},
+  from_text: salvage_and_upgrade,
+  on.outside_change: catch_up(),
+)
 
 pub live notebook = @saved.value
 
@@ -68,9 +74,11 @@ fn catch_up() {
   }
 }
 
-// This stays true until the next save, which writes only what could be read.
+// The slot can't tell us this. It only keeps the notebook that was rescued, which looks like any
+// other, and its `is_unreadable` is only true if nothing was. So this reads the text again, with no
+// need to upgrade it. It stays true until the next save, which writes only what could be read.
 fn has_lost_marks() -> Bool {
-  Storage.get(:local, storage_key) is some(text) and loses_marks(text)
+  Storage.get(:local, storage_key) is some(text) and salvage(text).has_lost_marks
 }
 
 // Opens a herd that's before or after this one, at the same level.
