@@ -1,3 +1,4 @@
+import ./hint_count { count_hint }
 import ./notebook { Entry }
 
 type Move =
@@ -57,7 +58,7 @@ test "hints finish a game, whatever was saved for it" (entry: Entry, moves: List
   var game = Game.open(address.first_herd, notebook)
   for move in moves { make(edit game, move) }
   while game.offer_hint(:frost) is some(hint) {
-    notebook.count_hint(game.herd, hint.move())
+    count_hint(edit notebook, game.herd, hint.move())
     _ = game.take_hint()
     notebook.write(game.herd, game.board)
   }

@@ -1,4 +1,4 @@
-// What's kept in the browser between visits.
+// What's kept in the browser between visits: an entry for each herd, and the last that was played.
 import json { Json }
 
 import ./address { HerdId }
@@ -35,7 +35,7 @@ pub fn Notebook.write(edit self, herd: HerdId, board: Board) {
   claim never panics
   claim @entry(herd).records(board) and @last_played == herd.title()
   claim @entry(herd).was_solved == (old @entry(herd).was_solved or board.is_solved())
-  claim @hints_taken(herd) == old @hints_taken(herd)
+  claim @entry(herd).hints_taken == old @entry(herd).hints_taken
   claim @entry(herd).hints_seen == old @entry(herd).hints_seen
   claim keeps_other_herds(old self, self, herd)
 
@@ -56,41 +56,7 @@ fn position(dots: [Dot], dot: Dot) -> Int {
   dots.find(dot) else panic("a track ends at a dot that isn't on the board")
 }
 
-// Damaged storage may hold any count. A `where` would refuse it, but the herd's marks with it.
-pub fn Notebook.hints_taken(self, herd: HerdId) -> Int {
-  claim never panics
-  claim result >= 0 and (result == @entry(herd).hints_taken or @entry(herd).hints_taken < 0)
-
-  max(@entry(herd).hints_taken, 0)
-}
-
-// A new hint adds one to the count, and one that has been seen before adds nothing.
-pub fn Notebook.count_hint(edit self, herd: HerdId, move: HintedMove) {
-  spec seen = old @entry(herd).hints_seen
-  claim never panics
-  claim if seen.has(move) {
-    identical(self, old self)
-  } else {
-    @hints_taken(herd) == min(old @hints_taken(herd) + 1, Int.max_value())
-      and @entry(herd).hints_seen == seen + [move]
-  }
-
-  claim @entry(herd) == Entry {
-    ..old @entry(herd),
-    hints_taken: @entry(herd).hints_taken,
-    hints_seen: @entry(herd).hints_seen,
-  }
-
-  claim keeps_other_herds(old self, self, herd)
-
-  if @entry(herd).hints_seen.has(move) { return }
-  count = @hints_taken(herd).saturating_add(1)
-  edit entry = @entries.get_or_insert(herd.title(), Entry {})
-  entry.hints_taken = count
-  entry.hints_seen.push(move)
-}
-
-spec fn keeps_other_herds(before: Notebook, after: Notebook, herd: HerdId) -> Bool {
+pub spec fn keeps_other_herds(before: Notebook, after: Notebook, herd: HerdId) -> Bool {
   every other: HerdId { other == herd or after.entry(other) == before.entry(other) }
 }
 

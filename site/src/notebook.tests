@@ -1,8 +1,7 @@
 import test_tabs { css, open_tab }
 
 import ./pages {
-  headings, link, link_each, open_ramble, saved_ramble, set_compasses, set_saved_text, track_count,
-  track_of,
+  headings, link, link_each, open_ramble, set_compasses, set_saved_text, track_count, track_of,
 }
 
 test "an entry of any kind gives a board, which is saved and restored unchanged" (entry: Entry) {
@@ -108,21 +107,6 @@ test "a move that there's no room to save is drawn, and a toast says so" with te
   expect not tab.is_visible(unsaved)
   link(tab, "1/2", "1/4")
   expect tab.count(track_of("1/2", "1/4")) == 1 and tab.is_visible(unsaved)
-}
-
-test "a damaged count of hints neither stops a hint nor goes below zero" with test_tabs {
-  (saved, shown) = each(
-    ("9223372036854775807", "9,223,372,036,854,775,807 hints"),
-    ("-1", "1 hint"),
-    ("-9223372036854775808", "1 hint"),
-  )
-  tab = open_ramble()
-  set_saved_text(tab, saved_ramble.replace(`taken":1`, `taken":` + saved))
-  tab.click("Start over")
-  tab.click("Hint")
-  expect tab.is_visible("Show me")
-  tab.click("Undo")
-  expect tab.texts(css(".ending p"))[0].starts_with("All 7 balls are tracked, with {shown}.")
 }
 
 test "a herd can be finished, however its entry was damaged" with test_tabs {

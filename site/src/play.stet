@@ -5,6 +5,7 @@ import storage
 import ./address { HerdId }
 import ./game { Game }
 import ./hex { Wedge }
+import ./hint_count
 import ./notebook { Notebook }
 import ./salvage { salvage }
 import ./survey { Dot, Season, Track }
@@ -35,7 +36,7 @@ pub live offered = @game.offered
 pub var picked_dot: Dot? = none
 pub var notice: Notice? = if has_lost_marks() { words.lost_marks } else { none }
 
-pub live hints_taken = @notebook.hints_taken(@herd)
+pub live hints_taken = hint_count.hints_taken(@notebook, @herd)
 
 // The player can put one season aside, to see the other more clearly.
 pub var only_season: Season? = none
@@ -172,7 +173,7 @@ pub fn ask_for_hint() {
   @only_season = @only_season.map(_ => hint.season())
   @notice = words.nudge(hint, @board)
   now_open = copy @herd
-  @saved.change(it => it.count_hint(now_open, hint.move()))
+  @saved.change(it => hint_count.count_hint(edit it, now_open, hint.move()))
 }
 
 pub fn clear() {

@@ -168,7 +168,7 @@ test "a herd's count is the number of different moves that any tab has hinted at
 
     stored = json.decode<Notebook>(saved_text(tabs[turn]) else "")
     for at, moves in seen {
-      expect stored.hints_taken(HerdId { level: :stroll, number: at + 1 }) == moves.size
+      expect hint_count.hints_taken(stored, HerdId { level: :stroll, number: at + 1 }) == moves.size
     }
   }
 }
