@@ -55,22 +55,8 @@ fn tempting_tracks(board: Board, dot: Dot, season: Season) -> List<Track> {
   claim every track: Track { result.has(track) == is_tempting(board, dot, season, track) }
 
   board.dots
-    .filter_map(other => roll_joining(dot, other, season))
+    .filter_map(other => rules.roll_joining(dot, other, season))
     .filter(track => has_room(board, track))
-}
-
-// The roll between two dots, whichever of them starts the season, and whatever their clues say.
-fn roll_joining(dot: Dot, other: Dot, season: Season) -> Track? {
-  claim every track: Track {
-    (result == track)
-      == (laws.is_a_roll(track)
-        and track.season == season
-        and ((track.from, track.to) == (dot, other) or (track.from, track.to) == (other, dot)))
-  }
-
-  (from, to) = if dot.survey == season.start { (dot, other) } else { (other, dot) }
-  if from.survey != season.start or to.survey != season.end { return none }
-  rules.roll_between(from, to) catch _ { return none }
 }
 
 fn has_room(board: Board, track: Track) -> Bool {

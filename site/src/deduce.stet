@@ -67,29 +67,10 @@ pub fn options(board: Board, dot: Dot, season: Season) -> List<Track> {
   }
 
   board.dots
-    .filter_map(other => join(dot, other, season))
-    .filter(track => board.objection_to(track) is none)
-}
-
-// The lawful track between two dots, whichever of them starts the season.
-fn join(dot: Dot, other: Dot, season: Season) -> Track? {
-  claim if result is some(track) {
-    laws.is_lawful(track)
-      and track.season == season
-      and ((track.from, track.to) == (dot, other) or (track.from, track.to) == (other, dot))
-  }
-
-  claim every track: Track {
-    if laws.is_lawful(track) and track.season == season {
-      if (track.from, track.to) == (dot, other) or (track.from, track.to) == (other, dot) {
-        result == track
-      }
-    }
-  }
-
-  (from, to) = if dot.survey == season.start { (dot, other) } else { (other, dot) }
-  if from.survey != season.start or to.survey != season.end { return none }
-  rules.track_between(from, to) catch _ { return none }
+    .filter_map(other => rules.roll_joining(dot, other, season))
+    .filter(
+      track => rules.objection_from_clues(track) is none and board.objection_to(track) is none
+    )
 }
 
 // The wedges under which a dot has some partner.

@@ -124,18 +124,15 @@ fn Game.move_to(edit self, take next: Board) {
 }
 
 // Returns false if there's nothing to undo.
-pub fn Game.undo(edit self) -> Bool {
-  var marks = copy @board.marks
-  if not @history.undo(edit marks) { return false }
-  @board = Board.redrawn(@puzzle.spacing, @puzzle.dots, marks)
-  @offered = none
-  true
-}
+pub fn Game.undo(edit self) -> Bool { @retrace((history, marks) => history.undo(edit marks)) }
 
 // Returns false if there's nothing to redo.
-pub fn Game.redo(edit self) -> Bool {
+pub fn Game.redo(edit self) -> Bool { @retrace((history, marks) => history.redo(edit marks)) }
+
+// Takes one step along the history, if there's one to take, and draws the marks that it leads to.
+fn Game.retrace(edit self, step: fn(edit History<Marks>, edit Marks) -> Bool) -> Bool {
   var marks = copy @board.marks
-  if not @history.redo(edit marks) { return false }
+  if not step(edit @history, edit marks) { return false }
   @board = Board.redrawn(@puzzle.spacing, @puzzle.dots, marks)
   @offered = none
   true

@@ -67,21 +67,42 @@ pub fn track_between(from: Dot, to: Dot) -> Track {
   claim if fails objection { objection.is_true_of_dots(from, to) }
 
   track = roll_between(from, to)
-  if from.pips is some(pips) and pips != track.distance {
-    fail Objection.wrong_distance(pips, track.distance)
-  }
-
-  if shrinkage(from, to) is some(objection) { fail objection }
+  if objection_from_clues(track) is some(objection) { fail objection }
   track
 }
 
-// The same, but it ignores the dots' clues.
+// Says why the clues on a track's own ends rule it out.
+pub fn objection_from_clues(track: Track) -> Objection? {
+  claim (result is none) == laws.fits_clues(track)
+
+  if track.from.pips is some(pips) and pips != track.distance {
+    return Objection.wrong_distance(pips, track.distance)
+  }
+
+  shrinkage(track.from, track.to)
+}
+
+// This is like `track_between`, but ignores the dots' clues.
 pub fn roll_between(from: Dot, to: Dot) -> Track {
   season = season_between(from, to) else fail Objection.not_next_survey
   direction = from.cell.direction_to(to.cell) else fail Objection.not_straight
   cells = from.cell.distance_to(to.cell)
   distance = Distance.of(cells) else fail Objection.too_far(cells)
   Track { from, to, season, direction, distance }
+}
+
+// The roll between two dots, whichever of them starts the season, and whatever their clues say.
+pub fn roll_joining(dot: Dot, other: Dot, season: Season) -> Track? {
+  claim every track: Track {
+    (result == track)
+      == (laws.is_a_roll(track)
+        and track.season == season
+        and ((track.from, track.to) == (dot, other) or (track.from, track.to) == (other, dot)))
+  }
+
+  (from, to) = if dot.survey == season.start { (dot, other) } else { (other, dot) }
+  if from.survey != season.start or to.survey != season.end { return none }
+  roll_between(from, to) catch _ { return none }
 }
 
 fn season_between(from: Dot, to: Dot) -> Season? {

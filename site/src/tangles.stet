@@ -75,8 +75,8 @@ pub fn is_a_tangle(puzzle: Puzzle) -> Bool {
   has_few_clues(dots)
     and Season.all.any(season => has_two_linkings(dots, season))
     and Season.all.all(season => has_two_linkings(bare, season))
-    and dots.all(dot => dot.size is none or needs_size(dots, dot))
-    and dots.all(dot => dot.pips is none or needs_pips(dots, dot))
+    and dots.all(dot => dot.size is none or needs_clue(dots, dot, Dot { ..dot, size: none }))
+    and dots.all(dot => dot.pips is none or needs_clue(dots, dot, Dot { ..dot, pips: none }))
     and tracks.all(a => tracks.all(b => a == b or not a.overlaps(b)))
 }
 
@@ -87,18 +87,15 @@ fn has_few_clues(dots: [Dot]) -> Bool {
   sizes > 0 and pips > 0 and 3 <= sizes + pips <= 8
 }
 
-fn needs_size(dots: [Dot], clue: Dot) -> Bool {
-  claim if result {
-    laws.has_two_answers(:tangled, laws.with_size_hidden(dots, clue))
+// Whether there's a second answer once `shown` gives way to the same dot with a clue hidden.
+fn needs_clue(dots: [Dot], shown: Dot, hidden: Dot) -> Bool {
+  claim if result and hidden == Dot { ..shown, size: none } {
+    laws.has_two_answers(:tangled, laws.with_size_hidden(dots, shown))
   }
 
-  has_two_answers(dots.map(dot => if dot == clue { Dot { ..dot, size: none } } else { dot }))
-}
-
-fn needs_pips(dots: [Dot], clue: Dot) -> Bool {
-  claim if result {
-    laws.has_two_answers(:tangled, laws.with_pips_hidden(dots, clue))
+  claim if result and hidden == Dot { ..shown, pips: none } {
+    laws.has_two_answers(:tangled, laws.with_pips_hidden(dots, shown))
   }
 
-  has_two_answers(dots.map(dot => if dot == clue { Dot { ..dot, pips: none } } else { dot }))
+  has_two_answers(dots.map(dot => if dot == shown { hidden } else { dot }))
 }
