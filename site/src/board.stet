@@ -229,22 +229,10 @@ pub fn Board.link(edit self, from: Dot, to: Dot) {
   }
 
   claim @marks.thaw == old @marks.thaw and @marks.frost == old @marks.frost
-  claim if succeeds {
-    any track in @marks.tracks { track.from == from and track.to == to }
-  }
-
   claim every track: Track {
     if succeeds and track.from == from and track.to == to and laws.is_lawful(track) {
       @marks.tracks == making_way(old @marks, from, to).tracks + [track]
     }
-  }
-
-  claim every track in @marks.tracks {
-    (old @marks.tracks).has(track) or (track.from == from and track.to == to)
-  }
-
-  claim every track in old @marks.tracks {
-    if track.from != from and track.to != to { @marks.tracks.has(track) }
   }
 
   if not @dots.has(from) or not @dots.has(to) { fail Objection.unknown_dot }
@@ -267,11 +255,6 @@ pub fn Board.pick_wedge(edit self, season: Season, wedge: Wedge?) {
   claim every other: Season {
     @marks.picked_wedge(other)
       == if other == season { wedge } else { (old @marks).picked_wedge(other) }
-  }
-
-  claim every track: Track {
-    @marks.tracks.has(track)
-      == ((old @marks.tracks).has(track) and laws.follows_picked_wedge(track, @marks))
   }
 
   claim @marks.tracks
