@@ -1,5 +1,5 @@
 // Every proof takes the laws on trust. So this searches for answers by brute force, going by the
-// brief and Tangle's ticket alone, and shares no rule with the laws or the code.
+// rules in SPEC.md and README.md alone, and shares no rule with the laws or the code.
 import ./helpers { knot, knot_frost, knot_thaw, tracks_at }
 import ./setter { Level, set_puzzle }
 import ./survey { Survey }
