@@ -19,6 +19,20 @@ test "the map shows three surveys of the herd, and its clues" {
   expect tab.attribute(dot("3/5"), "transform") == "translate(100.0 -173.2)"
 }
 
+test "the example in README.md works as shown" {
+  tab = open_ramble()
+  link(tab, "1/2", "1/4")
+  expect guidance(tab) == "Linked: 2 cells east in the thaw."
+  link(tab, "3/2", "2/2")
+  expect guidance(tab) == "Linked: 1 cell north-east in the thaw. That sets the compass."
+  link(tab, "3/5", "3/6")
+  expect guidance(tab) == "A ball never shrinks, so 11 cm can't become 9 cm."
+  tab.click("Hint")
+  expect tab.name_of(css(".dot:has(.ring)")) == "July, row 1, cell 5"
+  tab.click("Show me")
+  expect track_count(tab) == 3 and tab.count(track_of("3/5", "1/5")) == 1
+}
+
 test "two taps draw a track from the earlier dot, whichever is tapped first" {
   tab = open_ramble()
   tab.click(dot("1/5"))
